@@ -1,0 +1,66 @@
+// Points, directions and frames on the stage. The origin is on the ground between the monster's
+// feet, and y points down.
+import math { pi, tau }
+import vectors { Vec2 }
+
+pub type Vector = Vec2<F64>
+
+pub fn xy(x: F64, y: F64) -> Vector { Vec2 { x, y } }
+
+pub fn from_angle(angle: F64) -> Vector { xy(angle.cos(), angle.sin()) }
+
+pub fn angle_of(vector: Vector) -> F64 { vector.y.atan2(vector.x) }
+
+pub fn mix(from: F64, to: F64, share: F64) -> F64 { from + (to - from) * share }
+
+// Turns one angle part of the way to another, by the shorter way round.
+pub fn mix_angles(from: F64, to: F64, share: F64) -> F64 {
+  from + ((to - from + pi).floor_mod(tau) - pi) * share
+}
+
+pub fn distance_to_segment(point: Vector, from: Vector, to: Vector) -> F64 {
+  along = to - from
+  if along.length_squared() == 0.0 { return (point - from).length() }
+  share = ((point - from).dot(along) / along.length_squared()).clamp(0.0, 1.0)
+  (point - from - along * share).length()
+}
+
+// A vector whose length is 1, apart from rounding.
+pub type Direction { pub readonly x: F64, pub readonly y: F64 }
+  claim (@x * @x + @y * @y - 1.0).abs() <= 1e-12
+
+pub fn Direction.down() -> Direction { Direction { x: 0.0, y: 1.0 } }
+
+// Returns none for a vector that's too short or too long to measure well, or isn't a number.
+pub fn Direction.along(vector: Vector) -> Direction? {
+  (x, y) = (vector.x, vector.y)
+  if not (x.abs() <= 1e6 and y.abs() <= 1e6) { return none }
+  length = (x * x + y * y).sqrt()
+  if length < 1e-6 { return none }
+  Direction { x: x / length, y: y / length }
+}
+
+pub fn Direction.scaled(self, length: F64) -> Vector { xy(@x * length, @y * length) }
+
+// Carries points from where they are when the monster stands still to where they are now.
+pub data Frame {
+  across: Vector = xy(1.0, 0.0),
+  down: Vector = xy(0.0, 1.0),
+  origin: Vector = xy(0.0, 0.0),
+}
+
+pub fn Frame.turning_about(pivot: Vector, angle: F64) -> Frame {
+  across = from_angle(angle)
+  Frame { across, down: across.perpendicular(), origin: pivot - pivot.rotate(across) }
+}
+
+pub fn Frame.turn(self, vector: Vector) -> Vector {
+  xy(@across.x * vector.x + @down.x * vector.y, @across.y * vector.x + @down.y * vector.y)
+}
+
+pub fn Frame.place(self, point: Vector) -> Vector { @origin + @turn(point) }
+
+// The frame that applies this one and then `outer`.
+pub fn Frame.then(self, outer: Frame) -> Frame {
+  Frame { across: outer.turn(@across), down: outer.turn(@down), origin: outer.place(@origin) }
+}
