@@ -28,6 +28,7 @@ pub fn distance_to_segment(point: Vector, from: Vector, to: Vector) -> F64 {
 // A vector whose length is 1, apart from rounding.
 pub type Direction { pub readonly x: F64, pub readonly y: F64 }
   claim (@x * @x + @y * @y - 1.0).abs() <= 1e-12
+  claim @x.abs() <= 1.001 and @y.abs() <= 1.001
 
 pub fn Direction.down() -> Direction { Direction { x: 0.0, y: 1.0 } }
 
@@ -40,7 +41,39 @@ pub fn Direction.along(vector: Vector) -> Direction? {
   Direction { x: x / length, y: y / length }
 }
 
-pub fn Direction.scaled(self, length: F64) -> Vector { xy(@x * length, @y * length) }
+// Whether two points are this far apart, give or take rounding.
+pub spec fn are_apart(a: Vector, b: Vector, distance: F64) -> Bool {
+  ((b.x - a.x) * (b.x - a.x) + (b.y - a.y) * (b.y - a.y) - distance * distance).abs() <= 1e-6
+}
+
+pub spec fn is_within(point: Vector, limit: F64) -> Bool {
+  point.x.abs() <= limit and point.y.abs() <= limit
+}
+
+pub fn Direction.step_from(self, start: Vector, distance: F64) -> Vector {
+  claim if is_within(start, 1e5) and 0.0 <= distance <= 100.0 { are_apart(start, result, distance) }
+
+  (across, down) = (@x * distance, @y * distance)
+  end = xy(start.x + across, start.y + down)
+  prove if is_within(start, 1e5) and 0.0 <= distance <= 100.0 {
+    are_apart(start, end, distance)
+  } by {
+    rounding_keeps_length(across, down, end.x - start.x, end.y - start.y, distance)
+  }
+
+  end
+}
+
+proof fn rounding_keeps_length(x: F64, y: F64, rounded_x: F64, rounded_y: F64, length: F64) {
+  require x.abs() <= 101.0, y.abs() <= 101.0, 0.0 <= length <= 100.0
+  require (x * x + y * y - length * length).abs() <= 1e-7
+  require (rounded_x - x).abs() <= 1e-10, (rounded_y - y).abs() <= 1e-10
+  claim (rounded_x * rounded_x + rounded_y * rounded_y - length * length).abs() <= 1e-6
+
+  prove rounded_x.abs() <= 102.0 and rounded_y.abs() <= 102.0
+  prove (rounded_x * rounded_x - x * x).abs() <= 1e-7
+  prove (rounded_y * rounded_y - y * y).abs() <= 1e-7
+}
 
 // Carries points from where they are when the monster stands still to where they are now.
 pub data Frame {

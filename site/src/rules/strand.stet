@@ -1,0 +1,109 @@
+// One simulated strand: a chain of three stiff links that hangs from a root in the skin.
+//
+// A strand doesn't store where its joints are. It stores which way each link points, and the joints
+// are worked out from the root and the length. So no force can stretch it or pull it out.
+import ./body { Part }
+import ./geometry {
+  Direction, Frame, Vector, are_apart, from_angle, is_within, mix, mix_angles, xy,
+}
+
+// How strongly each link springs back to the way that it lies, from the root to the tip.
+const stiffness = [0.16, 0.075, 0.045]
+
+// These are for one tick.
+const gravity = 0.16
+const damping = 0.84
+
+// `at` is a point on the monster as he stands still.
+pub data Root { part: Part, at: Vector }
+
+// The way that a strand lies when it's left alone: the angle at its root, and the bend at each
+// joint.
+pub data Lie { angle: F64, curl: F64 = 0.0 }
+
+// A strand's joints on the stage.
+pub data Curve { root: Vector, inner: Vector, outer: Vector, tip: Vector }
+
+pub data Forces {
+  wind: Vector = xy(0.0, 0.0),
+  // This is 1 for dry fur, and more under snow, water or ice.
+  weight: F64 = 1.0,
+  // The tip moves `cling` of the way to `lock_tip` in a tick.
+  lock_tip: Vector = xy(0.0, 0.0),
+  cling: F64 = 0.0,
+}
+
+pub type Strand {
+  pub readonly root: Root,
+  pub readonly length: F64,
+  pub readonly lie: Lie,
+  skin: Frame = Frame {},
+  links: [Direction; 3],
+  velocities: [Vector; 3] = [xy(0.0, 0.0); 3],
+}
+  claim every method {
+    identical(@root, old @root) and identical(@length, old @length)
+  }
+
+pub fn Strand.new(root: Root, length: F64, lie: Lie) -> Strand {
+  direction = Direction.along(from_angle(lie.angle)) else Direction.down()
+  Strand { root, length, lie, links: [direction; 3] }
+}
+
+pub fn Strand.curve(self) -> Curve {
+  claim identical(result.root, @skin.place(@root.at))
+
+  // The limits are only there to bound the rounding. The monster is about 800 tall.
+  claim if is_within(result.root, 1e4) and 0.0 <= @length <= 200.0 {
+    are_apart(result.root, result.inner, @length / 3.0)
+      and are_apart(result.inner, result.outer, @length / 3.0)
+      and are_apart(result.outer, result.tip, @length / 3.0)
+  }
+
+  link_length = @length / 3.0
+  root = @skin.place(@root.at)
+  inner = @links[0].step_from(root, link_length)
+  outer = @links[1].step_from(inner, link_length)
+  Curve { root, inner, outer, tip: @links[2].step_from(outer, link_length) }
+}
+
+// How far the tip moved in the last tick.
+pub fn Strand.tip_velocity(self) -> Vector { @velocities[2] }
+
+// Changes how the strand lies, by `share` of the way to `lie`. Nothing else changes that, so the
+// strand remembers the stroke.
+pub fn Strand.stroke(edit self, lie: Lie, share: F64) {
+  @lie = Lie {
+    angle: mix_angles(@lie.angle, lie.angle, share),
+    curl: mix(@lie.curl, lie.curl, share),
+  }
+}
+
+pub fn Strand.flick(edit self, velocity: Vector) {
+  for edit joint_velocity in @velocities { joint_velocity = joint_velocity.mix(velocity, 0.5) }
+}
+
+// Moves the strand on by one tick, in which its part of the body has moved to `skin`. Each joint
+// goes where its forces would take it, and its link then points at that place.
+pub fn Strand.sway(edit self, skin: Frame, forces: Forces) {
+  claim identical(@skin, skin) and identical(@lie, old @lie)
+
+  link_length = @length / 3.0
+  push = forces.wind + xy(0.0, gravity * forces.weight)
+  bend = from_angle(@lie.curl)
+  var resting = from_angle(@lie.angle) * link_length
+  var was = @skin.place(@root.at)
+  var parent = skin.place(@root.at)
+  for link in 0..3 {
+    was = @links[link].step_from(was, link_length)
+    spring = (parent + skin.turn(resting) - was) * stiffness[link]
+    free = was + @velocities[link] * damping + push + spring
+    wanted = free.mix(forces.lock_tip, forces.cling / F64(3 - link))
+    if Direction.along(wanted - parent) is some(direction) { @links[link] = direction }
+    parent = @links[link].step_from(parent, link_length)
+    @velocities[link] = parent - was
+    resting = resting.rotate(bend)
+  }
+
+  @skin = skin
+}
