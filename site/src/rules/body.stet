@@ -1,5 +1,5 @@
 // The monster's shape as he stands still. Each part is a tilted oval that swings about a pivot.
-import ./geometry { Vector, from_angle, xy }
+import ./geometry { Frame, Vector, from_angle, xy }
 
 // The parts are listed from back to front. Left and right are as the child sees them.
 pub table Part | label: Str  | center: Vector     | radii: Vector    | tilt: F64 | pivot: Vector {
@@ -27,6 +27,15 @@ pub fn Part.slope(self, point: Vector) -> Vector {
   relative = @relative(point)
   (relative / @radii).normalize_or_zero().rotate(from_angle(@tilt)) * relative.length()
 }
+
+// Where each part is on the stage.
+pub type Pose { frames: List<Frame> }
+
+pub fn Pose.new(frame_of: fn(Part) -> Frame) -> Pose { Pose { frames: Part.all.map(frame_of) } }
+
+pub fn Pose.still() -> Pose { Pose(_ => Frame {}) }
+
+pub fn Pose.frame(self, part: Part) -> Frame { @frames[Int(part)] }
 
 expect Part.head.covers(face_center) and not Part.tummy.covers(face_center)
 expect Part.left_arm.covers(xy(-330.0, -270.0)) and not Part.left_arm.covers(xy(-206.0, -270.0))

@@ -1,0 +1,147 @@
+// All of the monster's strands, and their locks. The weather, the comb and the shake can only
+// change those through the methods here, so the rules that these keep hold for all of them.
+import ./body { Part, Pose }
+import ./geometry { Vector, xy }
+import ./locks { Locks }
+import ./moisture { Moisture }
+import ./strand { Curve, Forces, Lie, Root, Strand }
+
+// A strand stands for a tuft of hairs that's this wide.
+pub const tuft_width = 26.0
+
+// The roots of a lock are at most this far apart, so that its tips can meet.
+pub const widest_lock = 62.0
+
+pub type Coat {
+  pub readonly strands: List<Strand>,
+  pub readonly locks: Locks,
+  pub moisture: List<Moisture>,
+}
+  claim @locks.strand_count() == @strands.size
+  // No strand is ever added, lost, moved or resized.
+  claim every method { are_same_strands(old @strands, @strands) }
+  // `join` is the only way for two strands to come together.
+  claim every method except [join] { nothing_joined(old @locks, @locks) }
+
+pub spec fn are_same_strands(before: [Strand], after: [Strand]) -> Bool {
+  after.size == before.size and every i in 0..after.size {
+    identical(after[i].root, before[i].root) and identical(after[i].length, before[i].length)
+  }
+}
+
+spec fn nothing_joined(before: Locks, after: Locks) -> Bool {
+  after.strand_count() == before.strand_count() and every a in 0..after.strand_count() {
+    every b in 0..after.strand_count() {
+      if after.are_together(a, b) { before.are_together(a, b) }
+    }
+  }
+}
+
+pub fn Coat.new(take strands: List<Strand>) -> Coat {
+  count = strands.size
+  Coat { strands, locks: Locks(count), moisture: List.filled(count, Moisture {}) }
+}
+
+// Joins two strands, and so their locks, if they can be joined.
+pub fn Coat.join(edit self, first: Int, second: Int) {
+  require 0 <= first < @strands.size, 0 <= second < @strands.size
+
+  // Strands join only when they're touching and both wet.
+  claim nothing_joined(old @locks, @locks)
+    or (are_touching(@strands[first].curve(), @strands[second].curve())
+      and @moisture[first].is_wet()
+      and @moisture[second].is_wet())
+
+  // Nor does a strand that isn't wet get a new lock-mate by way of the others in its lock.
+  claim every a in 0..@strands.size {
+    every b in 0..@strands.size {
+      if @locks.are_together(a, b) and not (old @locks).are_together(a, b) { @moisture[a].is_wet() }
+    }
+  }
+
+  if @locks.are_together(first, second) { return }
+  if not (@moisture[first].is_wet() and @moisture[second].is_wet()) { return }
+  if not are_touching(@strands[first].curve(), @strands[second].curve()) { return }
+  members = @locks.mates_of(first) + @locks.mates_of(second)
+  if members.all(member => @moisture[member].is_wet()) and @can_tips_meet(members) {
+    @locks.merge(first, second)
+  }
+}
+
+// Two tufts touch if their outer joints or their tips overlap.
+fn are_touching(a: Curve, b: Curve) -> Bool {
+  overlap(a.tip, b.tip)
+    or overlap(a.tip, b.outer)
+    or overlap(a.outer, b.tip)
+    or overlap(a.outer, b.outer)
+}
+
+fn overlap(a: Vector, b: Vector) -> Bool { (a - b).length() <= tuft_width }
+
+fn Coat.can_tips_meet(self, members: [Size]) -> Bool {
+  members.all(a => members.all(b => are_neighbors(@strands[a].root, @strands[b].root)))
+}
+
+pub fn are_neighbors(a: Root, b: Root) -> Bool {
+  a.part == b.part and (a.at - b.at).length() <= widest_lock
+}
+
+// Sets every strand of this one's lock loose.
+pub fn Coat.split(edit self, strand: Int) {
+  require 0 <= strand < @strands.size
+  claim every other in 0..@strands.size { @locks.are_together(strand, other) == (other == strand) }
+
+  @locks.split(strand)
+}
+
+pub fn Coat.stroke(edit self, strand: Int, lie: Lie, share: F64, velocity: Vector) {
+  @strands[strand].stroke(lie, share)
+  @strands[strand].flick(velocity)
+}
+
+// Moves every strand on by one tick. The strands of a lock are drawn to a common tip.
+pub fn Coat.sway(edit self, pose: Pose, wind_at: fn(Vector) -> Vector) {
+  for lock in @locks.by_leader() {
+    if lock.is_empty() { continue }
+    lock_tip = @tip_of(lock, ticks_ahead: 1.0)
+    cling = if lock.size > 1 { 0.3 } else { 0.0 }
+    for member in lock {
+      root = @strands[member].root
+      forces = Forces {
+        wind: wind_at(root.at),
+        weight: @moisture[member].weight(),
+        lock_tip,
+        cling,
+      }
+
+      @strands[member].sway(pose.frame(root.part), forces)
+    }
+  }
+}
+
+// The middle of a lock's tips.
+pub fn Coat.tip_of(self, lock: [Size], ticks_ahead: F64 = 0.0) -> Vector {
+  var sum = xy(0.0, 0.0)
+  for member in lock {
+    sum += @strands[member].curve().tip + @strands[member].tip_velocity() * ticks_ahead
+  }
+
+  sum / F64(lock.size)
+}
+
+// The locks that have more than one strand.
+pub fn Coat.clumps(self) -> List<List<Size>> { @locks.by_leader().filter(lock => lock.size > 1) }
+
+pub fn Coat.snow_on(self, part: Part) -> Int {
+  claim result == range_list(0, @strands.size)
+    .sum(i => if @strands[i].root.part == part { @moisture[i].snow } else { 0 })
+
+  var snow = 0
+  for i in 0..@strands.size {
+    if @strands[i].root.part == part { snow += @moisture[i].snow }
+  }
+
+  snow
+}
+
+pub fn Coat.snow(self) -> Int { @moisture.sum(moisture => Int(moisture.snow)) }

@@ -1,0 +1,49 @@
+import math { pi }
+import ./samples { hanging_at, row }
+
+fn settle(edit coat: Coat) {
+  for _ in 0..200 { coat.sway(Pose.still(), _ => xy(0.0, 0.0)) }
+}
+
+test "two strands join just when they're touching and both wet" {
+  (gap, first_water, second_water) = (each(25.0, 27.0), each(29, 30), each(29, 30))
+  var coat = row([0.0, gap])
+  coat.moisture[0].water = first_water
+  coat.moisture[1].water = second_water
+  coat.join(0, 1)
+  expect coat.locks.are_together(0, 1) == (gap == 25.0 and first_water == 30 and second_water == 30)
+}
+
+test "wet neighbors that have been parted don't join" {
+  var coat = row([0.0, 20.0], water: 50)
+  coat.stroke(0, Lie { angle: pi }, 1.0, xy(0.0, 0.0))
+  coat.stroke(1, Lie { angle: 0.0 }, 1.0, xy(0.0, 0.0))
+  settle(edit coat)
+  coat.join(0, 1)
+  expect coat.clumps().is_empty()
+}
+
+test "a lock with a dry strand in it takes in no more" {
+  var coat = row([0.0, 20.0, 40.0], water: 50)
+  coat.join(0, 1)
+  coat.moisture[0].water = 0
+  coat.join(1, 2)
+  expect coat.clumps() == [[0, 1]]
+}
+
+test "a lock stops growing before its tips can't meet" {
+  var coat = row([0.0, 25.0, 50.0, 75.0], water: 50)
+  for strand in 0..3 { coat.join(strand, strand + 1) }
+  expect coat.clumps() == [[0, 1, 2]]
+  settle(edit coat)
+  tips = coat.strands.map(strand => strand.curve().tip.x)
+  expect tips[2] - tips[0] < 12.0 and tips[3].is_near(75.0, 0.01)
+}
+
+test "an arm's fur doesn't stick to his tummy's" {
+  var coat = Coat([hanging_at(0.0), hanging_at(5.0, part: :left_arm)])
+  coat.moisture = [Moisture { water: 50, snow: 7 }, Moisture { water: 50, snow: 20 }]
+  coat.join(0, 1)
+  expect coat.clumps().is_empty()
+  expect Part.all.map(part => coat.snow_on(part)) == [0, 0, 7, 20, 0, 0] and coat.snow() == 27
+}
