@@ -6,7 +6,6 @@ pub const most_ice = 120
 
 // A strand that holds more water than this drips.
 const soaked_from = 90
-const drop_size = 35
 
 pub type Form = snow | water | ice
 
@@ -15,6 +14,8 @@ pub data Moisture { snow: Size = 0, water: Size = 0, ice: Size = 0 }
 pub spec fn total(moisture: Moisture) -> Int { moisture.snow + moisture.water + moisture.ice }
 
 pub fn Moisture.is_wet(self) -> Bool { @water >= wet_from }
+
+pub fn Moisture.is_soaked(self) -> Bool { @water > soaked_from }
 
 pub fn Moisture.is_frozen(self) -> Bool { @ice >= frozen_from }
 
@@ -50,11 +51,6 @@ pub fn Moisture.thaw(edit self, warmth: Size) {
   thawed = min(@ice, warmth)
   @ice -= thawed
   @water += thawed
-}
-
-// Returns the water that fell, which is none unless the strand is soaked.
-pub fn Moisture.drip(edit self) -> Size {
-  if @water > soaked_from { @remove(:water, drop_size) } else { 0 }
 }
 
 // Takes off as much of `wanted` as there is, and returns how much that was.

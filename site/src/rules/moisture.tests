@@ -18,10 +18,3 @@ test "freezing leaves a strand wet, and an icicle stops growing" {
   expect damp == Moisture { water: 30, ice: 25 } and damp.is_frozen()
   expect soaked == Moisture { water: 380, ice: 120 }
 }
-
-test "only a soaked strand drips" {
-  var moisture = Moisture { water: 100 }
-  expect moisture.drip() == 35
-  expect moisture.drip() == 0
-  expect moisture.water == 65
-}

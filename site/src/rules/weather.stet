@@ -1,0 +1,74 @@
+// What the weather does to his coat. Snow melts, the water seeps and binds strands into locks, and
+// the locks drip and freeze.
+import random { Rng }
+import ./coat { Coat, are_neighbors }
+import ./shedding { Shed, shed }
+
+// The warmth is how many specks melt on a strand in a round.
+pub table Season | warmth: Size {
+  winter         | 1
+  spring         | 6
+}
+
+// The weather makes a round of the coat once in this many ticks.
+pub const ticks_per_round = 6
+
+// Only some neighbors meet in a round, so that locks gather gradually.
+const meetings_per_round = 160
+const drop_size = 35
+
+pub type Weather { neighbors: List<(Int, Int)> }
+
+pub fn Weather.new(coat: Coat) -> Weather {
+  var neighbors = List<(Int, Int)>()
+  for second, strand in coat.strands {
+    for first in 0..second {
+      if are_neighbors(coat.strands[first].root, strand.root) { neighbors.push((first, second)) }
+    }
+  }
+
+  Weather { neighbors }
+}
+
+// Makes one round of the coat, and returns the drops that fell.
+pub fn Weather.work_on(self, edit coat: Coat, season: Season, edit rng: Rng) -> List<Shed> {
+  for _ in 0..min(meetings_per_round, @neighbors.size) {
+    (first, second) = @neighbors[rng.below(@neighbors.size)]
+    seep(edit coat, first, second)
+    coat.join(first, second)
+  }
+
+  var drops = List<Shed>()
+  for lock in coat.locks.by_leader() {
+    for strand in lock {
+      expose(edit coat, strand, season, is_loose: lock.size == 1)
+      if coat.moisture[strand].is_soaked()
+          and shed(edit coat, strand, :water, drop_size) is some(drop) {
+        drops.push(drop)
+      }
+    }
+
+    if lock.size > 1 and lock.all(strand => coat.moisture[strand].is_dry()) { coat.split(lock[0]) }
+  }
+
+  drops
+}
+
+// Water spreads along the skin from the wetter strand to the drier.
+fn seep(edit coat: Coat, first: Int, second: Int) {
+  flow = (Int(coat.moisture[first].water) - coat.moisture[second].water) / 40
+  coat.moisture[first].water -= flow
+  coat.moisture[second].water += flow
+}
+
+// In winter a loose strand dries once its snow has gone, but a lock holds its water and freezes.
+fn expose(edit coat: Coat, strand: Int, season: Season, is_loose: Bool) {
+  edit moisture = coat.moisture[strand]
+  moisture.melt(season.warmth)
+  if season == :spring { moisture.thaw(season.warmth) }
+  if season == :winter and not is_loose {
+    moisture.freeze()
+  } else if moisture.snow == 0 {
+    _ = moisture.remove(:water, 1)
+  }
+}

@@ -1,0 +1,51 @@
+import random
+import ./moisture { Moisture }
+import ./samples { row }
+
+// Returns how much water dripped.
+fn leave_out(edit coat: Coat, season: Season, rounds: Int) -> Int {
+  weather = Weather(coat)
+  var rng = random.new(1), dripped = 0
+  for _ in 0..rounds {
+    dripped += weather.work_on(edit coat, season, edit rng).sum(drop => Int(drop.amount))
+  }
+
+  dripped
+}
+
+test "snow melts and binds neighbors into a lock, which freezes and then drips" {
+  var coat = row([0.0, 20.0])
+  coat.moisture.fill(Moisture { snow: 500 })
+  expect leave_out(edit coat, :winter, 29) == 0
+  expect coat.clumps().is_empty()
+
+  expect leave_out(edit coat, :winter, 2) == 0
+  expect coat.clumps() == [[0, 1]] and not coat.moisture[0].is_frozen()
+
+  expect leave_out(edit coat, :winter, 19) == 0
+  expect coat.moisture[0] == Moisture { snow: 450, water: 30, ice: 20 }
+
+  expect leave_out(edit coat, :winter, 161) == 70
+  expect coat.moisture[1] == Moisture { snow: 289, water: 56, ice: 120 }
+}
+
+test "a strand with no neighbor dries and never freezes" {
+  var coat = row([0.0, 200.0], water: 60)
+  expect leave_out(edit coat, :winter, 60) == 0
+  expect coat.moisture == [Moisture {}, Moisture {}] and coat.clumps().is_empty()
+}
+
+test "water seeps from a snowy strand to its neighbor" {
+  var coat = row([0.0, 50.0])
+  coat.moisture[0] = Moisture { snow: 10, water: 85 }
+  expect leave_out(edit coat, :winter, 1) == 0
+  expect coat.moisture.map(moisture => Int(moisture.water)) == [84, 1]
+}
+
+test "a frozen lock lasts all winter, and thaws and falls apart in spring" {
+  var coat = row([0.0, 20.0], water: 80)
+  _ = leave_out(edit coat, :winter, 1000)
+  expect coat.clumps() == [[0, 1]] and coat.moisture[0].is_frozen()
+  _ = leave_out(edit coat, :spring, 100)
+  expect coat.clumps().is_empty() and coat.moisture == [Moisture {}, Moisture {}]
+}
