@@ -15,3 +15,10 @@ pub fn row(xs: [F64], water: Size = 0) -> Coat {
   for edit moisture in coat.moisture { moisture.water = water }
   coat
 }
+
+// A coat with one strand on each part, under the snow that's given for it.
+pub fn loaded(loads: [(Part, Size)]) -> Coat {
+  var coat = Coat(Part.all.map(part => hanging_at(0.0, part: part)))
+  for (part, snow) in loads { coat.moisture[Int(part)].snow = snow }
+  coat
+}
