@@ -6,14 +6,14 @@ pub table Part | label: Str  | center: Vector     | radii: Vector    | tilt: F64
   left_leg     | "Left leg"  | xy(-112.0, -105.0) | xy(76.0, 62.0)   | 0.0       | xy(-90.0, -210.0)
   right_leg    | "Right leg" | xy(112.0, -105.0)  | xy(76.0, 62.0)   | 0.0       | xy(90.0, -210.0)
   tummy        | "Tummy"     | xy(0.0, -335.0)    | xy(222.0, 200.0) | 0.0       | xy(0.0, -470.0)
-  left_arm     | "Left arm"  | xy(-268.0, -372.0) | xy(58.0, 140.0)  | 0.56      | xy(-205.0, -465.0)
-  right_arm    | "Right arm" | xy(268.0, -372.0)  | xy(58.0, 140.0)  | -0.56     | xy(205.0, -465.0)
-  head         | "Head"      | xy(0.0, -585.0)    | xy(178.0, 140.0) | 0.0       | xy(0.0, -500.0)
+  left_arm     | "Left arm"  | xy(-280.0, -375.0) | xy(52.0, 148.0)  | 0.56      | xy(-205.0, -465.0)
+  right_arm    | "Right arm" | xy(280.0, -375.0)  | xy(52.0, 148.0)  | -0.56     | xy(205.0, -465.0)
+  head         | "Head"      | xy(0.0, -598.0)    | xy(184.0, 152.0) | 0.0       | xy(0.0, -500.0)
 }
 
 // No fur grows on his face.
-pub const face_center = xy(0.0, -575.0)
-pub const face_radii = xy(132.0, 92.0)
+pub const face_center = xy(0.0, -578.0)
+pub const face_radii = xy(140.0, 100.0)
 
 // Where a point is on the part, scaled so that the part's outline is a circle of radius 1.
 pub fn Part.relative(self, point: Vector) -> Vector {
@@ -39,4 +39,4 @@ pub fn Pose.frame(self, part: Part) -> Frame { @frames[Int(part)] }
 
 expect Part.head.covers(face_center) and not Part.tummy.covers(face_center)
 expect Part.left_arm.covers(xy(-330.0, -270.0)) and not Part.left_arm.covers(xy(-206.0, -270.0))
-expect (Part.head.slope(xy(0.0, -655.0)) - xy(0.0, -0.5)).length() < 1e-9
+expect (Part.head.slope(xy(0.0, -674.0)) - xy(0.0, -0.5)).length() < 1e-9

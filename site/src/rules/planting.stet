@@ -5,8 +5,6 @@ import ./chance { between, scatter }
 import ./geometry { Vector, angle_of, xy }
 import ./strand { Lie, Root, Strand }
 
-const spacing = 27.0
-
 // The strands come in the order that they're drawn, so that they overlap as tiles do on a roof.
 pub fn plant_strands(edit rng: Rng) -> List<Strand> {
   var strands = List<Strand>()
@@ -21,6 +19,8 @@ pub fn plant_strands(edit rng: Rng) -> List<Strand> {
 
 // Covers a part with roots, in a rough honeycomb.
 fn cover(edit rng: Rng, part: Part) -> List<Root> {
+  // His mane fans out, so it needs more strands to look as thick.
+  spacing = if part == :head { 22.0 } else { 27.0 }
   var roots = List<Root>()
   for row in -10..=10 {
     for column in -10..=10 {
@@ -49,7 +49,7 @@ fn whorl(part: Part) -> Vector {
 
 fn grow(edit rng: Rng, root: Root) -> Strand {
   away = (root.at - whorl(root.part)).normalize_or_zero()
-  grain = away + root.part.slope(root.at) * 0.55 + xy(0.0, 0.6)
+  grain = away + root.part.slope(root.at) * 0.55 + xy(0.0, 0.4)
   angle = angle_of(grain) + between(edit rng, -0.2, 0.2)
 
   // Fur that sticks out sideways curls toward the ground.

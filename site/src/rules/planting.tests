@@ -3,7 +3,7 @@ import random
 test "every part has fur on it, and his face has none" (seed: u8) {
   var rng = random.new(seed)
   strands = plant_strands(edit rng)
-  expect 350 < strands.size < 420
+  expect 385 < strands.size < 455
   expect Part.all.all(part => strands.count(strand => strand.root.part == part) >= 15)
   for strand in strands {
     expect strand.root.part.covers(strand.root.at) and 30.0 < strand.length < 110.0

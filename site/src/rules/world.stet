@@ -1,0 +1,53 @@
+// Everything that's simulated, moved on in fixed ticks.
+import random { Rng }
+import ./coat { Coat, are_same_strands }
+import ./geometry { Vector, xy }
+import ./monster { Monster }
+import ./planting { plant_strands }
+import ./weather { Weather, ticks_per_round }
+
+pub const ticks_per_second = 60.0
+
+pub type World {
+  rng: Rng,
+  weather: Weather,
+  pub readonly ticks: Int = 0,
+  pub readonly monster: Monster,
+}
+  claim every method {
+    are_same_strands(old @monster.coat.strands, @monster.coat.strands)
+  }
+
+// He has been standing in the snow for a while before the child comes.
+pub fn World.new(seed: Int) -> World {
+  var rng = random.new(seed)
+  var monster = Monster(Coat(plant_strands(edit rng)))
+  weather = Weather(monster.coat)
+  for i in 0..monster.coat.strands.size {
+    root = monster.coat.strands[i].root
+    if root.part.slope(root.at).y < -0.55 and rng.chance(0.7) {
+      monster.coat.moisture[i].snow = rng.between(90, 480)
+    }
+  }
+
+  for _ in 0..120 {
+    _ = monster.advance(_ => xy(0.0, 0.0))
+    _ = weather.work_on(edit monster.coat, :winter, edit rng)
+  }
+
+  World { rng, weather, monster }
+}
+
+pub fn World.seconds(self) -> F64 { F64(@ticks) / ticks_per_second }
+
+pub fn World.advance(edit self) {
+  @ticks += 1
+  seconds = @seconds()
+  _ = @monster.advance(at => breeze(at, seconds))
+  if @ticks % ticks_per_round == 0 { _ = @weather.work_on(edit @monster.coat, :winter, edit @rng) }
+}
+
+// Gusts ripple across the stage from the left.
+fn breeze(at: Vector, seconds: F64) -> Vector {
+  xy(0.05 + 0.17 * (seconds * 1.9 - at.x * 0.009 + at.y * 0.004).sin_full_range(), 0.0)
+}

@@ -1,0 +1,34 @@
+// The canvas, and the loop that keeps it painted.
+import browser
+import ./picture/camera { Camera }
+import ./picture/fur { grow_tufts }
+import ./picture/scene { draw_scene }
+import ./play
+
+pub view Stage() {
+  <canvas role="img" aria-label="A huge, shaggy monster" on.mount={await animate(element)}></canvas>
+}
+
+fn animate(canvas: HTMLCanvasElement) {
+  pen = canvas.get_context("2d") else return
+  tufts = grow_tufts(play.world.monster.coat.strands)
+  var last_frame = await Window.next_frame()
+  loop {
+    now = await Window.next_frame()
+    play.pass_time((now - last_frame) / 1000.0)
+    last_frame = now
+
+    camera = Camera(F64(canvas.client_width), F64(canvas.client_height))
+    sharpness = min(window.device_pixel_ratio, 2.0)
+    resize(canvas, camera, sharpness)
+    draw_scene(pen, camera, play.world, tufts, sharpness)
+  }
+}
+
+// Setting a canvas's size is slow, even if that hasn't changed.
+fn resize(canvas: HTMLCanvasElement, camera: Camera, sharpness: F64) {
+  width = (camera.size.x * sharpness).to_int_clamped(low: 1)
+  height = (camera.size.y * sharpness).to_int_clamped(low: 1)
+  if canvas.width != width { canvas.width = width }
+  if canvas.height != height { canvas.height = height }
+}
