@@ -1,7 +1,7 @@
 // Shorthand for the canvas's own drawing calls.
 import browser
 import math { tau }
-import ../rules/geometry { Frame, Vector }
+import ../rules/geometry { Frame, Vector, xy }
 
 pub type Pen = CanvasRenderingContext2D
 
@@ -29,6 +29,11 @@ pub fn within(pen: Pen, frame: Frame, draw: fn()) {
   pen.transform(across.x, across.y, down.x, down.y, origin.x, origin.y)
   draw()
   pen.restore()
+}
+
+// Draws something on the right, and its reflection on the left.
+pub fn mirrored(pen: Pen, draw: fn()) {
+  for side in [-1.0, 1.0] { within(pen, Frame { across: xy(side, 0.0) }, draw) }
 }
 
 // Adds a circle to the current path.

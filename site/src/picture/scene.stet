@@ -11,5 +11,5 @@ pub fn draw_scene(pen: Pen, camera: Camera, world: World, tufts: [Tuft], sharpne
   set_frame(pen, view)
   pen.fill_style = "#3d4f8f"
   pen.fill_rect(-3000, -3000, 6000, 6000)
-  draw_monster(pen, world.monster, tufts, 0.99 / view.across.x)
+  draw_monster(pen, world, tufts, 0.99 / view.across.x)
 }

@@ -3,11 +3,11 @@ import ./geometry { Frame, Vector, from_angle, xy }
 
 // The parts are listed from back to front. Left and right are as the child sees them.
 pub table Part | label: Str  | center: Vector     | radii: Vector    | tilt: F64 | pivot: Vector {
-  left_leg     | "Left leg"  | xy(-112.0, -105.0) | xy(76.0, 62.0)   | 0.0       | xy(-90.0, -210.0)
-  right_leg    | "Right leg" | xy(112.0, -105.0)  | xy(76.0, 62.0)   | 0.0       | xy(90.0, -210.0)
+  left_leg     | "Left leg"  | xy(-112.0, -122.0) | xy(76.0, 62.0)   | 0.0       | xy(-90.0, -210.0)
+  right_leg    | "Right leg" | xy(112.0, -122.0)  | xy(76.0, 62.0)   | 0.0       | xy(90.0, -210.0)
   tummy        | "Tummy"     | xy(0.0, -335.0)    | xy(222.0, 200.0) | 0.0       | xy(0.0, -470.0)
-  left_arm     | "Left arm"  | xy(-280.0, -375.0) | xy(52.0, 148.0)  | 0.56      | xy(-205.0, -465.0)
-  right_arm    | "Right arm" | xy(280.0, -375.0)  | xy(52.0, 148.0)  | -0.56     | xy(205.0, -465.0)
+  left_arm     | "Left arm"  | xy(-268.0, -372.0) | xy(52.0, 142.0)  | 0.46      | xy(-205.0, -465.0)
+  right_arm    | "Right arm" | xy(268.0, -372.0)  | xy(52.0, 142.0)  | -0.46     | xy(205.0, -465.0)
   head         | "Head"      | xy(0.0, -598.0)    | xy(184.0, 152.0) | 0.0       | xy(0.0, -500.0)
 }
 

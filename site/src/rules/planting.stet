@@ -37,7 +37,7 @@ fn is_in_view(root: Root) -> Bool {
   match root.part {
     :head => ((root.at - face_center) / face_radii).length() > 1.0
     :tummy => not Part.head.covers(root.at)
-    :left_leg | :right_leg => not Part.tummy.covers(root.at)
+    :left_leg | :right_leg => Part.tummy.relative(root.at).length() > 0.95
     :left_arm | :right_arm => true
   }
 }

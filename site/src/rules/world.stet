@@ -1,9 +1,11 @@
 // Everything that's simulated, moved on in fixed ticks.
 import random { Rng }
 import ./coat { Coat, are_same_strands }
+import ./expression { Expression, Mood }
 import ./geometry { Vector, xy }
 import ./monster { Monster }
 import ./planting { plant_strands }
+import ./shake { too_heavy }
 import ./weather { Weather, ticks_per_round }
 
 pub const ticks_per_second = 60.0
@@ -13,6 +15,7 @@ pub type World {
   weather: Weather,
   pub readonly ticks: Int = 0,
   pub readonly monster: Monster,
+  pub readonly expression: Expression = Expression(),
 }
   claim every method {
     are_same_strands(old @monster.coat.strands, @monster.coat.strands)
@@ -45,6 +48,14 @@ pub fn World.advance(edit self) {
   seconds = @seconds()
   _ = @monster.advance(at => breeze(at, seconds))
   if @ticks % ticks_per_round == 0 { _ = @weather.work_on(edit @monster.coat, :winter, edit @rng) }
+  @expression.advance(@mood(), none)
+}
+
+pub fn World.mood(self) -> Mood {
+  if @monster.shake.stage is :winding_up(_) { return :straining }
+  if @monster.shake.stage is :shaking(_, _) { return :tickled }
+  if @monster.bounce.is_moving() { return :excited }
+  if @monster.coat.snow() > too_heavy * 4 / 5 { :burdened } else { :patient }
 }
 
 // Gusts ripple across the stage from the left.
