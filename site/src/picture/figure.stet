@@ -1,19 +1,18 @@
 // Draws the monster, a part at a time from back to front.
 import browser
 import ../rules/body { Part, face_center }
+import ../rules/coat { Coat }
 import ../rules/world { World }
 import ./face { draw_face }
+import ./frost { draw_drifts, draw_tip }
 import ./fur { Tuft }
 import ./pen { Pen, within }
 import ./skin { draw_skin }
 
+// `pixel` is the size on the stage of one of the canvas's pixels.
 pub fn draw_monster(pen: Pen, world: World, tufts: [Tuft], pixel: F64) {
   coat = world.monster.coat
-  var is_in_lock = List.filled(coat.strands.size, false)
-  for lock in coat.clumps() {
-    for member in lock { is_in_lock[member] = true }
-  }
-
+  all_locks = coat.locks.by_leader()
   for part in Part.all {
     within(pen, world.monster.pose.frame(part), () => {
       draw_skin(pen, part)
@@ -23,10 +22,26 @@ pub fn draw_monster(pen: Pen, world: World, tufts: [Tuft], pixel: F64) {
       }
     })
 
+    locks = all_locks.filter(
+      lock => lock.first() is some(first) and coat.strands[first].root.part == part
+    )
     pen.line_width = pixel
-    for i, strand in coat.strands {
-      if strand.root.part != part { continue }
-      tufts[i].draw(pen, strand.curve(), coat.moisture[i], is_in_lock[i])
+    draw_fur(pen, coat, locks, tufts)
+    for lock in locks { draw_tip(pen, coat, lock, world.seconds()) }
+    draw_drifts(pen, coat, part)
+  }
+}
+
+// Wet locks lie on top of the loose fur, where they can be seen.
+fn draw_fur(pen: Pen, coat: Coat, locks: [List<Size>], tufts: [Tuft]) {
+  for lock in locks.sorted_by(lock => lock.size > 1) {
+    for strand in lock {
+      tufts[strand].draw(
+        pen,
+        coat.strands[strand].curve(),
+        coat.moisture[strand],
+        is_in_lock: lock.size > 1,
+      )
     }
   }
 }

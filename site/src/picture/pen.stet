@@ -36,12 +36,6 @@ pub fn mirrored(pen: Pen, draw: fn()) {
   for side in [-1.0, 1.0] { within(pen, Frame { across: xy(side, 0.0) }, draw) }
 }
 
-// Adds a circle to the current path.
-pub fn add_circle(pen: Pen, center: Vector, radius: F64) {
-  pen.move_to(center.x + radius, center.y)
-  pen.arc(center.x, center.y, radius, 0, tau)
-}
-
 pub fn fill_circle(pen: Pen, color: Str, center: Vector, radius: F64) {
   fill_oval(pen, color, center, radius, radius)
 }
@@ -50,6 +44,13 @@ pub fn fill_oval(pen: Pen, color: Str, center: Vector, across: F64, down: F64, t
   pen.fill_style = color
   pen.begin_path()
   pen.ellipse(center.x, center.y, across, down, tilt, 0, tau)
+  pen.fill()
+}
+
+pub fn fill_polygon(pen: Pen, color: Str, corners: [Vector]) {
+  pen.fill_style = color
+  pen.begin_path()
+  for corner in corners { pen.line_to(corner.x, corner.y) }
   pen.fill()
 }
 
@@ -65,4 +66,10 @@ pub fn stroke_shape(pen: Pen, color: Str, width: F64, outline: Str) {
   pen.line_cap = :round
   pen.line_join = :round
   pen.stroke(Path2D(outline))
+}
+
+// A number from 0 to 1 that looks random, but is always the same for one thing and one quality of
+// it.
+pub fn noise(thing: Int, quality: Int) -> F64 {
+  ((F64(thing) * 12.9898 + F64(quality) * 78.233).sin() * 43758.5453).floor_mod(1.0)
 }

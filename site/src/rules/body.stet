@@ -15,6 +15,9 @@ pub table Part | label: Str  | center: Vector     | radii: Vector    | tilt: F64
 pub const face_center = xy(0.0, -578.0)
 pub const face_radii = xy(140.0, 100.0)
 
+// The underside of his tummy is too warm to stay wet.
+pub fn is_warm_spot(point: Vector) -> Bool { point.x.abs() < 85.0 and point.y > -285.0 }
+
 // Where a point is on the part, scaled so that the part's outline is a circle of radius 1.
 pub fn Part.relative(self, point: Vector) -> Vector {
   (point - @center).rotate(from_angle(-@tilt)) / @radii

@@ -4,7 +4,7 @@ import ./body { Part, Pose }
 import ./geometry { Vector, xy }
 import ./locks { Locks }
 import ./moisture { Moisture }
-import ./strand { Curve, Forces, Lie, Root, Strand }
+import ./strand { Curve, Forces, Lie, Root, Spine, Strand }
 
 // A strand stands for a tuft of hairs that's this wide.
 pub const tuft_width = 26.0
@@ -99,38 +99,39 @@ pub fn Coat.stroke(edit self, strand: Int, lie: Lie, share: F64, velocity: Vecto
   @strands[strand].flick(velocity)
 }
 
-// Moves every strand on by one tick. The strands of a lock are drawn to a common tip.
+// Moves every strand on by one tick.
 pub fn Coat.sway(edit self, pose: Pose, wind_at: fn(Vector) -> Vector) {
   for lock in @locks.by_leader() {
-    if lock.is_empty() { continue }
-    lock_tip = @tip_of(lock, ticks_ahead: 1.0)
-    cling = if lock.size > 1 { 0.3 } else { 0.0 }
+    spine = if lock.size > 1 { some(@spine_of(lock)) } else { none }
     for member in lock {
       root = @strands[member].root
-      forces = Forces {
-        wind: wind_at(root.at),
-        weight: @moisture[member].weight(),
-        lock_tip,
-        cling,
-      }
-
+      forces = Forces { wind: wind_at(root.at), weight: @moisture[member].weight(), spine }
       @strands[member].sway(pose.frame(root.part), forces)
     }
   }
 }
 
-// The middle of a lock's tips.
-pub fn Coat.tip_of(self, lock: [Size], ticks_ahead: F64 = 0.0) -> Vector {
-  var sum = xy(0.0, 0.0)
-  for member in lock {
-    sum += @strands[member].curve().tip + @strands[member].tip_velocity() * ticks_ahead
+// The spine runs through the middle of the lock's tips, and ends at the one that reaches furthest.
+pub fn Coat.spine_of(self, lock: [Size]) -> Spine {
+  curves = lock.map(member => @strands[member].curve())
+  var middle = xy(0.0, 0.0), along = xy(0.0, 0.0)
+  for curve in curves {
+    middle += curve.tip / F64(lock.size)
+    along += curve.tip - curve.inner
   }
 
-  sum / F64(lock.size)
+  heading = along.normalize() else xy(0.0, 1.0)
+  overhang =
+    curves.map(curve => (curve.tip - middle).dot(heading)).max() else panic("a lock is empty")
+  Spine { tip: middle + heading * overhang, heading }
 }
 
 // The locks that have more than one strand.
 pub fn Coat.clumps(self) -> List<List<Size>> { @locks.by_leader().filter(lock => lock.size > 1) }
+
+pub fn Coat.is_frozen(self, lock: [Size]) -> Bool {
+  lock.any(strand => @moisture[strand].is_frozen())
+}
 
 pub fn Coat.snow_on(self, part: Part) -> Int {
   claim result == range_list(0, @strands.size)

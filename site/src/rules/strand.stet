@@ -8,7 +8,10 @@ import ./geometry {
 }
 
 // How strongly each link springs back to the way that it lies, from the root to the tip.
-const stiffness = [0.16, 0.075, 0.045]
+const stiffness = [0.24, 0.1, 0.05]
+
+// How strongly each joint is drawn to the spine of its lock.
+const cling = [0.03, 0.12, 0.3]
 
 // These are for one tick.
 const gravity = 0.16
@@ -24,13 +27,19 @@ pub data Lie { angle: F64, curl: F64 = 0.0 }
 // A strand's joints on the stage.
 pub data Curve { root: Vector, inner: Vector, outer: Vector, tip: Vector }
 
+// The line down the middle of a lock, which its strands cling to.
+pub data Spine { tip: Vector, heading: Vector }
+
+fn Spine.nearest_to(self, point: Vector) -> Vector {
+  @tip + @heading * (point - @tip).dot(@heading)
+}
+
 pub data Forces {
   wind: Vector = xy(0.0, 0.0),
   // This is 1 for dry fur, and more under snow, water or ice.
   weight: F64 = 1.0,
-  // The tip moves `cling` of the way to `lock_tip` in a tick.
-  lock_tip: Vector = xy(0.0, 0.0),
-  cling: F64 = 0.0,
+  // A loose strand has none.
+  spine: Spine? = none,
 }
 
 pub type Strand {
@@ -50,6 +59,9 @@ pub fn Strand.new(root: Root, length: F64, lie: Lie) -> Strand {
   Strand { root, length, lie, links: [direction; 3] }
 }
 
+// Where its root is on the stage.
+pub fn Strand.base(self) -> Vector { @skin.place(@root.at) }
+
 pub fn Strand.curve(self) -> Curve {
   claim identical(result.root, @skin.place(@root.at))
 
@@ -61,7 +73,7 @@ pub fn Strand.curve(self) -> Curve {
   }
 
   link_length = @length / 3.0
-  root = @skin.place(@root.at)
+  root = @base()
   inner = @links[0].step_from(root, link_length)
   outer = @links[1].step_from(inner, link_length)
   Curve { root, inner, outer, tip: @links[2].step_from(outer, link_length) }
@@ -92,13 +104,13 @@ pub fn Strand.sway(edit self, skin: Frame, forces: Forces) {
   push = forces.wind + xy(0.0, gravity * forces.weight)
   bend = from_angle(@lie.curl)
   var resting = from_angle(@lie.angle) * link_length
-  var was = @skin.place(@root.at)
+  var was = @base()
   var parent = skin.place(@root.at)
   for link in 0..3 {
     was = @links[link].step_from(was, link_length)
     spring = (parent + skin.turn(resting) - was) * stiffness[link]
-    free = was + @velocities[link] * damping + push + spring
-    wanted = free.mix(forces.lock_tip, forces.cling / F64(3 - link))
+    var wanted = was + @velocities[link] * damping + push + spring
+    if forces.spine is some(spine) { wanted += (spine.nearest_to(was) - was) * cling[link] }
     if Direction.along(wanted - parent) is some(direction) { @links[link] = direction }
     parent = @links[link].step_from(parent, link_length)
     @velocities[link] = parent - was

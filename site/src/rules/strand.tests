@@ -37,10 +37,11 @@ test "a heavy strand droops" {
 
 test "however it's thrown about, it keeps its root and length" (jolts: List<(i16, i16, F64, F64)>) {
   var strand = hanging()
-  for (x, y, gust, cling) in jolts {
+  for (x, y, gust, slant) in jolts {
     moved = xy(F64(x), F64(y))
     strand.flick(moved)
-    strand.sway(Frame { origin: moved }, Forces { wind: xy(gust, 1.0), cling })
+    spine = Spine { tip: moved, heading: xy(slant, 1.0) }
+    strand.sway(Frame { origin: moved }, Forces { wind: xy(gust, 1.0), spine })
     Curve { root: start, inner, outer, tip } = strand.curve()
     expect start == root.at + moved
     length = (inner - start).length() + (outer - inner).length() + (tip - outer).length()

@@ -1,6 +1,7 @@
 // What the weather does to his coat. Snow melts, the water seeps and binds strands into locks, and
 // the locks drip and freeze.
 import random { Rng }
+import ./body { is_warm_spot }
 import ./coat { Coat, are_neighbors }
 import ./shedding { Shed, shed }
 
@@ -63,8 +64,10 @@ fn seep(edit coat: Coat, first: Int, second: Int) {
 
 // In winter a loose strand dries once its snow has gone, but a lock holds its water and freezes.
 fn expose(edit coat: Coat, strand: Int, season: Season, is_loose: Bool) {
+  is_warm = is_warm_spot(coat.strands[strand].root.at)
   edit moisture = coat.moisture[strand]
   moisture.melt(season.warmth)
+  if is_warm { moisture.water = 0 }
   if season == :spring { moisture.thaw(season.warmth) }
   if season == :winter and not is_loose {
     moisture.freeze()

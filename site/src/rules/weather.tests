@@ -1,6 +1,8 @@
 import random
+import ./geometry { xy }
 import ./moisture { Moisture }
 import ./samples { row }
+import ./strand { Lie, Root, Strand }
 
 // Returns how much water dripped.
 fn leave_out(edit coat: Coat, season: Season, rounds: Int) -> Int {
@@ -48,4 +50,14 @@ test "a frozen lock lasts all winter, and thaws and falls apart in spring" {
   expect coat.clumps() == [[0, 1]] and coat.moisture[0].is_frozen()
   _ = leave_out(edit coat, :spring, 100)
   expect coat.clumps().is_empty() and coat.moisture == [Moisture {}, Moisture {}]
+}
+
+test "no lock forms on the underside of his tummy" {
+  var coat = Coat([0.0, 10.0].map(x => Strand(Root { part: :tummy, at: xy(x, -200.0) }, 60.0, Lie {
+    angle: 1.5,
+  })))
+
+  coat.moisture.fill(Moisture { snow: 500 })
+  _ = leave_out(edit coat, :winter, 200)
+  expect coat.clumps().is_empty() and coat.moisture[0] == Moisture { snow: 300 }
 }

@@ -6,6 +6,8 @@ import ./geometry { Vector, xy }
 import ./monster { Monster }
 import ./planting { plant_strands }
 import ./shake { too_heavy }
+import ./snowfall { Snowfall }
+import ./spray { Spray }
 import ./weather { Weather, ticks_per_round }
 
 pub const ticks_per_second = 60.0
@@ -15,6 +17,8 @@ pub type World {
   weather: Weather,
   pub readonly ticks: Int = 0,
   pub readonly monster: Monster,
+  pub readonly snowfall: Snowfall,
+  pub readonly spray: Spray = Spray(),
   pub readonly expression: Expression = Expression(),
 }
   claim every method {
@@ -28,8 +32,12 @@ pub fn World.new(seed: Int) -> World {
   weather = Weather(monster.coat)
   for i in 0..monster.coat.strands.size {
     root = monster.coat.strands[i].root
-    if root.part.slope(root.at).y < -0.55 and rng.chance(0.7) {
-      monster.coat.moisture[i].snow = rng.between(90, 480)
+    is_on_top = root.part.slope(root.at).y < -0.55 and root.at.y < -400.0
+    is_in_patch = (root.at.x * 0.03 + 1.0).sin() * (root.at.y * 0.03).sin() > 0.6
+    if is_on_top {
+      monster.coat.moisture[i].snow = rng.between(100, 800)
+    } else if is_in_patch {
+      monster.coat.moisture[i].snow = rng.between(100, 180)
     }
   }
 
@@ -38,7 +46,8 @@ pub fn World.new(seed: Int) -> World {
     _ = weather.work_on(edit monster.coat, :winter, edit rng)
   }
 
-  World { rng, weather, monster }
+  snowfall = Snowfall(edit rng)
+  World { rng, weather, monster, snowfall }
 }
 
 pub fn World.seconds(self) -> F64 { F64(@ticks) / ticks_per_second }
@@ -46,8 +55,15 @@ pub fn World.seconds(self) -> F64 { F64(@ticks) / ticks_per_second }
 pub fn World.advance(edit self) {
   @ticks += 1
   seconds = @seconds()
-  _ = @monster.advance(at => breeze(at, seconds))
-  if @ticks % ticks_per_round == 0 { _ = @weather.work_on(edit @monster.coat, :winter, edit @rng) }
+  outcome = @monster.advance(at => breeze(at, seconds))
+  @spray.add(outcome.shed, burst: 8.0, edit @rng)
+  @snowfall.advance(edit @monster.coat, is_snowing: true, edit @rng)
+  if @ticks % ticks_per_round == 0 {
+    drops = @weather.work_on(edit @monster.coat, :winter, edit @rng)
+    @spray.add(drops, burst: 0.0, edit @rng)
+  }
+
+  @spray.advance()
   @expression.advance(@mood(), none)
 }
 

@@ -1,0 +1,55 @@
+// The flakes that fall on the monster. The snow in the distance is only drawn.
+import random { Rng }
+import ./body { Part }
+import ./chance { between }
+import ./coat { Coat }
+import ./geometry { Vector, xy }
+
+pub const cloud_height = -1000.0
+const flakes_per_tick = 0.21
+const fall_speed = 2.0
+const catching_reach = 30.0
+
+// He's round, so a flake falls past `depth` of his front before it touches him. Most have little,
+// and settle on his head and shoulders.
+pub data Flake { at: Vector, snow: Size, depth: F64 }
+
+pub type Snowfall { pub readonly flakes: List<Flake> }
+
+// The air is full of snow from the start.
+pub fn Snowfall.new(edit rng: Rng) -> Snowfall {
+  Snowfall { flakes: List.filled_by(40, i => new_flake(edit rng, cloud_height + F64(i) * 9.0)) }
+}
+
+fn new_flake(edit rng: Rng, y: F64) -> Flake {
+  x = between(edit rng, -400.0, 400.0)
+  snow = rng.between(90, 230)
+  Flake { at: xy(x, y), snow, depth: rng.float().powi(4) * 560.0 }
+}
+
+// Moves on by one tick.
+pub fn Snowfall.advance(edit self, edit coat: Coat, is_snowing: Bool, edit rng: Rng) {
+  if is_snowing and rng.chance(flakes_per_tick) { @flakes.push(new_flake(edit rng, cloud_height)) }
+
+  for edit flake in @flakes {
+    flake.at += xy((flake.at.y * 0.02 + F64(flake.snow)).sin() * 0.6, fall_speed)
+    if not Part.all.any(part => part.covers(flake.at)) { continue }
+    flake.depth -= fall_speed
+    if flake.depth <= 0.0 and catcher(coat, flake.at) is some(strand) {
+      coat.moisture[strand].snow += replace(edit flake.snow, 0)
+    }
+  }
+
+  @flakes.retain(flake => flake.snow > 0 and flake.at.y < 40.0)
+}
+
+// The nearest strand, if it's near enough.
+fn catcher(coat: Coat, at: Vector) -> Int? {
+  var nearest: Int? = none, reach = catching_reach
+  for i, strand in coat.strands {
+    distance = (strand.base() - at).length()
+    if distance < reach { (nearest, reach) = (some(i), distance) }
+  }
+
+  nearest
+}

@@ -1,0 +1,15 @@
+import random
+import ./samples { row }
+
+fn snow_caught(flake: Flake) -> List<Size> {
+  var snowfall = Snowfall { flakes: [flake] }, coat = row([-100.0, 100.0]), rng = random.new(1)
+  for _ in 0..600 { snowfall.advance(edit coat, is_snowing: false, edit rng) }
+  expect snowfall.flakes.is_empty()
+  coat.moisture.map(moisture => moisture.snow)
+}
+
+test "a flake sticks once, to the strand that it touches, or else falls to the ground" {
+  expect snow_caught(Flake { at: xy(100.0, -900.0), snow: 120, depth: 0.0 }) == [0, 120]
+  expect snow_caught(Flake { at: xy(0.0, -900.0), snow: 120, depth: 0.0 }) == [0, 0]
+  expect snow_caught(Flake { at: xy(100.0, -900.0), snow: 120, depth: 560.0 }) == [0, 0]
+}
