@@ -1,0 +1,69 @@
+// What a hand and a comb do to his coat.
+import random { Rng }
+import ./chance { scatter }
+import ./coat { Coat }
+import ./geometry { Vector, angle_of, distance_to_segment }
+import ./shedding { Shed, shed }
+import ./strand { Lie }
+
+const reach = 46.0
+
+// A strand takes on a stroke's direction over this distance, however many events that comes in.
+const persuasion = 22.0
+
+// One movement of a finger. A tap is a stroke that goes nowhere.
+pub data Stroke { from: Vector, to: Vector }
+
+fn Stroke.angle(self) -> F64 { angle_of(@to - @from) }
+
+fn Stroke.share(self) -> F64 { 1.0 - (-(@to - @from).length() / persuasion).exp() }
+
+fn Stroke.tug(self) -> Vector { (@to - @from).normalize_or_zero() * (@share() * 14.0) }
+
+fn Stroke.reaches(self, point: Vector) -> Bool { distance_to_segment(point, @from, @to) <= reach }
+
+pub fn Stroke.strands_in(self, coat: Coat) -> List<Int> {
+  var touched = List<Int>()
+  for i, strand in coat.strands {
+    curve = strand.curve()
+    if @reaches(curve.inner) or @reaches(curve.outer) { touched.push(i) }
+  }
+
+  touched
+}
+
+// A hand leaves the fur tousled, and knocks off some of its snow. It can't undo a lock.
+pub fn ruffle(edit coat: Coat, stroke: Stroke, edit rng: Rng) -> List<Shed> {
+  var fallen = List<Shed>()
+  for strand in stroke.strands_in(coat) {
+    // Each strand has its own way of going astray, or a slow stroke would average out smooth.
+    quirk = F64(strand)
+    lie = Lie { angle: stroke.angle() + (quirk * 2.4).sin() * 0.8, curl: (quirk * 5.3).sin() * 0.7 }
+    coat.stroke(strand, lie, stroke.share(), stroke.tug() + scatter(edit rng, 12.0))
+    if shed(edit coat, strand, :snow, (stroke.share() * 90.0).to_int_clamped(low: 0))
+        is some(clod) {
+      fallen.push(clod)
+    }
+  }
+
+  fallen
+}
+
+// A comb lays the fur straight, sweeps off its snow, and splits every lock that it meets. It wrings
+// their strands out too, or they would only join again.
+pub fn comb(edit coat: Coat, stroke: Stroke) -> List<Shed> {
+  var fallen = List<Shed>()
+  for strand in stroke.strands_in(coat) {
+    coat.stroke(strand, Lie { angle: stroke.angle() }, stroke.share(), stroke.tug())
+    for mate in coat.locks.mates_of(strand) {
+      if shed(edit coat, mate, :snow, coat.moisture[mate].snow) is some(clod) { fallen.push(clod) }
+      if shed(edit coat, mate, :water, coat.moisture[mate].water) is some(drop) {
+        fallen.push(drop)
+      }
+    }
+
+    coat.split(strand)
+  }
+
+  fallen
+}
