@@ -2,6 +2,71 @@
 
 @palette { color: #e8562a }
 
-body { margin: 0; overflow: hidden }
+:root {
+  --font-sans: ui-rounded, "Nunito", "Varela Round", "Trebuchet MS", system-ui, sans-serif;
+  --font-heading: var(--font-sans);
+  --night: #26344f;
+  --cream: #fffaf0;
+  --edge: 24px;
+}
+
+body { margin: 0; overflow: hidden; background: #3d4f8f }
+
+main { color: var(--night); font-weight: 700; user-select: none; -webkit-user-select: none }
 
 canvas { position: fixed; inset: 0; width: 100%; height: 100%; touch-action: none }
+
+/* A stroke that strays over the title or a gauge still reaches his fur. */
+header, .panel { pointer-events: none }
+
+header { position: fixed; top: var(--edge); left: var(--edge); width: 236px }
+
+h1 {
+  margin: 0 0 14px;
+  color: white;
+  font-size: 40px;
+  font-weight: 900;
+  line-height: 1;
+  white-space: nowrap;
+  text-shadow: 0 3px 0 #26344f66;
+}
+
+h1 span { display: block; color: #ffdf94; font-size: 0.8em }
+
+.panel {
+  padding: 12px 16px;
+  border-radius: 20px;
+  background: #fffaf0ee;
+  box-shadow: 0 4px 0 #26344f30;
+}
+
+.meter { display: grid; grid-template-columns: auto 1fr auto; align-items: center; gap: 6px; font-size: 16px }
+.meter .bar { grid-column: 1 / -1; height: 14px }
+
+.bar { display: block; height: 7px; overflow: hidden; border-radius: 7px; background: #26344f1c }
+.bar span { display: block; height: 100%; border-radius: inherit; background: var(--fill, #55a7e8) }
+
+.gauges { position: fixed; top: var(--edge); right: var(--edge); width: 236px; font-size: 13px }
+.gauges p { margin: 8px 0 0 }
+
+.parts { margin: 10px 0 0; padding: 0; list-style: none; font-weight: 500 }
+.parts li { display: grid; grid-template-columns: 74px 1fr 40px; align-items: center; margin: 0 }
+.parts .number { text-align: right }
+.snowiest, .first b { --fill: #e8562a; color: #c23c14; font-weight: 700 }
+
+.counts { display: flex; justify-content: space-between; padding-top: 8px; border-top: 2px dotted #26344f30 }
+.counts span { display: flex; align-items: center; gap: 4px; white-space: nowrap }
+
+/* A tall window has its gauges above him. picture/camera.stet leaves the room for them. */
+@media (max-aspect-ratio: 6/5), (max-height: 500px) {
+  :root { --edge: 10px }
+  header, .gauges { width: min(50% - 14px, 190px) }
+  h1 { margin-bottom: 6px; font-size: 24px }
+  .panel { padding: 8px 10px; border-radius: 16px }
+  .meter { gap: 3px 5px; font-size: 13px }
+  .meter .bar { height: 10px }
+  .gauges { font-size: 11px }
+  .gauges p { margin-top: 3px }
+  .parts { display: none }
+  .counts { padding-top: 3px }
+}

@@ -1,7 +1,13 @@
+import ./gauges { Gauges }
+import ./play
 import ./stage { Stage }
 
 view Page() {
-  <main>
+  <main class="light">
     <Stage/>
+    <header>
+      <h1>"Shake Off " <span>"the Winter"</span></h1>
+    </header>
+    <Gauges tally={play.tally}/>
   </main>
 }

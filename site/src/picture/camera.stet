@@ -7,15 +7,16 @@ const stage_height = 900.0
 
 // These are in the window's pixels.
 const toolbar_height = 112.0
-const header_height = 130.0
+const header_height = 170.0
 
 pub data Camera { size: Vector, scale: F64, origin: Vector }
 
 pub fn Camera.new(width: F64, height: F64) -> Camera {
   // As in style.css, a tall window has its gauges above him, and a short one its buttons beside
   // him.
-  above = if width <= height { header_height } else { 0.0 }
-  below = if height <= 500.0 and width > height { 16.0 } else { toolbar_height }
+  is_tall = width <= height * 1.2
+  above = if is_tall { header_height } else { 0.0 }
+  below = if height <= 500.0 and not is_tall { 16.0 } else { toolbar_height }
   room = height - above - below
   scale = max(min(width / stage_width, room / stage_height), 0.05)
   spare = max(room - stage_height * scale, 0.0)

@@ -1,0 +1,27 @@
+// The figures that the page shows about his coat.
+import ./body { Part }
+import ./coat { Coat }
+import ./shake { snowiest, too_heavy }
+
+// Snow is given as a percentage of the load that sets off a shake.
+pub data Tally { load: Int, loads: List<(Part, Int)>, snowiest: Part?, locks: Int, icicles: Int }
+
+const top_down: List<Part> = [:head, :left_arm, :right_arm, :tummy, :left_leg, :right_leg]
+
+pub fn Tally.new(coat: Coat) -> Tally {
+  locks = coat.locks.by_leader()
+  Tally {
+    load: percent(coat.snow()),
+    loads: top_down.map(part => (part, percent(coat.snow_on(part)))),
+    snowiest: if coat.snow() > 0 { snowiest(coat) } else { none },
+    locks: locks.count(lock => lock.size > 1),
+    icicles: locks.count(lock => coat.is_frozen(lock)),
+  }
+}
+
+fn percent(snow: Int) -> Int {
+  // The gauge is full just when the load is too heavy.
+  claim (result == 100) == (snow >= too_heavy)
+
+  min(snow, too_heavy) * 100 / too_heavy
+}

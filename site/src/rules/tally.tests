@@ -1,0 +1,17 @@
+import ./samples { loaded, row }
+
+test "each part's snow is a share of the load that sets him off" {
+  tally = Tally(loaded([(:head, 4_000), (:right_leg, 10_399)]))
+  expect tally.load == 35 and tally.snowiest == :right_leg
+  expect tally.loads.filter(((_, load)) => load > 0) == [(:head, 10), (:right_leg, 25)]
+  expect Tally(loaded([])).snowiest is none
+}
+
+test "a lock has one icicle however many of its strands are frozen, and a loose strand may too" {
+  var coat = row([0.0, 20.0, 100.0, 120.0, 200.0, 300.0, 400.0], water: 50)
+  coat.join(0, 1)
+  coat.join(2, 3)
+  for strand in [0, 1, 4, 5] { coat.moisture[strand].ice = 20 }
+  coat.moisture[6].ice = 19
+  expect Tally(coat).locks == 2 and Tally(coat).icicles == 3
+}
