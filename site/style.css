@@ -14,7 +14,7 @@ body { margin: 0; overflow: hidden; background: #3d4f8f }
 
 main { color: var(--night); font-weight: 700; user-select: none; -webkit-user-select: none }
 
-canvas { position: fixed; inset: 0; width: 100%; height: 100%; touch-action: none }
+canvas { position: fixed; inset: 0; width: 100%; height: 100%; touch-action: none; cursor: none }
 
 /* A stroke that strays over the title or a gauge still reaches his fur. */
 header, .panel { pointer-events: none }
@@ -57,6 +57,40 @@ h1 span { display: block; color: #ffdf94; font-size: 0.8em }
 .counts { display: flex; justify-content: space-between; padding-top: 8px; border-top: 2px dotted #26344f30 }
 .counts span { display: flex; align-items: center; gap: 4px; white-space: nowrap }
 
+.tools {
+  position: fixed;
+  bottom: 16px;
+  left: 50%;
+  translate: -50%;
+  display: flex;
+  gap: min(12px, 2vw);
+}
+
+.tools button {
+  display: grid;
+  place-content: center;
+  justify-items: center;
+  gap: 0;
+  width: min(104px, 22vw);
+  height: 84px;
+  padding: 0;
+  border: 3px solid var(--night);
+  border-radius: 22px;
+  background: var(--cream);
+  box-shadow: 0 5px 0 var(--night);
+  color: var(--night);
+  font-size: min(16px, 3.7vw);
+  font-weight: 800;
+  touch-action: manipulation;
+  transition: translate 80ms, box-shadow 80ms;
+}
+
+.tools svg { width: 48px; height: 48px; transition: rotate 150ms }
+.tools button:hover svg { rotate: -10deg }
+.tools button[aria-pressed="true"] { background: #a5e6dc }
+.tools button:is([aria-pressed="true"], :active) { translate: 0 4px; box-shadow: 0 1px 0 var(--night) }
+.tools button.bounce { background: #ffab5e }
+
 /* A tall window has its gauges above him. picture/camera.stet leaves the room for them. */
 @media (max-aspect-ratio: 6/5), (max-height: 500px) {
   :root { --edge: 10px }
@@ -69,4 +103,11 @@ h1 span { display: block; color: #ffdf94; font-size: 0.8em }
   .gauges p { margin-top: 3px }
   .parts { display: none }
   .counts { padding-top: 3px }
+}
+
+/* A phone on its side has no room under him, so the buttons go in a corner. */
+@media (max-height: 500px) and (aspect-ratio > 6/5) {
+  .tools { left: auto; right: var(--edge); translate: none; display: grid; grid-template-columns: auto auto }
+  .tools button { width: 76px; height: 64px; border-radius: 16px; font-size: 12px }
+  .tools svg { width: 34px; height: 34px }
 }

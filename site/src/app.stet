@@ -1,6 +1,7 @@
 import ./gauges { Gauges }
 import ./play
 import ./stage { Stage }
+import ./toolbar { Toolbar }
 
 view Page() {
   <main class="light">
@@ -9,5 +10,6 @@ view Page() {
       <h1>"Shake Off " <span>"the Winter"</span></h1>
     </header>
     <Gauges tally={play.tally}/>
+    <Toolbar/>
   </main>
 }

@@ -1,7 +1,9 @@
-import test_tabs { css, open_tab, wait }
+import test_tabs { BrowserTab, css, open_tab, wait }
 import ./rules/body { Part }
 import ./rules/world { World }
-import ./visitor { icicles, load, locks, open_page, stage }
+import ./visitor {
+  color, groom_all_over, icicles, load, locks, open_page, pixel, point, stage, sweep,
+}
 
 with test_tabs
 
@@ -22,4 +24,66 @@ test "the gauges show what's on his coat" {
   expect tab.has_text(css(".snowiest"), "Head")
   expect locks(tab) == coat.clumps().size
   expect icicles(tab) == coat.clumps().count(lock => lock.any(i => coat.moisture[i].ice >= 20))
+}
+
+fn is_laughing(tab: BrowserTab) -> Bool {
+  mouth = color(tab, 0.0, -515.0)
+  mouth.r > mouth.g + 40
+}
+
+test "ruffling makes him laugh and knocks off snow, and only the comb splits locks" {
+  set_time_limit(120s)
+  tab = open_page()
+  (first_load, first_locks) = (load(tab), locks(tab))
+  expect not is_laughing(tab)
+  groom_all_over(tab)
+  expect load(tab) < first_load and locks(tab) >= first_locks
+  wait(500ms)
+  expect is_laughing(tab)
+
+  tab.click("Comb")
+  expect tab.attribute("Comb", "aria-pressed") == "true"
+  expect tab.attribute("Ruffle", "aria-pressed") == "false"
+  groom_all_over(tab)
+  expect locks(tab) == 0 and icicles(tab) > 0
+}
+
+test "the comb does nothing until it's pressed, or after it's let go" {
+  set_time_limit(120s)
+  tab = open_page()
+  tab.click("Comb")
+  before = locks(tab)
+  sweep(tab)
+  tab.pointer_down()
+  tab.pointer_up()
+  sweep(tab)
+  expect locks(tab) >= before
+}
+
+test "two fingers on either side of him don't comb the fur between them" {
+  set_time_limit(120s)
+  tab = open_page()
+  tab.click("Comb")
+  before = locks(tab)
+  (left, right) = (pixel(-600.0, -400.0), pixel(600.0, -400.0))
+  tab.finger_down(stage, left.x, left.y, finger: 1)
+  tab.finger_down(stage, right.x, right.y, finger: 2)
+  tab.finger_move(stage, left.x, left.y + 20.0, finger: 1)
+  tab.finger_move(stage, right.x, right.y + 20.0, finger: 2)
+  tab.cancel_touch()
+  tab.finger_down(stage, left.x, left.y, finger: 2)
+  expect locks(tab) >= before
+
+  tab.finger_move(stage, right.x, right.y, finger: 2)
+  expect locks(tab) < before
+}
+
+test "bouncing cracks the ice and leaves the locks" {
+  tab = open_page()
+  before = locks(tab)
+  expect icicles(tab) > 15
+  tab.click("Bounce!")
+  tab.click("Bounce!")
+  wait(2s)
+  expect icicles(tab) == 0 and locks(tab) >= before
 }

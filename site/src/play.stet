@@ -1,6 +1,9 @@
 // The page's state, and what the child can do to it.
+import ./rules/geometry { Vector }
+import ./rules/grooming { Stroke }
 import ./rules/tally { Tally }
 import ./rules/world { World, ticks_per_second }
+import ./tools { Tool }
 
 // A hidden tab gets no frames, so a long gap counts as this many seconds.
 const longest_frame = 0.25
@@ -11,6 +14,15 @@ pub const seed = 3
 pub var world = World(seed)
 pub live tally = Tally(@world.monster.coat)
 
+pub var tool = Tool.ruffle
+
+// Where the tool is on the stage, if it's anywhere.
+pub var hand: Vector? = none
+
+// Where each finger or button that's down was last seen, by its pointer's id.
+var presses = Map<Int, Vector>()
+pub live is_pressing = not @presses.is_empty()
+
 // The part of a tick that the last frame left over.
 var ticks_owed = 0.0
 
@@ -18,6 +30,45 @@ pub fn pass_time(seconds: F64) {
   @ticks_owed += seconds.clamp(0.0, longest_frame) * ticks_per_second
   while @ticks_owed >= 0.5 {
     @ticks_owed -= 1.0
-    @world.advance()
+    @world.advance(watched: @hand)
+  }
+}
+
+pub fn pick_up(picked: Tool) { @tool = picked }
+
+pub fn bounce() { @world.bounce() }
+
+pub fn press(pointer: Int, at: Vector) {
+  @hand = at
+  @presses[pointer] = at
+  use_tool(Stroke { from: at, to: at })
+}
+
+pub fn move(pointer: Int, to: Vector) {
+  @hand = to
+  from = @presses.get(pointer) else return
+  use_tool(Stroke { from, to })
+  @presses[pointer] = to
+}
+
+pub fn release(pointer: Int) { _ = @presses.swap_remove(pointer) }
+
+pub fn leave(pointer: Int) {
+  release(pointer)
+  @hand = none
+}
+
+// A button that's let go in another window is never reported.
+task release_all {
+  loop {
+    await Window.wait_for(["blur"])
+    @presses = Map()
+  }
+}
+
+fn use_tool(stroke: Stroke) {
+  match @tool {
+    :ruffle => @world.ruffle(stroke)
+    :comb => @world.comb(stroke)
   }
 }

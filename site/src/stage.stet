@@ -2,11 +2,26 @@
 import browser
 import ./picture/camera { Camera }
 import ./picture/fur { grow_tufts }
-import ./picture/scene { draw_scene }
+import ./picture/scene { draw_scene, draw_tool }
 import ./play
+import ./rules/geometry { Vector, xy }
 
 pub view Stage() {
-  <canvas role="img" aria-label="A huge, shaggy monster" on.mount={await animate(element)}></canvas>
+  <canvas
+    role="img"
+    aria-label="A huge, shaggy monster"
+    on.mount={await animate(element)}
+    on.pointerdown={if event.button == 0 { play.press(event.id, on_stage(event)) }}
+    on.pointermove={play.move(event.id, on_stage(event))}
+    on.pointerup={play.release(event.id)}
+    on.pointercancel={play.leave(event.id)}
+    on.pointerleave={play.leave(event.id)}
+    on.contextmenu.prevent={}
+  ></canvas>
+}
+
+fn on_stage(event: PointerEvent) -> Vector {
+  Camera(event.width, event.height).on_stage(xy(event.x, event.y))
 }
 
 fn animate(canvas: HTMLCanvasElement) {
@@ -22,6 +37,7 @@ fn animate(canvas: HTMLCanvasElement) {
     sharpness = min(window.device_pixel_ratio, 2.0)
     resize(canvas, camera, sharpness)
     draw_scene(pen, camera, play.world, tufts, sharpness)
+    if play.hand is some(hand) { draw_tool(pen, play.tool, hand, play.is_pressing) }
   }
 }
 

@@ -1,5 +1,7 @@
 // What a child does with the page, and reads from it.
-import test_tabs { BrowserTab, css, open_tab, wait }
+import test_tabs { BrowserTab, TestColor, css, open_tab, wait }
+import ./picture/camera { Camera }
+import ./rules/geometry { Vector, xy }
 
 pub const stage = css("canvas")
 
@@ -24,3 +26,26 @@ pub fn locks(tab: BrowserTab) -> Int { numbers(tab, ".locks")[0] }
 pub fn icicles(tab: BrowserTab) -> Int { numbers(tab, ".icicles")[0] }
 
 pub fn load(tab: BrowserTab) -> Int { numbers(tab, ".gauges .meter .number")[0] }
+
+// Where a point of the stage is, in a test's usual window.
+pub fn pixel(x: F64, y: F64) -> Vector { Camera(1280.0, 800.0).view(1.0).place(xy(x, y)) }
+
+pub fn point(tab: BrowserTab, x: F64, y: F64) { tab.point_at(stage, pixel(x, y).x, pixel(x, y).y) }
+
+pub fn color(tab: BrowserTab, x: F64, y: F64) -> TestColor {
+  tab.color_at(stage, pixel(x, y).x, pixel(x, y).y)
+}
+
+// Moves the pointer to and fro over all of him.
+pub fn sweep(tab: BrowserTab) {
+  for row in 0..22 {
+    point(tab, if row % 2 == 0 { -440.0 } else { 440.0 }, -820.0 + F64(row) * 36.0)
+  }
+}
+
+pub fn groom_all_over(tab: BrowserTab) {
+  point(tab, 0.0, -820.0)
+  tab.pointer_down()
+  sweep(tab)
+  tab.pointer_up()
+}

@@ -3,6 +3,7 @@ import random { Rng }
 import ./coat { Coat, are_same_strands }
 import ./expression { Expression, Mood }
 import ./geometry { Vector, xy }
+import ./grooming { Stroke }
 import ./monster { Monster }
 import ./planting { plant_strands }
 import ./shake { too_heavy }
@@ -15,6 +16,9 @@ pub const ticks_per_second = 60.0
 pub type World {
   rng: Rng,
   weather: Weather,
+  // How the last thing that was done to him made him feel, and the tick when that wears off.
+  feeling: Mood = :patient,
+  feeling_ends: Int = 0,
   pub readonly ticks: Int = 0,
   pub readonly monster: Monster,
   pub readonly snowfall: Snowfall,
@@ -52,7 +56,8 @@ pub fn World.new(seed: Int) -> World {
 
 pub fn World.seconds(self) -> F64 { F64(@ticks) / ticks_per_second }
 
-pub fn World.advance(edit self) {
+// Moves on by one tick. His eyes follow `watched`.
+pub fn World.advance(edit self, watched: Vector? = none) {
   @ticks += 1
   seconds = @seconds()
   outcome = @monster.advance(at => breeze(at, seconds))
@@ -64,13 +69,32 @@ pub fn World.advance(edit self) {
   }
 
   @spray.advance()
-  @expression.advance(@mood(), none)
+  @expression.advance(@mood(), watched)
 }
+
+pub fn World.ruffle(edit self, stroke: Stroke) {
+  if stroke.strands_in(@monster.coat).is_empty() { return }
+  @feel(:tickled)
+  fallen = grooming.ruffle(edit @monster.coat, stroke, edit @rng)
+  @spray.add(fallen, burst: 5.0, edit @rng)
+}
+
+pub fn World.comb(edit self, stroke: Stroke) {
+  if stroke.strands_in(@monster.coat).is_empty() { return }
+  @feel(:blissful)
+  fallen = grooming.comb(edit @monster.coat, stroke)
+  @spray.add(fallen, burst: 3.0, edit @rng)
+}
+
+pub fn World.bounce(edit self) { @monster.bounce.start() }
+
+fn World.feel(edit self, mood: Mood) { (@feeling, @feeling_ends) = (mood, @ticks + 40) }
 
 pub fn World.mood(self) -> Mood {
   if @monster.shake.stage is :winding_up(_) { return :straining }
   if @monster.shake.stage is :shaking(_, _) { return :tickled }
   if @monster.bounce.is_moving() { return :excited }
+  if @ticks < @feeling_ends { return @feeling }
   if @monster.coat.snow() > too_heavy * 4 / 5 { :burdened } else { :patient }
 }
 

@@ -1,0 +1,43 @@
+// The things that a child can hold, and their pictures, which the buttons and the canvas share.
+
+pub table Tool | label: Str {
+  ruffle       | "Ruffle"
+  comb         | "Comb"
+}
+
+// An outline is an SVG path, in a square from -50 to 50.
+pub data Shape { color: Literal, outline: Literal }
+
+pub const outline_color = "#26344f"
+pub const outline_width = 4.5
+
+const mitten = [
+  Shape {
+    color: "#7b6cf0",
+    outline: "M-18 28C-24 18 -44 8 -40 -6C-37 -15 -26 -12 -20 -4C-26 -58 34 -56 30 -8C29 8 26 18 22 28Z",
+  },
+  Shape {
+    color: "#ffffff",
+    outline: "M-18 26H22Q27 26 27 31V39Q27 44 22 44H-18Q-23 44 -23 39V31Q-23 26 -18 26Z",
+  },
+  Shape { color: "#ffdf94", outline: "M5 8C-16 -6 -5 -22 5 -11C15 -22 26 -6 5 8Z" },
+]
+
+const comb = [
+  Shape {
+    color: "#ffd23f",
+    outline: "M-45 -12Q-45 -30 0 -30Q45 -30 45 -12V24q-5 9 -10 0V-4h-6V24q-5 9 -10 0V-4h-6V24q-5 9 -10 0V-4h-6V24q-5 9 -10 0V-4h-6V24q-5 9 -10 0V-4h-6V24q-5 9 -10 0Z",
+  },
+]
+
+pub const spring_arrow = [
+  Shape { color: "#ffffff", outline: "M0 -44L32 -8H14V14H-14V-8H-32Z" },
+  Shape { color: "#7fd0c6", outline: "M-40 24Q0 42 40 24L43 34Q0 56 -43 34Z" },
+]
+
+pub fn Tool.picture(self) -> [Shape] {
+  match self {
+    :ruffle => mitten
+    :comb => comb
+  }
+}
