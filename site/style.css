@@ -40,6 +40,32 @@ h1 span { display: block; color: #ffdf94; font-size: 0.8em }
   box-shadow: 0 4px 0 #26344f30;
 }
 
+.speech {
+  position: fixed;
+  top: max(28vh, 190px);
+  right: calc(50% + 31vh);
+  max-width: min(270px, 50% - 31vh - var(--edge));
+  margin: 0;
+  background: var(--cream);
+  font-size: clamp(13px, 2.4vh, 22px);
+  line-height: 1.3;
+  text-align: center;
+  text-wrap: balance;
+}
+
+.speech::after {
+  content: "";
+  position: absolute;
+  top: 16px;
+  right: -6px;
+  width: 18px;
+  height: 18px;
+  border-radius: 3px;
+  background: inherit;
+  rotate: 45deg;
+  z-index: -1;
+}
+
 .meter { display: grid; grid-template-columns: auto 1fr auto; align-items: center; gap: 6px; font-size: 16px }
 .meter .bar { grid-column: 1 / -1; height: 14px }
 
@@ -105,8 +131,15 @@ h1 span { display: block; color: #ffdf94; font-size: 0.8em }
   .counts { padding-top: 3px }
 }
 
+@media (max-aspect-ratio: 6/5) {
+  .speech { top: 128px; right: 50%; translate: 50%; width: max-content; max-width: 94%; font-size: clamp(13px, 3.4vw, 20px) }
+  .speech::after { top: auto; bottom: -5px; right: calc(50% - 9px) }
+}
+
 /* A phone on its side has no room under him, so the buttons go in a corner. */
 @media (max-height: 500px) and (aspect-ratio > 6/5) {
+  .speech { top: 132px; right: calc(50% + 44vh); max-width: calc(50% - 44vh - var(--edge)) }
+  .speech::after { top: 8px }
   .tools { left: auto; right: var(--edge); translate: none; display: grid; grid-template-columns: auto auto }
   .tools button { width: 76px; height: 64px; border-radius: 16px; font-size: 12px }
   .tools svg { width: 34px; height: 34px }

@@ -9,6 +9,7 @@ view Page() {
     <header>
       <h1>"Shake Off " <span>"the Winter"</span></h1>
     </header>
+    <p class="panel speech" role="status">{play.words}</p>
     <Gauges tally={play.tally}/>
     <Toolbar/>
   </main>

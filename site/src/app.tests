@@ -1,8 +1,9 @@
-import test_tabs { BrowserTab, css, open_tab, wait }
+import test_tabs { BrowserTab, becomes_true, css, open_tab, wait }
 import ./rules/body { Part }
 import ./rules/world { World }
 import ./visitor {
-  color, groom_all_over, icicles, load, locks, open_page, pixel, point, stage, sweep,
+  color, groom_all_over, icicles, load, locks, open_page, pixel, point, speech, stage, sweep,
+  throw_snowballs,
 }
 
 with test_tabs
@@ -20,7 +21,7 @@ test "the gauges show what's on his coat" {
   expect load(tab) == coat.snow() / 400
   expect tab.texts(css(".parts li")).sorted()
     == Part.all.map(part => "{part.label} {coat.snow_on(part) / 400}%").sorted()
-  expect tab.texts(css(".first")) == ["Shakes first: Head"]
+  expect tab.texts(css(".first")) == ["Most snow: Head"]
   expect tab.has_text(css(".snowiest"), "Head")
   expect locks(tab) == coat.clumps().size
   expect icicles(tab) == coat.clumps().count(lock => lock.any(i => coat.moisture[i].ice >= 20))
@@ -86,4 +87,20 @@ test "bouncing cracks the ice and leaves the locks" {
   tab.click("Bounce!")
   wait(2s)
   expect icicles(tab) == 0 and locks(tab) >= before
+}
+
+test "snowballs on his right arm make him shake that first, and the drift there goes" {
+  set_time_limit(120s)
+  tab = open_page()
+  expect color(tab, 290.0, -350.0).b < 150
+  throw_snowballs(tab, 6, 290.0, -350.0)
+  expect becomes_true(2s, () => speech(tab).starts_with("Uh-oh"))
+  expect load(tab) == 100 and tab.texts(css(".first")) == ["Most snow: Right arm"]
+  expect color(tab, 290.0, -350.0).b > 230
+
+  expect becomes_true(2s, () => not speech(tab).starts_with("Uh-oh"))
+  expect speech(tab) == "BRRRRR! Right arm first!"
+  expect becomes_true(2s, () => speech(tab) == "Head!")
+  wait(4s)
+  expect load(tab) < 20 and color(tab, 290.0, -350.0).b < 150
 }

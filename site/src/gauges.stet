@@ -16,7 +16,7 @@ pub view Gauges(tally: Tally) {
     </ul>
     <p class="first">
       if tally.snowiest is some(part) {
-        "Shakes first: " <b>{part.label}</b>
+        "Most snow: " <b>{part.label}</b>
       } else {
         "No snow to shake"
       }

@@ -3,6 +3,7 @@ import ./rules/geometry { Vector }
 import ./rules/grooming { Stroke }
 import ./rules/tally { Tally }
 import ./rules/world { World, ticks_per_second }
+import ./speech { speech }
 import ./tools { Tool }
 
 // A hidden tab gets no frames, so a long gap counts as this many seconds.
@@ -13,6 +14,7 @@ pub const seed = 3
 
 pub var world = World(seed)
 pub live tally = Tally(@world.monster.coat)
+pub live words = speech(@world, @tally)
 
 pub var tool = Tool.ruffle
 
@@ -41,13 +43,14 @@ pub fn bounce() { @world.bounce() }
 pub fn press(pointer: Int, at: Vector) {
   @hand = at
   @presses[pointer] = at
-  use_tool(Stroke { from: at, to: at })
+  if @tool == :snowball { @world.throw_snowball(at) }
+  groom(Stroke { from: at, to: at })
 }
 
 pub fn move(pointer: Int, to: Vector) {
   @hand = to
   from = @presses.get(pointer) else return
-  use_tool(Stroke { from, to })
+  groom(Stroke { from, to })
   @presses[pointer] = to
 }
 
@@ -66,9 +69,10 @@ task release_all {
   }
 }
 
-fn use_tool(stroke: Stroke) {
+fn groom(stroke: Stroke) {
   match @tool {
     :ruffle => @world.ruffle(stroke)
     :comb => @world.comb(stroke)
+    :snowball => {}
   }
 }

@@ -3,6 +3,7 @@
 pub table Tool | label: Str {
   ruffle       | "Ruffle"
   comb         | "Comb"
+  snowball     | "Snowball"
 }
 
 // An outline is an SVG path, in a square from -50 to 50.
@@ -30,6 +31,12 @@ const comb = [
   },
 ]
 
+const snowball = [
+  Shape { color: "#c5d8f7", outline: "M-36 0a36 36 0 1 0 72 0a36 36 0 1 0 -72 0Z" },
+  Shape { color: "#ffffff", outline: "M-28 22.6A36 36 0 1 1 26 -24.9C32 10 4 34 -28 22.6Z" },
+  Shape { color: "#ffffff", outline: "M-19 -8q2 -10 12 -13M-8 8h1M7 -6h1" },
+]
+
 pub const spring_arrow = [
   Shape { color: "#ffffff", outline: "M0 -44L32 -8H14V14H-14V-8H-32Z" },
   Shape { color: "#7fd0c6", outline: "M-40 24Q0 42 40 24L43 34Q0 56 -43 34Z" },
@@ -39,5 +46,6 @@ pub fn Tool.picture(self) -> [Shape] {
   match self {
     :ruffle => mitten
     :comb => comb
+    :snowball => snowball
   }
 }

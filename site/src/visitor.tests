@@ -49,3 +49,17 @@ pub fn groom_all_over(tab: BrowserTab) {
   sweep(tab)
   tab.pointer_up()
 }
+
+pub fn speech(tab: BrowserTab) -> Text { tab.texts(css(".speech"))[0] }
+
+pub fn throw_snowballs(tab: BrowserTab, count: Int, x: F64, y: F64) {
+  tab.click("Snowball")
+  point(tab, x, y)
+  for _ in 0..count {
+    tab.pointer_down()
+    tab.pointer_up()
+  }
+
+  // The next snowball is drawn at the pointer, and would hide the place that was hit.
+  point(tab, -600.0, -100.0)
+}

@@ -1,6 +1,7 @@
 // What's in the air: falling snow, and whatever has come off him.
 import browser
-import ../rules/geometry { from_angle, xy }
+import ../rules/geometry { from_angle, mix, xy }
+import ../rules/snowball { Snowball }
 import ../rules/snowfall { Flake, cloud_height }
 import ../rules/spray { Piece }
 import ./camera { Camera }
@@ -24,6 +25,15 @@ pub fn draw_flakes(pen: Pen, flakes: [Flake]) {
     // A tall window shows where flakes begin, so they grow from nothing.
     growth = min((flake.at.y - cloud_height) / 80.0, 1.0)
     fill_circle(pen, snow_white, flake.at, F64(flake.snow).sqrt() * 0.36 * growth)
+  }
+}
+
+// A snowball shrinks as it flies away from the child.
+pub fn draw_snowballs(pen: Pen, snowballs: [Snowball]) {
+  for snowball in snowballs {
+    radius = mix(80.0, 32.0, snowball.progress().sqrt())
+    fill_circle(pen, "#c5d8f7", snowball.at(), radius)
+    fill_circle(pen, snow_white, snowball.at() - radius * 0.1, radius * 0.86)
   }
 }
 

@@ -3,7 +3,7 @@ import browser
 import ../rules/geometry { Frame, Vector, from_angle }
 import ../rules/world { World }
 import ../tools { Tool, outline_color, outline_width }
-import ./air { draw_distant_snow, draw_flakes, draw_spray }
+import ./air { draw_distant_snow, draw_flakes, draw_snowballs, draw_spray }
 import ./camera { Camera }
 import ./figure { draw_monster }
 import ./fur { Tuft }
@@ -18,6 +18,7 @@ pub fn draw_scene(pen: Pen, camera: Camera, world: World, tufts: [Tuft], sharpne
   draw_monster(pen, world, tufts, pixel: 0.99 / view.across.x)
   draw_flakes(pen, world.snowfall.flakes)
   draw_spray(pen, world.spray.pieces)
+  draw_snowballs(pen, world.snowballs)
 }
 
 // A tool is tilted and a little nearer until it's pressed into his fur.

@@ -1,5 +1,6 @@
 // Everything that's simulated, moved on in fixed ticks.
 import random { Rng }
+import ./body { Part }
 import ./coat { Coat, are_same_strands }
 import ./expression { Expression, Mood }
 import ./geometry { Vector, xy }
@@ -7,6 +8,8 @@ import ./grooming { Stroke }
 import ./monster { Monster }
 import ./planting { plant_strands }
 import ./shake { too_heavy }
+import ./shedding { Shed }
+import ./snowball { Snowball }
 import ./snowfall { Snowfall }
 import ./spray { Spray }
 import ./weather { Weather, ticks_per_round }
@@ -22,6 +25,7 @@ pub type World {
   pub readonly ticks: Int = 0,
   pub readonly monster: Monster,
   pub readonly snowfall: Snowfall,
+  pub readonly snowballs: List<Snowball> = [],
   pub readonly spray: Spray = Spray(),
   pub readonly expression: Expression = Expression(),
 }
@@ -68,9 +72,23 @@ pub fn World.advance(edit self, watched: Vector? = none) {
     @spray.add(drops, burst: 0.0, edit @rng)
   }
 
+  @fly_snowballs()
   @spray.advance()
   @expression.advance(@mood(), watched)
 }
+
+fn World.fly_snowballs(edit self) {
+  for edit snowball in @snowballs { snowball.ticks_flown += 1 }
+  for snowball in @snowballs.filter(snowball => snowball.has_landed()) {
+    if snowball.splat(edit @monster.coat) or Part.head.covers(snowball.target) { @feel(:surprised) }
+    crumb = Shed { form: :snow, amount: 70, at: snowball.target, velocity: xy(0.0, 2.0) }
+    @spray.add(List.filled(18, crumb), burst: 11.0, edit @rng)
+  }
+
+  @snowballs.retain(snowball => not snowball.has_landed())
+}
+
+pub fn World.throw_snowball(edit self, target: Vector) { @snowballs.push(Snowball { target }) }
 
 pub fn World.ruffle(edit self, stroke: Stroke) {
   if stroke.strands_in(@monster.coat).is_empty() { return }
@@ -88,7 +106,7 @@ pub fn World.comb(edit self, stroke: Stroke) {
 
 pub fn World.bounce(edit self) { @monster.bounce.start() }
 
-fn World.feel(edit self, mood: Mood) { (@feeling, @feeling_ends) = (mood, @ticks + 40) }
+fn World.feel(edit self, mood: Mood) { (@feeling, @feeling_ends) = (mood, @ticks + 55) }
 
 pub fn World.mood(self) -> Mood {
   if @monster.shake.stage is :winding_up(_) { return :straining }

@@ -1,0 +1,41 @@
+// What he says. It tells a child what's happening, and what to try next.
+import ./rules/tally { Tally }
+import ./rules/world { World }
+
+// He keeps to one hint for this long, so that there's time to read it.
+const hint_seconds = 7.0
+
+pub fn speech(world: World, tally: Tally) -> Text {
+  shake = world.monster.shake
+  if shake.stage is :shaking(part, _) {
+    return if shake.order.size == 1 { "BRRRRR! {part.label} first!" } else { "{part.label}!" }
+  }
+
+  match world.mood() {
+    :straining => "Uh-oh. Too… much… snow…"
+    :tickled => "Hee hee! That tickles!"
+    :blissful => "Ahhh. That’s the spot."
+    :excited => "Boing!"
+    :surprised => "Oof! Good shot!"
+    :burdened => "This snow is getting heavy…"
+    :patient | :happy => hint(world.seconds(), tally)
+  }
+}
+
+// He takes turns among his hints, and skips any that isn't true.
+fn hint(seconds: F64, tally: Tally) -> Text {
+  match (seconds / hint_seconds).floor().to_int_clamped() % 4 {
+    0 => "Hello, little one. Go on, ruffle my fur!"
+    1 if tally.locks > 0 => "My wet fur is all clumpy. Will you comb it?"
+    2 if tally.icicles > 0 => "Icicles! Bounce me to crack them off."
+    else => "Throw snowballs at me, and I’ll have to shake!"
+  }
+}
+
+const bare = Tally { load: 0, loads: [], snowiest: none, locks: 0, icicles: 0 }
+
+expect hint(8.0, Tally { ..bare, locks: 1 }).contains("comb")
+  and not hint(8.0, bare).contains("comb")
+
+expect hint(15.0, Tally { ..bare, icicles: 1 }).contains("Bounce")
+  and not hint(15.0, bare).contains("Bounce")
