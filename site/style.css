@@ -76,7 +76,7 @@ h1 span { display: block; color: #ffdf94; font-size: 0.8em }
 .gauges p { margin: 8px 0 0 }
 
 .parts { margin: 10px 0 0; padding: 0; list-style: none; font-weight: 500 }
-.parts li { display: grid; grid-template-columns: 74px 1fr 40px; align-items: center; margin: 0 }
+.parts li { display: grid; grid-template-columns: 80px 1fr 40px; align-items: center; margin: 0 }
 .parts .number { text-align: right }
 .snowiest, .first b { --fill: #e8562a; color: #c23c14; font-weight: 700 }
 

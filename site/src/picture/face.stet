@@ -11,6 +11,9 @@ pub const shaded_skin = "#55aeb0"
 pub const ivory = "#fff6df"
 const ink = "#26344f"
 
+const smiling_eye = "M-24 8Q0 -18 24 8"
+const screwed_up_eye = "M22 -12L-20 4L24 14"
+
 pub fn draw_face(pen: Pen, expression: Expression, seconds: F64) {
   fill_oval(pen, shaded_skin, xy(0.0, 0.0), face_radii.x + 10.0, face_radii.y + 10.0)
   fill_oval(pen, skin, xy(0.0, 9.0), face_radii.x - 8.0, face_radii.y - 4.0)
@@ -19,9 +22,20 @@ pub fn draw_face(pen: Pen, expression: Expression, seconds: F64) {
     draw_brow(pen, expression.brows)
   })
 
+  openness = expression.eyes * blink(seconds)
   for side in [-1.0, 1.0] {
     within(pen, Frame { origin: xy(side * 50.0, -30.0) }, () => {
-      draw_eye(pen, expression.eyes * blink(seconds), expression.gaze - xy(side * 0.15, 0.0))
+      if openness > 0.15 {
+        draw_eye(pen, openness, expression.gaze - xy(side * 0.15, 0.0))
+      } else {
+        pen.scale(side, 1)
+        stroke_shape(
+          pen,
+          ink,
+          7.0,
+          if expression.smile < 0.0 { screwed_up_eye } else { smiling_eye },
+        )
+      }
     })
   }
 
@@ -39,11 +53,6 @@ fn draw_brow(pen: Pen, lift: F64) {
 }
 
 fn draw_eye(pen: Pen, openness: F64, gaze: Vector) {
-  if openness < 0.15 {
-    stroke_shape(pen, ink, 7.0, "M-24 8Q0 -18 24 8")
-    return
-  }
-
   fill_oval(pen, shaded_skin, xy(0.0, 0.0), 33.0, 34.0)
   pen.begin_path()
   pen.ellipse(0, 0, 30, 31, 0, 0, tau)

@@ -100,12 +100,12 @@ pub fn Coat.stroke(edit self, strand: Int, lie: Lie, share: F64, velocity: Vecto
 }
 
 // Moves every strand on by one tick.
-pub fn Coat.sway(edit self, pose: Pose, wind_at: fn(Vector) -> Vector) {
+pub fn Coat.sway(edit self, pose: Pose, wind_at: fn(Root) -> Vector) {
   for lock in @locks.by_leader() {
     spine = if lock.size > 1 { some(@spine_of(lock)) } else { none }
     for member in lock {
       root = @strands[member].root
-      forces = Forces { wind: wind_at(root.at), weight: @moisture[member].weight(), spine }
+      forces = Forces { wind: wind_at(root), weight: @moisture[member].weight(), spine }
       @strands[member].sway(pose.frame(root.part), forces)
     }
   }

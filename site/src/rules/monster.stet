@@ -30,6 +30,6 @@ pub fn Monster.advance(edit self, wind_at: fn(Vector) -> Vector) -> Outcome {
 
   @posture.advance(@shake.stage, @bounce)
   @pose = @posture.pose(@bounce)
-  @coat.sway(@pose, wind_at)
+  @coat.sway(@pose, root => wind_at(root.at) + @posture.bristle(root))
   Outcome { landing, shed }
 }

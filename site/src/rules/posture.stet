@@ -1,8 +1,9 @@
 // How he holds himself: breathing, leaning, and thrashing the part that he's shaking.
 import ./body { Part, Pose }
 import ./bounce { Bounce }
-import ./geometry { Frame, mix, xy }
+import ./geometry { Frame, Vector, mix, xy }
 import ./shake { Stage }
+import ./strand { Root }
 
 // Each of these eases toward what he's doing, so that he never jerks from one pose to another.
 pub type Posture {
@@ -29,6 +30,12 @@ pub fn Posture.advance(edit self, stage: Stage, bounce: Bounce) {
 // How hard he's shaking any part of himself, from 0 to 1.
 pub fn Posture.frenzy(self) -> F64 { @vigor.sum() }
 
+// The fur of a shaken part is thrown outward.
+pub fn Posture.bristle(self, root: Root) -> Vector {
+  vigor = @vigor[Int(root.part)]
+  if vigor < 0.01 { xy(0.0, 0.0) } else { root.part.slope(root.at) * (vigor * 9.0) }
+}
+
 pub fn Posture.pose(self, bounce: Bounce) -> Pose {
   squash = bounce.squash + @tension * 0.07 + @wave(0.03) * 0.008
   lean = @wave(0.017) * 0.008
@@ -49,7 +56,7 @@ fn Posture.swing(self, part: Part) -> F64 {
   outward = -part.center.x.sign()
   match part {
     :head => @wave(0.013) * 0.035 + @thrash() * vigor * 0.36
-    :tummy => @thrash() * vigor * 0.17
+    :tummy => -@thrash() * vigor * 0.2
     :left_leg | :right_leg => outward * vigor * (0.6 + @thrash() * 0.3)
     :left_arm | :right_arm =>
       outward * (@wave(0.03) * 0.025 + @arm_lift + vigor * (0.7 + @thrash() * 0.36))

@@ -65,7 +65,7 @@ pub fn World.advance(edit self, watched: Vector? = none) {
   @ticks += 1
   seconds = @seconds()
   outcome = @monster.advance(at => breeze(at, seconds))
-  @spray.add(outcome.shed, burst: 8.0, edit @rng)
+  @spray.add(outcome.shed, burst: 13.0, edit @rng)
   @snowfall.advance(edit @monster.coat, is_snowing: true, edit @rng)
   if @ticks % ticks_per_round == 0 {
     drops = @weather.work_on(edit @monster.coat, :winter, edit @rng)
