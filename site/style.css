@@ -72,6 +72,8 @@ h1 span { display: block; color: #ffdf94; font-size: 0.8em }
 .bar { display: block; height: 7px; overflow: hidden; border-radius: 7px; background: #26344f1c }
 .bar span { display: block; height: 100%; border-radius: inherit; background: var(--fill, #55a7e8) }
 
+.spring { --fill: #58b947 }
+
 .gauges { position: fixed; top: var(--edge); right: var(--edge); width: 236px; font-size: 13px }
 .gauges p { margin: 8px 0 0 }
 
@@ -92,6 +94,23 @@ h1 span { display: block; color: #ffdf94; font-size: 0.8em }
   gap: min(12px, 2vw);
 }
 
+button {
+  border: 3px solid var(--night);
+  border-radius: 22px;
+  background: var(--cream);
+  box-shadow: 0 5px 0 var(--night);
+  color: var(--night);
+  font-weight: 800;
+  pointer-events: auto;
+  touch-action: manipulation;
+  transition: translate 80ms, box-shadow 80ms;
+}
+
+button[aria-pressed="true"] { background: #a5e6dc }
+button:is([aria-pressed="true"], :active) { translate: 0 4px; box-shadow: 0 1px 0 var(--night) }
+
+.again { width: 100%; height: 48px; font-size: 16px }
+
 .tools button {
   display: grid;
   place-content: center;
@@ -100,21 +119,11 @@ h1 span { display: block; color: #ffdf94; font-size: 0.8em }
   width: min(104px, 22vw);
   height: 84px;
   padding: 0;
-  border: 3px solid var(--night);
-  border-radius: 22px;
-  background: var(--cream);
-  box-shadow: 0 5px 0 var(--night);
-  color: var(--night);
   font-size: min(16px, 3.7vw);
-  font-weight: 800;
-  touch-action: manipulation;
-  transition: translate 80ms, box-shadow 80ms;
 }
 
 .tools svg { width: 48px; height: 48px; transition: rotate 150ms }
 .tools button:hover svg { rotate: -10deg }
-.tools button[aria-pressed="true"] { background: #a5e6dc }
-.tools button:is([aria-pressed="true"], :active) { translate: 0 4px; box-shadow: 0 1px 0 var(--night) }
 .tools button.bounce { background: #ffab5e }
 
 /* A tall window has its gauges above him. picture/camera.stet leaves the room for them. */

@@ -2,8 +2,8 @@ import test_tabs { BrowserTab, becomes_true, css, open_tab, wait }
 import ./rules/body { Part }
 import ./rules/world { World }
 import ./visitor {
-  color, groom_all_over, icicles, load, locks, open_page, pixel, point, speech, stage, sweep,
-  throw_snowballs,
+  color, groom_all_over, icicles, load, locks, open_page, pixel, point, speech, spring, stage,
+  sweep, throw_snowballs,
 }
 
 with test_tabs
@@ -103,4 +103,25 @@ test "snowballs on his right arm make him shake that first, and the drift there 
   expect becomes_true(2s, () => speech(tab) == "Head!")
   wait(4s)
   expect load(tab) < 20 and color(tab, 290.0, -350.0).b < 150
+}
+
+test "shaking off enough snow brings spring, when he dries out, and then it can snow again" {
+  set_time_limit(300s)
+  tab = open_page()
+  expect spring(tab) == 0
+  var shakes = 0
+  while shakes < 5 and not tab.is_visible("Snow again!") {
+    throw_snowballs(tab, 16, 0.0, -350.0)
+    wait(6s)
+    shakes += 1
+  }
+
+  // Each round puts 80,000 specks on him, and the winter has 300,000.
+  expect shakes == 4
+  expect becomes_true(40s, () => (load(tab), locks(tab), icicles(tab)) == (0, 0, 0))
+  expect speech(tab).starts_with("We shook off the winter!") and tab.is_visible("No snow to shake")
+
+  tab.click("Snow again!")
+  wait(4s)
+  expect spring(tab) == 0 and load(tab) > 0
 }

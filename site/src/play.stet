@@ -14,6 +14,7 @@ pub const seed = 3
 
 pub var world = World(seed)
 pub live tally = Tally(@world.monster.coat)
+pub live spring_percent = @world.thaw.percent()
 pub live words = speech(@world, @tally)
 
 pub var tool = Tool.ruffle
@@ -39,6 +40,8 @@ pub fn pass_time(seconds: F64) {
 pub fn pick_up(picked: Tool) { @tool = picked }
 
 pub fn bounce() { @world.bounce() }
+
+pub fn bring_back_winter() { @world.bring_back_winter() }
 
 pub fn press(pointer: Int, at: Vector) {
   @hand = at

@@ -18,7 +18,8 @@ pub fn speech(world: World, tally: Tally) -> Text {
     :excited => "Boing!"
     :surprised => "Oof! Good shot!"
     :burdened => "This snow is getting heavy…"
-    :patient | :happy => hint(world.seconds(), tally)
+    :happy => "We shook off the winter! Thank you, little one."
+    :patient => hint(world.seconds(), tally)
   }
 }
 

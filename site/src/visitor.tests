@@ -25,6 +25,8 @@ pub fn locks(tab: BrowserTab) -> Int { numbers(tab, ".locks")[0] }
 
 pub fn icicles(tab: BrowserTab) -> Int { numbers(tab, ".icicles")[0] }
 
+pub fn spring(tab: BrowserTab) -> Int { numbers(tab, ".spring .number")[0] }
+
 pub fn load(tab: BrowserTab) -> Int { numbers(tab, ".gauges .meter .number")[0] }
 
 // Where a point of the stage is, in a test's usual window.

@@ -12,6 +12,7 @@ import ./shedding { Shed }
 import ./snowball { Snowball }
 import ./snowfall { Snowfall }
 import ./spray { Spray }
+import ./thaw { Thaw }
 import ./weather { Weather, ticks_per_round }
 
 pub const ticks_per_second = 60.0
@@ -27,6 +28,7 @@ pub type World {
   pub readonly snowfall: Snowfall,
   pub readonly snowballs: List<Snowball> = [],
   pub readonly spray: Spray = Spray(),
+  pub readonly thaw: Thaw = Thaw(),
   pub readonly expression: Expression = Expression(),
 }
   claim every method {
@@ -65,15 +67,16 @@ pub fn World.advance(edit self, watched: Vector? = none) {
   @ticks += 1
   seconds = @seconds()
   outcome = @monster.advance(at => breeze(at, seconds))
-  @spray.add(outcome.shed, burst: 13.0, edit @rng)
-  @snowfall.advance(edit @monster.coat, is_snowing: true, edit @rng)
+  @cast_off(outcome.shed, burst: 13.0)
+  @snowfall.advance(edit @monster.coat, is_snowing: @thaw.season() == :winter, edit @rng)
   if @ticks % ticks_per_round == 0 {
-    drops = @weather.work_on(edit @monster.coat, :winter, edit @rng)
+    drops = @weather.work_on(edit @monster.coat, @thaw.season(), edit @rng)
     @spray.add(drops, burst: 0.0, edit @rng)
   }
 
   @fly_snowballs()
   @spray.advance()
+  @thaw.advance()
   @expression.advance(@mood(), watched)
 }
 
@@ -94,17 +97,25 @@ pub fn World.ruffle(edit self, stroke: Stroke) {
   if stroke.strands_in(@monster.coat).is_empty() { return }
   @feel(:tickled)
   fallen = grooming.ruffle(edit @monster.coat, stroke, edit @rng)
-  @spray.add(fallen, burst: 5.0, edit @rng)
+  @cast_off(fallen, burst: 5.0)
 }
 
 pub fn World.comb(edit self, stroke: Stroke) {
   if stroke.strands_in(@monster.coat).is_empty() { return }
   @feel(:blissful)
   fallen = grooming.comb(edit @monster.coat, stroke)
-  @spray.add(fallen, burst: 3.0, edit @rng)
+  @cast_off(fallen, burst: 3.0)
 }
 
 pub fn World.bounce(edit self) { @monster.bounce.start() }
+
+// He keeps his hairstyle.
+pub fn World.bring_back_winter(edit self) { @thaw.start_over() }
+
+fn World.cast_off(edit self, fallen: [Shed], burst: F64) {
+  for shed in fallen { @thaw.count(shed) }
+  @spray.add(fallen, burst, edit @rng)
+}
 
 fn World.feel(edit self, mood: Mood) { (@feeling, @feeling_ends) = (mood, @ticks + 55) }
 
@@ -113,7 +124,8 @@ pub fn World.mood(self) -> Mood {
   if @monster.shake.stage is :shaking(_, _) { return :tickled }
   if @monster.bounce.is_moving() { return :excited }
   if @ticks < @feeling_ends { return @feeling }
-  if @monster.coat.snow() > too_heavy * 4 / 5 { :burdened } else { :patient }
+  if @monster.coat.snow() > too_heavy * 4 / 5 { return :burdened }
+  if @thaw.season() == :spring { :happy } else { :patient }
 }
 
 // Gusts ripple across the stage from the left.
