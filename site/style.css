@@ -36,7 +36,7 @@ h1 span { display: block; color: #ffdf94; font-size: 0.8em }
 .panel {
   padding: 12px 16px;
   border-radius: 20px;
-  background: #fffaf0ee;
+  background: var(--cream);
   box-shadow: 0 4px 0 #26344f30;
 }
 
@@ -46,7 +46,6 @@ h1 span { display: block; color: #ffdf94; font-size: 0.8em }
   right: calc(50% + 31vh);
   max-width: min(270px, 50% - 31vh - var(--edge));
   margin: 0;
-  background: var(--cream);
   font-size: clamp(13px, 2.4vh, 22px);
   line-height: 1.3;
   text-align: center;

@@ -105,10 +105,16 @@ test "snowballs on his right arm make him shake that first, and the drift there 
   expect load(tab) < 20 and color(tab, 290.0, -350.0).b < 150
 }
 
+fn is_grassy(tab: BrowserTab) -> Bool {
+  ground = color(tab, 500.0, 20.0)
+  ground.g > ground.b + 40
+}
+
 test "shaking off enough snow brings spring, when he dries out, and then it can snow again" {
   set_time_limit(300s)
   tab = open_page()
   expect spring(tab) == 0
+  expect not is_grassy(tab)
   var shakes = 0
   while shakes < 5 and not tab.is_visible("Snow again!") {
     throw_snowballs(tab, 16, 0.0, -350.0)
@@ -120,8 +126,9 @@ test "shaking off enough snow brings spring, when he dries out, and then it can 
   expect shakes == 4
   expect becomes_true(40s, () => (load(tab), locks(tab), icicles(tab)) == (0, 0, 0))
   expect speech(tab).starts_with("We shook off the winter!") and tab.is_visible("No snow to shake")
+  expect is_grassy(tab)
 
   tab.click("Snow again!")
   wait(4s)
-  expect spring(tab) == 0 and load(tab) > 0
+  expect spring(tab) == 0 and load(tab) > 0 and not is_grassy(tab)
 }

@@ -1,8 +1,7 @@
 // The canvas, and the loop that keeps it painted.
 import browser
 import ./picture/camera { Camera }
-import ./picture/fur { grow_tufts }
-import ./picture/scene { draw_scene, draw_tool }
+import ./picture/scene { Painter }
 import ./play
 import ./rules/geometry { Vector, xy }
 
@@ -26,7 +25,7 @@ fn on_stage(event: PointerEvent) -> Vector {
 
 fn animate(canvas: HTMLCanvasElement) {
   pen = canvas.get_context("2d") else return
-  tufts = grow_tufts(play.world.monster.coat.strands)
+  var painter = Painter(pen, play.world)
   var last_frame = await Window.next_frame()
   loop {
     now = await Window.next_frame()
@@ -35,16 +34,7 @@ fn animate(canvas: HTMLCanvasElement) {
 
     camera = Camera(F64(canvas.client_width), F64(canvas.client_height))
     sharpness = min(window.device_pixel_ratio, 2.0)
-    resize(canvas, camera, sharpness)
-    draw_scene(pen, camera, play.world, tufts, sharpness)
-    if play.hand is some(hand) { draw_tool(pen, play.tool, hand, play.is_pressing) }
+    painter.draw(play.world, camera, sharpness)
+    if play.hand is some(hand) { painter.draw_tool(play.tool, hand, play.is_pressing) }
   }
-}
-
-// Setting a canvas's size is slow, even if that hasn't changed.
-fn resize(canvas: HTMLCanvasElement, camera: Camera, sharpness: F64) {
-  width = (camera.size.x * sharpness).to_int_clamped(low: 1)
-  height = (camera.size.y * sharpness).to_int_clamped(low: 1)
-  if canvas.width != width { canvas.width = width }
-  if canvas.height != height { canvas.height = height }
 }

@@ -3,7 +3,7 @@ import ../rules/geometry { Frame, Vector, xy }
 
 // How much of the stage has to show.
 const stage_width = 860.0
-const stage_height = 900.0
+const stage_height = 920.0
 
 // These are in the window's pixels.
 const toolbar_height = 112.0

@@ -6,11 +6,16 @@ import ../rules/geometry { Frame, Vector, xy }
 pub type Pen = CanvasRenderingContext2D
 
 // A pen on a new canvas that isn't on the page.
-pub fn new_pen(size: Vector) -> Pen {
-  canvas = document.create_element("canvas")
-  canvas.width = size.x.ceil().to_int_clamped(low: 1)
-  canvas.height = size.y.ceil().to_int_clamped(low: 1)
-  canvas.get_context("2d") else panic("a new canvas has a 2D context")
+pub fn new_pen() -> Pen {
+  document.create_element("canvas").get_context("2d") else panic("a new canvas has a 2D context")
+}
+
+// Setting a canvas's size is slow, even if that hasn't changed.
+pub fn resize(pen: Pen, size: Vector) {
+  canvas = pen.canvas
+  (width, height) = (size.x.to_int_clamped(low: 1), size.y.to_int_clamped(low: 1))
+  if canvas.width != width { canvas.width = width }
+  if canvas.height != height { canvas.height = height }
 }
 
 pub fn set_frame(pen: Pen, frame: Frame) {
@@ -29,6 +34,10 @@ pub fn within(pen: Pen, frame: Frame, draw: fn()) {
   pen.transform(across.x, across.y, down.x, down.y, origin.x, origin.y)
   draw()
   pen.restore()
+}
+
+pub fn placed(pen: Pen, at: Vector, scale: F64, draw: fn()) {
+  within(pen, Frame { across: xy(scale, 0.0), down: xy(0.0, scale), origin: at }, draw)
 }
 
 // Draws something on the right, and its reflection on the left.

@@ -1,33 +1,60 @@
 // Draws one frame of the whole scene.
 import browser
-import ../rules/geometry { Frame, Vector, from_angle }
+import ../rules/geometry { Vector, xy }
 import ../rules/world { World }
 import ../tools { Tool, outline_color, outline_width }
 import ./air { draw_distant_snow, draw_flakes, draw_snowballs, draw_spray }
 import ./camera { Camera }
 import ./figure { draw_monster }
-import ./fur { Tuft }
-import ./pen { Pen, fill_shape, set_frame, stroke_shape, within }
+import ./friends { draw_friends }
+import ./fur { Tuft, grow_tufts }
+import ./landscape { draw_landscape }
+import ./pen { Pen, fill_oval, fill_shape, new_pen, placed, resize, set_frame, stroke_shape }
 
-pub fn draw_scene(pen: Pen, camera: Camera, world: World, tufts: [Tuft], sharpness: F64) {
-  view = camera.view(sharpness)
-  set_frame(pen, view)
-  pen.fill_style = "#3d4f8f"
-  pen.fill_rect(-3000, -3000, 6000, 6000)
-  draw_distant_snow(pen, camera, world.seconds(), thickness: 1.0)
-  draw_monster(pen, world, tufts, pixel: 0.99 / view.across.x)
+// The landscape is kept on a canvas of its own, and only drawn again when one of these changes.
+data Outlook { camera: Camera, sharpness: F64, warmth: F64 }
+
+pub type Painter { pen: Pen, tufts: List<Tuft>, backdrop: Pen, outlook: Outlook? = none }
+
+pub fn Painter.new(pen: Pen, world: World) -> Painter {
+  Painter { pen, tufts: grow_tufts(world.monster.coat.strands), backdrop: new_pen() }
+}
+
+// The canvas gets `sharpness` pixels to each of the window's.
+pub fn Painter.draw(edit self, world: World, camera: Camera, sharpness: F64) {
+  (pen, warmth) = (@pen, world.thaw.warmth)
+  @update_backdrop(Outlook { camera, sharpness, warmth: warmth.round_to(2) })
+  resize(pen, camera.size * sharpness)
+  pen.reset_transform()
+  pen.draw_image(@backdrop.canvas, 0, 0)
+
+  set_frame(pen, camera.view(sharpness))
+  draw_distant_snow(pen, camera, world.seconds(), thickness: 1.0 - warmth)
+  shadow = 1.0 - world.monster.bounce.height / 500.0
+  fill_oval(pen, "#2a2f7a30", xy(0.0, 2.0), 300.0 * shadow, 34.0 * shadow)
+  draw_monster(pen, world, @tufts, pixel: 0.99 / (camera.scale * sharpness))
+  draw_friends(pen, world.monster.pose.frame(:head), world.seconds(), warmth)
   draw_flakes(pen, world.snowfall.flakes)
   draw_spray(pen, world.spray.pieces)
   draw_snowballs(pen, world.snowballs)
 }
 
+fn Painter.update_backdrop(edit self, outlook: Outlook) {
+  if @outlook == outlook { return }
+  @outlook = outlook
+  Outlook { camera, sharpness, warmth } = outlook
+  resize(@backdrop, camera.size * sharpness)
+  set_frame(@backdrop, camera.view(sharpness))
+  draw_landscape(@backdrop, camera, warmth)
+}
+
 // A tool is tilted and a little nearer until it's pressed into his fur.
-pub fn draw_tool(pen: Pen, tool: Tool, at: Vector, is_pressed: Bool) {
-  across = if is_pressed { from_angle(0.0) } else { from_angle(-0.3) * 1.1 }
-  within(pen, Frame { across, down: across.perpendicular(), origin: at }, () => {
+pub fn Painter.draw_tool(self, tool: Tool, at: Vector, is_pressed: Bool) {
+  placed(@pen, at, if is_pressed { 1.0 } else { 1.1 }, () => {
+    if not is_pressed { @pen.rotate(-0.3) }
     for shape in tool.picture() {
-      fill_shape(pen, shape.color, shape.outline)
-      stroke_shape(pen, outline_color, outline_width, shape.outline)
+      fill_shape(@pen, shape.color, shape.outline)
+      stroke_shape(@pen, outline_color, outline_width, shape.outline)
     }
   })
 }
