@@ -1,6 +1,7 @@
 // The canvas, and the loop that keeps it painted.
 import browser
 import ./picture/camera { Camera }
+import ./picture/pace { Pace }
 import ./picture/scene { Painter }
 import ./play
 import ./rules/geometry { Vector, xy }
@@ -26,14 +27,17 @@ fn on_stage(event: PointerEvent) -> Vector {
 fn animate(canvas: HTMLCanvasElement) {
   pen = canvas.get_context("2d") else return
   var painter = Painter(pen, play.world)
+  var pace = Pace()
   var last_frame = await Window.next_frame()
   loop {
     now = await Window.next_frame()
-    play.pass_time((now - last_frame) / 1000.0)
+    seconds = (now - last_frame) / 1000.0
     last_frame = now
+    play.pass_time(seconds)
+    pace.record(seconds)
 
     camera = Camera(F64(canvas.client_width), F64(canvas.client_height))
-    sharpness = min(window.device_pixel_ratio, 2.0)
+    sharpness = min(window.device_pixel_ratio, pace.most_sharpness)
     painter.draw(play.world, camera, sharpness)
     if play.hand is some(hand) { painter.draw_tool(play.tool, hand, play.is_pressing) }
   }
