@@ -108,7 +108,17 @@ button {
 button[aria-pressed="true"] { background: #a5e6dc }
 button:is([aria-pressed="true"], :active) { translate: 0 4px; box-shadow: 0 1px 0 var(--night) }
 
-.again { width: 100%; height: 48px; font-size: 16px }
+.extras { position: fixed; bottom: 20px; left: var(--edge); display: flex; gap: 8px }
+.extras button { width: 44px; height: 44px; padding: 0 }
+.extras svg { width: 22px; height: 22px }
+
+.help { width: 540px; border-radius: 24px; background: var(--cream); color: var(--night); font-weight: 500 }
+.help h2 { font-size: 24px; font-weight: 900 }
+.help b { color: #c23c14 }
+
+@media (pointer: coarse) { .help .shortcuts { display: none } }
+
+.wide-button { width: 100%; height: 48px; font-size: 16px }
 
 .tools button {
   display: grid;
@@ -131,18 +141,21 @@ button:is([aria-pressed="true"], :active) { translate: 0 4px; box-shadow: 0 1px 
   header, .gauges { width: min(50% - 14px, 190px) }
   h1 { margin-bottom: 6px; font-size: 24px }
   .panel { padding: 8px 10px; border-radius: 16px }
-  .meter { gap: 3px 5px; font-size: 13px }
+  .meter { gap: 3px 5px; font-size: min(13px, 3.4vw); white-space: nowrap }
   .meter .bar { height: 10px }
-  .gauges { font-size: 11px }
+  .gauges { font-size: min(11px, 3.1vw) }
   .gauges p { margin-top: 3px }
   .parts { display: none }
   .counts { padding-top: 3px }
 }
 
 @media (max-aspect-ratio: 6/5) {
+  .extras { inset: 184px var(--edge) auto auto; flex-direction: column }
   .speech { top: 128px; right: 50%; translate: 50%; width: max-content; max-width: 94%; font-size: clamp(13px, 3.4vw, 20px) }
   .speech::after { top: auto; bottom: -5px; right: calc(50% - 9px) }
 }
+
+@media (max-width: 370px) { .counts svg { display: none } }
 
 /* A phone on its side has no room under him, so the buttons go in a corner. */
 @media (max-height: 500px) and (aspect-ratio > 6/5) {

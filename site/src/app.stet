@@ -1,11 +1,14 @@
 import icons { Icon }
+import widgets/tooltips { Tooltips }
 import ./gauges { Gauges, Meter }
+import ./help { Help }
+import ./keys
 import ./play
 import ./stage { Stage }
 import ./toolbar { Toolbar }
 
 view Page() {
-  <main class="light">
+  <main class="light" on.keydown={keys.press(event)}>
     <Stage/>
     <header>
       <h1>"Shake Off " <span>"the Winter"</span></h1>
@@ -14,6 +17,8 @@ view Page() {
     <p class="panel speech" role="status">{play.words}</p>
     <Gauges tally={play.tally}/>
     <Toolbar/>
+    <Extras/>
+    <Tooltips/>
   </main>
 }
 
@@ -23,8 +28,19 @@ view Season() {
       <Meter label="Spring" icon={icons.flower_2} percent={play.spring_percent}/>
     </div>
   } else {
-    <button class="again" on.click={play.bring_back_winter()}>
+    <button class="wide-button" on.click={play.bring_back_winter()}>
       <Icon name={icons.snowflake}/>"Snow again!"
     </button>
   }
+}
+
+view Extras() {
+  var shows_help = false
+
+  <div class="extras">
+    <button aria-label="Help" data-tip="How to play" on.click={@shows_help = true}>
+      <Icon name={icons.circle_question_mark}/>
+    </button>
+  </div>
+  if @shows_help { <Help on.close={@shows_help = false}/> }
 }

@@ -132,3 +132,54 @@ test "shaking off enough snow brings spring, when he dries out, and then it can 
   wait(4s)
   expect spring(tab) == 0 and load(tab) > 0 and not is_grassy(tab)
 }
+
+test "the keys comb, throw and bounce" {
+  set_time_limit(120s)
+  tab = open_page()
+  (first_load, first_locks) = (load(tab), locks(tab))
+  tab.press("c")
+  for _ in 0..8 { tab.press("right") }
+  expect locks(tab) < first_locks
+
+  for _ in 0..3 { tab.press("s") }
+  wait(500ms)
+  expect load(tab) > first_load + 30 and tab.attribute("Snowball", "aria-pressed") == "true"
+
+  tab.press("b")
+  expect speech(tab) == "Boing!"
+}
+
+test "a held arrow goes on combing" {
+  set_time_limit(120s)
+  tab = open_page()
+  tab.press("c")
+  tab.key_down("right")
+  before = locks(tab)
+  for _ in 0..8 { tab.key_repeat("right") }
+  expect locks(tab) < before
+}
+
+test "the help opens and closes, and the keys rest meanwhile" {
+  set_time_limit(120s)
+  tab = open_page()
+  tab.click("Help")
+  expect tab.has_text(css("dialog"), "Pick up the comb")
+  tab.press("c")
+  tab.click("Let’s play")
+  expect tab.count(css("dialog")) == 0 and tab.attribute("Ruffle", "aria-pressed") == "true"
+}
+
+test "nothing overlaps or spills in a small, tall or short window" {
+  set_time_limit(120s)
+  tab = open_page()
+  for (width, height) in [(320, 568), (820, 1100), (667, 375), (1024, 768), (700, 560)] {
+    tab.resize(width, height)
+    boxes = tab.bounding_boxes(css("h1, .panel, button"))
+    for i, box in boxes {
+      expect box.x >= 0.0 and box.x + box.width <= F64(width) and box.y + box.height <= F64(height)
+      expect not boxes[..i].any(other => other.overlaps(box))
+    }
+
+    expect not tab.overflows_horizontally(css(".gauges, button"))
+  }
+}

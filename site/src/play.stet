@@ -1,5 +1,6 @@
 // The page's state, and what the child can do to it.
-import ./rules/geometry { Vector }
+import ./rules/body { Part }
+import ./rules/geometry { Vector, xy }
 import ./rules/grooming { Stroke }
 import ./rules/tally { Tally }
 import ./rules/world { World, ticks_per_second }
@@ -55,6 +56,20 @@ pub fn move(pointer: Int, to: Vector) {
   from = @presses.get(pointer) else return
   groom(Stroke { from, to })
   @presses[pointer] = to
+}
+
+// The keys move the tool through his fur, starting from his tummy, and can't lose it off the stage.
+pub fn nudge(by: Vector) {
+  from = @hand else Part.tummy.center
+  to = (from + by).max(xy(-420.0, -840.0)).min(xy(420.0, 0.0))
+  @hand = to
+  groom(Stroke { from, to })
+}
+
+pub fn throw_from_hand() {
+  target = @hand else Part.tummy.center
+  (@tool, @hand) = (Tool.snowball, some(target))
+  @world.throw_snowball(target)
 }
 
 pub fn release(pointer: Int) { _ = @presses.swap_remove(pointer) }
