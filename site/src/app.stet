@@ -41,6 +41,14 @@ view Extras() {
     <button aria-label="Help" data-tip="How to play" on.click={@shows_help = true}>
       <Icon name={icons.circle_question_mark}/>
     </button>
+    <button
+      aria-label="Peek"
+      data-tip="Peek at his strands"
+      aria-pressed={play.is_peeking}
+      on.click={play.toggle_peeking()}
+    >
+      <Icon name={icons.scan_eye}/>
+    </button>
   </div>
   if @shows_help { <Help on.close={@shows_help = false}/> }
 }

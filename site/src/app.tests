@@ -183,3 +183,40 @@ test "nothing overlaps or spills in a small, tall or short window" {
     expect not tab.overflows_horizontally(css(".gauges, button"))
   }
 }
+
+// Only the hairs of his bib are yellow.
+fn yellow_spots(tab: BrowserTab, y: F64) -> Int {
+  [-40.0, -20.0, 0.0, 20.0, 40.0].count(x => {
+    spot = color(tab, x, y)
+    spot.g > 130 and spot.g > spot.b + 50
+  })
+}
+
+test "peeking hides his hairs, until it's pressed again" {
+  set_time_limit(120s)
+  tab = open_page()
+  expect yellow_spots(tab, -240.0) >= 3
+  tab.click("Peek")
+  wait(250ms)
+  expect yellow_spots(tab, -240.0) == 0
+  tab.click("Peek")
+  wait(250ms)
+  expect yellow_spots(tab, -240.0) >= 3
+}
+
+test "his bib stays up once it's been combed up, even after a bounce" {
+  set_time_limit(120s)
+  tab = open_page()
+  expect yellow_spots(tab, -180.0) >= 3
+  tab.click("Comb")
+  for x in [-50.0, 0.0, 50.0] {
+    point(tab, x, -170.0)
+    tab.pointer_down()
+    point(tab, x, -400.0)
+    tab.pointer_up()
+  }
+
+  tab.click("Bounce!")
+  wait(3s)
+  expect yellow_spots(tab, -180.0) == 0
+}

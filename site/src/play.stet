@@ -20,6 +20,9 @@ pub live words = speech(@world, @tally)
 
 pub var tool = Tool.ruffle
 
+// Whether his strands are shown in place of his hairs.
+pub var is_peeking = false
+
 // Where the tool is on the stage, if it's anywhere.
 pub var hand: Vector? = none
 
@@ -39,6 +42,8 @@ pub fn pass_time(seconds: F64) {
 }
 
 pub fn pick_up(picked: Tool) { @tool = picked }
+
+pub fn toggle_peeking() { @is_peeking = not @is_peeking }
 
 pub fn bounce() { @world.bounce() }
 

@@ -38,7 +38,7 @@ fn animate(canvas: HTMLCanvasElement) {
 
     camera = Camera(F64(canvas.client_width), F64(canvas.client_height))
     sharpness = min(window.device_pixel_ratio, pace.most_sharpness)
-    painter.draw(play.world, camera, sharpness)
+    painter.draw(play.world, camera, sharpness, play.is_peeking)
     if play.hand is some(hand) { painter.draw_tool(play.tool, hand, play.is_pressing) }
   }
 }

@@ -6,11 +6,12 @@ import ../rules/world { World }
 import ./face { draw_face }
 import ./frost { draw_drifts, draw_tip }
 import ./fur { Tuft }
+import ./peek { draw_bare_strands }
 import ./pen { Pen, within }
 import ./skin { draw_skin }
 
 // `pixel` is the size on the stage of one of the canvas's pixels.
-pub fn draw_monster(pen: Pen, world: World, tufts: [Tuft], pixel: F64) {
+pub fn draw_monster(pen: Pen, world: World, tufts: [Tuft], pixel: F64, is_peeking: Bool) {
   coat = world.monster.coat
   all_locks = coat.locks.by_leader()
   for part in Part.all {
@@ -25,8 +26,13 @@ pub fn draw_monster(pen: Pen, world: World, tufts: [Tuft], pixel: F64) {
     locks = all_locks.filter(
       lock => lock.first() is some(first) and coat.strands[first].root.part == part
     )
-    pen.line_width = pixel
-    draw_fur(pen, coat, locks, tufts)
+    if is_peeking {
+      for lock in locks { draw_bare_strands(pen, coat, lock) }
+    } else {
+      pen.line_width = pixel
+      draw_fur(pen, coat, locks, tufts)
+    }
+
     for lock in locks { draw_tip(pen, coat, lock, world.seconds()) }
     draw_drifts(pen, coat, part)
   }

@@ -21,7 +21,7 @@ pub fn Painter.new(pen: Pen, world: World) -> Painter {
 }
 
 // The canvas gets `sharpness` pixels to each of the window's.
-pub fn Painter.draw(edit self, world: World, camera: Camera, sharpness: F64) {
+pub fn Painter.draw(edit self, world: World, camera: Camera, sharpness: F64, is_peeking: Bool) {
   (pen, warmth) = (@pen, world.thaw.warmth)
   @update_backdrop(Outlook { camera, sharpness, warmth: warmth.round_to(2) })
   resize(pen, camera.size * sharpness)
@@ -32,7 +32,7 @@ pub fn Painter.draw(edit self, world: World, camera: Camera, sharpness: F64) {
   draw_distant_snow(pen, camera, world.seconds(), thickness: 1.0 - warmth)
   shadow = 1.0 - world.monster.bounce.height / 500.0
   fill_oval(pen, "#2a2f7a30", xy(0.0, 2.0), 300.0 * shadow, 34.0 * shadow)
-  draw_monster(pen, world, @tufts, pixel: 0.99 / (camera.scale * sharpness))
+  draw_monster(pen, world, @tufts, pixel: 0.99 / (camera.scale * sharpness), is_peeking)
   draw_friends(pen, world.monster.pose.frame(:head), world.seconds(), warmth)
   draw_flakes(pen, world.snowfall.flakes)
   draw_spray(pen, world.spray.pieces)
