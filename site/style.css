@@ -136,7 +136,7 @@ button:is([aria-pressed="true"], :active) { translate: 0 4px; box-shadow: 0 1px 
 .tools button.bounce { background: #ffab5e }
 
 /* A tall window has its gauges above him. picture/camera.stet leaves the room for them. */
-@media (max-aspect-ratio: 6/5), (max-height: 500px) {
+@media (max-aspect-ratio: 6/5), (max-height: 500px), (max-width: 900px) {
   :root { --edge: 10px }
   header, .gauges { width: min(50% - 14px, 190px) }
   h1 { margin-bottom: 6px; font-size: 24px }
@@ -154,6 +154,8 @@ button:is([aria-pressed="true"], :active) { translate: 0 4px; box-shadow: 0 1px 
   .speech { top: 128px; right: 50%; translate: 50%; width: max-content; max-width: 94%; font-size: clamp(13px, 3.4vw, 20px) }
   .speech::after { top: auto; bottom: -5px; right: calc(50% - 9px) }
 }
+
+@media (max-width: 900px) and (height > 500px) { .extras { flex-direction: column } }
 
 @media (max-width: 370px) { .counts svg { display: none } }
 

@@ -4,11 +4,18 @@ import ./gauges { Gauges, Meter }
 import ./help { Help }
 import ./keys
 import ./play
+import ./sounds
 import ./stage { Stage }
 import ./toolbar { Toolbar }
 
 view Page() {
-  <main class="light" on.keydown={keys.press(event)}>
+  <main
+    class="light"
+    on.keydown={keys.press(event)}
+    on.keyup={sounds.wake()}
+    on.pointerdown={sounds.wake()}
+    on.pointerup={sounds.wake()}
+  >
     <Stage/>
     <header>
       <h1>"Shake Off " <span>"the Winter"</span></h1>
@@ -48,6 +55,14 @@ view Extras() {
       on.click={play.toggle_peeking()}
     >
       <Icon name={icons.scan_eye}/>
+    </button>
+    <button
+      aria-label="Sound"
+      data-tip="Sound"
+      aria-pressed={sounds.is_on}
+      on.click={sounds.toggle()}
+    >
+      <Icon name={if sounds.is_on { icons.volume_2 } else { icons.volume_x }}/>
     </button>
   </div>
   if @shows_help { <Help on.close={@shows_help = false}/> }

@@ -220,3 +220,11 @@ test "his bib stays up once it's been combed up, even after a bounce" {
   wait(3s)
   expect yellow_spots(tab, -180.0) == 0
 }
+
+test "the sound can be turned off" {
+  set_time_limit(120s)
+  tab = open_page()
+  expect tab.attribute("Sound", "aria-pressed") == "true"
+  tab.click("Sound")
+  expect tab.attribute("Sound", "aria-pressed") == "false"
+}

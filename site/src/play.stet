@@ -4,6 +4,7 @@ import ./rules/geometry { Vector, xy }
 import ./rules/grooming { Stroke }
 import ./rules/tally { Tally }
 import ./rules/world { World, ticks_per_second }
+import ./sounds
 import ./speech { speech }
 import ./tools { Tool }
 
@@ -39,6 +40,8 @@ pub fn pass_time(seconds: F64) {
     @ticks_owed -= 1.0
     @world.advance(watched: @hand)
   }
+
+  for cue in @world.take_cues() { sounds.make(cue) }
 }
 
 pub fn pick_up(picked: Tool) { @tool = picked }

@@ -17,12 +17,16 @@ import ./weather { Weather, ticks_per_round }
 
 pub const ticks_per_second = 60.0
 
+// Something that has happened and can be heard.
+pub type Cue = ruffle | comb | leap | landing | crack | splat | wind_up | shake | spring
+
 pub type World {
   rng: Rng,
   weather: Weather,
   // How the last thing that was done to him made him feel, and the tick when that wears off.
   feeling: Mood = :patient,
   feeling_ends: Int = 0,
+  cues: Set<Cue> = Set(),
   pub readonly ticks: Int = 0,
   pub readonly monster: Monster,
   pub readonly snowfall: Snowfall,
@@ -65,9 +69,7 @@ pub fn World.seconds(self) -> F64 { F64(@ticks) / ticks_per_second }
 // Moves on by one tick. His eyes follow `watched`.
 pub fn World.advance(edit self, watched: Vector? = none) {
   @ticks += 1
-  seconds = @seconds()
-  outcome = @monster.advance(at => breeze(at, seconds))
-  @cast_off(outcome.shed, burst: 13.0)
+  @move_monster()
   @snowfall.advance(edit @monster.coat, is_snowing: @thaw.season() == :winter, edit @rng)
   if @ticks % ticks_per_round == 0 {
     drops = @weather.work_on(edit @monster.coat, @thaw.season(), edit @rng)
@@ -80,10 +82,27 @@ pub fn World.advance(edit self, watched: Vector? = none) {
   @expression.advance(@mood(), watched)
 }
 
+// Returns what has happened since the last call, with no cue twice.
+pub fn World.take_cues(edit self) -> Set<Cue> { replace(edit @cues, Set()) }
+
+fn World.move_monster(edit self) {
+  seconds = @seconds()
+  (was_calm, was_grounded) = (@monster.shake.stage == :calm, @monster.bounce.height == 0.0)
+  outcome = @monster.advance(at => breeze(at, seconds))
+  @cast_off(outcome.shed, burst: 13.0)
+
+  if was_grounded and @monster.bounce.height > 0.0 { @cues.add(:leap) }
+  if outcome.landing is not none { @cues.add(:landing) }
+  if outcome.shed.any(shed => shed.form == :ice) { @cues.add(:crack) }
+  if was_calm and @monster.shake.stage != :calm { @cues.add(:wind_up) }
+  if @monster.shake.stage is :shaking(_, ticks_left) and ticks_left % 8 == 1 { @cues.add(:shake) }
+}
+
 fn World.fly_snowballs(edit self) {
   for edit snowball in @snowballs { snowball.ticks_flown += 1 }
   for snowball in @snowballs.filter(snowball => snowball.has_landed()) {
     if snowball.splat(edit @monster.coat) or Part.head.covers(snowball.target) { @feel(:surprised) }
+    @cues.add(:splat)
     crumb = Shed { form: :snow, amount: 70, at: snowball.target, velocity: xy(0.0, 2.0) }
     @spray.add(List.filled(18, crumb), burst: 11.0, edit @rng)
   }
@@ -96,6 +115,7 @@ pub fn World.throw_snowball(edit self, target: Vector) { @snowballs.push(Snowbal
 pub fn World.ruffle(edit self, stroke: Stroke) {
   if stroke.strands_in(@monster.coat).is_empty() { return }
   @feel(:tickled)
+  @cues.add(:ruffle)
   fallen = grooming.ruffle(edit @monster.coat, stroke, edit @rng)
   @cast_off(fallen, burst: 5.0)
 }
@@ -103,6 +123,7 @@ pub fn World.ruffle(edit self, stroke: Stroke) {
 pub fn World.comb(edit self, stroke: Stroke) {
   if stroke.strands_in(@monster.coat).is_empty() { return }
   @feel(:blissful)
+  @cues.add(:comb)
   fallen = grooming.comb(edit @monster.coat, stroke)
   @cast_off(fallen, burst: 3.0)
 }
@@ -113,7 +134,9 @@ pub fn World.bounce(edit self) { @monster.bounce.start() }
 pub fn World.bring_back_winter(edit self) { @thaw.start_over() }
 
 fn World.cast_off(edit self, fallen: [Shed], burst: F64) {
+  was_winter = @thaw.season() == :winter
   for shed in fallen { @thaw.count(shed) }
+  if was_winter and @thaw.season() == :spring { @cues.add(:spring) }
   @spray.add(fallen, burst, edit @rng)
 }
 

@@ -13,3 +13,12 @@ test "he starts with snow and frozen locks, and if he's left alone the snow sets
   run(edit world, 7)
   expect world.monster.shake.stage == :calm and world.monster.coat.snow() < 15_000
 }
+
+test "a bounce is heard once, and so is the ice that it cracks" {
+  var world = World(3)
+  world.bounce()
+  run(edit world, 1)
+  expect world.take_cues() == Set.of([Cue.leap, Cue.landing, Cue.crack])
+  run(edit world, 1)
+  expect world.take_cues().is_empty()
+}
