@@ -46,6 +46,7 @@ fn draw_paw(pen: Pen, arm: Part) {
 
 fn draw_foot(pen: Pen, leg: Part) {
   middle = leg.center.x * 1.12
+  fill_oval(pen, shaded_skin, xy(leg.center.x, -70.0), 48.0, 60.0)
   fill_oval(pen, shaded_skin, xy(middle, -26.0), 88.0, 38.0)
   for offset in [-52.0, 52.0, 0.0] {
     toe = xy(middle + offset, -6.0 - offset.abs() * 0.08)
