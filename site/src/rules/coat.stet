@@ -37,6 +37,10 @@ spec fn nothing_joined(before: Locks, after: Locks) -> Bool {
   }
 }
 
+pub spec fn is_loose(locks: Locks, strand: Int) -> Bool {
+  every other in 0..locks.strand_count() { locks.are_together(strand, other) == (other == strand) }
+}
+
 pub fn Coat.new(take strands: List<Strand>) -> Coat {
   count = strands.size
   Coat { strands, locks: Locks(count), moisture: List.filled(count, Moisture {}) }
@@ -46,16 +50,24 @@ pub fn Coat.new(take strands: List<Strand>) -> Coat {
 pub fn Coat.join(edit self, first: Int, second: Int) {
   require 0 <= first < @strands.size, 0 <= second < @strands.size
 
-  // Strands join only when they're touching and both wet.
-  claim nothing_joined(old @locks, @locks)
-    or (are_touching(@strands[first].curve(), @strands[second].curve())
-      and @moisture[first].is_wet()
-      and @moisture[second].is_wet())
+  spec before = old @locks
+
+  // Strands join only when they're touching and both wet, and they bring only their own locks.
+  claim every a in 0..@strands.size {
+    every b in 0..@strands.size {
+      if @locks.are_together(a, b) and not before.are_together(a, b) {
+        are_touching(@strands[first].curve(), @strands[second].curve())
+          and @moisture[first].is_wet()
+          and @moisture[second].is_wet()
+          and (before.are_together(a, first) or before.are_together(a, second))
+      }
+    }
+  }
 
   // Nor does a strand that isn't wet get a new lock-mate by way of the others in its lock.
   claim every a in 0..@strands.size {
     every b in 0..@strands.size {
-      if @locks.are_together(a, b) and not (old @locks).are_together(a, b) { @moisture[a].is_wet() }
+      if @locks.are_together(a, b) and not before.are_together(a, b) { @moisture[a].is_wet() }
     }
   }
 
@@ -89,7 +101,7 @@ pub fn are_neighbors(a: Root, b: Root) -> Bool {
 // Sets every strand of this one's lock loose.
 pub fn Coat.split(edit self, strand: Int) {
   require 0 <= strand < @strands.size
-  claim every other in 0..@strands.size { @locks.are_together(strand, other) == (other == strand) }
+  claim is_loose(@locks, strand)
 
   @locks.split(strand)
 }

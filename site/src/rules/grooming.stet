@@ -1,7 +1,7 @@
 // What a hand and a comb do to his coat.
 import random { Rng }
 import ./chance { scatter }
-import ./coat { Coat }
+import ./coat { Coat, is_loose }
 import ./geometry { Vector, angle_of, distance_to_segment }
 import ./shedding { Shed, shed }
 import ./strand { Lie }
@@ -23,6 +23,8 @@ fn Stroke.tug(self) -> Vector { (@to - @from).normalize_or_zero() * (@share() * 
 fn Stroke.reaches(self, point: Vector) -> Bool { distance_to_segment(point, @from, @to) <= reach }
 
 pub fn Stroke.strands_in(self, coat: Coat) -> List<Int> {
+  claim every strand in result { 0 <= strand < coat.strands.size }
+
   var touched = List<Int>()
   for i, strand in coat.strands {
     curve = strand.curve()
@@ -52,6 +54,8 @@ pub fn ruffle(edit coat: Coat, stroke: Stroke, edit rng: Rng) -> List<Shed> {
 // A comb lays the fur straight, sweeps off its snow, and splits every lock that it meets. It wrings
 // their strands out too, or they would only join again.
 pub fn comb(edit coat: Coat, stroke: Stroke) -> List<Shed> {
+  claim every strand in stroke.strands_in(old coat) { is_loose(coat.locks, strand) }
+
   var fallen = List<Shed>()
   for strand in stroke.strands_in(coat) {
     coat.stroke(strand, Lie { angle: stroke.angle() }, stroke.share(), stroke.tug())
