@@ -9,6 +9,7 @@ import ./visitor {
 with test_tabs
 
 test "an orange monster stands against a blue sky" {
+  set_time_limit(120s)
   tab = open_page()
   fur = tab.color_at(stage, 640.0, 450.0)
   sky = tab.color_at(stage, 400.0, 30.0)
@@ -16,6 +17,7 @@ test "an orange monster stands against a blue sky" {
 }
 
 test "the gauges show what's on his coat" {
+  set_time_limit(120s)
   coat = World(play.seed).monster.coat
   tab = open_tab("/")
   expect load(tab) == coat.snow() / 400
@@ -80,6 +82,7 @@ test "two fingers on either side of him don't comb the fur between them" {
 }
 
 test "bouncing cracks the ice and leaves the locks" {
+  set_time_limit(120s)
   tab = open_page()
   before = locks(tab)
   expect icicles(tab) > 15
@@ -227,4 +230,20 @@ test "the sound can be turned off" {
   expect tab.attribute("Sound", "aria-pressed") == "true"
   tab.click("Sound")
   expect tab.attribute("Sound", "aria-pressed") == "false"
+}
+
+test "snow doesn't pile up while the tab is hidden" {
+  set_time_limit(120s)
+  tab = open_page()
+  before = load(tab)
+  tab.hide()
+  wait(5m)
+  tab.show()
+  wait(250ms)
+  expect (load(tab) - before).abs() <= 3 and spring(tab) == 0
+}
+
+test "pressing things at random breaks nothing" {
+  set_time_limit(300s)
+  open_page().run_random_steps(25)
 }

@@ -44,17 +44,7 @@ pub fn World.new(seed: Int) -> World {
   var rng = random.new(seed)
   var monster = Monster(Coat(plant_strands(edit rng)))
   weather = Weather(monster.coat)
-  for i in 0..monster.coat.strands.size {
-    root = monster.coat.strands[i].root
-    is_on_top = root.part.slope(root.at).y < -0.55 and root.at.y < -400.0
-    is_in_patch = (root.at.x * 0.03 + 1.0).sin() * (root.at.y * 0.03).sin() > 0.6
-    if is_on_top {
-      monster.coat.moisture[i].snow = rng.between(100, 800)
-    } else if is_in_patch {
-      monster.coat.moisture[i].snow = rng.between(100, 180)
-    }
-  }
-
+  sprinkle(edit monster.coat, edit rng)
   for _ in 0..120 {
     _ = monster.advance(_ => xy(0.0, 0.0))
     _ = weather.work_on(edit monster.coat, :winter, edit rng)
@@ -62,6 +52,20 @@ pub fn World.new(seed: Int) -> World {
 
   snowfall = Snowfall(edit rng)
   World { rng, weather, monster, snowfall }
+}
+
+// Heaps snow on his head and shoulders, and dusts some patches lower down.
+fn sprinkle(edit coat: Coat, edit rng: Rng) {
+  for i in 0..coat.strands.size {
+    root = coat.strands[i].root
+    is_on_top = root.part.slope(root.at).y < -0.55 and root.at.y < -400.0
+    is_in_patch = (root.at.x * 0.03 + 1.0).sin() * (root.at.y * 0.03).sin() > 0.6
+    if is_on_top {
+      coat.moisture[i].snow = rng.between(100, 800)
+    } else if is_in_patch {
+      coat.moisture[i].snow = rng.between(100, 180)
+    }
+  }
 }
 
 pub fn World.seconds(self) -> F64 { F64(@ticks) / ticks_per_second }

@@ -1,3 +1,5 @@
+import ./chance { scatter }
+
 fn run(edit world: World, seconds: Int) {
   for _ in 0..seconds * 60 { world.advance() }
 }
@@ -21,4 +23,70 @@ test "a bounce is heard once, and so is the ice that it cracks" {
   expect world.take_cues() == Set.of([Cue.leap, Cue.landing, Cue.crack])
   run(edit world, 1)
   expect world.take_cues().is_empty()
+}
+
+fn play_at_random(edit world: World, edit rng: Rng) {
+  from = xy(0.0, -400.0) + scatter(edit rng, 420.0)
+  stroke = Stroke { from, to: from + scatter(edit rng, 200.0) }
+  match rng.below(100) {
+    0 => world.bounce()
+    1 => world.comb(stroke)
+    2..=5 => world.ruffle(stroke)
+    6..=10 => world.throw_snowball(from)
+    else => {}
+  }
+}
+
+fn check_roots_and_lengths(planted: Coat, monster: Monster) {
+  for i, strand in planted.strands {
+    curve = monster.coat.strands[i].curve()
+    expect curve.root == monster.pose.frame(strand.root.part).place(strand.root.at)
+    length = (curve.inner - curve.root).length()
+      + (curve.outer - curve.inner).length()
+      + (curve.tip - curve.outer).length()
+    expect length.is_near(strand.length, 1e-6)
+  }
+}
+
+// Returns how many locks have formed or grown.
+fn check_new_locks(before: Coat, after: Coat) -> Int {
+  grown =
+    after.clumps().filter(lock => lock.any(other => not before.locks.are_together(lock[0], other)))
+  for lock in grown {
+    expect lock.any(
+      a => lock.any(b => not before.locks.are_together(a, b) and gap(after, a, b) <= 26.0)
+    )
+  }
+
+  grown.size
+}
+
+fn gap(coat: Coat, first: Int, second: Int) -> F64 {
+  (a, b) = (coat.strands[first].curve(), coat.strands[second].curve())
+  var least = F64.infinity()
+  for here in [a.outer, a.tip] {
+    for there in [b.outer, b.tip] { least = min(least, (here - there).length()) }
+  }
+
+  least
+}
+
+test "the rules hold at every tick of half a minute's wild play" {
+  set_time_limit(120s)
+  seed = each(1..4)
+  var world = World(seed), rng = random.new(seed), joins = 0, shakes = 0
+  planted = copy world.monster.coat
+  for _ in 0..1800 {
+    play_at_random(edit world, edit rng)
+    before = copy world.monster
+    world.advance()
+    check_roots_and_lengths(planted, world.monster)
+    joins += check_new_locks(before.coat, world.monster.coat)
+    if before.shake.stage is :winding_up(_) and world.monster.shake.stage is :shaking(first, _) {
+      expect Part.all.all(part => before.coat.snow_on(part) <= before.coat.snow_on(first))
+      shakes += 1
+    }
+  }
+
+  expect joins > 20 and shakes >= 2
 }
