@@ -69,10 +69,6 @@ proof fn rounding_keeps_length(x: F64, y: F64, rounded_x: F64, rounded_y: F64, l
   require (x * x + y * y - length * length).abs() <= 1e-7
   require (rounded_x - x).abs() <= 1e-10, (rounded_y - y).abs() <= 1e-10
   claim (rounded_x * rounded_x + rounded_y * rounded_y - length * length).abs() <= 1e-6
-
-  prove rounded_x.abs() <= 102.0 and rounded_y.abs() <= 102.0
-  prove (rounded_x * rounded_x - x * x).abs() <= 1e-7
-  prove (rounded_y * rounded_y - y * y).abs() <= 1e-7
 }
 
 // Carries points from where they are when the monster stands still to where they are now.

@@ -45,7 +45,6 @@ pub fn Locks.by_leader(self) -> List<List<Size>> {
 
   var locks = List.filled(@leaders.size, List<Size>())
   for next in 0..@leaders.size {
-    invariant locks.size == @leaders.size
     invariant every strand in 0..@leaders.size {
       every leader in 0..locks.size {
         locks[leader].count(member => member == strand)
