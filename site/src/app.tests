@@ -2,8 +2,8 @@ import test_tabs { BrowserTab, becomes_true, css, open_tab, wait }
 import ./rules/body { Part }
 import ./rules/world { World }
 import ./visitor {
-  color, groom_all_over, icicles, load, locks, open_page, pixel, point, speech, spring, stage,
-  sweep, throw_snowballs,
+  color, groom_all_over, icicles, load, locks, numbers, open_page, pixel, point, speech, spring,
+  stage, sweep, throw_snowballs,
 }
 
 with test_tabs
@@ -246,4 +246,27 @@ test "snow doesn't pile up while the tab is hidden" {
 test "pressing things at random breaks nothing" {
   set_time_limit(300s)
   open_page().run_random_steps(25)
+}
+
+test "icicles are drawn at the tips of frozen locks" {
+  set_time_limit(120s)
+  tab = open_page()
+  var twin = World(play.seed)
+  for _ in 0..30 { twin.advance() }
+  coat = twin.monster.coat
+  tips = coat.clumps().filter(lock => coat.is_frozen(lock)).map(lock => coat.spine_of(lock).tip)
+
+  // The other tips have sky behind them, or his mane or an arm in front.
+  on_bib = tips.filter(tip => tip.x.abs() < 150.0 and tip.y > -350.0)
+  expect on_bib.size >= 3 and on_bib.all(tip => color(tab, tip.x, tip.y).b > 200)
+}
+
+test "a bar is as full as its number says" {
+  set_time_limit(120s)
+  tab = open_page()
+  for gauge in [".gauges .meter", ".snowiest"] {
+    fullness =
+      tab.bounding_box(css("{gauge} .bar span")).width / tab.bounding_box(css("{gauge} .bar")).width
+    expect (fullness * 100.0).is_near(F64(numbers(tab, "{gauge} .number")[0]), 0.5)
+  }
 }
