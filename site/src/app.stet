@@ -4,9 +4,14 @@ import ./gauges { Gauges, Meter }
 import ./help { Help }
 import ./keys
 import ./play
+import ./rules/world { World }
 import ./sounds
 import ./stage { Stage }
 import ./toolbar { Toolbar }
+
+// Only the child's own strokes ruffle or comb him.
+claim never uses World.ruffle except [play.press, play.move, play.nudge]
+claim never uses World.comb except [play.press, play.move, play.nudge]
 
 view Page() {
   <main

@@ -113,7 +113,7 @@ fn is_grassy(tab: BrowserTab) -> Bool {
   ground.g > ground.b + 40
 }
 
-test "shaking off enough snow brings spring, when he dries out, and then it can snow again" {
+test "shaking brings spring, when he dries out, and he keeps his hairstyle if it snows again" {
   set_time_limit(300s)
   tab = open_page()
   expect spring(tab) == 0
@@ -131,9 +131,11 @@ test "shaking off enough snow brings spring, when he dries out, and then it can 
   expect speech(tab).starts_with("We shook off the winter!") and tab.is_visible("No snow to shake")
   expect is_grassy(tab)
 
+  comb_bib_up(tab)
   tab.click("Snow again!")
   wait(4s)
   expect spring(tab) == 0 and load(tab) > 0 and not is_grassy(tab)
+  expect yellow_spots(tab, -180.0) == 0
 }
 
 test "the keys comb, throw and bounce" {
@@ -207,9 +209,7 @@ test "peeking hides his hairs, until it's pressed again" {
   expect yellow_spots(tab, -240.0) >= 3
 }
 
-test "his bib stays up once it's been combed up, even after a bounce" {
-  set_time_limit(120s)
-  tab = open_page()
+fn comb_bib_up(tab: BrowserTab) {
   expect yellow_spots(tab, -180.0) >= 3
   tab.click("Comb")
   for x in [-50.0, 0.0, 50.0] {
@@ -218,7 +218,12 @@ test "his bib stays up once it's been combed up, even after a bounce" {
     point(tab, x, -400.0)
     tab.pointer_up()
   }
+}
 
+test "his bib stays up once it's been combed up, even after a bounce" {
+  set_time_limit(120s)
+  tab = open_page()
+  comb_bib_up(tab)
   tab.click("Bounce!")
   wait(3s)
   expect yellow_spots(tab, -180.0) == 0

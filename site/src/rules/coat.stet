@@ -20,6 +20,7 @@ pub type Coat {
   claim @locks.strand_count() == @strands.size
   // No strand is ever added, lost, moved or resized.
   claim every method { are_same_strands(old @strands, @strands) }
+  claim every method except [stroke] { is_same_hairstyle(old @strands, @strands, stroked: []) }
   // `join` is the only way for two strands to come together.
   claim every method except [join] { nothing_joined(old @locks, @locks) }
 
@@ -27,6 +28,12 @@ pub spec fn are_same_strands(before: [Strand], after: [Strand]) -> Bool {
   after.size == before.size and every i in 0..after.size {
     identical(after[i].root, before[i].root) and identical(after[i].length, before[i].length)
   }
+}
+
+// Whether every strand lies as it did, apart from those that were stroked.
+pub spec fn is_same_hairstyle(before: [Strand], after: [Strand], stroked: [Int]) -> Bool {
+  after.size == before.size
+    and every i in 0..after.size { stroked.has(i) or identical(after[i].lie, before[i].lie) }
 }
 
 spec fn nothing_joined(before: Locks, after: Locks) -> Bool {

@@ -53,6 +53,7 @@ pub type Strand {
   claim every method {
     identical(@root, old @root) and identical(@length, old @length)
   }
+  claim every method except [stroke] { identical(@lie, old @lie) }
 
 pub fn Strand.new(root: Root, length: F64, lie: Lie) -> Strand {
   direction = Direction.along(from_angle(lie.angle)) else Direction.down()

@@ -1,7 +1,7 @@
 // Everything that's simulated, moved on in fixed ticks.
 import random { Rng }
 import ./body { Part }
-import ./coat { Coat, are_same_strands }
+import ./coat { Coat, are_same_strands, is_same_hairstyle }
 import ./expression { Expression, Mood }
 import ./geometry { Vector, xy }
 import ./grooming { Stroke }
@@ -37,6 +37,10 @@ pub type World {
 }
   claim every method {
     are_same_strands(old @monster.coat.strands, @monster.coat.strands)
+  }
+  // Only a hand or a comb changes how a strand lies.
+  claim every method except [ruffle, comb] {
+    is_same_hairstyle(old @monster.coat.strands, @monster.coat.strands, stroked: [])
   }
 
 // He has been standing in the snow for a while before the child comes.
@@ -117,6 +121,9 @@ fn World.fly_snowballs(edit self) {
 pub fn World.throw_snowball(edit self, target: Vector) { @snowballs.push(Snowball { target }) }
 
 pub fn World.ruffle(edit self, stroke: Stroke) {
+  spec coat = old @monster.coat
+  claim is_same_hairstyle(coat.strands, @monster.coat.strands, stroked: stroke.strands_in(coat))
+
   if stroke.strands_in(@monster.coat).is_empty() { return }
   @feel(:tickled)
   @cues.add(:ruffle)
@@ -125,6 +132,9 @@ pub fn World.ruffle(edit self, stroke: Stroke) {
 }
 
 pub fn World.comb(edit self, stroke: Stroke) {
+  spec coat = old @monster.coat
+  claim is_same_hairstyle(coat.strands, @monster.coat.strands, stroked: stroke.strands_in(coat))
+
   if stroke.strands_in(@monster.coat).is_empty() { return }
   @feel(:blissful)
   @cues.add(:comb)
