@@ -3,7 +3,7 @@
 import ./body { Part, Pose }
 import ./geometry { Vector, xy }
 import ./locks { Locks }
-import ./moisture { Moisture }
+import ./moisture { Moisture, total }
 import ./strand { Curve, Forces, Lie, Root, Spine, Strand }
 
 // A strand stands for a tuft of hairs that's this wide.
@@ -46,6 +46,14 @@ spec fn nothing_joined(before: Locks, after: Locks) -> Bool {
 
 pub spec fn is_loose(locks: Locks, strand: Int) -> Bool {
   every other in 0..locks.strand_count() { locks.are_together(strand, other) == (other == strand) }
+}
+
+// All the snow, water and ice on him.
+pub spec fn specks_on(coat: Coat) -> Int { coat.moisture.sum(moisture => total(moisture)) }
+
+pub spec fn keeps_ice(before: Coat, after: Coat) -> Bool {
+  after.moisture.size == before.moisture.size
+    and every i in 0..after.moisture.size { after.moisture[i].ice >= before.moisture[i].ice }
 }
 
 pub fn Coat.new(take strands: List<Strand>) -> Coat {

@@ -1,9 +1,9 @@
 // What a hand and a comb do to his coat.
 import random { Rng }
 import ./chance { scatter }
-import ./coat { Coat, is_loose }
+import ./coat { Coat, is_loose, specks_on }
 import ./geometry { Vector, angle_of, distance_to_segment }
-import ./shedding { Shed, shed }
+import ./shedding { Shed, shed, specks_in }
 import ./strand { Lie }
 
 const reach = 46.0
@@ -36,6 +36,8 @@ pub fn Stroke.strands_in(self, coat: Coat) -> List<Int> {
 
 // A hand leaves the fur tousled, and knocks off some of its snow. It can't undo a lock.
 pub fn ruffle(edit coat: Coat, stroke: Stroke, edit rng: Rng) -> List<Shed> {
+  claim specks_on(coat) + specks_in(result) == specks_on(old coat)
+
   var fallen = List<Shed>()
   for strand in stroke.strands_in(coat) {
     // Each strand has its own way of going astray, or a slow stroke would average out smooth.
@@ -55,6 +57,7 @@ pub fn ruffle(edit coat: Coat, stroke: Stroke, edit rng: Rng) -> List<Shed> {
 // their strands out too, or they would only join again.
 pub fn comb(edit coat: Coat, stroke: Stroke) -> List<Shed> {
   claim every strand in stroke.strands_in(old coat) { is_loose(coat.locks, strand) }
+  claim specks_on(coat) + specks_in(result) == specks_on(old coat)
 
   var fallen = List<Shed>()
   for strand in stroke.strands_in(coat) {

@@ -13,6 +13,14 @@ pub data Moisture { snow: Size = 0, water: Size = 0, ice: Size = 0 }
 
 pub spec fn total(moisture: Moisture) -> Int { moisture.snow + moisture.water + moisture.ice }
 
+pub spec fn amount_of(moisture: Moisture, form: Form) -> Int {
+  match form {
+    :snow => moisture.snow
+    :water => moisture.water
+    :ice => moisture.ice
+  }
+}
+
 pub fn Moisture.is_wet(self) -> Bool { @water >= wet_from }
 
 pub fn Moisture.is_soaked(self) -> Bool { @water > soaked_from }
@@ -56,6 +64,10 @@ pub fn Moisture.thaw(edit self, warmth: Size) {
 // Takes off as much of `wanted` as there is, and returns how much that was.
 pub fn Moisture.remove(edit self, form: Form, wanted: Size) -> Size {
   claim total(self) + result == total(old self)
+  claim result == min(amount_of(old self, form), wanted)
+  claim every other: Form {
+    other == form or amount_of(self, other) == amount_of(old self, other)
+  }
 
   edit held = match form {
     :snow => @snow

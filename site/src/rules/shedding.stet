@@ -1,10 +1,12 @@
 // The snow, water and ice that come off his coat.
 import ./body { Part }
-import ./coat { Coat }
+import ./coat { Coat, keeps_ice, specks_on }
 import ./geometry { Vector }
-import ./moisture { Form }
+import ./moisture { Form, Moisture }
 
 pub data Shed { form: Form, amount: Size, at: Vector, velocity: Vector }
+
+pub spec fn specks_in(pieces: [Shed]) -> Int { pieces.sum(piece => Int(piece.amount)) }
 
 // Takes up to `wanted` off a strand, and returns none if it had nothing to give.
 pub fn shed(edit coat: Coat, strand: Int, form: Form, wanted: Size) -> Shed? {
@@ -19,6 +21,13 @@ pub fn shed(edit coat: Coat, strand: Int, form: Form, wanted: Size) -> Shed? {
 
 // A landing snaps this much off every icicle.
 pub fn crack_ice(edit coat: Coat, force: Size) -> List<Shed> {
+  claim specks_on(coat) + specks_in(result) == specks_on(old coat)
+  claim coat.moisture.size == old coat.moisture.size and every i, was in old coat.moisture {
+    if i < coat.strands.size {
+      coat.moisture[i] == Moisture { ..was, ice: max(was.ice - force, 0) }
+    }
+  }
+
   var shards = List<Shed>()
   for strand in 0..coat.strands.size {
     if shed(edit coat, strand, :ice, force) is some(shard) { shards.push(shard) }
@@ -32,6 +41,9 @@ const fling_period = 12
 
 // One tick of shaking a part. The clods are sized so that the last tick leaves no snow or water.
 pub fn fling(edit coat: Coat, part: Part, ticks_left: Size) -> List<Shed> {
+  claim specks_on(coat) + specks_in(result) == specks_on(old coat)
+  claim keeps_ice(old coat, coat)
+
   var flung = List<Shed>()
   flings_left = ticks_left / fling_period + 1
   for strand in 0..coat.strands.size {

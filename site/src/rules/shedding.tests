@@ -11,11 +11,12 @@ test "a landing snaps the ice off the tips, and leaves the snow and water" {
   expect coat.moisture == [Moisture { ice: 30, snow: 9 }, Moisture {}, Moisture { water: 40 }]
 }
 
-test "shaking a part flings off all of its snow, and no other part's" (snow: u16, ticks: u8) {
+test "a shaken part loses all but its ice, and the others lose nothing" (snow: u16, ticks: u8) {
   var coat = Coat([hanging_at(0.0, part: :head), hanging_at(0.0), hanging_at(9.0, part: :head)])
-  coat.moisture.fill(Moisture { snow, water: 50 })
+  coat.moisture.fill(Moisture { snow, water: 50, ice: 40 })
   var flung = List<Shed>()
   for ticks_left in reverse 0..=Int(ticks) { flung += fling(edit coat, :head, ticks_left) }
-  expect coat.moisture == [Moisture {}, Moisture { snow, water: 50 }, Moisture {}]
+  expect coat.moisture
+    == [Moisture { ice: 40 }, Moisture { snow, water: 50, ice: 40 }, Moisture { ice: 40 }]
   expect flung.sum(piece => Int(piece.amount)) == 2 * (Int(snow) + 50)
 }

@@ -2,10 +2,11 @@
 import random { Rng }
 import ./body { Part }
 import ./chance { between }
-import ./coat { Coat }
+import ./coat { Coat, specks_on }
 import ./geometry { Vector, xy }
 
 pub const cloud_height = -1000.0
+pub const biggest_flake = 230
 const flakes_per_tick = 0.21
 const fall_speed = 2.0
 const catching_reach = 30.0
@@ -13,6 +14,8 @@ const catching_reach = 30.0
 // He's round, so a flake falls past `depth` of his front before it touches him. Most have little,
 // and settle on his head and shoulders.
 pub data Flake { at: Vector, snow: Size, depth: F64 }
+
+pub spec fn snow_in(flakes: [Flake]) -> Int { flakes.sum(flake => Int(flake.snow)) }
 
 pub type Snowfall { pub readonly flakes: List<Flake> }
 
@@ -23,12 +26,15 @@ pub fn Snowfall.new(edit rng: Rng) -> Snowfall {
 
 fn new_flake(edit rng: Rng, y: F64) -> Flake {
   x = between(edit rng, -400.0, 400.0)
-  snow = rng.between(90, 230)
+  snow = rng.between(90, biggest_flake)
   Flake { at: xy(x, y), snow, depth: rng.float().powi(4) * 560.0 }
 }
 
 // Moves on by one tick.
 pub fn Snowfall.advance(edit self, edit coat: Coat, is_snowing: Bool, edit rng: Rng) {
+  claim specks_on(coat) + snow_in(@flakes)
+    <= specks_on(old coat) + snow_in(old @flakes) + if is_snowing { biggest_flake } else { 0 }
+
   if is_snowing and rng.chance(flakes_per_tick) { @flakes.push(new_flake(edit rng, cloud_height)) }
 
   for edit flake in @flakes {

@@ -2,8 +2,8 @@
 // the locks drip and freeze.
 import random { Rng }
 import ./body { is_warm_spot }
-import ./coat { Coat, are_neighbors }
-import ./shedding { Shed, shed }
+import ./coat { Coat, are_neighbors, keeps_ice, specks_on }
+import ./shedding { Shed, shed, specks_in }
 
 // The warmth is how many specks melt on a strand in a round.
 pub table Season | warmth: Size {
@@ -33,7 +33,13 @@ pub fn Weather.new(coat: Coat) -> Weather {
 
 // Makes one round of the coat, and returns the drops that fell.
 pub fn Weather.work_on(self, edit coat: Coat, season: Season, edit rng: Rng) -> List<Shed> {
+  // Some water dries, and none comes from nowhere.
+  claim specks_on(coat) + specks_in(result) <= specks_on(old coat)
+  claim if season == :winter { keeps_ice(old coat, coat) }
+
   for _ in 0..min(meetings_per_round, @neighbors.size) {
+    invariant specks_on(coat) == specks_on(old coat)
+
     (first, second) = @neighbors[rng.below(@neighbors.size)]
     seep(edit coat, first, second)
     coat.join(first, second)
@@ -41,7 +47,11 @@ pub fn Weather.work_on(self, edit coat: Coat, season: Season, edit rng: Rng) -> 
 
   var drops = List<Shed>()
   for lock in coat.locks.by_leader() {
+    invariant specks_on(coat) + specks_in(drops) <= specks_on(old coat)
+
     for strand in lock {
+      invariant specks_on(coat) + specks_in(drops) <= specks_on(old coat)
+
       expose(edit coat, strand, season, is_loose: lock.size == 1)
       if coat.moisture[strand].is_soaked()
           and shed(edit coat, strand, :water, drop_size) is some(drop) {
@@ -57,6 +67,8 @@ pub fn Weather.work_on(self, edit coat: Coat, season: Season, edit rng: Rng) -> 
 
 // Water spreads along the skin from the wetter strand to the drier.
 fn seep(edit coat: Coat, first: Int, second: Int) {
+  claim specks_on(coat) == specks_on(old coat)
+
   flow = (Int(coat.moisture[first].water) - coat.moisture[second].water) / 40
   coat.moisture[first].water -= flow
   coat.moisture[second].water += flow
@@ -64,6 +76,8 @@ fn seep(edit coat: Coat, first: Int, second: Int) {
 
 // In winter a loose strand dries once its snow has gone, but a lock holds its water and freezes.
 fn expose(edit coat: Coat, strand: Int, season: Season, is_loose: Bool) {
+  claim specks_on(coat) <= specks_on(old coat)
+
   is_warm = is_warm_spot(coat.strands[strand].root.at)
   edit moisture = coat.moisture[strand]
   moisture.melt(season.warmth)

@@ -37,11 +37,12 @@ test "a strand with no neighbor dries and never freezes" {
   expect coat.moisture == [Moisture {}, Moisture {}] and coat.clumps().is_empty()
 }
 
-test "water seeps from a snowy strand to its neighbor" {
+test "water seeps from a snowy strand to its neighbor, on either side" {
+  snowy = each(0, 1)
   var coat = row([0.0, 50.0])
-  coat.moisture[0] = Moisture { snow: 10, water: 85 }
+  coat.moisture[snowy] = Moisture { snow: 10, water: 85 }
   expect leave_out(edit coat, :winter, 1) == 0
-  expect coat.moisture.map(moisture => Int(moisture.water)) == [84, 1]
+  expect coat.moisture[snowy].water == 84 and coat.moisture[1 - snowy].water == 1
 }
 
 test "a frozen lock lasts all winter, and thaws and falls apart in spring" {

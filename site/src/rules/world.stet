@@ -1,7 +1,7 @@
 // Everything that's simulated, moved on in fixed ticks.
 import random { Rng }
 import ./body { Part }
-import ./coat { Coat, are_same_strands, is_same_hairstyle }
+import ./coat { Coat, are_same_strands, is_same_hairstyle, keeps_ice, specks_on }
 import ./expression { Expression, Mood }
 import ./geometry { Vector, xy }
 import ./grooming { Stroke }
@@ -9,8 +9,8 @@ import ./monster { Monster }
 import ./planting { plant_strands }
 import ./shake { too_heavy }
 import ./shedding { Shed }
-import ./snowball { Snowball }
-import ./snowfall { Snowfall }
+import ./snowball { Snowball, snowball_snow }
+import ./snowfall { Snowfall, biggest_flake, snow_in }
 import ./spray { Spray }
 import ./thaw { Thaw }
 import ./weather { Weather, ticks_per_round }
@@ -42,6 +42,19 @@ pub type World {
   claim every method except [ruffle, comb] {
     is_same_hairstyle(old @monster.coat.strands, @monster.coat.strands, stroked: [])
   }
+  claim every pub method except [advance] {
+    specks_on(@monster.coat) <= specks_on(old @monster.coat)
+  }
+  // It takes a bounce or the spring to get ice off him. A hand, a comb or a shake won't.
+  claim every method {
+    if @thaw.season() == :winter and not old @monster.bounce.is_moving() {
+      keeps_ice(old @monster.coat, @monster.coat)
+    }
+  }
+
+spec fn snow_in_air(world: World) -> Int {
+  snow_in(world.snowfall.flakes) + world.snowballs.size * snowball_snow
+}
 
 // He has been standing in the snow for a while before the child comes.
 pub fn World.new(seed: Int) -> World {
@@ -76,6 +89,12 @@ pub fn World.seconds(self) -> F64 { F64(@ticks) / ticks_per_second }
 
 // Moves on by one tick. His eyes follow `watched`.
 pub fn World.advance(edit self, watched: Vector? = none) {
+  // All that he gains comes out of the air, which gets at most a flake a tick, and none in spring.
+  claim specks_on(@monster.coat) + snow_in_air(self)
+    <= specks_on(old @monster.coat)
+      + snow_in_air(old self)
+      + if @thaw.season() == :winter { biggest_flake } else { 0 }
+
   @ticks += 1
   @move_monster()
   @snowfall.advance(edit @monster.coat, is_snowing: @thaw.season() == :winter, edit @rng)
@@ -94,6 +113,8 @@ pub fn World.advance(edit self, watched: Vector? = none) {
 pub fn World.take_cues(edit self) -> Set<Cue> { replace(edit @cues, Set()) }
 
 fn World.move_monster(edit self) {
+  claim specks_on(@monster.coat) <= specks_on(old @monster.coat)
+
   seconds = @seconds()
   (was_calm, was_grounded) = (@monster.shake.stage == :calm, @monster.bounce.height == 0.0)
   outcome = @monster.advance(at => breeze(at, seconds))
@@ -107,15 +128,26 @@ fn World.move_monster(edit self) {
 }
 
 fn World.fly_snowballs(edit self) {
+  claim specks_on(@monster.coat) + snow_in_air(self)
+    <= specks_on(old @monster.coat) + snow_in_air(old self)
+
   for edit snowball in @snowballs { snowball.ticks_flown += 1 }
-  for snowball in @snowballs.filter(snowball => snowball.has_landed()) {
+  for done, snowball in @snowballs.filter(snowball => snowball.has_landed()) {
+    invariant specks_on(@monster.coat) <= specks_on(old @monster.coat) + done * snowball_snow
+
     if snowball.splat(edit @monster.coat) or Part.head.covers(snowball.target) { @feel(:surprised) }
     @cues.add(:splat)
     crumb = Shed { form: :snow, amount: 70, at: snowball.target, velocity: xy(0.0, 2.0) }
     @spray.add(List.filled(18, crumb), burst: 11.0, edit @rng)
   }
 
+  spec flying = @snowballs
+  prove flying.size == old @snowballs.size
+  prove flying.count(snowball => snowball.has_landed())
+      + flying.count(snowball => not snowball.has_landed())
+    == flying.size
   @snowballs.retain(snowball => not snowball.has_landed())
+  prove @snowballs.size == flying.count(snowball => not snowball.has_landed())
 }
 
 pub fn World.throw_snowball(edit self, target: Vector) { @snowballs.push(Snowball { target }) }
