@@ -37,13 +37,27 @@ pub fn Weather.work_on(self, edit coat: Coat, season: Season, edit rng: Rng) -> 
   claim specks_on(coat) + specks_in(result) <= specks_on(old coat)
   claim if season == :winter { keeps_ice(old coat, coat) }
 
+  var meetings = List<(Int, Int)>()
   for _ in 0..min(meetings_per_round, @neighbors.size) {
+    meetings.push(@neighbors[rng.below(@neighbors.size)])
+  }
+
+  for (first, second) in meetings {
     invariant specks_on(coat) == specks_on(old coat)
 
-    (first, second) = @neighbors[rng.below(@neighbors.size)]
     seep(edit coat, first, second)
-    coat.join(first, second)
   }
+
+  drops = expose_locks(edit coat, season)
+
+  // Joining comes last, so that strands are still wet when they're first seen together.
+  for (first, second) in meetings { coat.join(first, second) }
+  drops
+}
+
+// Returns the drops that fell.
+fn expose_locks(edit coat: Coat, season: Season) -> List<Shed> {
+  claim specks_on(coat) + specks_in(result) <= specks_on(old coat)
 
   var drops = List<Shed>()
   for lock in coat.locks.by_leader() {

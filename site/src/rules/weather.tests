@@ -62,3 +62,11 @@ test "no lock forms on the underside of his tummy" {
   _ = leave_out(edit coat, :winter, 200)
   expect coat.clumps().is_empty() and coat.moisture[0] == Moisture { snow: 300 }
 }
+
+test "a strand that's wet neither before a round nor after it doesn't join" {
+  var coat = row([0.0, 20.0], water: 80)
+  coat.moisture[0].water = 29
+  _ = leave_out(edit coat, :spring, 1)
+  expect coat.moisture[0].water == 29
+  expect coat.clumps().is_empty()
+}

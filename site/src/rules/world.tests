@@ -53,6 +53,7 @@ fn check_new_locks(before: Coat, after: Coat) -> Int {
   grown =
     after.clumps().filter(lock => lock.any(other => not before.locks.are_together(lock[0], other)))
   for lock in grown {
+    expect lock.all(strand => after.moisture[strand].water >= 30)
     expect lock.any(
       a => lock.any(b => not before.locks.are_together(a, b) and gap(after, a, b) <= 26.0)
     )
