@@ -2,6 +2,7 @@
 // change those through the methods here, so the rules that these keep hold for all of them.
 import ./body { Part, Pose }
 import ./geometry { Vector, xy }
+import ./joining { are_joiners_wet, are_wet_and_touching, joined_only_at, tufts_touch }
 import ./locks { Locks }
 import ./moisture { Moisture, total }
 import ./strand { Curve, Forces, Lie, Root, Spine, Strand }
@@ -18,6 +19,15 @@ pub type Coat {
   pub moisture: List<Moisture>,
 }
   claim @locks.strand_count() == @strands.size
+  // A lock stays on one part, and is never too wide for its tips to meet.
+  claim every a in 0..@strands.size {
+    every b in 0..@strands.size {
+      if a != b and @locks.are_together(a, b) {
+        @strands[a].root.part == @strands[b].root.part
+          and (@strands[a].root.at - @strands[b].root.at).length() <= widest_lock
+      }
+    }
+  }
   // No strand is ever added, lost, moved or resized.
   claim every method { are_same_strands(old @strands, @strands) }
   claim every method except [stroke] { is_same_hairstyle(old @strands, @strands, stroked: []) }
@@ -36,7 +46,7 @@ pub spec fn is_same_hairstyle(before: [Strand], after: [Strand], stroked: [Int])
     and every i in 0..after.size { stroked.has(i) or identical(after[i].lie, before[i].lie) }
 }
 
-spec fn nothing_joined(before: Locks, after: Locks) -> Bool {
+pub spec fn nothing_joined(before: Locks, after: Locks) -> Bool {
   after.strand_count() == before.strand_count() and every a in 0..after.strand_count() {
     every b in 0..after.strand_count() {
       if after.are_together(a, b) { before.are_together(a, b) }
@@ -68,28 +78,30 @@ pub fn Coat.join(edit self, first: Int, second: Int) {
   spec before = old @locks
 
   // Strands join only when they're touching and both wet, and they bring only their own locks.
-  claim every a in 0..@strands.size {
-    every b in 0..@strands.size {
-      if @locks.are_together(a, b) and not before.are_together(a, b) {
-        are_touching(@strands[first].curve(), @strands[second].curve())
-          and @moisture[first].is_wet()
-          and @moisture[second].is_wet()
-          and (before.are_together(a, first) or before.are_together(a, second))
-      }
-    }
-  }
+  claim joined_only_at(before, self, first, second)
 
   // Nor does a strand that isn't wet get a new lock-mate by way of the others in its lock.
-  claim every a in 0..@strands.size {
-    every b in 0..@strands.size {
-      if @locks.are_together(a, b) and not before.are_together(a, b) { @moisture[a].is_wet() }
-    }
+  claim are_joiners_wet(before, self)
+
+  // No lock comes apart.
+  claim nothing_joined(@locks, before)
+
+  // Two loose neighbors that are wet and touching always join.
+  claim if is_loose(before, first)
+      and is_loose(before, second)
+      and are_wet_and_touching(self, first, second)
+      and @can_tips_meet([first, second]) {
+    @locks.are_together(first, second)
   }
 
   if @locks.are_together(first, second) { return }
   if not (@moisture[first].is_wet() and @moisture[second].is_wet()) { return }
   if not are_touching(@strands[first].curve(), @strands[second].curve()) { return }
   members = @locks.mates_of(first) + @locks.mates_of(second)
+  prove if is_loose(before, first) and is_loose(before, second) {
+    every member in members { member == first or member == second }
+  }
+
   if members.all(member => @moisture[member].is_wet()) and @can_tips_meet(members) {
     @locks.merge(first, second)
   }
@@ -97,6 +109,8 @@ pub fn Coat.join(edit self, first: Int, second: Int) {
 
 // Two tufts touch if their outer joints or their tips overlap.
 fn are_touching(a: Curve, b: Curve) -> Bool {
+  claim result == tufts_touch(a, b)
+
   overlap(a.tip, b.tip)
     or overlap(a.tip, b.outer)
     or overlap(a.outer, b.tip)
@@ -106,6 +120,11 @@ fn are_touching(a: Curve, b: Curve) -> Bool {
 fn overlap(a: Vector, b: Vector) -> Bool { (a - b).length() <= tuft_width }
 
 fn Coat.can_tips_meet(self, members: [Size]) -> Bool {
+  proved require every member in members { member < @strands.size }
+  claim result == every a in members {
+    every b in members { are_neighbors(@strands[a].root, @strands[b].root) }
+  }
+
   members.all(a => members.all(b => are_neighbors(@strands[a].root, @strands[b].root)))
 }
 

@@ -14,6 +14,16 @@ test "two strands join just when they're touching and both wet" {
   expect coat.locks.are_together(0, 1) == (gap == 25.0 and first_water == 30 and second_water == 30)
 }
 
+test "a tip that only meets another strand's outer joint touches it" {
+  // The second hangs a link lower, so tips, and outer joints, are over 31 apart.
+  (gap, first) = (each(25.0, 27.0), each(0, 1))
+  lower = Strand(Root { part: :tummy, at: xy(gap, -280.0) }, 60.0, Lie { angle: pi / 2.0 })
+  var coat = Coat([hanging_at(0.0), lower])
+  coat.moisture.fill(Moisture { water: 50 })
+  coat.join(first, 1 - first)
+  expect coat.locks.are_together(0, 1) == (gap == 25.0)
+}
+
 test "wet neighbors that have been parted don't join" {
   var coat = row([0.0, 20.0], water: 50)
   coat.stroke(0, Lie { angle: pi }, 1.0, xy(0.0, 0.0))

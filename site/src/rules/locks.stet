@@ -23,6 +23,7 @@ pub fn Locks.are_together(self, a: Int, b: Int) -> Bool { @leaders[a] == @leader
 // The strands that share a lock with this one, including itself.
 pub fn Locks.mates_of(self, strand: Int) -> List<Size> {
   claim every other in 0..@strand_count() { result.has(other) == @are_together(strand, other) }
+  claim every mate in result { mate < @strand_count() and @are_together(strand, mate) }
 
   var mates = List<Size>()
   for other in 0..@leaders.size {

@@ -2,7 +2,8 @@
 // the locks drip and freeze.
 import random { Rng }
 import ./body { is_warm_spot }
-import ./coat { Coat, are_neighbors, keeps_ice, specks_on }
+import ./coat { Coat, are_neighbors, keeps_ice, nothing_joined, specks_on }
+import ./joining { join_keeps_the_rule, joined_by_the_rule }
 import ./shedding { Shed, shed, specks_in }
 
 // The warmth is how many specks melt on a strand in a round.
@@ -36,6 +37,7 @@ pub fn Weather.work_on(self, edit coat: Coat, season: Season, edit rng: Rng) -> 
   // Some water dries, and none comes from nowhere.
   claim specks_on(coat) + specks_in(result) <= specks_on(old coat)
   claim if season == :winter { keeps_ice(old coat, coat) }
+  claim joined_by_the_rule(old coat.locks, coat)
 
   var meetings = List<(Int, Int)>()
   for _ in 0..min(meetings_per_round, @neighbors.size) {
@@ -51,12 +53,20 @@ pub fn Weather.work_on(self, edit coat: Coat, season: Season, edit rng: Rng) -> 
   drops = expose_locks(edit coat, season)
 
   // Joining comes last, so that strands are still wet when they're first seen together.
-  for (first, second) in meetings { coat.join(first, second) }
+  for (first, second) in meetings {
+    invariant joined_by_the_rule(old coat.locks, coat)
+
+    spec before = coat
+    coat.join(first, second)
+    proof join_keeps_the_rule(old coat.locks, before, coat, first, second)
+  }
+
   drops
 }
 
 // Returns the drops that fell.
 fn expose_locks(edit coat: Coat, season: Season) -> List<Shed> {
+  claim nothing_joined(old coat.locks, coat.locks)
   claim specks_on(coat) + specks_in(result) <= specks_on(old coat)
 
   var drops = List<Shed>()

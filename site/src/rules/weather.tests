@@ -53,6 +53,16 @@ test "a frozen lock lasts all winter, and thaws and falls apart in spring" {
   expect coat.clumps().is_empty() and coat.moisture == [Moisture {}, Moisture {}]
 }
 
+test "a lock falls apart just when none of its strands has water or ice" {
+  (water, ice, holder) = (each(0, 1), each(0, 1), each(0, 1))
+  var coat = row([0.0, 20.0], water: 50)
+  coat.join(0, 1)
+  coat.moisture.fill(Moisture {})
+  coat.moisture[holder] = Moisture { water, ice }
+  _ = leave_out(edit coat, :winter, 1)
+  expect coat.locks.are_together(0, 1) == (water + ice > 0)
+}
+
 test "no lock forms on the underside of his tummy" {
   var coat = Coat([0.0, 10.0].map(x => Strand(Root { part: :tummy, at: xy(x, -200.0) }, 60.0, Lie {
     angle: 1.5,

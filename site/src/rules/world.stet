@@ -1,10 +1,13 @@
 // Everything that's simulated, moved on in fixed ticks.
 import random { Rng }
 import ./body { Part }
-import ./coat { Coat, are_same_strands, is_same_hairstyle, keeps_ice, specks_on }
+import ./coat {
+  Coat, are_same_strands, is_loose, is_same_hairstyle, keeps_ice, nothing_joined, specks_on,
+}
 import ./expression { Expression, Mood }
 import ./geometry { Vector, xy }
 import ./grooming { Stroke }
+import ./joining { joined_by_the_rule }
 import ./monster { Monster }
 import ./planting { plant_strands }
 import ./shake { too_heavy }
@@ -37,6 +40,10 @@ pub type World {
 }
   claim every method {
     are_same_strands(old @monster.coat.strands, @monster.coat.strands)
+  }
+  // Only the weather and the comb change his locks at all.
+  claim every method except [advance, comb] {
+    identical(@monster.coat.locks, old @monster.coat.locks)
   }
   // Only a hand or a comb changes how a strand lies.
   claim every method except [ruffle, comb] {
@@ -89,6 +96,9 @@ pub fn World.seconds(self) -> F64 { F64(@ticks) / ticks_per_second }
 
 // Moves on by one tick. His eyes follow `watched`.
 pub fn World.advance(edit self, watched: Vector? = none) {
+  // Strands join only when they're touching and both wet.
+  claim joined_by_the_rule(old @monster.coat.locks, @monster.coat)
+
   // All that he gains comes out of the air, which gets at most a flake a tick, and none in spring.
   claim specks_on(@monster.coat) + snow_in_air(self)
     <= specks_on(old @monster.coat)
@@ -166,6 +176,8 @@ pub fn World.ruffle(edit self, stroke: Stroke) {
 pub fn World.comb(edit self, stroke: Stroke) {
   spec coat = old @monster.coat
   claim is_same_hairstyle(coat.strands, @monster.coat.strands, stroked: stroke.strands_in(coat))
+  claim every strand in stroke.strands_in(coat) { is_loose(@monster.coat.locks, strand) }
+  claim nothing_joined(coat.locks, @monster.coat.locks)
 
   if stroke.strands_in(@monster.coat).is_empty() { return }
   @feel(:blissful)
