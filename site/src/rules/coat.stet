@@ -66,6 +66,18 @@ pub spec fn keeps_ice(before: Coat, after: Coat) -> Bool {
     and every i in 0..after.moisture.size { after.moisture[i].ice >= before.moisture[i].ice }
 }
 
+// Whether all that has changed in his moisture is that up to `most` snow has landed.
+pub spec fn is_snowed_on(before: Coat, after: Coat, most: Int) -> Bool {
+  0 <= most
+    and specks_on(after) <= specks_on(before) + most
+    and after.moisture.size == before.moisture.size
+    and every i, was in before.moisture {
+      was.snow <= after.moisture[i].snow <= was.snow + most
+        and after.moisture[i].water == was.water
+        and after.moisture[i].ice == was.ice
+    }
+}
+
 pub fn Coat.new(take strands: List<Strand>) -> Coat {
   count = strands.size
   Coat { strands, locks: Locks(count), moisture: List.filled(count, Moisture {}) }

@@ -18,6 +18,8 @@ pub fn Locks.new(strand_count: Size) -> Locks {
 
 pub fn Locks.strand_count(self) -> Size { @leaders.size }
 
+pub spec fn leaders_in(locks: Locks) -> [Size] { locks.leaders }
+
 pub fn Locks.are_together(self, a: Int, b: Int) -> Bool { @leaders[a] == @leaders[b] }
 
 // The strands that share a lock with this one, including itself.

@@ -1,11 +1,11 @@
 // The monster, whose movements swing his coat, crack its ice and fling off its snow.
 import ./body { Pose }
 import ./bounce { Bounce, Leap }
-import ./coat { Coat }
+import ./coat { Coat, specks_on }
 import ./geometry { Vector }
 import ./posture { Posture }
-import ./shake { Shake }
-import ./shedding { Shed, crack_ice, fling }
+import ./shake { Shake, is_set_off_by_load, runs_its_course, takes_snowiest_next }
+import ./shedding { Shed, crack_ice, fling, specks_in }
 
 pub type Monster {
   pub coat: Coat,
@@ -21,11 +21,16 @@ pub fn Monster.new(take coat: Coat) -> Monster { Monster { coat } }
 
 // Moves on by one tick.
 pub fn Monster.advance(edit self, wind_at: fn(Vector) -> Vector) -> Outcome {
-  var shed = List<Shed>()
-  landing = @bounce.advance()
-  if landing is some(leap) { shed += crack_ice(edit @coat, leap.crack) }
+  claim is_set_off_by_load(old @shake, @shake, old @coat)
+  claim takes_snowiest_next(old @shake, @shake, old @coat)
+  claim runs_its_course(old @shake, @shake, old @coat)
+  claim specks_on(@coat) + specks_in(result.shed) == specks_on(old @coat)
 
   @shake.advance(@coat)
+  landing = @bounce.advance()
+
+  var shed = List<Shed>()
+  if landing is some(leap) { shed += crack_ice(edit @coat, leap.crack) }
   if @shake.stage is :shaking(part, ticks_left) { shed += fling(edit @coat, part, ticks_left) }
 
   @posture.advance(@shake.stage, @bounce)

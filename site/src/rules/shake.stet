@@ -16,22 +16,53 @@ pub type Shake { pub readonly stage: Stage, pub readonly order: List<Part> }
 
 pub fn Shake.new() -> Shake { Shake { stage: :calm, order: [] } }
 
+// The next three are the rules for one tick, in which he carries `coat`.
+
+// Too heavy a load sets him off, and nothing else does.
+pub spec fn is_set_off_by_load(before: Shake, after: Shake, coat: Coat) -> Bool {
+  before.stage is not :calm or (after.stage is not :calm) == (coat.snow() >= too_heavy)
+}
+
+// He starts with the part that carries the most snow, and goes on to the snowiest of the rest.
+pub spec fn takes_snowiest_next(before: Shake, after: Shake, coat: Coat) -> Bool {
+  :shaking(next, _) = after.stage else return true
+  match before.stage {
+    :calm | :winding_up(_) => after.order == [next]
+      and every part: Part { coat.snow_on(part) <= coat.snow_on(next) }
+    :shaking(_, 0) => not before.order.has(next)
+      and after.order == before.order + [next]
+      and every part: Part {
+        before.order.has(part) or coat.snow_on(part) <= coat.snow_on(next)
+      }
+    :shaking(part, _) => next == part and after.order == before.order
+  }
+}
+
+// Each stage counts down to its end, and he never stops while a part that he hasn't shaken has snow
+// on it.
+pub spec fn runs_its_course(before: Shake, after: Shake, coat: Coat) -> Bool {
+  match before.stage {
+    :calm => after.stage is not :shaking(_, _)
+    :winding_up(0) => after.stage is :shaking(_, _)
+    :winding_up(ticks) => after.stage is :winding_up(left) and left == ticks - 1
+    :shaking(_, 0) => after.stage is :shaking(_, _)
+      or (after.stage is :calm
+        and after.order == before.order
+        and every part: Part { before.order.has(part) or coat.snow_on(part) <= 0 })
+    :shaking(_, ticks) => after.stage is :shaking(_, left) and left == ticks - 1
+  }
+}
+
+pub spec fn is_shaking(shake: Shake, part: Part) -> Bool {
+  shake.stage is :shaking(shaken, _) and shaken == part
+}
+
 // Moves on by one tick. Snow goes on landing as he winds up, so each part is chosen at the moment
 // that he starts to shake it.
 pub fn Shake.advance(edit self, coat: Coat) {
-  // Too heavy a load sets him off, and nothing else does.
-  claim if old @stage is :calm { (@stage is not :calm) == (coat.snow() >= too_heavy) }
-  claim if old @stage is :winding_up(0) { @stage is :shaking(_, _) }
-
-  // He starts with the part that carries the most snow.
-  claim if old @stage is not :shaking(_, _) and @stage is :shaking(first, _) {
-    @order == [first] and every part: Part { coat.snow_on(part) <= coat.snow_on(first) }
-  }
-
-  // He never stops while a part that he hasn't shaken has snow on it.
-  claim if old @stage is not :calm and @stage is :calm {
-    every part: Part { @order.has(part) or coat.snow_on(part) <= 0 }
-  }
+  claim is_set_off_by_load(old self, self, coat)
+  claim takes_snowiest_next(old self, self, coat)
+  claim runs_its_course(old self, self, coat)
 
   match @stage {
     :calm => if coat.snow() >= too_heavy { @stage = :winding_up(wind_up_ticks) }
@@ -55,6 +86,13 @@ pub fn snowiest(coat: Coat, skipped: [Part] = []) -> Part? {
   claim if result is some(chosen) { not skipped.has(chosen) }
   claim every part: Part {
     skipped.has(part) or (result is some(chosen) and coat.snow_on(part) <= coat.snow_on(chosen))
+  }
+
+  // A tie goes to the part that's further back.
+  claim every part: Part {
+    if result is some(chosen) and Int(part) < Int(chosen) and not skipped.has(part) {
+      coat.snow_on(part) < coat.snow_on(chosen)
+    }
   }
 
   Part.all.filter(part => not skipped.has(part)).max_by(part => coat.snow_on(part))

@@ -43,6 +43,13 @@ const fling_period = 12
 pub fn fling(edit coat: Coat, part: Part, ticks_left: Size) -> List<Shed> {
   claim specks_on(coat) + specks_in(result) == specks_on(old coat)
   claim keeps_ice(old coat, coat)
+  claim every i in 0..min(coat.strands.size, coat.moisture.size) {
+    if coat.strands[i].root.part != part {
+      coat.moisture[i] == (old coat.moisture)[i]
+    } else if ticks_left == 0 {
+      coat.moisture[i].snow == 0 and coat.moisture[i].water == 0
+    }
+  }
 
   var flung = List<Shed>()
   flings_left = ticks_left / fling_period + 1

@@ -1,5 +1,5 @@
 // Snowballs, which a child throws from in front of the stage.
-import ./coat { Coat, specks_on }
+import ./coat { Coat, is_snowed_on }
 import ./geometry { Vector, xy }
 
 pub const snowball_snow = 5_000
@@ -20,7 +20,7 @@ pub fn Snowball.at(self) -> Vector {
 
 // Shares its snow among the strands that it hit, and returns false if there were none.
 pub fn Snowball.splat(self, edit coat: Coat) -> Bool {
-  claim specks_on(coat) <= specks_on(old coat) + snowball_snow
+  claim is_snowed_on(old coat, coat, snowball_snow)
 
   var hit = List<Int>()
   for i, strand in coat.strands {
@@ -28,7 +28,7 @@ pub fn Snowball.splat(self, edit coat: Coat) -> Bool {
   }
 
   for done, strand in hit {
-    invariant specks_on(coat) == specks_on(old coat) + done * (snowball_snow / max(hit.size, 1))
+    invariant is_snowed_on(old coat, coat, done * (snowball_snow / max(hit.size, 1)))
 
     coat.moisture[strand].snow += snowball_snow / hit.size
   }

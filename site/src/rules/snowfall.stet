@@ -2,7 +2,7 @@
 import random { Rng }
 import ./body { Part }
 import ./chance { between }
-import ./coat { Coat, specks_on }
+import ./coat { Coat, is_snowed_on }
 import ./geometry { Vector, xy }
 
 pub const cloud_height = -1000.0
@@ -32,8 +32,8 @@ fn new_flake(edit rng: Rng, y: F64) -> Flake {
 
 // Moves on by one tick.
 pub fn Snowfall.advance(edit self, edit coat: Coat, is_snowing: Bool, edit rng: Rng) {
-  claim specks_on(coat) + snow_in(@flakes)
-    <= specks_on(old coat) + snow_in(old @flakes) + if is_snowing { biggest_flake } else { 0 }
+  spec new_snow = if is_snowing { biggest_flake } else { 0 }
+  claim is_snowed_on(old coat, coat, snow_in(old @flakes) + new_snow - snow_in(@flakes))
 
   if is_snowing and rng.chance(flakes_per_tick) { @flakes.push(new_flake(edit rng, cloud_height)) }
 

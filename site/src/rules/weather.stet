@@ -4,6 +4,7 @@ import random { Rng }
 import ./body { is_warm_spot }
 import ./coat { Coat, are_neighbors, keeps_ice, nothing_joined, specks_on }
 import ./joining { join_keeps_the_rule, joined_by_the_rule }
+import ./locks { leaders_in }
 import ./shedding { Shed, shed, specks_in }
 
 // The warmth is how many specks melt on a strand in a round.
@@ -32,12 +33,23 @@ pub fn Weather.new(coat: Coat) -> Weather {
   Weather { neighbors }
 }
 
+// In a round a strand loses just the snow that melts, and one on the warm spot doesn't stay wet.
+pub spec fn has_warmed(before: Coat, after: Coat, strand: Int, season: Season) -> Bool {
+  (some(was), some(now)) =
+    (before.moisture.get(strand), after.moisture.get(strand)) else return true
+  now.snow == max(was.snow - season.warmth, 0)
+    and not (now.is_wet()
+      and after.strands.get(strand) is some(tuft)
+      and is_warm_spot(tuft.root.at))
+}
+
 // Makes one round of the coat, and returns the drops that fell.
 pub fn Weather.work_on(self, edit coat: Coat, season: Season, edit rng: Rng) -> List<Shed> {
   // Some water dries, and none comes from nowhere.
   claim specks_on(coat) + specks_in(result) <= specks_on(old coat)
   claim if season == :winter { keeps_ice(old coat, coat) }
   claim joined_by_the_rule(old coat.locks, coat)
+  claim every strand in 0..coat.strands.size { has_warmed(old coat, coat, strand, season) }
 
   var meetings = List<(Int, Int)>()
   for _ in 0..min(meetings_per_round, @neighbors.size) {
@@ -67,14 +79,38 @@ pub fn Weather.work_on(self, edit coat: Coat, season: Season, edit rng: Rng) -> 
 // Returns the drops that fell.
 fn expose_locks(edit coat: Coat, season: Season) -> List<Shed> {
   claim nothing_joined(old coat.locks, coat.locks)
+  claim every strand in 0..coat.strands.size { has_warmed(old coat, coat, strand, season) }
   claim specks_on(coat) + specks_in(result) <= specks_on(old coat)
 
   var drops = List<Shed>()
-  for lock in coat.locks.by_leader() {
+  spec leaders = leaders_in(old coat.locks)
+  for leader, lock in coat.locks.by_leader() {
+    invariant every i in 0..leaders.size {
+      if leaders[i] < leader {
+        has_warmed(old coat, coat, i, season)
+      } else {
+        coat.moisture.get(i) == (old coat).moisture.get(i)
+      }
+    }
+
     invariant specks_on(coat) + specks_in(drops) <= specks_on(old coat)
 
-    for strand in lock {
+    for done, strand in lock {
+      invariant every i in 0..leaders.size {
+        if leaders[i] < leader or lock[..done].count(member => member == i) > 0 {
+          has_warmed(old coat, coat, i, season)
+        } else {
+          coat.moisture.get(i) == (old coat).moisture.get(i)
+        }
+      }
+
       invariant specks_on(coat) + specks_in(drops) <= specks_on(old coat)
+
+      proof count_join(lock[..done], lock[done..], member => member == strand)
+      prove lock[done..].count(member => member == strand) > 0
+      prove if strand < leaders.size {
+        leaders[strand] == leader and lock[..done].count(member => member == strand) == 0
+      }
 
       expose(edit coat, strand, season, is_loose: lock.size == 1)
       if coat.moisture[strand].is_soaked()

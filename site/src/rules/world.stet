@@ -2,7 +2,8 @@
 import random { Rng }
 import ./body { Part }
 import ./coat {
-  Coat, are_same_strands, is_loose, is_same_hairstyle, keeps_ice, nothing_joined, specks_on,
+  Coat, are_same_strands, is_loose, is_same_hairstyle, is_snowed_on, keeps_ice, nothing_joined,
+  specks_on,
 }
 import ./expression { Expression, Mood }
 import ./geometry { Vector, xy }
@@ -10,7 +11,7 @@ import ./grooming { Stroke }
 import ./joining { joined_by_the_rule }
 import ./monster { Monster }
 import ./planting { plant_strands }
-import ./shake { too_heavy }
+import ./shake { is_set_off_by_load, is_shaking, runs_its_course, takes_snowiest_next, too_heavy }
 import ./shedding { Shed }
 import ./snowball { Snowball, snowball_snow }
 import ./snowfall { Snowfall, biggest_flake, snow_in }
@@ -38,6 +39,7 @@ pub type World {
   pub readonly thaw: Thaw = Thaw(),
   pub readonly expression: Expression = Expression(),
 }
+  claim @monster.coat.moisture.size == @monster.coat.strands.size
   claim every method {
     are_same_strands(old @monster.coat.strands, @monster.coat.strands)
   }
@@ -52,6 +54,7 @@ pub type World {
   claim every pub method except [advance] {
     specks_on(@monster.coat) <= specks_on(old @monster.coat)
   }
+  claim every pub method except [advance] { identical(@monster.shake, old @monster.shake) }
   // It takes a bounce or the spring to get ice off him. A hand, a comb or a shake won't.
   claim every method {
     if @thaw.season() == :winter and not old @monster.bounce.is_moving() {
@@ -61,6 +64,12 @@ pub type World {
 
 spec fn snow_in_air(world: World) -> Int {
   snow_in(world.snowfall.flakes) + world.snowballs.size * snowball_snow
+}
+
+// The most snow that can have left the air in a tick. It gets up to one new flake, in winter.
+spec fn most_landed(before: World, after: World) -> Int {
+  new_snow = if after.thaw.season() == :winter { biggest_flake } else { 0 }
+  snow_in_air(before) + new_snow - snow_in_air(after)
 }
 
 // He has been standing in the snow for a while before the child comes.
@@ -99,11 +108,27 @@ pub fn World.advance(edit self, watched: Vector? = none) {
   // Strands join only when they're touching and both wet.
   claim joined_by_the_rule(old @monster.coat.locks, @monster.coat)
 
-  // All that he gains comes out of the air, which gets at most a flake a tick, and none in spring.
-  claim specks_on(@monster.coat) + snow_in_air(self)
-    <= specks_on(old @monster.coat)
-      + snow_in_air(old self)
-      + if @thaw.season() == :winter { biggest_flake } else { 0 }
+  // He shakes the snowiest part first.
+  spec before = old @monster
+  claim is_set_off_by_load(before.shake, @monster.shake, before.coat)
+  claim takes_snowiest_next(before.shake, @monster.shake, before.coat)
+  claim runs_its_course(before.shake, @monster.shake, before.coat)
+
+  // A part that he isn't shaking loses only the snow that melts.
+  claim every i, strand in before.coat.strands {
+    is_shaking(@monster.shake, strand.root.part)
+      or @monster.coat.moisture[i].snow >= before.coat.moisture[i].snow - @thaw.season().warmth
+  }
+
+  // Once he has shaken a part, it has no snow but what has only just landed.
+  claim every i, strand in before.coat.strands {
+    if @monster.shake.stage == :shaking(strand.root.part, 0) {
+      @monster.coat.moisture[i].snow <= most_landed(old self, self)
+    }
+  }
+
+  // All that he gains comes out of the air.
+  claim specks_on(@monster.coat) <= specks_on(before.coat) + most_landed(old self, self)
 
   @ticks += 1
   @move_monster()
@@ -138,12 +163,11 @@ fn World.move_monster(edit self) {
 }
 
 fn World.fly_snowballs(edit self) {
-  claim specks_on(@monster.coat) + snow_in_air(self)
-    <= specks_on(old @monster.coat) + snow_in_air(old self)
+  claim is_snowed_on(old @monster.coat, @monster.coat, snow_in_air(old self) - snow_in_air(self))
 
   for edit snowball in @snowballs { snowball.ticks_flown += 1 }
   for done, snowball in @snowballs.filter(snowball => snowball.has_landed()) {
-    invariant specks_on(@monster.coat) <= specks_on(old @monster.coat) + done * snowball_snow
+    invariant is_snowed_on(old @monster.coat, @monster.coat, done * snowball_snow)
 
     if snowball.splat(edit @monster.coat) or Part.head.covers(snowball.target) { @feel(:surprised) }
     @cues.add(:splat)
