@@ -1,5 +1,5 @@
 // The monster's shape as he stands still. Each part is a tilted oval that swings about a pivot.
-import ./geometry { Frame, Vector, from_angle, xy }
+import ./geometry { Frame, Vector, from_angle, is_on_stage, xy }
 
 // The parts are listed from back to front. Left and right are as the child sees them.
 pub table Part | label: Str  | center: Vector     | radii: Vector    | tilt: F64 | pivot: Vector {
@@ -33,6 +33,7 @@ pub fn Part.slope(self, point: Vector) -> Vector {
 
 // Where each part is on the stage.
 pub type Pose { frames: List<Frame> }
+  claim every frame in @frames { is_on_stage(frame) }
 
 pub fn Pose.new(frame_of: fn(Part) -> Frame) -> Pose { Pose { frames: Part.all.map(frame_of) } }
 

@@ -21,6 +21,20 @@ pub type Bounce {
   pub readonly squash: F64 = 0.0,
   squash_speed: F64 = 0.0,
 }
+  // However he's bounced, he never flies off or wobbles out of control.
+  claim 0.0 <= @height <= 400.0 and @squash.abs() <= 4.0
+  // These are why. What he can still rise or fall is limited by his speed, and so is his wobble.
+  claim if @footing is :flying(_) {
+    @rise <= 17.0 and @height + @rise * 22.0 <= 380.0 and @height - @rise * 20.0 <= 800.0
+  } else {
+    @height == 0.0
+  }
+  claim @squash_speed.abs() <= 2.0 and wobble_energy(@squash, @squash_speed) <= 1.0
+
+// Left alone, a wobble keeps 0.84 of this at each tick. The weights come from those in `wobble`.
+spec fn wobble_energy(squash: F64, speed: F64) -> F64 {
+  0.1008 * squash * squash + 0.0592 * squash * speed + 0.84 * speed * speed
+}
 
 pub fn Bounce.new() -> Bounce { Bounce {} }
 
@@ -39,11 +53,12 @@ pub fn Bounce.advance(edit self) -> Leap? {
     :crouching(leap, ticks_left) => @footing = :crouching(leap, ticks_left - 1)
     :flying(leap) => {
       @height = max(@height + @rise, 0.0)
-      @rise -= gravity
       if @height == 0.0 {
         @land(leap)
         return leap
       }
+
+      @rise -= gravity
     }
   }
 
@@ -51,6 +66,8 @@ pub fn Bounce.advance(edit self) -> Leap? {
 }
 
 fn Bounce.land(edit self, leap: Leap) {
+  proved require @height == 0.0, wobble_energy(@squash, @squash_speed) <= 0.9
+
   @squash_speed += leap.speed * 0.003
   higher: Leap = if leap == :hop { :jump } else { :mighty }
   @footing = if @goes_again { :crouching(higher, crouch_ticks) } else { :standing }
@@ -58,6 +75,8 @@ fn Bounce.land(edit self, leap: Leap) {
 }
 
 fn Bounce.wobble(edit self) {
+  claim wobble_energy(@squash, @squash_speed) <= 0.9
+
   wanted = match @footing {
     :standing => 0.0
     :crouching(_, _) => 0.09

@@ -7,7 +7,19 @@ pub type Vector = Vec2<F64>
 
 pub fn xy(x: F64, y: F64) -> Vector { Vec2 { x, y } }
 
-pub fn from_angle(angle: F64) -> Vector { xy(angle.cos(), angle.sin()) }
+// This changes no sine or cosine. It's here because the prover doesn't know their range.
+pub fn as_sine(value: F64) -> F64 {
+  claim result.abs() <= 1.0
+  claim if value.abs() <= 1.0 { result == value }
+
+  value.max_ignoring_nan(-1.0).min_ignoring_nan(1.0)
+}
+
+pub fn from_angle(angle: F64) -> Vector {
+  claim is_within(result, 1.0)
+
+  xy(as_sine(angle.cos()), as_sine(angle.sin()))
+}
 
 pub fn angle_of(vector: Vector) -> F64 { vector.y.atan2(vector.x) }
 
@@ -78,7 +90,16 @@ pub data Frame {
   origin: Vector = xy(0.0, 0.0),
 }
 
+// Whether a frame stays where rounding is too small to matter. His are far inside these limits.
+pub spec fn is_on_stage(frame: Frame) -> Bool { is_bounded(frame, 20.0, 4e4) }
+
+pub spec fn is_bounded(frame: Frame, scale: F64, shift: F64) -> Bool {
+  is_within(frame.across, scale) and is_within(frame.down, scale) and is_within(frame.origin, shift)
+}
+
 pub fn Frame.turning_about(pivot: Vector, angle: F64) -> Frame {
+  claim if is_within(pivot, 600.0) { is_bounded(result, 1.0, 2e3) }
+
   across = from_angle(angle)
   Frame { across, down: across.perpendicular(), origin: pivot - pivot.rotate(across) }
 }
@@ -91,5 +112,7 @@ pub fn Frame.place(self, point: Vector) -> Vector { @origin + @turn(point) }
 
 // The frame that applies this one and then `outer`.
 pub fn Frame.then(self, outer: Frame) -> Frame {
+  claim if is_bounded(self, 1.0, 2e3) and is_bounded(outer, 6.0, 1e3) { is_on_stage(result) }
+
   Frame { across: outer.turn(@across), down: outer.turn(@down), origin: outer.place(@origin) }
 }

@@ -2,7 +2,7 @@
 import random { Rng }
 import ./body { Part, face_center, face_radii }
 import ./chance { between, scatter }
-import ./geometry { Vector, angle_of, xy }
+import ./geometry { Vector, angle_of, is_within, xy }
 import ./strand { Lie, Root, Strand }
 
 // The strands come in the order that they're drawn, so that they overlap as tiles do on a roof.
@@ -19,6 +19,8 @@ pub fn plant_strands(edit rng: Rng) -> List<Strand> {
 
 // Covers a part with roots, in a rough honeycomb.
 fn cover(edit rng: Rng, part: Part) -> List<Root> {
+  claim every root in result { is_within(root.at, 1e3) }
+
   // His mane fans out, so it needs more strands to look as thick.
   spacing = if part == :head { 22.0 } else { 27.0 }
   var roots = List<Root>()
@@ -26,6 +28,9 @@ fn cover(edit rng: Rng, part: Part) -> List<Root> {
     for column in -10..=10 {
       cell = xy(F64(column) + F64(row.floor_mod(2)) / 2.0, F64(row) * 0.87)
       at = part.center + cell * spacing + scatter(edit rng, spacing / 4.0)
+      prove is_within(cell, 11.0)
+      prove is_within(part.center, 600.0)
+      prove is_within(at, 1e3)
       if part.covers(at) { roots.push(Root { part, at }) }
     }
   }
@@ -48,6 +53,8 @@ fn whorl(part: Part) -> Vector {
 }
 
 fn grow(edit rng: Rng, root: Root) -> Strand {
+  proved require is_within(root.at, 1e3)
+
   away = (root.at - whorl(root.part)).normalize_or_zero()
   grain = away + root.part.slope(root.at) * 0.55 + xy(0.0, 0.4)
   angle = angle_of(grain) + between(edit rng, -0.2, 0.2)

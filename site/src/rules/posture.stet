@@ -1,7 +1,7 @@
 // How he holds himself: breathing, leaning, and thrashing the part that he's shaking.
 import ./body { Part, Pose }
 import ./bounce { Bounce }
-import ./geometry { Frame, Vector, mix, xy }
+import ./geometry { Frame, Vector, as_sine, is_within, mix, xy }
 import ./shake { Stage }
 import ./strand { Root }
 
@@ -13,12 +13,16 @@ pub type Posture {
   pub readonly tension: F64 = 0.0,
   arm_lift: F64 = 0.0,
 }
+  claim @vigor.size == 6 and every vigor in @vigor { vigor.abs() <= 1.001 }
+  claim @tension.abs() <= 1.001
 
 pub fn Posture.new() -> Posture { Posture { vigor: Part.all.map(_ => 0.0) } }
 
 pub fn Posture.advance(edit self, stage: Stage, bounce: Bounce) {
   @ticks += 1.0
   for part in Part.all {
+    invariant @vigor.size == 6 and every vigor in @vigor { vigor.abs() <= 1.001 }
+
     is_shaken = stage is :shaking(shaken, _) and shaken == part
     @vigor[Int(part)] = mix(@vigor[Int(part)], if is_shaken { 1.0 } else { 0.0 }, 0.13)
   }
@@ -28,7 +32,11 @@ pub fn Posture.advance(edit self, stage: Stage, bounce: Bounce) {
 }
 
 // How hard he's shaking any part of himself, from 0 to 1.
-pub fn Posture.frenzy(self) -> F64 { @vigor.sum() }
+pub fn Posture.frenzy(self) -> F64 {
+  claim result.abs() <= 7.0
+
+  @vigor.sum()
+}
 
 // The fur of a shaken part is thrown outward.
 pub fn Posture.bristle(self, root: Root) -> Vector {
@@ -47,6 +55,9 @@ pub fn Posture.pose(self, bounce: Bounce) -> Pose {
     origin: xy(0.0, -bounce.height),
   }
 
+  prove squash.abs() <= 4.1
+  prove lean.abs() <= 1.0
+  prove is_within(body.across, 6.0) and is_within(body.down, 6.0) and is_within(body.origin, 1e3)
   Pose(part => Frame.turning_about(part.pivot, @swing(part)).then(body))
 }
 
@@ -65,4 +76,6 @@ fn Posture.swing(self, part: Part) -> F64 {
 
 fn Posture.thrash(self) -> F64 { @wave(0.33) }
 
-fn Posture.wave(self, radians_per_tick: F64) -> F64 { (@ticks * radians_per_tick).sin_full_range() }
+fn Posture.wave(self, radians_per_tick: F64) -> F64 {
+  as_sine((@ticks * radians_per_tick).sin_full_range())
+}

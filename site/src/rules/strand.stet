@@ -4,7 +4,7 @@
 // are worked out from the root and the length. So no force can stretch it or pull it out.
 import ./body { Part }
 import ./geometry {
-  Direction, Frame, Vector, are_apart, from_angle, is_within, mix, mix_angles, xy,
+  Direction, Frame, Vector, are_apart, from_angle, is_on_stage, is_within, mix, mix_angles, xy,
 }
 
 // How strongly each link springs back to the way that it lies, from the root to the tip.
@@ -50,12 +50,16 @@ pub type Strand {
   links: [Direction; 3],
   velocities: [Vector; 3] = [xy(0.0, 0.0); 3],
 }
+  // These limits keep rounding from changing its length. The monster is about 800 tall.
+  claim is_within(@root.at, 1e3) and 1.0 <= @length <= 200.0 and is_on_stage(@skin)
   claim every method {
     identical(@root, old @root) and identical(@length, old @length)
   }
   claim every method except [stroke] { identical(@lie, old @lie) }
 
 pub fn Strand.new(root: Root, length: F64, lie: Lie) -> Strand {
+  proved require is_within(root.at, 1e3), 1.0 <= length <= 200.0
+
   direction = Direction.along(from_angle(lie.angle)) else Direction.down()
   Strand { root, length, lie, links: [direction; 3] }
 }
@@ -66,15 +70,13 @@ pub fn Strand.base(self) -> Vector { @skin.place(@root.at) }
 pub fn Strand.curve(self) -> Curve {
   claim identical(result.root, @skin.place(@root.at))
 
-  // The limits are only there to bound the rounding. The monster is about 800 tall.
-  claim if is_within(result.root, 1e4) and 0.0 <= @length <= 200.0 {
-    are_apart(result.root, result.inner, @length / 3.0)
-      and are_apart(result.inner, result.outer, @length / 3.0)
-      and are_apart(result.outer, result.tip, @length / 3.0)
-  }
+  claim are_apart(result.root, result.inner, @length / 3.0)
+    and are_apart(result.inner, result.outer, @length / 3.0)
+    and are_apart(result.outer, result.tip, @length / 3.0)
 
   link_length = @length / 3.0
   root = @base()
+  prove is_within(root, 9e4)
   inner = @links[0].step_from(root, link_length)
   outer = @links[1].step_from(inner, link_length)
   Curve { root, inner, outer, tip: @links[2].step_from(outer, link_length) }
@@ -99,6 +101,7 @@ pub fn Strand.flick(edit self, velocity: Vector) {
 // Moves the strand on by one tick, in which its part of the body has moved to `skin`. Each joint
 // goes where its forces would take it, and its link then points at that place.
 pub fn Strand.sway(edit self, skin: Frame, forces: Forces) {
+  proved require is_on_stage(skin)
   claim identical(@skin, skin) and identical(@lie, old @lie)
 
   link_length = @length / 3.0
