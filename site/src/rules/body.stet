@@ -33,7 +33,7 @@ pub fn Part.slope(self, point: Vector) -> Vector {
 
 // Where each part is on the stage.
 pub type Pose { frames: List<Frame> }
-  claim every frame in @frames { is_on_stage(frame) }
+  claim @frames.size == Part.all.size and every frame in @frames { is_on_stage(frame) }
 
 pub fn Pose.new(frame_of: fn(Part) -> Frame) -> Pose { Pose { frames: Part.all.map(frame_of) } }
 

@@ -3,9 +3,9 @@
 import ./body { Part, Pose }
 import ./geometry { Vector, xy }
 import ./joining { are_joiners_wet, are_wet_and_touching, joined_only_at, tufts_touch }
-import ./locks { Locks }
+import ./locks { Locks, leaders_in }
 import ./moisture { Moisture, total }
-import ./strand { Curve, Forces, Lie, Root, Spine, Strand }
+import ./strand { Curve, Forces, Lie, Root, Spine, Strand, is_rooted }
 
 // A strand stands for a tuft of hairs that's this wide.
 pub const tuft_width = 26.0
@@ -159,9 +159,22 @@ pub fn Coat.stroke(edit self, strand: Int, lie: Lie, share: F64, velocity: Vecto
 
 // Moves every strand on by one tick.
 pub fn Coat.sway(edit self, pose: Pose, wind_at: fn(Root) -> Vector) {
-  for lock in @locks.by_leader() {
+  claim every strand in @strands { is_rooted(strand, pose) }
+
+  spec leaders = leaders_in(@locks)
+  for leader, lock in @locks.by_leader() {
+    invariant every i in 0..@strands.size {
+      if leaders[i] < leader { is_rooted(@strands[i], pose) }
+    }
+
     spine = if lock.size > 1 { some(@spine_of(lock)) } else { none }
-    for member in lock {
+    for done, member in lock {
+      invariant every i in 0..@strands.size {
+        if leaders[i] < leader or lock[..done].count(other => other == i) > 0 {
+          is_rooted(@strands[i], pose)
+        }
+      }
+
       root = @strands[member].root
       forces = Forces { wind: wind_at(root), weight: @moisture[member].weight(), spine }
       @strands[member].sway(pose.frame(root.part), forces)

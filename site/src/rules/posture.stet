@@ -13,7 +13,7 @@ pub type Posture {
   pub readonly tension: F64 = 0.0,
   arm_lift: F64 = 0.0,
 }
-  claim @vigor.size == 6 and every vigor in @vigor { vigor.abs() <= 1.001 }
+  claim @vigor.size == Part.all.size and every vigor in @vigor { vigor.abs() <= 1.001 }
   claim @tension.abs() <= 1.001
 
 pub fn Posture.new() -> Posture { Posture { vigor: Part.all.map(_ => 0.0) } }
@@ -21,7 +21,7 @@ pub fn Posture.new() -> Posture { Posture { vigor: Part.all.map(_ => 0.0) } }
 pub fn Posture.advance(edit self, stage: Stage, bounce: Bounce) {
   @ticks += 1.0
   for part in Part.all {
-    invariant @vigor.size == 6 and every vigor in @vigor { vigor.abs() <= 1.001 }
+    invariant @vigor.size == Part.all.size and every vigor in @vigor { vigor.abs() <= 1.001 }
 
     is_shaken = stage is :shaking(shaken, _) and shaken == part
     @vigor[Int(part)] = mix(@vigor[Int(part)], if is_shaken { 1.0 } else { 0.0 }, 0.13)

@@ -2,7 +2,7 @@
 //
 // A strand doesn't store where its joints are. It stores which way each link points, and the joints
 // are worked out from the root and the length. So no force can stretch it or pull it out.
-import ./body { Part }
+import ./body { Part, Pose }
 import ./geometry {
   Direction, Frame, Vector, are_apart, from_angle, is_on_stage, is_within, mix, mix_angles, xy,
 }
@@ -66,6 +66,11 @@ pub fn Strand.new(root: Root, length: F64, lie: Lie) -> Strand {
 
 // Where its root is on the stage.
 pub fn Strand.base(self) -> Vector { @skin.place(@root.at) }
+
+// Whether its root is where the pose has carried its own part.
+pub spec fn is_rooted(strand: Strand, pose: Pose) -> Bool {
+  identical(strand.skin, pose.frame(strand.root.part))
+}
 
 pub fn Strand.curve(self) -> Curve {
   claim identical(result.root, @skin.place(@root.at))

@@ -16,6 +16,7 @@ import ./shedding { Shed }
 import ./snowball { Snowball, snowball_snow }
 import ./snowfall { Snowfall, biggest_flake, snow_in }
 import ./spray { Spray }
+import ./strand { is_rooted }
 import ./thaw { Thaw }
 import ./weather { Weather, ticks_per_round }
 
@@ -105,6 +106,8 @@ pub fn World.seconds(self) -> F64 { F64(@ticks) / ticks_per_second }
 
 // Moves on by one tick. His eyes follow `watched`.
 pub fn World.advance(edit self, watched: Vector? = none) {
+  claim every strand in @monster.coat.strands { is_rooted(strand, @monster.pose) }
+
   // Strands join only when they're touching and both wet.
   claim joined_by_the_rule(old @monster.coat.locks, @monster.coat)
 
