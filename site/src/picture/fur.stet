@@ -68,16 +68,13 @@ fn fur_color(glow: F64, wetness: F64) -> Text {
   hsl(hue, mix(62.0, 96.0, glow) - wetness * 12.0, mix(33.0, 74.0, glow) * (1.0 - wetness * 0.28))
 }
 
-// The wetter a tuft is, the more its hairs close to a point, as a paintbrush's do.
-pub fn Tuft.draw(self, pen: Pen, curve: Curve, moisture: Moisture, is_in_lock: Bool) {
-  dampness = min(moisture.water, wet_from) * (wet_shades - 1) / wet_from
-  (shade, openness) = if is_in_lock {
-    (wet_shades, 0.04)
-  } else {
-    (dampness, 1.0 - F64(dampness) * 0.15)
-  }
+fn shade_of(moisture: Moisture, is_in_lock: Bool) -> Int {
+  if is_in_lock { wet_shades } else { min(moisture.water, wet_from) * (wet_shades - 1) / wet_from }
+}
 
-  guide = Guide(curve, openness)
+pub fn Tuft.draw(self, pen: Pen, curve: Curve, moisture: Moisture, is_in_lock: Bool) {
+  shade = shade_of(moisture, is_in_lock)
+  guide = Guide(curve, shade)
   for wisp in @wisps {
     if wisp.layer.width > 0.0 {
       pen.fill_style = wisp.shades[shade]
@@ -100,7 +97,9 @@ type Guide {
   tip_side: Vector,
 }
 
-fn Guide.new(curve: Curve, openness: F64) -> Guide {
+// The wetter a tuft is, the more its hairs close to a point, as a paintbrush's do.
+fn Guide.new(curve: Curve, shade: Int) -> Guide {
+  openness = if shade == wet_shades { 0.04 } else { 1.0 - F64(shade) * 0.15 }
   Curve { root, inner, outer, tip } = curve
   Guide {
     root,
