@@ -13,6 +13,9 @@ import ./toolbar { Toolbar }
 claim never uses World.ruffle except [play.press, play.move, play.nudge]
 claim never uses World.comb except [play.press, play.move, play.nudge]
 
+// Nothing is saved.
+claim never uses Storage
+
 view Page() {
   <main
     class="light"

@@ -81,6 +81,22 @@ test "two fingers on either side of him don't comb the fur between them" {
   expect locks(tab) < before
 }
 
+test "two fingers each comb their own side of him, at the same time" {
+  set_time_limit(120s)
+  tab = open_page()
+  tab.click("Comb")
+  sides = [(1, -130.0), (2, 130.0)]
+  for (finger, x) in sides {
+    tab.finger_down(stage, pixel(x, -860.0).x, pixel(x, -860.0).y, finger: finger)
+  }
+
+  for (finger, x) in sides {
+    before = locks(tab)
+    tab.finger_move(stage, pixel(x, -100.0).x, pixel(x, -100.0).y, finger: finger)
+    expect locks(tab) < before
+  }
+}
+
 test "bouncing cracks the ice and leaves the locks" {
   set_time_limit(120s)
   tab = open_page()

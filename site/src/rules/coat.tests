@@ -57,3 +57,11 @@ test "an arm's fur doesn't stick to his tummy's" {
   expect coat.clumps().is_empty()
   expect Part.all.map(part => coat.snow_on(part)) == [0, 0, 7, 20, 0, 0] and coat.snow() == 27
 }
+
+test "snow, water and ice each weigh a strand down" {
+  var coat = row([0.0, 200.0])
+  coat.moisture[1] = each(Moisture { snow: 300 }, Moisture { water: 90 }, Moisture { ice: 90 })
+  for strand in 0..2 { coat.stroke(strand, Lie { angle: 0.0 }, 1.0, xy(0.0, 0.0)) }
+  settle(edit coat)
+  expect coat.strands[1].curve().tip.y > coat.strands[0].curve().tip.y + 5.0
+}

@@ -47,3 +47,18 @@ test "a stroke turns the fur as far in many small moves as in one" {
 
   expect by_steps.strands[0].lie.angle.is_near(at_once.strands[0].lie.angle, 1e-9)
 }
+
+test "a stroke finds a strand just if it passes within 46 of one of its two joints" {
+  // The joints are at heights of 280 and 260.
+  y = each(-327.0, -325.0, -215.0, -213.0)
+  stroke = Stroke { from: xy(-100.0, y), to: xy(100.0, y) }
+  expect stroke.strands_in(row([0.0])).has(0) == (-326.0 < y < -214.0)
+}
+
+test "a hand leaves the fur curled, and a comb straightens it" {
+  var coat = row([200.0, 0.0]), rng = random.new(1)
+  _ = ruffle(edit coat, sweep, edit rng)
+  expect coat.strands[1].lie.curl.abs() > 0.5
+  _ = comb(edit coat, sweep)
+  expect coat.strands[1].lie.curl.abs() < 0.001
+}

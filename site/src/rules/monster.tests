@@ -29,3 +29,14 @@ test "the ice cracks when he lands, and not before" {
   while tick(edit monster).landing is none { expect monster.coat.moisture[0].ice == 100 }
   expect monster.coat.moisture[0].ice == 55
 }
+
+test "a higher leap cracks more ice" {
+  var monster = Monster(loaded([])), cracked = List<Size>()
+  monster.coat.moisture[0].ice = 1_000
+  while cracked.size < 3 {
+    monster.bounce.start()
+    cracked += tick(edit monster).shed.map(shard => shard.amount)
+  }
+
+  expect cracked == [45, 75, 120]
+}

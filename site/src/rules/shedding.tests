@@ -20,3 +20,10 @@ test "a shaken part loses all but its ice, and the others lose nothing" (snow: u
     == [Moisture { ice: 40 }, Moisture { snow, water: 50, ice: 40 }, Moisture { ice: 40 }]
   expect flung.sum(piece => Int(piece.amount)) == 2 * (Int(snow) + 50)
 }
+
+test "the snow flies off evenly, all through a shake" {
+  var coat = row([0.0, 100.0]), flung = List<Shed>()
+  coat.moisture[1].snow = 800
+  for ticks_left in reverse 0..=96 { flung += fling(edit coat, :tummy, ticks_left) }
+  expect flung.map(clod => Int(clod.amount)) == List.filled(8, 100)
+}

@@ -13,3 +13,5 @@ test "a flake sticks once, to the strand that it touches, or else falls to the g
   expect snow_caught(Flake { at: xy(0.0, -900.0), snow: 120, depth: 0.0 }) == [0, 0]
   expect snow_caught(Flake { at: xy(100.0, -900.0), snow: 120, depth: 560.0 }) == [0, 0]
 }
+
+expect catcher(row([-10.0, 2.0, 10.0]), xy(0.0, -300.0)) == 1

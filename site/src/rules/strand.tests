@@ -27,6 +27,19 @@ test "a strand goes back to the way that it was stroked, even after a gale" {
   expect (strand.curve().tip - stroked).length() < 0.01
 }
 
+test "a weightless strand lies just as it was stroked, and turns with his skin" {
+  turn = each(0.0, 0.8)
+  var strand = hanging()
+  strand.stroke(Lie { angle: 0.3, curl: 0.5 }, 1.0)
+  for _ in 0..300 {
+    strand.sway(Frame.turning_about(xy(0.0, 0.0), turn), Forces { weight: 0.0 })
+  }
+
+  for i, angle in [0.3, 0.8, 1.3] {
+    expect strand.links[i].y.atan2(strand.links[i].x).is_near(angle + turn, 1e-6)
+  }
+}
+
 test "a heavy strand droops" {
   var light = Strand(root, 60.0, Lie { angle: 0.0 })
   var heavy = copy light

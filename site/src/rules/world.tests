@@ -25,6 +25,27 @@ test "a bounce is heard once, and so is the ice that it cracks" {
   expect world.take_cues().is_empty()
 }
 
+const over_his_head = Stroke { from: xy(-300.0, -730.0), to: xy(300.0, -730.0) }
+
+// What his coat is worth toward spring, which is 300,000 away.
+fn worth(coat: Coat) -> Int {
+  coat.moisture.sum(held => Int(held.snow) + held.water * 2 + held.ice * 5)
+}
+
+test "whatever is ruffled or combed off him brings spring nearer, until it snows again" {
+  var world = World(3)
+  before = worth(world.monster.coat)
+  match each("ruffle", "comb") {
+    "ruffle" => world.ruffle(over_his_head)
+    else => world.comb(over_his_head)
+  }
+
+  expect world.thaw.percent() == (before - worth(world.monster.coat)) / 3_000
+  expect world.thaw.percent() > 0
+  world.bring_back_winter()
+  expect world.thaw == Thaw()
+}
+
 fn play_at_random(edit world: World, edit rng: Rng) {
   from = xy(0.0, -400.0) + scatter(edit rng, 420.0)
   stroke = Stroke { from, to: from + scatter(edit rng, 200.0) }
@@ -62,6 +83,13 @@ fn check_new_locks(before: Coat, after: Coat) -> Int {
   grown.size
 }
 
+fn check_parted_locks(before: Coat, after: Coat) {
+  for lock in before.clumps() {
+    if lock.all(other => after.locks.are_together(lock[0], other)) { continue }
+    expect lock.all(strand => after.moisture[strand].water + after.moisture[strand].ice == 0)
+  }
+}
+
 fn gap(coat: Coat, first: Int, second: Int) -> F64 {
   (a, b) = (coat.strands[first].curve(), coat.strands[second].curve())
   var least = F64.infinity()
@@ -82,6 +110,7 @@ test "the rules hold at every tick of half a minute's wild play" {
     before = copy world.monster
     world.advance()
     check_roots_and_lengths(planted, world.monster)
+    check_parted_locks(before.coat, world.monster.coat)
     joins += check_new_locks(before.coat, world.monster.coat)
     if before.shake.stage is :winding_up(_) and world.monster.shake.stage is :shaking(first, _) {
       expect Part.all.all(part => before.coat.snow_on(part) <= before.coat.snow_on(first))
