@@ -2,8 +2,8 @@ import test_tabs { BrowserTab, becomes_true, css, open_tab, wait }
 import ./rules/body { Part }
 import ./rules/world { World }
 import ./visitor {
-  color, groom_all_over, icicles, load, locks, numbers, open_page, pixel, point, speech, spring,
-  stage, sweep, throw_snowballs,
+  color, groom_all_over, icicles, load, locks, numbers, open_page, opened_world, pixel, point,
+  speech, spring, stage, sweep, throw_snowballs,
 }
 
 with test_tabs
@@ -272,9 +272,7 @@ test "pressing things at random breaks nothing" {
 test "icicles are drawn at the tips of frozen locks" {
   set_time_limit(120s)
   tab = open_page()
-  var twin = World(play.seed)
-  for _ in 0..30 { twin.advance() }
-  coat = twin.monster.coat
+  coat = opened_world().monster.coat
   tips = coat.clumps().filter(lock => coat.is_frozen(lock)).map(lock => coat.spine_of(lock).tip)
 
   // The other tips have sky behind them, or his mane or an arm in front.

@@ -1,12 +1,21 @@
 // What a child does with the page, and reads from it.
 import test_tabs { BrowserTab, TestColor, css, open_tab, wait }
 import ./picture/camera { Camera }
+import ./play
 import ./rules/geometry { Vector, xy }
+import ./rules/world { World }
 
 pub const stage = css("canvas")
 
 // Frames are slow to draw without a GPU. At four a second, the simulation still keeps up.
 pub fn open_page() -> BrowserTab { set_up(open_tab("/")) }
+
+// The world that `open_page` leaves on the screen.
+pub fn opened_world() -> World {
+  var world = World(play.seed)
+  for _ in 0..30 { world.advance() }
+  world
+}
 
 pub fn set_up(tab: BrowserTab) -> BrowserTab {
   tab.set_frame_rate(4)

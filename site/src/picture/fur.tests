@@ -1,10 +1,10 @@
-import test_tabs { BrowserTab }
+import test_tabs { BrowserTab, TestColor }
 import ../play
 import ../rules/body { Part }
 import ../rules/coat { Coat, tuft_width }
 import ../rules/geometry { Frame, distance_to_segment }
 import ../rules/world { World }
-import ../visitor { color, open_page }
+import ../visitor { color, open_page, opened_world }
 
 const bent = Curve {
   root: xy(0.0, 0.0),
@@ -119,11 +119,10 @@ fn is_furry(tab: BrowserTab, spot: Vector) -> Bool {
   seen.r > seen.g + 50 and seen.r > seen.b + 50
 }
 
-test "the page draws loose tufts open and locks closed, where their strands are" with test_tabs {
+test "the page draws loose tufts open and locks closed" with test_tabs {
   set_time_limit(120s)
   tab = open_page()
-  var twin = World(play.seed)
-  for _ in 0..30 { twin.advance() }
+  twin = opened_world()
   coat = twin.monster.coat
   tufts = grow_tufts(coat.strands)
   wanted = guides(coat, i => coat.locks.mates_of(i).size > 1)
@@ -133,4 +132,37 @@ test "the page draws loose tufts open and locks closed, where their strands are"
   bare = telling_spots(tufts, covering: guides(coat, _ => false), missing: wanted)
   expect fanned.size >= 5 and fanned.all(spot => is_furry(tab, spot))
   expect bare.size >= 5 and not bare.any(spot => is_furry(tab, spot))
+}
+
+// Whether a pixel has the red, green and blue of a shade such as "hsl(20 80% 50%)".
+fn is_shade(seen: TestColor, shade: Str) -> Bool {
+  numbers =
+    shade[4..shade.size - 1].replace("%", "").words().list().filter_map(word => word.to_float())
+  [hue, saturation, lightness] = numbers else panic("that isn't a shade")
+  swing = saturation / 100.0 * min(lightness, 100.0 - lightness)
+  [(seen.r, 0.0), (seen.g, 8.0), (seen.b, 4.0)].all(((channel, offset)) => {
+    turn = (offset + hue / 30.0).floor_mod(12.0)
+    F64(channel)
+      .is_near((lightness - swing * min(turn - 3.0, 9.0 - turn).clamp(-1.0, 1.0)) * 2.55, 1.0)
+  })
+}
+
+test "the page draws a lock's tufts on their own strands" with test_tabs {
+  set_time_limit(120s)
+  tab = open_page()
+  coat = opened_world().monster.coat
+  tufts = grow_tufts(coat.strands)
+  locked = coat.clumps().flat_map(lock => lock)
+  shown = locked.count(strand => {
+    guide = Guide(coat.strands[strand].curve(), wet_shades)
+    tufts[strand].wisps.any(
+      wisp => wisp.layer.width > 0.0 and wisp.hairs.any(hair => {
+        spot = along(guide, hair, 0.25)
+        is_shade(color(tab, spot.x, spot.y), wisp.shades[wet_shades])
+      })
+    )
+  })
+
+  // Drifts and other tufts hide about three quarters of them.
+  expect shown > locked.size / 5
 }
