@@ -163,10 +163,6 @@ pub fn Coat.sway(edit self, pose: Pose, wind_at: fn(Root) -> Vector) {
 
   spec leaders = leaders_in(@locks)
   for leader, lock in @locks.by_leader() {
-    invariant every i in 0..@strands.size {
-      if leaders[i] < leader { is_rooted(@strands[i], pose) }
-    }
-
     spine = if lock.size > 1 { some(@spine_of(lock)) } else { none }
     for done, member in lock {
       invariant every i in 0..@strands.size {

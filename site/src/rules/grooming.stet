@@ -1,7 +1,7 @@
 // What a hand and a comb do to his coat.
 import random { Rng }
 import ./chance { scatter }
-import ./coat { Coat, is_loose, specks_on }
+import ./coat { Coat, is_loose, is_same_hairstyle, specks_on }
 import ./geometry { Vector, angle_of, distance_to_segment }
 import ./shedding { Shed, shed, specks_in }
 import ./strand { Lie }
@@ -36,6 +36,7 @@ pub fn Stroke.strands_in(self, coat: Coat) -> List<Int> {
 
 // A hand leaves the fur tousled, and knocks off some of its snow. It can't undo a lock.
 pub fn ruffle(edit coat: Coat, stroke: Stroke, edit rng: Rng) -> List<Shed> {
+  claim is_same_hairstyle(old coat.strands, coat.strands, stroked: stroke.strands_in(old coat))
   claim specks_on(coat) + specks_in(result) == specks_on(old coat)
 
   var fallen = List<Shed>()
@@ -56,13 +57,18 @@ pub fn ruffle(edit coat: Coat, stroke: Stroke, edit rng: Rng) -> List<Shed> {
 // A comb lays the fur straight, sweeps off its snow, and splits every lock that it meets. It wrings
 // their strands out too, or they would only join again.
 pub fn comb(edit coat: Coat, stroke: Stroke) -> List<Shed> {
+  claim is_same_hairstyle(old coat.strands, coat.strands, stroked: stroke.strands_in(old coat))
   claim every strand in stroke.strands_in(old coat) { is_loose(coat.locks, strand) }
   claim specks_on(coat) + specks_in(result) == specks_on(old coat)
 
   var fallen = List<Shed>()
   for strand in stroke.strands_in(coat) {
+    invariant specks_on(coat) + specks_in(fallen) == specks_on(old coat)
+
     coat.stroke(strand, Lie { angle: stroke.angle() }, stroke.share(), stroke.tug())
     for mate in coat.locks.mates_of(strand) {
+      invariant specks_on(coat) + specks_in(fallen) == specks_on(old coat)
+
       if shed(edit coat, mate, :snow, coat.moisture[mate].snow) is some(clod) { fallen.push(clod) }
       if shed(edit coat, mate, :water, coat.moisture[mate].water) is some(drop) {
         fallen.push(drop)

@@ -83,11 +83,7 @@ pub proof fn join_keeps_the_rule(start: Locks, before: Coat, after: Coat, first:
   require joined_only_at(before.locks, after, first, second)
   claim joined_by_the_rule(start, after)
 
-  prove are_joiners_wet(start, after)
-  prove every group: Set<Int> {
-    if is_bridged(before, group) { is_bridged(after, group) }
-  }
-
+  // If a lock has only just crossed out of a group, the two that joined are the bridge.
   prove every group: Set<Int> {
     if crosses(after.locks, group) and not crosses(before.locks, group) { is_bridged(after, group) }
   }

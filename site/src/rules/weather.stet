@@ -79,6 +79,7 @@ pub fn Weather.work_on(self, edit coat: Coat, season: Season, edit rng: Rng) -> 
 // Returns the drops that fell.
 fn expose_locks(edit coat: Coat, season: Season) -> List<Shed> {
   claim nothing_joined(old coat.locks, coat.locks)
+  claim if season == :winter { keeps_ice(old coat, coat) }
   claim every strand in 0..coat.strands.size { has_warmed(old coat, coat, strand, season) }
   claim specks_on(coat) + specks_in(result) <= specks_on(old coat)
 
@@ -106,6 +107,7 @@ fn expose_locks(edit coat: Coat, season: Season) -> List<Shed> {
 
       invariant specks_on(coat) + specks_in(drops) <= specks_on(old coat)
 
+      // A strand is listed just once, so this one hasn't been warmed yet.
       proof count_join(lock[..done], lock[done..], member => member == strand)
       prove lock[done..].count(member => member == strand) > 0
       prove if strand < leaders.size {

@@ -52,6 +52,7 @@ pub type World {
   claim every method except [ruffle, comb] {
     is_same_hairstyle(old @monster.coat.strands, @monster.coat.strands, stroked: [])
   }
+  // Only as time passes does he gain snow, or go on with a shake.
   claim every pub method except [advance] {
     specks_on(@monster.coat) <= specks_on(old @monster.coat)
   }
@@ -179,10 +180,6 @@ fn World.fly_snowballs(edit self) {
   }
 
   spec flying = @snowballs
-  prove flying.size == old @snowballs.size
-  prove flying.count(snowball => snowball.has_landed())
-      + flying.count(snowball => not snowball.has_landed())
-    == flying.size
   @snowballs.retain(snowball => not snowball.has_landed())
   prove @snowballs.size == flying.count(snowball => not snowball.has_landed())
 }
