@@ -1,7 +1,7 @@
 // What a hand and a comb do to his coat.
 import random { Rng }
 import ./chance { scatter }
-import ./coat { Coat, is_loose, is_same_hairstyle, specks_on }
+import ./coat { Coat, is_loose, is_same_hairstyle, keeps_ice, nothing_joined, specks_on }
 import ./geometry { Vector, angle_of, distance_to_segment }
 import ./shedding { Shed, shed, specks_in }
 import ./strand { Lie }
@@ -59,6 +59,7 @@ pub fn ruffle(edit coat: Coat, stroke: Stroke, edit rng: Rng) -> List<Shed> {
 pub fn comb(edit coat: Coat, stroke: Stroke) -> List<Shed> {
   claim is_same_hairstyle(old coat.strands, coat.strands, stroked: stroke.strands_in(old coat))
   claim every strand in stroke.strands_in(old coat) { is_loose(coat.locks, strand) }
+  claim nothing_joined(old coat.locks, coat.locks) and keeps_ice(old coat, coat)
   claim specks_on(coat) + specks_in(result) == specks_on(old coat)
 
   var fallen = List<Shed>()

@@ -44,6 +44,10 @@ pub type World {
   claim every method {
     are_same_strands(old @monster.coat.strands, @monster.coat.strands)
   }
+  // Only time, a hand or a comb changes his coat.
+  claim every pub method except [advance, ruffle, comb] {
+    identical(@monster.coat, old @monster.coat)
+  }
   // Only the weather and the comb change his locks at all.
   claim every method except [advance, comb] {
     identical(@monster.coat.locks, old @monster.coat.locks)
