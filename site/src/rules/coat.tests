@@ -1,5 +1,7 @@
 import math { pi }
+import ./grooming { Stroke }
 import ./samples { hanging_at, row }
+import ./world { World }
 
 fn settle(edit coat: Coat) {
   for _ in 0..200 { coat.sway(Pose.still(), _ => xy(0.0, 0.0)) }
@@ -65,3 +67,37 @@ test "snow, water and ice each weigh a strand down" {
   settle(edit coat)
   expect coat.strands[1].curve().tip.y > coat.strands[0].curve().tip.y + 5.0
 }
+
+fn check_at_rest(coat: Coat) {
+  for strand in coat.strands { expect strand.tip_velocity().length() < 0.1 }
+}
+
+// A lock's tips are on one line. They're only as far apart along it as their roots and their
+// lengths make them, give or take a tip that droops.
+fn check_closed(coat: Coat) {
+  for lock in coat.clumps() {
+    spine = coat.spine_of(lock)
+    strands = lock.map(member => coat.strands[member])
+    for a in strands {
+      expect (a.curve().tip - spine.tip).cross(spine.heading).abs() < 20.0
+      for b in strands {
+        stagger = (a.root.at - b.root.at).length() + (a.length - b.length).abs()
+        expect (a.curve().tip - b.curve().tip).length() < stagger + 40.0
+      }
+    }
+  }
+}
+
+// His coat in still air, ten seconds after a hand has gone up one side of him and down the other.
+fn ruffled_coat() -> Coat {
+  var world = World(3)
+  world.ruffle(Stroke { from: xy(-100.0, -100.0), to: xy(-100.0, -850.0) })
+  world.ruffle(Stroke { from: xy(100.0, -850.0), to: xy(100.0, -100.0) })
+  var coat = copy world.monster.coat
+  for _ in 0..3 { settle(edit coat) }
+  coat
+}
+
+test "his locks come to rest after he's ruffled" { check_at_rest(ruffled_coat()) }
+
+test "his locks are still closed after he's ruffled" { check_closed(ruffled_coat()) }
