@@ -1,4 +1,6 @@
 import math { pi }
+import random { Rng }
+import ./chance { between, scatter }
 import ./grooming { Stroke }
 import ./samples { hanging_at, row }
 import ./world { World }
@@ -101,3 +103,40 @@ fn ruffled_coat() -> Coat {
 test "his locks come to rest after he's ruffled" { check_at_rest(ruffled_coat()) }
 
 test "his locks are still closed after he's ruffled" { check_closed(ruffled_coat()) }
+
+// Up to eight neighbors, as short as his legs' or as long as his tummy's, joined if they touch.
+fn wet_patch(edit rng: Rng) -> Coat {
+  usual_length = between(edit rng, 46.0, 84.0)
+  var coat = Coat(List.filled_by(rng.between(2, 8), _ => {
+    root = Root { part: :tummy, at: scatter(edit rng, 31.0) }
+    Strand(root, usual_length * between(edit rng, 0.8, 1.2), Lie { angle: pi / 2.0 })
+  }))
+
+  coat.moisture.fill(Moisture { water: 30 })
+  for second in 0..coat.strands.size {
+    for first in 0..second { coat.join(first, second) }
+  }
+
+  coat
+}
+
+test "however its strands are stroked, flung and weighed down, a lock closes and rests" (
+  seed: u16,
+) {
+  var rng = random.new(seed)
+  var coat = wet_patch(edit rng)
+  for strand in 0..coat.strands.size {
+    coat.moisture[strand] = Moisture {
+      snow: rng.below(400),
+      water: rng.below(100),
+      ice: rng.below(121),
+    }
+
+    lie = Lie { angle: between(edit rng, -9.0, 9.0), curl: between(edit rng, -0.7, 0.7) }
+    coat.stroke(strand, lie, 1.0, scatter(edit rng, 100.0))
+  }
+
+  for _ in 0..3 { settle(edit coat) }
+  check_at_rest(coat)
+  check_closed(coat)
+}
