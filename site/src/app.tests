@@ -11,7 +11,9 @@ with test_tabs
 test "an orange monster stands against a blue sky" {
   set_time_limit(120s)
   tab = open_page()
-  fur = tab.color_at(stage, 640.0, 450.0)
+
+  // His left leg starts with no snow or ice on it.
+  fur = color(tab, -112.0, -100.0)
   sky = tab.color_at(stage, 400.0, 30.0)
   expect fur.r > fur.b + 60 and sky.b > sky.r + 30
 }
@@ -100,12 +102,19 @@ test "two fingers each comb their own side of him, at the same time" {
 test "bouncing cracks the ice and leaves the locks" {
   set_time_limit(120s)
   tab = open_page()
-  before = locks(tab)
   expect icicles(tab) > 15
   tab.click("Bounce!")
   tab.click("Bounce!")
   wait(2s)
-  expect icicles(tab) == 0 and locks(tab) >= before
+
+  // Two locks may become one meanwhile, so their count alone doesn't show that none has parted.
+  var twin = opened_world()
+  before = twin.monster.coat.clumps()
+  for _ in 0..2 { twin.bounce() }
+  for _ in 0..120 { twin.advance() }
+  coat = twin.monster.coat
+  expect before.all(lock => lock.all(strand => coat.locks.are_together(lock[0], strand)))
+  expect icicles(tab) == 0 and locks(tab) == coat.clumps().size
 }
 
 test "snowballs on his right arm make him shake that first, and the drift there goes" {

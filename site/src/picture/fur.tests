@@ -114,6 +114,14 @@ fn is_behind_flake(world: World, spot: Vector) -> Bool {
   world.snowfall.flakes.any(flake => (flake.at - spot).length() < 7.0)
 }
 
+fn is_behind_icicle(coat: Coat, spot: Vector) -> Bool {
+  coat.clumps().filter(lock => coat.is_frozen(lock)).any(lock => {
+    (spine, size) = (coat.spine_of(lock), F64(lock.sum(i => Int(coat.moisture[i].ice))).sqrt())
+    (top, point) = (spine.tip - spine.heading * size, spine.tip + spine.heading * size * 1.8)
+    distance_to_segment(spot, top, point) < 3.0 + size * 0.3
+  })
+}
+
 fn is_furry(tab: BrowserTab, spot: Vector) -> Bool {
   seen = color(tab, spot.x, spot.y)
   seen.r > seen.g + 50 and seen.r > seen.b + 50
@@ -128,7 +136,7 @@ test "the page draws loose tufts open and locks closed" with test_tabs {
   wanted = guides(coat, i => coat.locks.mates_of(i).size > 1)
 
   fanned = telling_spots(tufts, covering: wanted, missing: guides(coat, _ => true))
-    .filter(spot => not is_behind_flake(twin, spot))
+    .filter(spot => not is_behind_flake(twin, spot) and not is_behind_icicle(coat, spot))
   bare = telling_spots(tufts, covering: guides(coat, _ => false), missing: wanted)
   expect fanned.size >= 5 and fanned.all(spot => is_furry(tab, spot))
   expect bare.size >= 5 and not bare.any(spot => is_furry(tab, spot))

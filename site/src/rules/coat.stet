@@ -1,7 +1,7 @@
 // All of the monster's strands, and their locks. The weather, the comb and the shake can only
 // change those through the methods here, so the rules that these keep hold for all of them.
 import ./body { Part, Pose }
-import ./geometry { Vector, xy }
+import ./geometry { Vector, angle_of, from_angle, xy }
 import ./joining { are_joiners_wet, are_wet_and_touching, joined_only_at, tufts_touch }
 import ./locks { Locks, leaders_in }
 import ./moisture { Moisture, total }
@@ -179,18 +179,33 @@ pub fn Coat.sway(edit self, pose: Pose, wind_at: fn(Root) -> Vector) {
 }
 
 // The spine runs through the middle of the lock's tips, and ends at the one that reaches furthest.
+// It leans toward the way that the lock lies. If it only followed the strands, which follow it,
+// they could chase each other round for ever.
 pub fn Coat.spine_of(self, lock: [Size]) -> Spine {
+  lie = @average_lie(lock)
+  grain = from_angle(lie.angle + lie.curl)
   curves = lock.map(member => @strands[member].curve())
   var middle = xy(0.0, 0.0), along = xy(0.0, 0.0)
-  for curve in curves {
+  for i, curve in curves {
+    strand = @strands[lock[i]]
     middle += curve.tip / F64(lock.size)
-    along += curve.tip - curve.inner
+    along += curve.tip - curve.root + strand.skin.turn(grain) * strand.length
   }
 
   heading = along.normalize() else xy(0.0, 1.0)
   overhang =
     curves.map(curve => (curve.tip - middle).dot(heading)).max() else panic("a lock is empty")
-  Spine { tip: middle + heading * overhang, heading }
+  Spine { tip: middle + heading * overhang, heading, lie }
+}
+
+fn Coat.average_lie(self, lock: [Size]) -> Lie {
+  var toward = xy(0.0, 0.0), curl = 0.0
+  for member in lock {
+    toward += from_angle(@strands[member].lie.angle)
+    curl += @strands[member].lie.curl
+  }
+
+  Lie { angle: angle_of(toward), curl: curl / F64(lock.size) }
 }
 
 // The locks that have more than one strand.

@@ -120,9 +120,7 @@ fn wet_patch(edit rng: Rng) -> Coat {
   coat
 }
 
-test "however its strands are stroked, flung and weighed down, a lock closes and rests" (
-  seed: u16,
-) {
+fn check_lock_settles(seed: Int) {
   var rng = random.new(seed)
   var coat = wet_patch(edit rng)
   for strand in 0..coat.strands.size {
@@ -139,4 +137,38 @@ test "however its strands are stroked, flung and weighed down, a lock closes and
   for _ in 0..3 { settle(edit coat) }
   check_at_rest(coat)
   check_closed(coat)
+}
+
+test "however its strands are stroked, flung and weighed down, a lock closes and rests" (
+  seed: u16,
+) {
+  check_lock_settles(seed)
+}
+
+test "a heavy lock that's stood on end doesn't nod for ever" { check_lock_settles(60_641) }
+
+test "a lock lies midway between its strands' ways, and each goes back to its own once it's split" {
+  var coat = row([0.0, 20.0], water: 30)
+  coat.join(0, 1)
+  coat.moisture.fill(Moisture {})
+  coat.stroke(0, Lie { angle: pi * 1.25 }, 1.0, xy(0.0, 0.0))
+  coat.stroke(1, Lie { angle: pi * -0.25 }, 1.0, xy(0.0, 0.0))
+  settle(edit coat)
+  for strand in coat.strands {
+    expect (strand.curve().tip - xy(10.0, -359.0)).length() < 3.0
+  }
+
+  coat.split(0)
+  settle(edit coat)
+  expect coat.strands[0].curve().tip.x < -40.0 and coat.strands[1].curve().tip.x > 60.0
+}
+
+test "a lock droops under its ice" {
+  var coat = row([0.0, 20.0, 200.0, 220.0], water: 30)
+  coat.join(0, 1)
+  coat.join(2, 3)
+  for strand in 0..4 { coat.stroke(strand, Lie { angle: 0.0 }, 1.0, xy(0.0, 0.0)) }
+  for strand in 2..4 { coat.moisture[strand].ice = 120 }
+  settle(edit coat)
+  expect coat.strands[3].curve().tip.y > coat.strands[1].curve().tip.y + 4.0
 }

@@ -27,11 +27,14 @@ pub data Lie { angle: F64, curl: F64 = 0.0 }
 // A strand's joints on the stage.
 pub data Curve { root: Vector, inner: Vector, outer: Vector, tip: Vector }
 
-// The line down the middle of a lock, which its strands cling to.
-pub data Spine { tip: Vector, heading: Vector }
+// The line down the middle of a lock, which its strands cling to, and the way that they lie
+// together. If each kept to its own way, they would pull the lock open.
+pub data Spine { tip: Vector, heading: Vector, lie: Lie }
 
-fn Spine.nearest_to(self, point: Vector) -> Vector {
-  @tip + @heading * (point - @tip).dot(@heading)
+// Where on the spine a link's end belongs. That's always ahead of its start, or a link that had
+// been folded back would be held there.
+fn Spine.place_for(self, start: Vector, end: Vector) -> Vector {
+  @tip + @heading * ((start - @tip).dot(@heading) + (end - start).dot(@heading).abs())
 }
 
 pub data Forces {
@@ -46,7 +49,7 @@ pub type Strand {
   pub readonly root: Root,
   pub readonly length: F64,
   pub readonly lie: Lie,
-  skin: Frame = Frame {},
+  pub readonly skin: Frame = Frame {},
   links: [Direction; 3],
   velocities: [Vector; 3] = [xy(0.0, 0.0); 3],
 }
@@ -111,15 +114,16 @@ pub fn Strand.sway(edit self, skin: Frame, forces: Forces) {
 
   link_length = @length / 3.0
   push = forces.wind + xy(0.0, gravity * forces.weight)
-  bend = from_angle(@lie.curl)
-  var resting = from_angle(@lie.angle) * link_length
+  lie = forces.spine?.lie else @lie
+  bend = from_angle(lie.curl)
+  var resting = from_angle(lie.angle) * link_length
   var was = @base()
   var parent = skin.place(@root.at)
   for link in 0..3 {
     was = @links[link].step_from(was, link_length)
     spring = (parent + skin.turn(resting) - was) * stiffness[link]
     var wanted = was + @velocities[link] * damping + push + spring
-    if forces.spine is some(spine) { wanted += (spine.nearest_to(was) - was) * cling[link] }
+    if forces.spine is some(spine) { wanted += (spine.place_for(parent, was) - was) * cling[link] }
     if Direction.along(wanted - parent) is some(direction) { @links[link] = direction }
     parent = @links[link].step_from(parent, link_length)
     @velocities[link] = parent - was

@@ -53,7 +53,7 @@ test "however it's thrown about, it keeps its root and length" (jolts: List<(i16
   for (x, y, gust, slant) in jolts {
     moved = xy(F64(x), F64(y))
     strand.flick(moved)
-    spine = Spine { tip: moved, heading: xy(slant, 1.0) }
+    spine = Spine { tip: moved, heading: xy(slant, 1.0), lie: Lie { angle: slant, curl: gust } }
     strand.sway(Frame { origin: moved }, Forces { wind: xy(gust, 1.0), spine })
     Curve { root: start, inner, outer, tip } = strand.curve()
     expect start == root.at + moved
