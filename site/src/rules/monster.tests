@@ -1,6 +1,7 @@
 import ./body { Part }
-import ./geometry { xy }
+import ./geometry { angle_of, from_angle, xy }
 import ./samples { loaded }
+import ./strand { Lie, Root, Strand }
 
 fn tick(edit monster: Monster) -> Outcome { monster.advance(_ => xy(0.0, 0.0)) }
 
@@ -39,4 +40,25 @@ test "a higher leap cracks more ice" {
   }
 
   expect cracked == [45, 75, 120]
+}
+
+// How far from straight out a strand on a part's edge points, on average, as that part is shaken.
+fn slant_in_shake(part: Part, side: Vector) -> F64 {
+  at = part.center + (side * part.radii).rotate(from_angle(part.tilt))
+  outward = part.slope(at)
+  var monster = Monster(Coat([Strand(Root { part, at }, 60.0, Lie { angle: angle_of(outward) })]))
+  monster.coat.moisture[0].snow = 40_000
+  var pointing = xy(0.0, 0.0)
+  while monster.coat.snow() > 0 {
+    _ = tick(edit monster)
+    if monster.posture.frenzy() < 0.9 { continue }
+    (curve, out) = (monster.coat.strands[0].curve(), monster.pose.frame(part).turn(outward))
+    pointing += xy(out.dot(curve.tip - curve.root), out.cross(curve.tip - curve.root))
+  }
+
+  angle_of(pointing).abs()
+}
+
+test "the fur at the end of a shaken arm flies straight out" {
+  expect slant_in_shake(:right_arm, xy(0.0, 1.0)) < 0.1
 }

@@ -1,9 +1,10 @@
-// Small coats for the tests of several modules.
+// Coats and worlds for the tests of several modules.
 import math { pi }
 import ./body { Part }
 import ./coat { Coat }
 import ./geometry { xy }
 import ./strand { Lie, Root, Strand }
+import ./world { World }
 
 // A strand that's 60 long, and hangs straight down from a height of 300.
 pub fn hanging_at(x: F64, part: Part = :tummy) -> Strand {
@@ -21,4 +22,15 @@ pub fn loaded(loads: [(Part, Size)]) -> Coat {
   var coat = Coat(Part.all.map(part => hanging_at(0.0, part: part)))
   for (part, snow) in loads { coat.moisture[Int(part)].snow = snow }
   coat
+}
+
+// He's at the top of his highest leap, with his arms up.
+pub fn leaping_world() -> World {
+  var world = World(3)
+  while world.monster.bounce.height < 185.0 {
+    world.bounce()
+    world.advance()
+  }
+
+  world
 }

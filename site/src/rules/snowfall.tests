@@ -1,5 +1,5 @@
 import random
-import ./samples { row }
+import ./samples { leaping_world, row }
 
 fn snow_caught(flake: Flake) -> List<Size> {
   var snowfall = Snowfall { flakes: [flake] }, coat = row([-100.0, 100.0]), rng = random.new(1)
@@ -15,3 +15,11 @@ test "a flake sticks once, to the strand that it touches, or else falls to the g
 }
 
 expect catcher(row([-10.0, 2.0, 10.0]), xy(0.0, -300.0)) == 1
+
+test "a flake sticks to the top of his head as he leaps" {
+  monster = leaping_world().monster
+  flake = Flake { at: monster.pose.frame(:head).place(xy(0.0, -735.0)), snow: 120, depth: 0.0 }
+  var snowfall = Snowfall { flakes: [flake] }, coat = copy monster.coat, rng = random.new(1)
+  snowfall.advance(edit coat, is_snowing: false, edit rng)
+  expect coat.snow() == monster.coat.snow() + 120
+}

@@ -1,4 +1,6 @@
 import ./chance { scatter }
+import ./geometry { from_angle }
+import ./samples { leaping_world }
 
 fn run(edit world: World, seconds: Int) {
   for _ in 0..seconds * 60 { world.advance() }
@@ -119,4 +121,37 @@ test "the rules hold at every tick of half a minute's wild play" {
   }
 
   expect joins > 20 and shakes >= 2
+}
+
+// The most that any of these strands lies away from a stroke's direction, as the child sees them.
+fn widest_stray(coat: Coat, strands: [Int], stroke: Stroke) -> F64 {
+  along = stroke.to - stroke.from
+  strays = strands.map(i => {
+    seen = coat.strands[i].skin.turn(from_angle(coat.strands[i].lie.angle))
+    along.cross(seen).atan2(along.dot(seen)).abs()
+  })
+
+  strays.max() else panic("the stroke missed him")
+}
+
+test "the fur of a raised arm goes the way that it's combed" {
+  var world = leaping_world()
+  from = world.monster.pose.frame(:right_arm).place(Part.right_arm.center)
+  stroke = Stroke { from, to: from + xy(200.0, 0.0) }
+  found = stroke.strands_in(world.monster.coat)
+  world.comb(stroke)
+  expect widest_stray(world.monster.coat, found, stroke) < 0.01
+}
+
+// Whether he feels a snowball that lands at this moment.
+fn feels_snowball(take world: World, target: Vector) -> Bool {
+  world.feeling = :patient
+  world.snowballs = [Snowball { target, ticks_flown: 15 }]
+  world.fly_snowballs()
+  world.feeling == :surprised
+}
+
+test "he feels a snowball between the eyes as he leaps" {
+  world = leaping_world()
+  expect feels_snowball(world, world.monster.pose.frame(:head).place(xy(0.0, -610.0)))
 }
