@@ -62,3 +62,8 @@ fn slant_in_shake(part: Part, side: Vector) -> F64 {
 test "the fur at the end of a shaken arm flies straight out" {
   expect slant_in_shake(:right_arm, xy(0.0, 1.0)) < 0.1
 }
+
+test "the fur flies outward all round any part that's shaken" {
+  // The swing itself makes it lag a little.
+  expect slant_in_shake(Part.all[each(0..6)], from_angle(F64(each(0..8)) * 0.785)) < 0.3
+}

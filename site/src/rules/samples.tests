@@ -34,3 +34,21 @@ pub fn leaping_world() -> World {
 
   world
 }
+
+// Any moment of standing, leaping or shaking, or of both of those at once.
+pub data Antics { shaken: Part?, is_bounced: Bool, ticks: u8 }
+
+pub fn Antics.world(self) -> World {
+  var world = World(3)
+  if @shaken is some(part) {
+    for _ in 0..8 { world.throw_snowball(part.center + part.radii * 0.5) }
+    for _ in 0..80 { world.advance() }
+  }
+
+  for _ in 0..@ticks {
+    if @is_bounced { world.bounce() }
+    world.advance()
+  }
+
+  world
+}

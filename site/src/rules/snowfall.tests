@@ -1,5 +1,5 @@
 import random
-import ./samples { leaping_world, row }
+import ./samples { Antics, leaping_world, row }
 
 fn snow_caught(flake: Flake) -> List<Size> {
   var snowfall = Snowfall { flakes: [flake] }, coat = row([-100.0, 100.0]), rng = random.new(1)
@@ -22,4 +22,15 @@ test "a flake sticks to the top of his head as he leaps" {
   var snowfall = Snowfall { flakes: [flake] }, coat = copy monster.coat, rng = random.new(1)
   snowfall.advance(edit coat, is_snowing: false, edit rng)
   expect coat.snow() == monster.coat.snow() + 120
+}
+
+test "in any pose, a flake that touches a part's edge sticks there" (antics: Antics) {
+  monster = antics.world().monster
+  for strand in monster.coat.strands {
+    if not (0.7 < strand.root.part.relative(strand.root.at).length() < 0.9) { continue }
+    var snowfall = Snowfall { flakes: [Flake { at: strand.base(), snow: 120, depth: 0.0 }] }
+    var coat = copy monster.coat, rng = random.new(1)
+    snowfall.advance(edit coat, is_snowing: false, edit rng)
+    expect coat.snow() == monster.coat.snow() + 120
+  }
 }

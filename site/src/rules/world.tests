@@ -1,6 +1,6 @@
 import ./chance { scatter }
 import ./geometry { from_angle }
-import ./samples { leaping_world }
+import ./samples { Antics, leaping_world }
 
 fn run(edit world: World, seconds: Int) {
   for _ in 0..seconds * 60 { world.advance() }
@@ -154,4 +154,31 @@ fn feels_snowball(take world: World, target: Vector) -> Bool {
 test "he feels a snowball between the eyes as he leaps" {
   world = leaping_world()
   expect feels_snowball(world, world.monster.pose.frame(:head).place(xy(0.0, -610.0)))
+}
+
+test "in any pose, his fur goes the way that it's stroked" (antics: Antics, part: Part, angle: u8) {
+  var combed = antics.world()
+  var ruffled = copy combed
+  middle = combed.monster.pose.frame(part).place(part.center)
+  stroke = Stroke { from: middle, to: middle + from_angle(F64(angle)) * 200.0 }
+  found = stroke.strands_in(combed.monster.coat)
+  combed.comb(stroke)
+  expect widest_stray(combed.monster.coat, found, stroke) < 0.01
+
+  // A hand sends each strand up to 0.8 astray.
+  ruffled.ruffle(stroke)
+  expect widest_stray(ruffled.monster.coat, found, stroke) < 0.81
+}
+
+test "in any pose, he feels a snowball anywhere on his face or fur" (antics: Antics) {
+  world = antics.world()
+  var rng = random.new(antics.ticks)
+  for part in Part.all {
+    for _ in 0..20 {
+      spot = part.center + (scatter(edit rng, 0.9) * part.radii).rotate(from_angle(part.tilt))
+      expect feels_snowball(world, world.monster.pose.frame(part).place(spot))
+    }
+  }
+
+  expect not feels_snowball(world, xy(700.0, -600.0))
 }
