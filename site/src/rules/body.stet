@@ -23,6 +23,7 @@ pub fn Part.relative(self, point: Vector) -> Vector {
   (point - @center).rotate(from_angle(-@tilt)) / @radii
 }
 
+// For a point on the stage, use `Pose.covers`, since he moves.
 pub fn Part.covers(self, point: Vector) -> Bool { @relative(point).length_squared() <= 1.0 }
 
 // Points away from the middle of the part. Its length grows from 0 there to 1 at the outline.
@@ -40,6 +41,10 @@ pub fn Pose.new(frame_of: fn(Part) -> Frame) -> Pose { Pose { frames: Part.all.m
 pub fn Pose.still() -> Pose { Pose(_ => Frame {}) }
 
 pub fn Pose.frame(self, part: Part) -> Frame { @frames[Int(part)] }
+
+pub fn Pose.covers(self, part: Part, point: Vector) -> Bool {
+  part.covers(@frame(part).place_back(point))
+}
 
 expect Part.head.covers(face_center) and not Part.tummy.covers(face_center)
 expect Part.left_arm.covers(xy(-330.0, -270.0)) and not Part.left_arm.covers(xy(-206.0, -270.0))

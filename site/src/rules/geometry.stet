@@ -110,6 +110,13 @@ pub fn Frame.turn(self, vector: Vector) -> Vector {
 
 pub fn Frame.place(self, point: Vector) -> Vector { @origin + @turn(point) }
 
+// These two undo `turn` and `place`.
+pub fn Frame.turn_back(self, vector: Vector) -> Vector {
+  xy(vector.cross(@down), @across.cross(vector)) / @across.cross(@down)
+}
+
+pub fn Frame.place_back(self, point: Vector) -> Vector { @turn_back(point - @origin) }
+
 // The frame that applies this one and then `outer`.
 pub fn Frame.then(self, outer: Frame) -> Frame {
   claim if is_bounded(self, 1.0, 2e3) and is_bounded(outer, 6.0, 1e3) { is_on_stage(result) }

@@ -35,6 +35,10 @@ pub fn Monster.advance(edit self, wind_at: fn(Vector) -> Vector) -> Outcome {
 
   @posture.advance(@shake.stage, @bounce)
   @pose = @posture.pose(@bounce)
-  @coat.sway(@pose, root => wind_at(root.at) + @posture.bristle(root))
+  @coat.sway(@pose, root => {
+    skin = @pose.frame(root.part)
+    wind_at(skin.place(root.at)) + skin.turn(@posture.bristle(root))
+  })
+
   Outcome { landing, shed }
 }

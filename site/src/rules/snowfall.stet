@@ -1,6 +1,6 @@
 // The flakes that fall on the monster. The snow in the distance is only drawn.
 import random { Rng }
-import ./body { Part }
+import ./body { Part, Pose }
 import ./chance { between }
 import ./coat { Coat, is_snowed_on }
 import ./geometry { Vector, xy }
@@ -31,7 +31,7 @@ fn new_flake(edit rng: Rng, y: F64) -> Flake {
 }
 
 // Moves on by one tick.
-pub fn Snowfall.advance(edit self, edit coat: Coat, is_snowing: Bool, edit rng: Rng) {
+pub fn Snowfall.advance(edit self, edit coat: Coat, pose: Pose, is_snowing: Bool, edit rng: Rng) {
   spec new_snow = if is_snowing { biggest_flake } else { 0 }
   claim is_snowed_on(old coat, coat, snow_in(old @flakes) + new_snow - snow_in(@flakes))
 
@@ -39,7 +39,7 @@ pub fn Snowfall.advance(edit self, edit coat: Coat, is_snowing: Bool, edit rng: 
 
   for edit flake in @flakes {
     flake.at += xy((flake.at.y * 0.02 + F64(flake.snow)).sin() * 0.6, fall_speed)
-    if not Part.all.any(part => part.covers(flake.at)) { continue }
+    if not Part.all.any(part => pose.covers(part, flake.at)) { continue }
     flake.depth -= fall_speed
     if flake.depth <= 0.0 and catcher(coat, flake.at) is some(strand) {
       coat.moisture[strand].snow += replace(edit flake.snow, 0)

@@ -3,7 +3,10 @@ import ./samples { Antics, leaping_world, row }
 
 fn snow_caught(flake: Flake) -> List<Size> {
   var snowfall = Snowfall { flakes: [flake] }, coat = row([-100.0, 100.0]), rng = random.new(1)
-  for _ in 0..600 { snowfall.advance(edit coat, is_snowing: false, edit rng) }
+  for _ in 0..600 {
+    snowfall.advance(edit coat, Pose.still(), is_snowing: false, edit rng)
+  }
+
   expect snowfall.flakes.is_empty()
   coat.moisture.map(moisture => moisture.snow)
 }
@@ -20,7 +23,7 @@ test "a flake sticks to the top of his head as he leaps" {
   monster = leaping_world().monster
   flake = Flake { at: monster.pose.frame(:head).place(xy(0.0, -735.0)), snow: 120, depth: 0.0 }
   var snowfall = Snowfall { flakes: [flake] }, coat = copy monster.coat, rng = random.new(1)
-  snowfall.advance(edit coat, is_snowing: false, edit rng)
+  snowfall.advance(edit coat, monster.pose, is_snowing: false, edit rng)
   expect coat.snow() == monster.coat.snow() + 120
 }
 
@@ -30,7 +33,7 @@ test "in any pose, a flake that touches a part's edge sticks there" (antics: Ant
     if not (0.7 < strand.root.part.relative(strand.root.at).length() < 0.9) { continue }
     var snowfall = Snowfall { flakes: [Flake { at: strand.base(), snow: 120, depth: 0.0 }] }
     var coat = copy monster.coat, rng = random.new(1)
-    snowfall.advance(edit coat, is_snowing: false, edit rng)
+    snowfall.advance(edit coat, monster.pose, is_snowing: false, edit rng)
     expect coat.snow() == monster.coat.snow() + 120
   }
 }

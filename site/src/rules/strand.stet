@@ -4,7 +4,8 @@
 // are worked out from the root and the length. So no force can stretch it or pull it out.
 import ./body { Part, Pose }
 import ./geometry {
-  Direction, Frame, Vector, are_apart, from_angle, is_on_stage, is_within, mix, mix_angles, xy,
+  Direction, Frame, Vector, angle_of, are_apart, from_angle, is_on_stage, is_within, mix,
+  mix_angles, xy,
 }
 
 // How strongly each link springs back to the way that it lies, from the root to the tip.
@@ -94,10 +95,12 @@ pub fn Strand.curve(self) -> Curve {
 pub fn Strand.tip_velocity(self) -> Vector { @velocities[2] }
 
 // Changes how the strand lies, by `share` of the way to `lie`. Nothing else changes that, so the
-// strand remembers the stroke.
+// strand remembers the stroke. The angle is given as the child sees it, and is kept as it is on
+// the skin, however that has been turned.
 pub fn Strand.stroke(edit self, lie: Lie, share: F64) {
+  on_skin = angle_of(@skin.turn_back(from_angle(lie.angle)))
   @lie = Lie {
-    angle: mix_angles(@lie.angle, lie.angle, share),
+    angle: mix_angles(@lie.angle, on_skin, share),
     curl: mix(@lie.curl, lie.curl, share),
   }
 }

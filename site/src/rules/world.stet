@@ -1,6 +1,5 @@
 // Everything that's simulated, moved on in fixed ticks.
 import random { Rng }
-import ./body { Part }
 import ./coat {
   Coat, are_same_strands, is_loose, is_same_hairstyle, is_snowed_on, keeps_ice, nothing_joined,
   specks_on,
@@ -140,7 +139,12 @@ pub fn World.advance(edit self, watched: Vector? = none) {
 
   @ticks += 1
   @move_monster()
-  @snowfall.advance(edit @monster.coat, is_snowing: @thaw.season() == :winter, edit @rng)
+  @snowfall.advance(
+    edit @monster.coat,
+    @monster.pose,
+    is_snowing: @thaw.season() == :winter,
+    edit @rng,
+  )
   if @ticks % ticks_per_round == 0 {
     drops = @weather.work_on(edit @monster.coat, @thaw.season(), edit @rng)
     @spray.add(drops, burst: 0.0, edit @rng)
@@ -177,7 +181,10 @@ fn World.fly_snowballs(edit self) {
   for done, snowball in @snowballs.filter(snowball => snowball.has_landed()) {
     invariant is_snowed_on(old @monster.coat, @monster.coat, done * snowball_snow)
 
-    if snowball.splat(edit @monster.coat) or Part.head.covers(snowball.target) { @feel(:surprised) }
+    if snowball.splat(edit @monster.coat) or @monster.pose.covers(:head, snowball.target) {
+      @feel(:surprised)
+    }
+
     @cues.add(:splat)
     crumb = Shed { form: :snow, amount: 70, at: snowball.target, velocity: xy(0.0, 2.0) }
     @spray.add(List.filled(18, crumb), burst: 11.0, edit @rng)

@@ -1,3 +1,4 @@
+import ./body { Part }
 import ./chance { scatter }
 import ./geometry { from_angle }
 import ./samples { Antics, leaping_world }
