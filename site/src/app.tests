@@ -298,3 +298,17 @@ test "a bar is as full as its number says" {
     expect (fullness * 100.0).is_near(F64(numbers(tab, "{gauge} .number")[0]), 0.5)
   }
 }
+
+// A finger's tap, which leaves any other finger where it is.
+fn touch(tab: BrowserTab, button: Str) {
+  tab.finger_down(button, 20.0, 20.0, finger: 2)
+  tab.finger_up(finger: 2)
+}
+
+test "he can be bounced while another finger is in his fur" {
+  set_time_limit(120s)
+  tab = open_page()
+  tab.finger_down(stage, 640.0, 450.0)
+  touch(tab, "Bounce!")
+  expect speech(tab) == "Boing!"
+}
