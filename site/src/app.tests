@@ -312,3 +312,40 @@ test "he can be bounced while another finger is in his fur" {
   touch(tab, "Bounce!")
   expect speech(tab) == "Boing!"
 }
+
+fn pressed(tab: BrowserTab) -> List<Text> {
+  ["Ruffle", "Comb", "Snowball", "Peek", "Sound"]
+    .filter(button => tab.attribute(button, "aria-pressed") == "true")
+    .map(button => "{button}")
+}
+
+test "a tap works each button just once, whether or not a thumb is on the screen" {
+  set_time_limit(120s)
+  tab = open_page()
+  if each(false, true) { tab.finger_down(stage, 5.0, 400.0) }
+  expect tab.count(css("button")) == 7
+
+  for button in ["Comb", "Peek", "Sound"] { touch(tab, button) }
+  expect pressed(tab) == ["Comb", "Peek"]
+  touch(tab, "Snowball")
+  expect pressed(tab) == ["Snowball", "Peek"]
+  touch(tab, "Ruffle")
+  expect pressed(tab) == ["Ruffle", "Peek"]
+
+  // A finger that slides off a button hasn't tapped it.
+  tab.finger_down("Comb", 20.0, 20.0, finger: 2)
+  tab.finger_move("Comb", 20.0, -60.0, finger: 2)
+  tab.finger_up(finger: 2)
+  expect pressed(tab) == ["Ruffle", "Peek"]
+
+  // One hop takes under a second, and two take more.
+  touch(tab, "Bounce!")
+  expect speech(tab) == "Boing!"
+  wait(1s)
+  expect speech(tab) != "Boing!"
+
+  touch(tab, "Help")
+  expect tab.count(css("dialog")) == 1
+  touch(tab, "Let’s play")
+  expect tab.count(css("dialog")) == 0
+}
