@@ -1,5 +1,6 @@
 import icons { Icon }
 import widgets/tooltips { Tooltips }
+import ./button { Button }
 import ./gauges { Gauges, Meter }
 import ./help { Help }
 import ./keys
@@ -43,9 +44,9 @@ view Season() {
       <Meter label="Spring" icon={icons.flower_2} percent={play.spring_percent}/>
     </div>
   } else {
-    <button class="wide-button" on.click={play.bring_back_winter()}>
+    <Button class="wide-button" on.press={play.bring_back_winter()}>
       <Icon name={icons.snowflake}/>"Snow again!"
-    </button>
+    </Button>
   }
 }
 
@@ -53,25 +54,25 @@ view Extras() {
   var shows_help = false
 
   <div class="extras">
-    <button aria-label="Help" data-tip="How to play" on.click={@shows_help = true}>
+    <Button aria-label="Help" data-tip="How to play" on.press={@shows_help = true}>
       <Icon name={icons.circle_question_mark}/>
-    </button>
-    <button
+    </Button>
+    <Button
       aria-label="Peek"
       data-tip="Peek at his strands"
       aria-pressed={play.is_peeking}
-      on.click={play.toggle_peeking()}
+      on.press={play.toggle_peeking()}
     >
       <Icon name={icons.scan_eye}/>
-    </button>
-    <button
+    </Button>
+    <Button
       aria-label="Sound"
       data-tip="Sound"
       aria-pressed={sounds.is_on}
-      on.click={sounds.toggle()}
+      on.press={sounds.toggle()}
     >
       <Icon name={if sounds.is_on { icons.volume_2 } else { icons.volume_x }}/>
-    </button>
+    </Button>
   </div>
   if @shows_help { <Help on.close={@shows_help = false}/> }
 }

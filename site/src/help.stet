@@ -1,6 +1,7 @@
 // How to play.
 import widgets/dialog { Dialog }
 import widgets/shortcuts
+import ./button { Button }
 import ./keys
 
 pub view Help(on.close) {
@@ -15,6 +16,6 @@ pub view Help(on.close) {
     </ul>
     <p>"Everything that you get off him brings spring nearer."</p>
     <shortcuts.Sheet commands={keys.commands}/>
-    <button class="wide-button" on.click={on.close()}>"Let’s play"</button>
+    <Button class="wide-button" on.press={on.close()}>"Let’s play"</Button>
   </Dialog>
 }

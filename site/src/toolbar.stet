@@ -1,18 +1,19 @@
 // The big buttons along the bottom.
+import ./button { Button }
 import ./play
 import ./tools { Shape, Tool, outline_color, outline_width, spring_arrow }
 
 pub view Toolbar() {
   <div class="tools" role="group" aria-label="Things to do">
     for tool in Tool.all {
-      <button aria-pressed={play.tool == tool} on.click={play.pick_up(tool)}>
+      <Button aria-pressed={play.tool == tool} on.press={play.pick_up(tool)}>
         <Picture shapes={tool.picture()}/>
         {tool.label}
-      </button>
+      </Button>
     }
-    <button class="bounce" on.click={play.bounce()}>
+    <Button class="bounce" on.press={play.bounce()}>
       <Picture shapes={spring_arrow}/>"Bounce!"
-    </button>
+    </Button>
   </div>
 }
 
