@@ -349,3 +349,11 @@ test "a tap works each button just once, whether or not a thumb is on the screen
   touch(tab, "Let’s play")
   expect tab.count(css("dialog")) == 0
 }
+
+test "the help opens at its beginning on a phone that's on its side" {
+  set_time_limit(120s)
+  tab = open_page()
+  tab.resize(667, 375)
+  tab.click("Help")
+  expect tab.bounding_box(css("dialog h2")).y >= 0.0
+}
