@@ -357,3 +357,18 @@ test "the help opens at its beginning on a phone that's on its side" {
   tab.click("Help")
   expect tab.bounding_box(css("dialog h2")).y >= 0.0
 }
+
+test "in any window, the help opens with its title and its way out in sight" {
+  set_time_limit(120s)
+  tab = open_page()
+  for (width, height) in [(1280, 800), (1366, 620), (320, 568), (820, 1100), (568, 260)] {
+    tab.resize(width, height)
+    tab.click("Help")
+    sheet = tab.bounding_box(css("dialog"))
+    for box in tab.bounding_boxes(css("dialog h2, dialog button")) {
+      expect box.y >= sheet.y and box.y + box.height <= sheet.y + sheet.height
+    }
+
+    tab.click("Let’s play")
+  }
+}
