@@ -116,6 +116,9 @@ button:is([aria-pressed="true"], :active) { translate: 0 4px; box-shadow: 0 1px 
 .help h2 { font-size: 24px; font-weight: 900 }
 .help b { color: #c23c14 }
 
+/* This gets the focus, which would scroll the help to its end if it weren't already in sight. */
+.help button { position: sticky; bottom: 0 }
+
 @media (pointer: coarse) { .help .shortcuts { display: none } }
 
 .wide-button { width: 100%; height: 48px; font-size: 16px }
