@@ -152,8 +152,11 @@ test "shaking brings spring, when he dries out, and he keeps his hairstyle if it
 
   // Each round puts 80,000 specks on him, and the winter has 300,000.
   expect shakes == 4
-  expect becomes_true(40s, () => (load(tab), locks(tab), icicles(tab)) == (0, 0, 0))
-  expect speech(tab).starts_with("We shook off the winter!") and tab.is_visible("No snow to shake")
+  expect becomes_true(40s, () => {
+    (load(tab), locks(tab), icicles(tab)) == (0, 0, 0) and tab.is_visible("No snow to shake")
+  })
+
+  expect speech(tab).starts_with("We shook off the winter!")
   expect is_grassy(tab)
 
   comb_bib_up(tab)

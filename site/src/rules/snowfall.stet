@@ -6,7 +6,7 @@ import ./coat { Coat, is_snowed_on }
 import ./geometry { Vector, xy }
 
 pub const cloud_height = -1000.0
-pub const biggest_flake = 230
+const biggest_flake = 230
 const flakes_per_tick = 0.21
 const fall_speed = 2.0
 const catching_reach = 30.0
@@ -16,6 +16,12 @@ const catching_reach = 30.0
 pub data Flake { at: Vector, snow: Size, depth: F64 }
 
 pub spec fn snow_in(flakes: [Flake]) -> Int { flakes.sum(flake => Int(flake.snow)) }
+
+// The snow in the flake that has only just left the cloud, if there is one.
+pub spec fn new_snow(flakes: [Flake], is_snowing: Bool) -> Int {
+  newest = flakes.last() else return 0
+  if is_snowing and newest.at.y == cloud_height { min(newest.snow, biggest_flake) } else { 0 }
+}
 
 pub type Snowfall { pub readonly flakes: List<Flake> }
 
@@ -32,10 +38,18 @@ fn new_flake(edit rng: Rng, y: F64) -> Flake {
 
 // Moves on by one tick.
 pub fn Snowfall.advance(edit self, edit coat: Coat, pose: Pose, is_snowing: Bool, edit rng: Rng) {
-  spec new_snow = if is_snowing { biggest_flake } else { 0 }
-  claim is_snowed_on(old coat, coat, snow_in(old @flakes) + new_snow - snow_in(@flakes))
+  claim is_snowed_on(
+    old coat,
+    coat,
+    snow_in(old @flakes) + new_snow(@flakes, is_snowing) - snow_in(@flakes),
+  )
 
+  @fall(edit coat, pose)
   if is_snowing and rng.chance(flakes_per_tick) { @flakes.push(new_flake(edit rng, cloud_height)) }
+}
+
+fn Snowfall.fall(edit self, edit coat: Coat, pose: Pose) {
+  claim is_snowed_on(old coat, coat, snow_in(old @flakes) - snow_in(@flakes))
 
   for edit flake in @flakes {
     flake.at += xy((flake.at.y * 0.02 + F64(flake.snow)).sin() * 0.6, fall_speed)

@@ -13,7 +13,7 @@ import ./planting { plant_strands }
 import ./shake { is_set_off_by_load, is_shaking, runs_its_course, takes_snowiest_next, too_heavy }
 import ./shedding { Shed }
 import ./snowball { Snowball, snowball_snow }
-import ./snowfall { Snowfall, biggest_flake, snow_in }
+import ./snowfall { Snowfall, new_snow, snow_in }
 import ./spray { Spray }
 import ./strand { is_rooted }
 import ./thaw { Thaw }
@@ -71,10 +71,10 @@ spec fn snow_in_air(world: World) -> Int {
   snow_in(world.snowfall.flakes) + world.snowballs.size * snowball_snow
 }
 
-// The most snow that can have left the air in a tick. It gets up to one new flake, in winter.
+// The snow that has left the air in a tick, whether for him or for the ground.
 spec fn most_landed(before: World, after: World) -> Int {
-  new_snow = if after.thaw.season() == :winter { biggest_flake } else { 0 }
-  snow_in_air(before) + new_snow - snow_in_air(after)
+  from_cloud = new_snow(after.snowfall.flakes, is_snowing: after.thaw.season() == :winter)
+  snow_in_air(before) + from_cloud - snow_in_air(after)
 }
 
 // He has been standing in the snow for a while before the child comes.
