@@ -215,9 +215,20 @@ pub fn Coat.is_frozen(self, lock: [Size]) -> Bool {
   lock.any(strand => @moisture[strand].is_frozen())
 }
 
+// The snow on a part, among the first `count` strands.
+spec fn snow_among(coat: Coat, part: Part, count: Int) -> Int {
+  require count <= coat.strands.size
+
+  range_list(0, count)
+    .sum(i => if coat.strands[i].root.part == part and coat.moisture.get(i) is some(held) {
+      held.snow
+    } else {
+      0
+    })
+}
+
 pub fn Coat.snow_on(self, part: Part) -> Int {
-  claim result == range_list(0, @strands.size)
-    .sum(i => if @strands[i].root.part == part { @moisture[i].snow } else { 0 })
+  claim result == snow_among(self, part, @strands.size)
 
   var snow = 0
   for i in 0..@strands.size {
@@ -227,4 +238,15 @@ pub fn Coat.snow_on(self, part: Part) -> Int {
   snow
 }
 
-pub fn Coat.snow(self) -> Int { @moisture.sum(moisture => Int(moisture.snow)) }
+pub fn Coat.snow(self) -> Int {
+  claim result == Part.all.sum(part => snow_among(self, part, @strands.size))
+
+  var snow = 0
+  for i in 0..@strands.size {
+    invariant snow == Part.all.sum(part => snow_among(self, part, i))
+
+    snow += @moisture[i].snow
+  }
+
+  snow
+}
