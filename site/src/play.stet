@@ -50,7 +50,12 @@ pub fn toggle_peeking() { @is_peeking = not @is_peeking }
 
 pub fn bounce() { @world.bounce() }
 
-pub fn bring_back_winter() { @world.bring_back_winter() }
+pub fn bring_back_winter() {
+  // A new monster wouldn't have his hairstyle.
+  claim World.new never called
+
+  @world.bring_back_winter()
+}
 
 pub fn press(pointer: Int, at: Vector) {
   @hand = at
