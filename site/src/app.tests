@@ -2,8 +2,8 @@ import test_tabs { BrowserTab, becomes_true, css, open_tab, wait }
 import ./rules/body { Part }
 import ./rules/world { World }
 import ./visitor {
-  color, groom_all_over, icicles, load, locks, numbers, open_page, opened_world, pixel, point,
-  speech, spring, stage, sweep, throw_snowballs,
+  color, groom_all_over, icicles, load, locks, numbers, open_page, opened_world, part_loads, pixel,
+  point, speech, spring, stage, sweep, throw_snowballs,
 }
 
 with test_tabs
@@ -374,4 +374,33 @@ test "in any window, the help opens with its title and its way out in sight" {
 
     tab.click("Let’s play")
   }
+}
+
+fn white_spots_in_beard(tab: BrowserTab) -> Int {
+  [-60.0, -45.0, -30.0, -15.0, 0.0, 15.0, 30.0, 45.0, 60.0].count(x => {
+    spot = color(tab, x, -455.0)
+    min(spot.r, spot.b) > 240
+  })
+}
+
+test "a snowball on his nose ends up in his beard, and four more make him shake his head first" {
+  set_time_limit(120s)
+  tab = open_page()
+  throw_snowballs(tab, 1, 600.0, -500.0)
+  first_load = load(tab)
+  wait(500ms)
+  expect (load(tab) - first_load).abs() <= 1 and white_spots_in_beard(tab) <= 1
+
+  before = part_loads(tab)
+  throw_snowballs(tab, 1, 0.0, -575.0)
+  wait(500ms)
+  for i, now in part_loads(tab) {
+    expect (now - before[i] - if i == 0 { 12 } else { 0 }).abs() <= 1
+  }
+
+  expect white_spots_in_beard(tab) >= 6
+
+  throw_snowballs(tab, 4, 0.0, -575.0)
+  expect becomes_true(1s, () => speech(tab).starts_with("Uh-oh"))
+  expect becomes_true(2s, () => speech(tab) == "BRRRRR! Head first!")
 }

@@ -74,3 +74,6 @@ pub fn throw_snowballs(tab: BrowserTab, count: Int, x: F64, y: F64) {
   // The next snowball is drawn at the pointer, and would hide the place that was hit.
   point(tab, -600.0, -100.0)
 }
+
+// The panel's figure for each part, from his head down.
+pub fn part_loads(tab: BrowserTab) -> List<Int> { numbers(tab, ".parts .number") }

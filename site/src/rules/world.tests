@@ -183,3 +183,13 @@ test "in any pose, he feels a snowball anywhere on his face or fur" (antics: Ant
 
   expect not feels_snowball(world, xy(700.0, -600.0))
 }
+
+// The snow that each strand gains from a snowball that lands at this moment.
+fn snow_gained(world: World, target: Vector) -> List<Int> {
+  var hit = World { ..world, snowballs: [Snowball { target, ticks_flown: 15 }] }
+  hit.fly_snowballs()
+  (before, after) = (world.monster.coat.moisture, hit.monster.coat.moisture)
+  List.filled_by(before.size, i => Int(after[i].snow) - before[i].snow)
+}
+
+test "a snowball on his nose sticks" { expect snow_gained(World(3), xy(0.0, -575.0)).sum() > 4_950 }
