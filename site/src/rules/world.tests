@@ -193,3 +193,34 @@ fn snow_gained(world: World, target: Vector) -> List<Int> {
 }
 
 test "a snowball on his nose sticks" { expect snow_gained(World(3), xy(0.0, -575.0)).sum() > 4_950 }
+
+// Whether a point of his head, as he stands still, is on his face as that's drawn.
+fn is_bare(spot: Vector) -> Bool { ((spot - xy(0.0, -578.0)) / xy(150.0, 110.0)).length() < 1.0 }
+
+test "in any pose, a snowball anywhere on him sticks, in his beard if it's on his face" (
+  antics: Antics,
+) {
+  world = antics.world()
+  var rng = random.new(antics.ticks)
+  for part in Part.all {
+    for _ in 0..if part == :head { 100 } else { 10 } {
+      spot = part.center + (scatter(edit rng, 1.0) * part.radii).rotate(from_angle(part.tilt))
+      target = world.monster.pose.frame(part).place(spot)
+      gains = snow_gained(world, target)
+
+      // Rounding loses less than a speck for each strand that shares it.
+      expect 5_000 - gains.count(gain => gain > 0) < gains.sum() <= 5_000
+      is_on_face = is_bare(world.monster.pose.frame(:head).place_back(target))
+      for i, strand in world.monster.coat.strands {
+        if gains[i] == 0 { continue }
+        if is_on_face {
+          expect strand.root.part == :head and strand.root.at.y > -500.0
+        } else {
+          expect (strand.base() - target).length() <= 58.0
+        }
+      }
+    }
+  }
+
+  expect snow_gained(world, xy(700.0, -600.0)).sum() == 0
+}
