@@ -1,5 +1,7 @@
 import test_tabs { BrowserTab, becomes_true, css, open_tab, wait }
 import ./rules/body { Part }
+import ./rules/geometry { xy }
+import ./rules/tally { Tally }
 import ./rules/world { World }
 import ./visitor {
   color, groom_all_over, icicles, load, locks, numbers, open_page, opened_world, part_loads, pixel,
@@ -391,11 +393,19 @@ test "a snowball on his nose ends up in his beard, and four more make him shake 
   wait(500ms)
   expect (load(tab) - first_load).abs() <= 1 and white_spots_in_beard(tab) <= 1
 
-  before = part_loads(tab)
   throw_snowballs(tab, 1, 0.0, -575.0)
   wait(500ms)
-  for i, now in part_loads(tab) {
-    expect (now - before[i] - if i == 0 { 12 } else { 0 }).abs() <= 1
+
+  // Flakes land meanwhile, so he's compared with a twin that both snowballs missed.
+  var twin = opened_world()
+  for _ in 0..2 {
+    twin.throw_snowball(xy(600.0, -500.0))
+    for _ in 0..30 { twin.advance() }
+  }
+
+  shown = part_loads(tab)
+  for i, (part, missed) in Tally(twin.monster.coat).loads {
+    expect if part == :head { 12 <= shown[i] - missed <= 13 } else { shown[i] == missed }
   }
 
   expect white_spots_in_beard(tab) >= 6

@@ -1,7 +1,7 @@
 // His face, drawn around its own center.
 import browser
 import math { tau }
-import ../rules/body { face_radii }
+import ../rules/body { face_outline, face_radii }
 import ../rules/expression { Expression }
 import ../rules/geometry { Frame, Vector, mix, xy }
 import ./pen { Pen, fill_circle, fill_oval, fill_shape, mirrored, stroke_shape, within }
@@ -15,7 +15,7 @@ const smiling_eye = "M-24 8Q0 -18 24 8"
 const screwed_up_eye = "M22 -12L-20 4L24 14"
 
 pub fn draw_face(pen: Pen, expression: Expression, seconds: F64) {
-  fill_oval(pen, shaded_skin, xy(0.0, 0.0), face_radii.x + 10.0, face_radii.y + 10.0)
+  fill_oval(pen, shaded_skin, xy(0.0, 0.0), face_outline.x, face_outline.y)
   fill_oval(pen, skin, xy(0.0, 9.0), face_radii.x - 8.0, face_radii.y - 4.0)
   mirrored(pen, () => {
     fill_oval(pen, "#ffa3b0e0", xy(100.0, 10.0), 23.0, 15.0)

@@ -15,6 +15,14 @@ pub table Part | label: Str  | center: Vector     | radii: Vector    | tilt: F64
 pub const face_center = xy(0.0, -578.0)
 pub const face_radii = xy(140.0, 100.0)
 
+// His face goes on a little way under the roots of his mane.
+pub const face_outline = face_radii + 10.0
+
+// These two take a point of his head.
+pub fn is_on_face(point: Vector) -> Bool { ((point - face_center) / face_outline).length() <= 1.0 }
+
+pub fn is_in_beard(point: Vector) -> Bool { point.x.abs() < 100.0 and point.y > -490.0 }
+
 // The underside of his tummy is too warm to stay wet.
 pub fn is_warm_spot(point: Vector) -> Bool { point.x.abs() < 85.0 and point.y > -285.0 }
 

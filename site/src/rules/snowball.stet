@@ -1,4 +1,5 @@
 // Snowballs, which a child throws from in front of the stage.
+import ./body { Pose, is_in_beard, is_on_face }
 import ./coat { Coat, is_snowed_on }
 import ./geometry { Vector, xy }
 
@@ -18,13 +19,21 @@ pub fn Snowball.at(self) -> Vector {
   xy(@target.x * 0.4, 200.0).mix(@target, progress) - xy(0.0, 700.0 * progress * (1.0 - progress))
 }
 
-// Shares its snow among the strands that it hit, and returns false if there were none.
-pub fn Snowball.splat(self, edit coat: Coat) -> Bool {
+// Shares its snow among the strands that it hit, and returns false if there were none. No fur grows
+// on his face, so from there it slides into his beard.
+pub fn Snowball.splat(self, edit coat: Coat, pose: Pose) -> Bool {
   claim is_snowed_on(old coat, coat, snowball_snow)
 
+  slides = is_on_face(pose.frame(:head).place_back(@target))
   var hit = List<Int>()
   for i, strand in coat.strands {
-    if (strand.base() - @target).length() <= splat_radius { hit.push(i) }
+    is_hit = if slides {
+      strand.root.part == :head and is_in_beard(strand.root.at)
+    } else {
+      (strand.base() - @target).length() <= splat_radius
+    }
+
+    if is_hit { hit.push(i) }
   }
 
   for done, strand in hit {

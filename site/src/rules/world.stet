@@ -181,10 +181,7 @@ fn World.fly_snowballs(edit self) {
   for done, snowball in @snowballs.filter(snowball => snowball.has_landed()) {
     invariant is_snowed_on(old @monster.coat, @monster.coat, done * snowball_snow)
 
-    if snowball.splat(edit @monster.coat) or @monster.pose.covers(:head, snowball.target) {
-      @feel(:surprised)
-    }
-
+    if snowball.splat(edit @monster.coat, @monster.pose) { @feel(:surprised) }
     @cues.add(:splat)
     crumb = Shed { form: :snow, amount: 70, at: snowball.target, velocity: xy(0.0, 2.0) }
     @spray.add(List.filled(18, crumb), burst: 11.0, edit @rng)
