@@ -414,3 +414,11 @@ test "a snowball on his nose ends up in his beard, and four more make him shake 
   expect becomes_true(1s, () => speech(tab).starts_with("Uh-oh"))
   expect becomes_true(2s, () => speech(tab) == "BRRRRR! Head first!")
 }
+
+test "combing every strand leaves no icicles" {
+  set_time_limit(120s)
+  tab = open_page()
+  tab.click("Comb")
+  groom_all_over(tab)
+  expect (locks(tab), icicles(tab)) == (0, 0)
+}
