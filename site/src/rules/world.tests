@@ -2,6 +2,7 @@ import ./body { Part }
 import ./chance { scatter }
 import ./geometry { from_angle }
 import ./samples { Antics, leaping_world }
+import ./tally { Tally }
 
 fn run(edit world: World, seconds: Int) {
   for _ in 0..seconds * 60 { world.advance() }
@@ -223,4 +224,19 @@ test "in any pose, a snowball anywhere on him sticks, in his beard if it's on hi
   }
 
   expect snow_gained(world, xy(700.0, -600.0)).sum() == 0
+}
+
+fn ice_on(world: World) -> List<Size> { world.monster.coat.moisture.map(held => held.ice) }
+
+test "in any pose, no stroke of the comb adds an icicle, or changes his ice" (antics: Antics) {
+  var world = antics.world(), rng = random.new(antics.ticks)
+  ice = ice_on(world)
+  for _ in 0..30 {
+    before = Tally(world.monster.coat)
+    from = xy(0.0, -450.0) + scatter(edit rng, 420.0)
+    world.comb(Stroke { from, to: from + scatter(edit rng, 200.0) })
+    after = Tally(world.monster.coat)
+    expect after.icicles <= before.icicles and after.icicles <= after.locks
+    expect ice_on(world) == ice
+  }
 }
