@@ -52,7 +52,7 @@ test "ruffling makes him laugh and knocks off snow, and only the comb splits loc
   expect tab.attribute("Comb", "aria-pressed") == "true"
   expect tab.attribute("Ruffle", "aria-pressed") == "false"
   groom_all_over(tab)
-  expect locks(tab) == 0 and icicles(tab) > 0
+  expect locks(tab) == 0 and icicles(tab) == 0
 }
 
 test "the comb does nothing until it's pressed, or after it's let go" {
@@ -287,7 +287,7 @@ test "icicles are drawn at the tips of frozen locks" {
   set_time_limit(120s)
   tab = open_page()
   coat = opened_world().monster.coat
-  tips = coat.clumps().filter(lock => coat.is_frozen(lock)).map(lock => coat.spine_of(lock).tip)
+  tips = coat.clumps().filter(lock => coat.has_icicle(lock)).map(lock => coat.spine_of(lock).tip)
 
   // The other tips have sky behind them, or his mane or an arm in front.
   on_bib = tips.filter(tip => tip.x.abs() < 150.0 and tip.y > -350.0)
@@ -415,10 +415,26 @@ test "a snowball on his nose ends up in his beard, and four more make him shake 
   expect becomes_true(2s, () => speech(tab) == "BRRRRR! Head first!")
 }
 
-test "combing every strand leaves no icicles" {
+// Of 150 spots across his bib, how many are pale blue. His fur is yellow, and snow is white.
+fn frosty_spots(tab: BrowserTab) -> Int {
+  List
+    .filled_by(150, i => color(tab, F64(i % 30) * 9.0 - 135.0, F64(i / 30) * 25.0 - 350.0))
+    .count(spot => spot.b > 220 and spot.g > 220 and spot.r < 240)
+}
+
+test "combing every strand turns his icicles to frost, which two leaps crack off" {
   set_time_limit(120s)
   tab = open_page()
   tab.click("Comb")
   groom_all_over(tab)
   expect (locks(tab), icicles(tab)) == (0, 0)
+
+  // Drops and shards are pale blue too, so each wait lets them fall past.
+  wait(2s)
+  expect speech(tab) == "Brr! Bounce me to get this frost off." and frosty_spots(tab) >= 5
+
+  tab.click("Bounce!")
+  tab.click("Bounce!")
+  wait(4s)
+  expect speech(tab).starts_with("Hello") and frosty_spots(tab) == 0
 }

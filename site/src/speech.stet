@@ -23,8 +23,10 @@ pub fn speech(world: World, tally: Tally) -> Text {
   }
 }
 
-// He takes turns among his hints, and skips any that isn't true.
+// He takes turns among his hints, and skips any that isn't true. The panel doesn't count frost, so
+// if that's all the ice that he has, it doesn't wait for a turn.
 fn hint(seconds: F64, tally: Tally) -> Text {
+  if tally.has_frost and tally.icicles == 0 { return "Brr! Bounce me to get this frost off." }
   match (seconds / hint_seconds).floor().to_int_clamped() % 4 {
     0 => "Hello, little one. Go on, ruffle my fur!"
     1 if tally.locks > 0 => "My wet fur is all clumpy. Will you comb it?"
@@ -33,10 +35,16 @@ fn hint(seconds: F64, tally: Tally) -> Text {
   }
 }
 
-const bare = Tally { load: 0, loads: [], snowiest: none, locks: 0, icicles: 0 }
+const bare = Tally { load: 0, loads: [], snowiest: none, locks: 0, icicles: 0, has_frost: false }
 
 expect hint(8.0, Tally { ..bare, locks: 1 }).contains("comb")
   and not hint(8.0, bare).contains("comb")
 
 expect hint(15.0, Tally { ..bare, icicles: 1 }).contains("Bounce")
   and not hint(15.0, bare).contains("Bounce")
+
+test "he asks to have his frost bounced off just while he has some, and no icicles" {
+  tally = Tally { ..bare, locks: 1, icicles: each(0, 1), has_frost: each(false, true) }
+  expect hint(each(1.0, 8.0, 15.0, 22.0), tally).contains("Bounce me to get this frost off")
+    == (tally.has_frost and tally.icicles == 0)
+}

@@ -38,9 +38,9 @@ pub fn draw_monster(pen: Pen, world: World, tufts: [Tuft], pixel: F64, is_peekin
   }
 }
 
-// Wet locks lie on top of the loose fur, where they can be seen.
+// Wet locks and frosty tufts lie on top of the other fur, where they can be seen.
 fn draw_fur(pen: Pen, coat: Coat, locks: [List<Size>], tufts: [Tuft]) {
-  for lock in locks.sorted_by(lock => lock.size > 1) {
+  for lock in locks.sorted_by(lock => (lock.size > 1, coat.has_frost(lock))) {
     for strand in lock {
       tufts[strand].draw(
         pen,
@@ -48,6 +48,10 @@ fn draw_fur(pen: Pen, coat: Coat, locks: [List<Size>], tufts: [Tuft]) {
         coat.moisture[strand],
         is_in_lock: lock.size > 1,
       )
+    }
+
+    if coat.has_frost(lock) {
+      tufts[lock[0]].draw_frost(pen, coat.strands[lock[0]].curve(), coat.moisture[lock[0]])
     }
   }
 }

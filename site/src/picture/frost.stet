@@ -1,13 +1,14 @@
-// The snow, drips and icicles on his coat.
+// The snow, drips, icicles and frost on his coat.
 import browser
 import ../rules/body { Part }
 import ../rules/coat { Coat }
-import ../rules/geometry { Frame, from_angle, xy }
+import ../rules/geometry { Frame, Vector, from_angle, xy }
 import ./pen { Pen, fill_circle, fill_oval, fill_polygon, within }
 
 pub const snow_white = "#ffffff"
 pub const water_blue = "#8fd8ff"
 pub const ice_blue = "#b4ecff"
+pub const frost_white = "#dcf4ff"
 
 // All the shadows go down before any white, so that neighboring lumps merge into one drift.
 pub fn draw_drifts(pen: Pen, coat: Coat, part: Part) {
@@ -34,11 +35,13 @@ fn draw_lumps(pen: Pen, coat: Coat, part: Part, color: Str, drop: F64) {
   }
 }
 
-// A frozen lock ends in an icicle, and one that's only wet in a swelling drop.
+// A frozen lock ends in an icicle, and one that's only wet in a swelling drop. Frost glitters.
 pub fn draw_tip(pen: Pen, coat: Coat, lock: [Size], seconds: F64) {
   ice = lock.sum(strand => Int(coat.moisture[strand].ice))
-  if coat.is_frozen(lock) {
+  if coat.has_icicle(lock) {
     draw_icicle(pen, coat, lock, F64(ice).sqrt(), seconds)
+  } else if coat.has_frost(lock) {
+    draw_glitter(pen, coat, lock[0], seconds)
   } else if lock.size > 1 {
     swell = 2.5 + F64(min(coat.moisture[lock[0]].water, 90)) / 30.0
     fill_oval(pen, water_blue, coat.spine_of(lock).tip + xy(0.0, swell), swell, swell * 1.4)
@@ -55,10 +58,20 @@ fn draw_icicle(pen: Pen, coat: Coat, lock: [Size], size: F64, seconds: F64) {
     fill_oval(pen, ice_blue, top, width, width * 1.3)
     fill_polygon(pen, "#8ad5f8", [right, point, left])
     fill_polygon(pen, "#e6faff", [top - xy(0.0, width), point, left])
-    glint = ((seconds * 1.7 + F64(lock[0])).sin_full_range() - 0.9) * 130.0
-    if glint > 0.0 {
-      fill_oval(pen, snow_white, left, glint, glint * 0.14)
-      fill_oval(pen, snow_white, left, glint * 0.14, glint)
-    }
+    draw_glint(pen, left, ((seconds * 1.7 + F64(lock[0])).sin_full_range() - 0.9) * 130.0)
   })
+}
+
+// The two sides of a tuft twinkle in turn.
+fn draw_glitter(pen: Pen, coat: Coat, strand: Int, seconds: F64) {
+  curve = coat.strands[strand].curve()
+  twinkle = (seconds * 4.0 + F64(strand) * 2.4).sin_full_range()
+  aside = from_angle(F64(strand)) * (twinkle.sign() * 12.0)
+  draw_glint(pen, curve.outer.mix(curve.tip, 0.5) + aside, twinkle.powi(2) * 9.0)
+}
+
+fn draw_glint(pen: Pen, at: Vector, radius: F64) {
+  if radius <= 0.0 { return }
+  fill_oval(pen, snow_white, at, radius, radius * 0.14)
+  fill_oval(pen, snow_white, at, radius * 0.14, radius)
 }

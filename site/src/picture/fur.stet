@@ -3,8 +3,9 @@ import browser
 import random { Rng }
 import ../rules/chance { between }
 import ../rules/geometry { Vector, mix, xy }
-import ../rules/moisture { Moisture, wet_from }
+import ../rules/moisture { Moisture, most_ice, wet_from }
 import ../rules/strand { Curve, Root, Strand }
+import ./frost { frost_white }
 import ./pen { Pen, hsl }
 
 // A tuft has a few broad, dark hairs underneath, and many fine, bright ones on top. The fine ones
@@ -86,6 +87,21 @@ pub fn Tuft.draw(self, pen: Pen, curve: Curve, moisture: Moisture, is_in_lock: B
   }
 }
 
+// Frost edges the end of each hair, and creeps further along it the more there is.
+pub fn Tuft.draw_frost(self, pen: Pen, curve: Curve, moisture: Moisture) {
+  guide = Guide(curve, shade_of(moisture, is_in_lock: false))
+  bare = mix(0.8, 0.5, F64(moisture.ice) / F64(most_ice))
+  pen.fill_style = frost_white
+  for wisp in @wisps {
+    for hair in wisp.hairs {
+      (start, bend, end) = guide.arc(hair)
+      last_bend = bend.mix(end, bare)
+      from = start.mix(bend, bare).mix(last_bend, bare)
+      fill_leaf(pen, from, last_bend, end, bulge: guide.tip_side * 2.6)
+    }
+  }
+}
+
 // What the hairs of a tuft follow: one arc that stands for the strand's three links.
 type Guide {
   root: Vector,
@@ -118,10 +134,14 @@ fn Guide.arc(self, hair: Hair) -> (Vector, Vector, Vector) {
   (@root + start * 0.8 + @behind * hair.depth, @bend + start, @tip + end - @last_link * hair.trim)
 }
 
-// A broad hair is a long leaf, out along one edge and back along the other.
+// A broad hair is a long leaf.
 fn Guide.fill_hair(self, pen: Pen, hair: Hair, width: F64) {
   (start, bend, end) = @arc(hair)
-  bulge = @root_side * width
+  fill_leaf(pen, start, bend, end, bulge: @root_side * width)
+}
+
+// The outline goes out along one edge and back along the other.
+fn fill_leaf(pen: Pen, start: Vector, bend: Vector, end: Vector, bulge: Vector) {
   pen.begin_path()
   pen.move_to(start.x, start.y)
   pen.quadratic_curve_to(bend.x + bulge.x, bend.y + bulge.y, end.x, end.y)

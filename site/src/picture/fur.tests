@@ -115,7 +115,7 @@ fn is_behind_flake(world: World, spot: Vector) -> Bool {
 }
 
 fn is_behind_icicle(coat: Coat, spot: Vector) -> Bool {
-  coat.clumps().filter(lock => coat.is_frozen(lock)).any(lock => {
+  coat.clumps().filter(lock => coat.has_icicle(lock)).any(lock => {
     (spine, size) = (coat.spine_of(lock), F64(lock.sum(i => Int(coat.moisture[i].ice))).sqrt())
     (top, point) = (spine.tip - spine.heading * size, spine.tip + spine.heading * size * 1.8)
     distance_to_segment(spot, top, point) < 3.0 + size * 0.3

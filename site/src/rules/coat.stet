@@ -211,9 +211,12 @@ fn Coat.average_lie(self, lock: [Size]) -> Lie {
 // The locks that have more than one strand.
 pub fn Coat.clumps(self) -> List<List<Size>> { @locks.by_leader().filter(lock => lock.size > 1) }
 
-pub fn Coat.is_frozen(self, lock: [Size]) -> Bool {
-  lock.any(strand => @moisture[strand].is_frozen())
+pub fn Coat.has_icicle(self, lock: [Size]) -> Bool {
+  lock.size > 1 and lock.any(strand => @moisture[strand].is_frozen())
 }
+
+// Any ice on a loose strand is frost, however little.
+pub fn Coat.has_frost(self, lock: [Size]) -> Bool { lock.size == 1 and @moisture[lock[0]].ice > 0 }
 
 // The snow on a part, among the first `count` strands.
 spec fn snow_among(coat: Coat, part: Part, count: Int) -> Int {

@@ -4,7 +4,14 @@ import ./coat { Coat }
 import ./shake { snowiest, too_heavy }
 
 // Snow is given as a percentage of the load that sets off a shake.
-pub data Tally { load: Int, loads: List<(Part, Int)>, snowiest: Part?, locks: Int, icicles: Int }
+pub data Tally {
+  load: Int,
+  loads: List<(Part, Int)>,
+  snowiest: Part?,
+  locks: Int,
+  icicles: Int,
+  has_frost: Bool,
+}
 
 const top_down: List<Part> = [:head, :left_arm, :right_arm, :tummy, :left_leg, :right_leg]
 
@@ -15,7 +22,8 @@ pub fn Tally.new(coat: Coat) -> Tally {
     loads: top_down.map(part => (part, percent(coat.snow_on(part)))),
     snowiest: if coat.snow() > 0 { snowiest(coat) } else { none },
     locks: locks.count(lock => lock.size > 1),
-    icicles: locks.count(lock => coat.is_frozen(lock)),
+    icicles: locks.count(lock => coat.has_icicle(lock)),
+    has_frost: locks.any(lock => coat.has_frost(lock)),
   }
 }
 

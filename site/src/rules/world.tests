@@ -12,7 +12,7 @@ test "he starts with snow and frozen locks, and if he's left alone the snow sets
   var world = World(3)
   coat = world.monster.coat
   expect 10_000 < coat.snow() < 25_000
-  expect coat.clumps().count(lock => coat.is_frozen(lock)) >= 10
+  expect coat.clumps().count(lock => coat.has_icicle(lock)) >= 10
 
   while world.monster.shake.stage == :calm and world.seconds() < 120.0 { world.advance() }
   expect 20.0 < world.seconds() < 60.0
@@ -239,4 +239,27 @@ test "in any pose, no stroke of the comb adds an icicle, or changes his ice" (an
     expect after.icicles <= before.icicles and after.icicles <= after.locks
     expect ice_on(world) == ice
   }
+}
+
+fn comb_bare(edit world: World) {
+  for row in 0..25 {
+    y = F64(row) * -36.0
+    world.comb(Stroke { from: xy(-500.0, y), to: xy(500.0, y) })
+  }
+}
+
+test "combed all over, he keeps all his ice as frost until the second landing" {
+  var world = World(3)
+  ice = ice_on(world)
+  comb_bare(edit world)
+  tally = Tally(world.monster.coat)
+  expect (tally.locks, tally.icicles) == (0, 0) and ice_on(world) == ice
+
+  for _ in 0..2 { world.bounce() }
+  while world.monster.bounce.is_moving() {
+    expect Tally(world.monster.coat).has_frost
+    world.advance()
+  }
+
+  expect not Tally(world.monster.coat).has_frost and ice_on(world).all(specks => specks == 0)
 }
