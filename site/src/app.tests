@@ -438,3 +438,14 @@ test "combing every strand turns his icicles to frost, which two leaps crack off
   wait(4s)
   expect speech(tab).starts_with("Hello") and frosty_spots(tab) == 0
 }
+
+test "combed bare as he winds up, he calms down and says so" {
+  set_time_limit(120s)
+  tab = open_page()
+  throw_snowballs(tab, 8, 0.0, -335.0)
+  expect becomes_true(1s, () => speech(tab).starts_with("Uh-oh"))
+  tab.click("Comb")
+  groom_all_over(tab)
+  expect becomes_true(2s, () => not speech(tab).starts_with("Uh-oh"))
+  expect speech(tab) == "Phew! That was close."
+}
