@@ -4,7 +4,9 @@ import ./bounce { Bounce, Leap }
 import ./coat { Coat, specks_on }
 import ./geometry { Vector }
 import ./posture { Posture }
-import ./shake { Shake, is_set_off_by_load, runs_its_course, takes_snowiest_next }
+import ./shake {
+  Shake, is_set_off_by_load, runs_its_course, spares_bare_parts, takes_snowiest_next,
+}
 import ./shedding { Shed, crack_ice, fling, specks_in }
 
 pub type Monster {
@@ -23,6 +25,7 @@ pub fn Monster.new(take coat: Coat) -> Monster { Monster { coat } }
 pub fn Monster.advance(edit self, wind_at: fn(Vector) -> Vector) -> Outcome {
   claim is_set_off_by_load(old @shake, @shake, old @coat)
   claim takes_snowiest_next(old @shake, @shake, old @coat)
+  claim spares_bare_parts(old @shake, @shake, old @coat)
   claim runs_its_course(old @shake, @shake, old @coat)
   claim specks_on(@coat) + specks_in(result.shed) == specks_on(old @coat)
 

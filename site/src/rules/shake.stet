@@ -16,7 +16,7 @@ pub type Shake { pub readonly stage: Stage, pub readonly order: List<Part> }
 
 pub fn Shake.new() -> Shake { Shake { stage: :calm, order: [] } }
 
-// The next three are the rules for one tick, in which he carries `coat`.
+// The next four are the rules for one tick, in which he carries `coat`.
 
 // Too heavy a load sets him off, and nothing else does.
 pub spec fn is_set_off_by_load(before: Shake, after: Shake, coat: Coat) -> Bool {
@@ -38,12 +38,23 @@ pub spec fn takes_snowiest_next(before: Shake, after: Shake, coat: Coat) -> Bool
   }
 }
 
-// Each stage counts down to its end, and he never stops while a part that he hasn't shaken has snow
-// on it.
+// He never starts shaking a part that has no snow.
+pub spec fn spares_bare_parts(before: Shake, after: Shake, coat: Coat) -> Bool {
+  every part: Part {
+    if is_shaking(after, part) and not is_shaking(before, part) { coat.snow_on(part) > 0 }
+  }
+}
+
+// Each stage counts down to its end. A wind-up ends in a shake just if he still has half a load,
+// and he never stops shaking while a part that he hasn't shaken has snow on it.
 pub spec fn runs_its_course(before: Shake, after: Shake, coat: Coat) -> Bool {
   match before.stage {
     :calm => after.stage is not :shaking(_, _)
-    :winding_up(0) => after.stage is :shaking(_, _)
+    :winding_up(0) => if coat.snow() >= 20_000 {
+      after.stage is :shaking(_, _)
+    } else {
+      after.stage is :calm
+    }
     :winding_up(ticks) => after.stage is :winding_up(left) and left == ticks - 1
     :shaking(_, 0) => after.stage is :shaking(_, _)
       or (after.stage is :calm
@@ -62,6 +73,7 @@ pub spec fn is_shaking(shake: Shake, part: Part) -> Bool {
 pub fn Shake.advance(edit self, coat: Coat) {
   claim is_set_off_by_load(old self, self, coat)
   claim takes_snowiest_next(old self, self, coat)
+  claim spares_bare_parts(old self, self, coat)
   claim runs_its_course(old self, self, coat)
 
   match @stage {

@@ -10,7 +10,10 @@ import ./grooming { Stroke }
 import ./joining { joined_by_the_rule }
 import ./monster { Monster }
 import ./planting { plant_strands }
-import ./shake { is_set_off_by_load, is_shaking, runs_its_course, takes_snowiest_next, too_heavy }
+import ./shake {
+  is_set_off_by_load, is_shaking, runs_its_course, spares_bare_parts, takes_snowiest_next,
+  too_heavy,
+}
 import ./shedding { Shed }
 import ./snowball { Snowball, snowball_snow }
 import ./snowfall { Snowfall, new_snow, snow_in }
@@ -119,6 +122,7 @@ pub fn World.advance(edit self, watched: Vector? = none) {
   spec before = old @monster
   claim is_set_off_by_load(before.shake, @monster.shake, before.coat)
   claim takes_snowiest_next(before.shake, @monster.shake, before.coat)
+  claim spares_bare_parts(before.shake, @monster.shake, before.coat)
   claim runs_its_course(before.shake, @monster.shake, before.coat)
 
   // A part that he isn't shaking loses only the snow that melts.
