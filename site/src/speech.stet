@@ -13,6 +13,7 @@ pub fn speech(world: World, tally: Tally) -> Text {
 
   match world.mood() {
     :straining => "Uh-oh. Too… much… snow…"
+    :relieved => "Phew! That was close."
     :tickled => "Hee hee! That tickles!"
     :blissful => "Ahhh. That’s the spot."
     :excited => "Boing!"

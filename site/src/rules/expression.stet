@@ -12,6 +12,7 @@ pub table Mood | eyes: F64 | mouth: F64 | smile: F64 | brows: F64 {
   surprised    | 1.0       | 0.7        | -0.1       | 1.0
   burdened     | 0.55      | 0.0        | -0.3       | -0.3
   straining    | 0.0       | 0.1        | -0.6       | -1.0
+  relieved     | 0.5       | 0.25       | 0.9        | 0.9
 }
 
 pub type Expression {

@@ -5,6 +5,9 @@ import ./coat { Coat }
 // This much snow sets him off.
 pub const too_heavy = 40_000
 
+// With less than this as his wind-up ends, he calms down.
+const worth_shaking = too_heavy / 2
+
 const wind_up_ticks = 66
 const first_part_ticks = 96
 const later_part_ticks = 40
@@ -78,6 +81,7 @@ pub fn Shake.advance(edit self, coat: Coat) {
 
   match @stage {
     :calm => if coat.snow() >= too_heavy { @stage = :winding_up(wind_up_ticks) }
+    :winding_up(0) if coat.snow() < worth_shaking => @stage = :calm
     :winding_up(0) => {
       first = snowiest(coat, skipped: []) else panic("he has no parts")
       (@stage, @order) = (:shaking(first, first_part_ticks), [first])

@@ -31,3 +31,20 @@ test "parts that tie are each shaken once" {
   while shake.stage != :calm { shake.advance(coat) }
   expect shake.order == [:tummy, :head]
 }
+
+test "he calms down if he has under half a load as the wind-up ends, and can be set off again" {
+  var shake = after_ticks(loaded([(:head, 40_000)]), 67)
+  expect shake.stage == :winding_up(0)
+  on_tummy = each(11_999, 12_000)
+  shake.advance(loaded([(:head, 8_000), (:tummy, on_tummy)]))
+  if on_tummy == 12_000 {
+    expect shake.stage is :shaking(:tummy, _)
+    return
+  }
+
+  expect shake.stage == :calm
+  shake.advance(loaded([(:head, 39_999)]))
+  expect shake.stage == :calm
+  shake.advance(loaded([(:head, 40_000)]))
+  expect shake.stage is :winding_up(_)
+}

@@ -24,6 +24,8 @@ import ./weather { Weather, ticks_per_round }
 
 pub const ticks_per_second = 60.0
 
+const relief_ticks = 150
+
 // Something that has happened and can be heard.
 pub type Cue = ruffle | comb | leap | landing | crack | splat | wind_up | shake | spring
 
@@ -33,6 +35,8 @@ pub type World {
   // How the last thing that was done to him made him feel, and the tick when that wears off.
   feeling: Mood = :patient,
   feeling_ends: Int = 0,
+  // Relief is kept apart from that, since the comb that spared him a shake is often still at work.
+  relief_ends: Int = 0,
   cues: Set<Cue> = Set(),
   pub readonly ticks: Int = 0,
   pub readonly monster: Monster,
@@ -168,8 +172,10 @@ fn World.move_monster(edit self) {
 
   seconds = @seconds()
   (was_calm, was_grounded) = (@monster.shake.stage == :calm, @monster.bounce.height == 0.0)
+  was_winding_up = @monster.shake.stage is :winding_up(_)
   outcome = @monster.advance(at => breeze(at, seconds))
   @cast_off(outcome.shed, burst: 13.0)
+  if was_winding_up and @monster.shake.stage == :calm { @relief_ends = @ticks + relief_ticks }
 
   if was_grounded and @monster.bounce.height > 0.0 { @cues.add(:leap) }
   if outcome.landing is not none { @cues.add(:landing) }
@@ -239,6 +245,7 @@ fn World.feel(edit self, mood: Mood) { (@feeling, @feeling_ends) = (mood, @ticks
 pub fn World.mood(self) -> Mood {
   if @monster.shake.stage is :winding_up(_) { return :straining }
   if @monster.shake.stage is :shaking(_, _) { return :tickled }
+  if @ticks < @relief_ends { return :relieved }
   if @monster.bounce.is_moving() { return :excited }
   if @ticks < @feeling_ends { return @feeling }
   if @monster.coat.snow() > too_heavy * 4 / 5 { return :burdened }

@@ -263,3 +263,37 @@ test "combed all over, he keeps all his ice as frost until the second landing" {
 
   expect not Tally(world.monster.coat).has_frost and ice_on(world).all(specks => specks == 0)
 }
+
+fn wind_up(edit world: World, snowballs: Int) {
+  for _ in 0..snowballs { world.throw_snowball(Part.tummy.center) }
+  for _ in 0..17 { world.advance() }
+  expect world.monster.shake.stage is :winding_up(_)
+}
+
+test "spared a shake, he's relieved for long enough to be read, whatever the child does next" {
+  var world = World(3)
+  wind_up(edit world, snowballs: 8)
+  comb_bare(edit world)
+  while world.monster.shake.stage is :winding_up(_) { world.advance() }
+
+  world.bounce()
+  world.throw_snowball(Part.tummy.center)
+  for _ in 0..120 {
+    world.comb(over_his_head)
+    expect world.monster.shake.stage == :calm and world.mood() == :relieved
+    world.advance()
+  }
+
+  expect world.expression.smile > 0.5
+  run(edit world, 1)
+  expect world.mood() == :patient
+
+  // A shake that has begun runs its course, and isn't a close call.
+  wind_up(edit world, snowballs: 8)
+  run(edit world, 2)
+  comb_bare(edit world)
+  world.advance()
+  expect world.monster.shake.stage is :shaking(:tummy, _)
+  while world.monster.shake.stage != :calm { world.advance() }
+  expect world.mood() != :relieved
+}
