@@ -297,3 +297,20 @@ test "spared a shake, he's relieved for long enough to be read, whatever the chi
   while world.monster.shake.stage != :calm { world.advance() }
   expect world.mood() != :relieved
 }
+
+test "left for six minutes he shakes, but spring waits for a child" {
+  set_time_limit(120s)
+  var world = World(3), shakes = 0
+  for _ in 0..6 * 60 * 60 {
+    was_shaking = world.monster.shake.stage is :shaking(_, _)
+    world.advance(watched: Part.tummy.center)
+    if was_shaking and world.monster.shake.stage == :calm { shakes += 1 }
+  }
+
+  expect shakes >= 3 and world.thaw.percent() == 0
+
+  while world.monster.shake.stage != :calm { world.advance() }
+  wind_up(edit world, snowballs: 9)
+  run(edit world, 7)
+  expect world.monster.shake.order.first() == :tummy and world.thaw.percent() >= 15
+}
