@@ -314,3 +314,67 @@ test "left for six minutes he shakes, but spring waits for a child" {
   run(edit world, 7)
   expect world.monster.shake.order.first() == :tummy and world.thaw.percent() >= 15
 }
+
+table Deed       | is_play: Bool {
+  ruffle         | true
+  comb           | true
+  throw          | true
+  throw_wide     | true
+  bounce         | true
+  ruffle_the_air | false
+  comb_the_air   | false
+  snow_again     | false
+  watch          | false
+}
+
+fn Deed.do_to(self, edit world: World) {
+  in_the_air = Stroke { from: xy(700.0, -600.0), to: xy(700.0, -300.0) }
+  on_his_bib = Stroke { from: xy(0.0, -450.0), to: xy(0.0, -300.0) }
+  match self {
+    :ruffle => world.ruffle(on_his_bib)
+    :comb => world.comb(on_his_bib)
+    :throw => world.throw_snowball(on_his_bib.from)
+    :throw_wide => world.throw_snowball(in_the_air.from)
+    :bounce => world.bounce()
+    :ruffle_the_air => world.ruffle(in_the_air)
+    :comb_the_air => world.comb(in_the_air)
+    :snow_again => world.bring_back_winter()
+    :watch => {}
+  }
+}
+
+// Whether a clod that came off him now would bring spring nearer.
+fn would_count(take world: World) -> Bool {
+  before = world.thaw.percent()
+  world.cast_off(
+    [Shed { form: :snow, amount: 3_000, at: xy(0.0, 0.0), velocity: xy(0.0, 0.0) }],
+    burst: 0.0,
+  )
+  world.thaw.percent() > before
+}
+
+type Pause = Int where 0 <= it <= 16
+type Visit = List<(Deed, Pause)> where it.size <= 3
+
+test "what comes off him counts just within 15 seconds of a child's play" (visit: Visit) {
+  set_time_limit(120s)
+  var world = World(3), last_played: Int? = none
+  expect not would_count(world)
+  for (deed, seconds) in visit {
+    deed.do_to(edit world)
+    if deed.is_play { last_played = world.ticks }
+    run(edit world, seconds)
+    expect would_count(world) == (last_played is some(tick) and world.ticks - tick < 15 * 60)
+  }
+}
+
+test "each kind of play counts until the last tick of its 15 seconds" {
+  set_time_limit(120s)
+  deed = Deed.all[each(0..9)]
+  var world = World(3)
+  deed.do_to(edit world)
+  for _ in 0..899 { world.advance(watched: Part.tummy.center) }
+  expect would_count(world) == deed.is_play
+  world.advance()
+  expect not would_count(world)
+}
