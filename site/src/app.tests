@@ -449,3 +449,24 @@ test "combed bare as he winds up, he calms down and says so" {
   expect becomes_true(2s, () => not speech(tab).starts_with("Uh-oh"))
   expect speech(tab) == "Phew! That was close."
 }
+
+test "after time away, his shake brings spring nearer only once the child plays again" {
+  set_time_limit(180s)
+  tab = open_page()
+  throw_snowballs(tab, 9, 0.0, -335.0)
+  tab.hide()
+  wait(15s)
+  tab.show()
+  wait(250ms)
+
+  for button in ["Ruffle", "Snowball", "Comb", "Peek", "Sound", "Help", "Let’s play"] { tab.click(button) }
+  tab.press("r")
+  sweep(tab)
+  point(tab, 0.0, -335.0)
+  wait(2s)
+  expect speech(tab) == "BRRRRR! Tummy first!" and spring(tab) == 0
+
+  tab.press(each("s", "b", "left"))
+  wait(1s)
+  expect spring(tab) >= 4
+}

@@ -35,6 +35,8 @@ pub live is_pressing = not @presses.is_empty()
 var ticks_owed = 0.0
 
 pub fn pass_time(seconds: F64) {
+  // He waits while the tab is hidden, but the child has still been away.
+  @world.age_play(((seconds - longest_frame) * ticks_per_second).to_int_clamped(low: 0))
   @ticks_owed += seconds.clamp(0.0, longest_frame) * ticks_per_second
   while @ticks_owed >= 0.5 {
     @ticks_owed -= 1.0

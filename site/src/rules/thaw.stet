@@ -1,4 +1,4 @@
-// How near spring is. Whatever is ruffled, combed, bounced or shaken off him brings it nearer.
+// How near spring is. Whatever comes off him as a child plays brings it nearer.
 import ./geometry { mix }
 import ./moisture { Form }
 import ./shedding { Shed }
@@ -19,6 +19,8 @@ pub type Thaw {
   pub readonly warmth: F64 = 0.0,
 }
   claim 0 <= @winter_gone <= whole_winter
+
+pub spec fn progress(thaw: Thaw) -> Int { thaw.winter_gone }
 
 pub fn Thaw.new() -> Thaw { Thaw {} }
 

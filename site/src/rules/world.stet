@@ -19,12 +19,15 @@ import ./snowball { Snowball, snowball_snow }
 import ./snowfall { Snowfall, new_snow, snow_in }
 import ./spray { Spray }
 import ./strand { is_rooted }
-import ./thaw { Thaw }
+import ./thaw { Thaw, progress }
 import ./weather { Weather, ticks_per_round }
 
 pub const ticks_per_second = 60.0
 
 const relief_ticks = 150
+
+// What comes off him counts toward spring for this long after a stroke, a snowball or a bounce.
+const play_ticks = 900
 
 // Something that has happened and can be heard.
 pub type Cue = ruffle | comb | leap | landing | crack | splat | wind_up | shake | spring
@@ -37,6 +40,7 @@ pub type World {
   feeling_ends: Int = 0,
   // Relief is kept apart from that, since the comb that spared him a shake is often still at work.
   relief_ends: Int = 0,
+  play_ticks_left: Size = 0,
   cues: Set<Cue> = Set(),
   pub readonly ticks: Int = 0,
   pub readonly monster: Monster,
@@ -72,6 +76,14 @@ pub type World {
     if @thaw.season() == :winter and not old @monster.bounce.is_moving() {
       keeps_ice(old @monster.coat, @monster.coat)
     }
+  }
+  // Spring comes no nearer once nobody has played for 15 seconds.
+  claim @play_ticks_left <= 15 * 60
+  claim every pub method {
+    if @play_ticks_left == 0 { progress(@thaw) <= progress(old @thaw) }
+  }
+  claim every method except [ruffle, comb, throw_snowball, bounce] {
+    @play_ticks_left <= old @play_ticks_left
   }
 
 spec fn snow_in_air(world: World) -> Int {
@@ -145,7 +157,10 @@ pub fn World.advance(edit self, watched: Vector? = none) {
   // All that he gains comes out of the air.
   claim specks_on(@monster.coat) <= specks_on(before.coat) + most_landed(old self, self)
 
+  claim @play_ticks_left == max(old @play_ticks_left - 1, 0)
+
   @ticks += 1
+  @age_play(1)
   @move_monster()
   @snowfall.advance(
     edit @monster.coat,
@@ -163,6 +178,9 @@ pub fn World.advance(edit self, watched: Vector? = none) {
   @thaw.advance()
   @expression.advance(@mood(), watched)
 }
+
+// Makes the child's last play this many ticks older. Time that isn't simulated does that too.
+pub fn World.age_play(edit self, ticks: Size) { @play_ticks_left -= min(@play_ticks_left, ticks) }
 
 // Returns what has happened since the last call, with no cue twice.
 pub fn World.take_cues(edit self) -> Set<Cue> { replace(edit @cues, Set()) }
@@ -202,13 +220,18 @@ fn World.fly_snowballs(edit self) {
   prove @snowballs.size == flying.count(snowball => not snowball.has_landed())
 }
 
-pub fn World.throw_snowball(edit self, target: Vector) { @snowballs.push(Snowball { target }) }
+pub fn World.throw_snowball(edit self, target: Vector) {
+  @play_ticks_left = play_ticks
+  @snowballs.push(Snowball { target })
+}
 
 pub fn World.ruffle(edit self, stroke: Stroke) {
   spec coat = old @monster.coat
   claim is_same_hairstyle(coat.strands, @monster.coat.strands, stroked: stroke.strands_in(coat))
+  claim if stroke.strands_in(coat).is_empty() { identical(self, old self) }
 
   if stroke.strands_in(@monster.coat).is_empty() { return }
+  @play_ticks_left = play_ticks
   @feel(:tickled)
   @cues.add(:ruffle)
   fallen = grooming.ruffle(edit @monster.coat, stroke, edit @rng)
@@ -220,22 +243,30 @@ pub fn World.comb(edit self, stroke: Stroke) {
   claim is_same_hairstyle(coat.strands, @monster.coat.strands, stroked: stroke.strands_in(coat))
   claim every strand in stroke.strands_in(coat) { is_loose(@monster.coat.locks, strand) }
   claim nothing_joined(coat.locks, @monster.coat.locks)
+  claim if stroke.strands_in(coat).is_empty() { identical(self, old self) }
 
   if stroke.strands_in(@monster.coat).is_empty() { return }
+  @play_ticks_left = play_ticks
   @feel(:blissful)
   @cues.add(:comb)
   fallen = grooming.comb(edit @monster.coat, stroke)
   @cast_off(fallen, burst: 3.0)
 }
 
-pub fn World.bounce(edit self) { @monster.bounce.start() }
+pub fn World.bounce(edit self) {
+  @play_ticks_left = play_ticks
+  @monster.bounce.start()
+}
 
 // He keeps his hairstyle.
 pub fn World.bring_back_winter(edit self) { @thaw.start_over() }
 
 fn World.cast_off(edit self, fallen: [Shed], burst: F64) {
   was_winter = @thaw.season() == :winter
-  for shed in fallen { @thaw.count(shed) }
+  if @play_ticks_left > 0 {
+    for shed in fallen { @thaw.count(shed) }
+  }
+
   if was_winter and @thaw.season() == :spring { @cues.add(:spring) }
   @spray.add(fallen, burst, edit @rng)
 }
