@@ -23,3 +23,10 @@ test "any ice is frost on a loose strand, and none is in a lock" {
   coat.moisture[strand].ice = ice
   expect Tally(coat).has_frost == (ice > 0 and strand == 2)
 }
+
+test "a part isn't named as the snowiest until it shows 1%" {
+  expect Tally(loaded([(:left_leg, 300)])).snowiest is none
+  tally = Tally(loaded([(:left_leg, 400)]))
+  expect tally.snowiest == :left_leg and tally.loads.has((:left_leg, 1))
+  expect Tally(loaded(Part.all.map(part => (part, 399)))).snowiest is none
+}
