@@ -459,7 +459,10 @@ test "after time away, his shake brings spring nearer only once the child plays 
   tab.show()
   wait(250ms)
 
-  for button in ["Ruffle", "Snowball", "Comb", "Peek", "Sound", "Help", "Let’s play"] { tab.click(button) }
+  for button in ["Ruffle", "Snowball", "Comb", "Peek", "Sound", "Help", "Let’s play"] {
+    tab.click(button)
+  }
+
   tab.press("r")
   sweep(tab)
   point(tab, 0.0, -335.0)

@@ -16,6 +16,12 @@ pub data Tally {
 const top_down: List<Part> = [:head, :left_arm, :right_arm, :tummy, :left_leg, :right_leg]
 
 pub fn Tally.new(coat: Coat) -> Tally {
+  // A part is named just when some part shows snow, and it's the one that has the most.
+  claim (result.snowiest is none) == every row in result.loads { row.1 == 0 }
+  claim if result.snowiest is some(named) {
+    every part: Part { coat.snow_on(part) <= coat.snow_on(named) }
+  }
+
   locks = coat.locks.by_leader()
   Tally {
     load: percent(coat.snow()),
