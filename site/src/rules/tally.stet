@@ -26,7 +26,11 @@ pub fn Tally.new(coat: Coat) -> Tally {
   Tally {
     load: percent(coat.snow()),
     loads: top_down.map(part => (part, percent(coat.snow_on(part)))),
-    snowiest: if coat.snow() > 0 { snowiest(coat) } else { none },
+    snowiest: if snowiest(coat) is some(part) and percent(coat.snow_on(part)) > 0 {
+      part
+    } else {
+      none
+    },
     locks: locks.count(lock => lock.size > 1),
     icicles: locks.count(lock => coat.has_icicle(lock)),
     has_frost: locks.any(lock => coat.has_frost(lock)),
