@@ -204,18 +204,24 @@ test "the help opens and closes, and the keys rest meanwhile" {
   expect tab.count(css("dialog")) == 0 and tab.attribute("Ruffle", "aria-pressed") == "true"
 }
 
+fn check_layout(tab: BrowserTab, width: Int, height: Int) {
+  tab.resize(width, height)
+  boxes = tab.bounding_boxes(css("h1, .panel, button"))
+  for i, box in boxes {
+    expect box.x >= 0.0 and box.x + box.width <= F64(width) and box.y + box.height <= F64(height)
+    expect not boxes[..i].any(other => other.overlaps(box))
+  }
+
+  expect not tab.overflows_horizontally(css(".gauges, button"))
+}
+
 test "nothing overlaps or spills in a small, tall or short window" {
   set_time_limit(120s)
   tab = open_page()
-  for (width, height) in [(320, 568), (820, 1100), (667, 375), (1024, 768), (700, 560)] {
-    tab.resize(width, height)
-    boxes = tab.bounding_boxes(css("h1, .panel, button"))
-    for i, box in boxes {
-      expect box.x >= 0.0 and box.x + box.width <= F64(width) and box.y + box.height <= F64(height)
-      expect not boxes[..i].any(other => other.overlaps(box))
-    }
-
-    expect not tab.overflows_horizontally(css(".gauges, button"))
+  for (width, height) in [
+    (320, 568), (820, 1100), (667, 375), (1024, 768), (700, 560), (480, 420), (568, 260),
+  ] {
+    check_layout(tab, width, height)
   }
 }
 
