@@ -225,6 +225,32 @@ test "nothing overlaps or spills in a small, tall or short window" {
   }
 }
 
+// The smallest windows that README.md allows, and those on each side of a change of layout.
+fn check_tight_windows(tab: BrowserTab) {
+  for height in [260, 300, 360, 420, 460, 500, 501, 620, 750] {
+    widest_tall = height * 6 / 5
+    for width in [320, 371, 480, widest_tall, widest_tall + 1, 568, 700, 900, 901] {
+      if width >= 568 or height >= 420 { check_layout(tab, width, height) }
+    }
+  }
+}
+
+test "nothing overlaps in any window that's large enough, even with his longest sayings" {
+  set_time_limit(300s)
+  tab = open_page()
+  check_tight_windows(tab)
+
+  tab.resize(320, 420)
+  expect becomes_true(25s, () => speech(tab).starts_with("Throw snowballs"))
+  check_tight_windows(tab)
+
+  tab.resize(320, 420)
+  for _ in 0..64 { tab.press("s") }
+  expect becomes_true(10s, () => speech(tab).starts_with("We shook off"))
+  expect tab.is_visible("Snow again!")
+  check_tight_windows(tab)
+}
+
 // Only the hairs of his bib are yellow.
 fn yellow_spots(tab: BrowserTab, y: F64) -> Int {
   [-40.0, -20.0, 0.0, 20.0, 40.0].count(x => {
