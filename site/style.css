@@ -121,7 +121,7 @@ button:is([aria-pressed="true"], :active) { translate: 0 4px; box-shadow: 0 1px 
 
 @media (pointer: coarse) { .help .shortcuts { display: none } }
 
-.wide-button { width: 100%; height: 48px; font-size: 16px }
+.wide-button { width: 100%; height: 48px; font-size: min(16px, 4.2vw) }
 
 .tools button {
   display: grid;
@@ -153,8 +153,9 @@ button:is([aria-pressed="true"], :active) { translate: 0 4px; box-shadow: 0 1px 
 }
 
 @media (max-aspect-ratio: 6/5) {
-  .extras { inset: 184px var(--edge) auto auto; flex-direction: column }
-  .speech { top: 128px; right: 50%; translate: 50%; width: max-content; max-width: 94%; font-size: clamp(13px, 3.4vw, 20px) }
+  /* The small buttons begin below two lines of his speech. */
+  .extras { inset: 188px var(--edge) auto auto; flex-direction: column }
+  .speech { top: 118px; right: 50%; translate: 50%; width: max-content; max-width: 94%; font-size: clamp(13px, 3.4vw, 20px) }
   .speech::after { top: auto; bottom: -5px; right: calc(50% - 9px) }
 }
 
@@ -162,11 +163,17 @@ button:is([aria-pressed="true"], :active) { translate: 0 4px; box-shadow: 0 1px 
 
 @media (max-width: 370px) { .counts svg { display: none } }
 
+@media (max-height: 500px) {
+  .tools { bottom: 10px }
+  .tools button { height: 64px; border-radius: 16px; font-size: min(12px, 3.7vw) }
+  .tools svg { width: 34px; height: 34px }
+}
+
 /* A phone on its side has no room under him, so the buttons go in a corner. */
 @media (max-height: 500px) and (aspect-ratio > 6/5) {
-  .speech { top: 132px; right: calc(50% + 44vh); max-width: calc(50% - 44vh - var(--edge)) }
+  .speech { --room: max(50% - 44vh, 170px); top: 118px; right: calc(100% - var(--room)); max-width: calc(var(--room) - var(--edge)) }
   .speech::after { top: 8px }
+  .extras { bottom: 10px }
   .tools { left: auto; right: var(--edge); translate: none; display: grid; grid-template-columns: auto auto }
-  .tools button { width: 76px; height: 64px; border-radius: 16px; font-size: 12px }
-  .tools svg { width: 34px; height: 34px }
+  .tools button { width: 76px }
 }
