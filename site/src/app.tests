@@ -1,4 +1,4 @@
-import test_tabs { BrowserTab, becomes_true, css, open_tab, wait }
+import test_tabs { BrowserTab, TestColor, becomes_true, css, open_tab, wait }
 import ./rules/body { Part }
 import ./rules/geometry { xy }
 import ./rules/tally { Tally }
@@ -504,4 +504,30 @@ test "after time away, his shake brings spring nearer only once the child plays 
   tab.press(each("s", "b", "left"))
   wait(1s)
   expect spring(tab) >= 4
+}
+
+// His horns and fur are warm colors, and the sky and the snow aren't.
+fn is_warm(spot: TestColor) -> Bool { spot.r > spot.b + 20 }
+
+// Whether any of him shows in a row of pixels, on one side of the middle of the usual window.
+fn shows_in_row(tab: BrowserTab, y: F64, side: F64) -> Bool {
+  List
+    .filled_by(12, i => 640.0 + side * (110.0 + F64(i) * 8.0))
+    .any(x => is_warm(tab.color_at(stage, x, y)))
+}
+
+fn bounce_to_the_top(tab: BrowserTab) {
+  for _ in 0..2 { tab.press("b") }
+  wait(1s)
+  tab.press("b")
+  wait(750ms)
+}
+
+test "both horns are in the window at the top of his third leap" {
+  set_time_limit(120s)
+  tab = open_page()
+  bounce_to_the_top(tab)
+  for side in [-1.0, 1.0] {
+    expect not shows_in_row(tab, 0.0, side) and shows_in_row(tab, 50.0, side)
+  }
 }
