@@ -531,3 +531,21 @@ test "both horns are in the window at the top of his third leap" {
     expect not shows_in_row(tab, 0.0, side) and shows_in_row(tab, 50.0, side)
   }
 }
+
+test "he never reaches the top of a window as he leaps, even while he shakes his head" {
+  set_time_limit(180s)
+  (width, height) = each((1280, 800), (568, 260), (700, 560))
+  tab = open_page()
+  tab.resize(width, height)
+  for _ in 0..8 { tab.press("up") }
+  for _ in 0..8 { tab.press("s") }
+  for _ in 0..11 {
+    tab.press("b")
+    wait(250ms)
+    for step in -20..=20 {
+      expect not is_warm(tab.color_at(stage, F64(width / 2 + step * height / 60), 0.0))
+    }
+  }
+
+  expect speech(tab) == "BRRRRR! Head first!"
+}
