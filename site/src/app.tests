@@ -1,11 +1,12 @@
 import test_tabs { BrowserTab, TestColor, becomes_true, css, open_tab, wait }
 import ./rules/body { Part }
 import ./rules/geometry { xy }
+import ./rules/grooming { Stroke }
 import ./rules/tally { Tally }
 import ./rules/world { World }
 import ./visitor {
-  color, groom_all_over, icicles, load, locks, numbers, open_page, opened_world, part_loads, pixel,
-  point, speech, spring, stage, sweep, throw_snowballs,
+  check_strands_shown, run_frames, color, groom_all_over, icicles, load, locks, numbers, open_page,
+  opened_world, part_loads, pixel, point, speech, spring, stage, sweep, throw_snowballs,
 }
 
 with test_tabs
@@ -516,6 +517,7 @@ fn shows_in_row(tab: BrowserTab, y: F64, side: F64) -> Bool {
     .any(x => is_warm(tab.color_at(stage, x, y)))
 }
 
+// This ends on the frame that's nearest to the top of his third leap.
 fn bounce_to_the_top(tab: BrowserTab) {
   for _ in 0..2 { tab.press("b") }
   wait(1s)
@@ -548,4 +550,42 @@ test "he never reaches the top of a window as he leaps, even while he shakes his
   }
 
   expect speech(tab) == "BRRRRR! Head first!"
+}
+
+test "at the top of his third leap, a comb combs the fur that's under it" {
+  set_time_limit(120s)
+  tab = open_page()
+  for button in ["Peek", "Comb"] { tab.click(button) }
+
+  // The comb is already down as the view rises, which mustn't make a stroke of its own.
+  point(tab, -500.0, -400.0)
+  tab.pointer_down()
+  bounce_to_the_top(tab)
+  point(tab, 500.0, -400.0)
+  wait(250ms)
+
+  var twin = opened_world()
+  for _ in 0..2 { twin.bounce() }
+  run_frames(edit twin, 4)
+  twin.bounce()
+  run_frames(edit twin, 3)
+  expect twin.monster.bounce.height > 175.0 and twin.view_lift > 100.0
+  y = -400.0 - twin.view_lift
+  twin.comb(Stroke { from: xy(-500.0, y), to: xy(500.0, y) })
+  run_frames(edit twin, 1)
+  check_strands_shown(tab, twin)
+}
+
+test "a snowball that's thrown as the view moves lands on what's then under the finger" {
+  set_time_limit(120s)
+  tab = open_page()
+  tab.click("Snowball")
+  bounce_to_the_top(tab)
+  wait(250ms)
+
+  // He's back on the ground when it lands, with his left leg here.
+  point(tab, -130.0, -80.0)
+  if each("finger", "key") == "key" { tab.press("s") } else { tab.pointer_down() }
+  wait(500ms)
+  expect part_loads(tab)[4] == 12
 }

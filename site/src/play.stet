@@ -24,8 +24,10 @@ pub var tool = Tool.ruffle
 // Whether his strands are shown in place of his hairs.
 pub var is_peeking = false
 
-// Where the tool is on the stage, if it's anywhere.
-pub var hand: Vector? = none
+// Where the tool is, if it's anywhere. A finger stays put as the view follows a leap, so the
+// points in this file are in the view, and `World.under` finds them on the stage.
+var hand: Vector? = none
+pub live hand_on_stage = @hand.map(at => @world.under(at))
 
 // Where each finger or button that's down was last seen, by its pointer's id.
 var presses = Map<Int, Vector>()
@@ -34,13 +36,13 @@ pub live is_pressing = not @presses.is_empty()
 // The part of a tick that the last frame left over.
 var ticks_owed = 0.0
 
-pub fn pass_time(seconds: F64) {
+pub fn pass_time(seconds: F64, headroom: F64) {
   // He waits while the tab is hidden, but the child has still been away.
   @world.age_play(((seconds - longest_frame) * ticks_per_second).to_int_clamped(low: 0))
   @ticks_owed += seconds.clamp(0.0, longest_frame) * ticks_per_second
   while @ticks_owed >= 0.5 {
     @ticks_owed -= 1.0
-    @world.advance(watched: @hand)
+    @world.advance(watched: @hand_on_stage, headroom: headroom)
   }
 
   for cue in @world.take_cues() { sounds.make(cue) }
@@ -62,14 +64,14 @@ pub fn bring_back_winter() {
 pub fn press(pointer: Int, at: Vector) {
   @hand = at
   @presses[pointer] = at
-  if @tool == :snowball { @world.throw_snowball(at) }
-  groom(Stroke { from: at, to: at })
+  if @tool == :snowball { @world.throw_snowball(@world.under(at)) }
+  groom(at, at)
 }
 
 pub fn move(pointer: Int, to: Vector) {
   @hand = to
   from = @presses.get(pointer) else return
-  groom(Stroke { from, to })
+  groom(from, to)
   @presses[pointer] = to
 }
 
@@ -78,13 +80,13 @@ pub fn nudge(by: Vector) {
   from = @hand else Part.tummy.center
   to = (from + by).max(xy(-420.0, -840.0)).min(xy(420.0, 0.0))
   @hand = to
-  groom(Stroke { from, to })
+  groom(from, to)
 }
 
 pub fn throw_from_hand() {
   target = @hand else Part.tummy.center
   (@tool, @hand) = (Tool.snowball, some(target))
-  @world.throw_snowball(target)
+  @world.throw_snowball(@world.under(target))
 }
 
 pub fn release(pointer: Int) { _ = @presses.swap_remove(pointer) }
@@ -102,7 +104,8 @@ task release_all {
   }
 }
 
-fn groom(stroke: Stroke) {
+fn groom(from: Vector, to: Vector) {
+  stroke = Stroke { from: @world.under(from), to: @world.under(to) }
   match @tool {
     :ruffle => @world.ruffle(stroke)
     :comb => @world.comb(stroke)

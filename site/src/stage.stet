@@ -11,8 +11,8 @@ pub view Stage() {
     role="img"
     aria-label="A huge, shaggy monster"
     on.mount={await animate(element)}
-    on.pointerdown={if event.button == 0 { play.press(event.id, on_stage(event)) }}
-    on.pointermove={play.move(event.id, on_stage(event))}
+    on.pointerdown={if event.button == 0 { play.press(event.id, in_view(event)) }}
+    on.pointermove={play.move(event.id, in_view(event))}
     on.pointerup={play.release(event.id)}
     on.pointercancel={play.leave(event.id)}
     on.pointerleave={play.leave(event.id)}
@@ -20,7 +20,7 @@ pub view Stage() {
   ></canvas>
 }
 
-fn on_stage(event: PointerEvent) -> Vector {
+fn in_view(event: PointerEvent) -> Vector {
   Camera(event.width, event.height).on_stage(xy(event.x, event.y))
 }
 
@@ -33,12 +33,12 @@ fn animate(canvas: HTMLCanvasElement) {
     now = await Window.next_frame()
     seconds = (now - last_frame) / 1000.0
     last_frame = now
-    play.pass_time(seconds)
+    camera = Camera(F64(canvas.client_width), F64(canvas.client_height))
+    play.pass_time(seconds, camera.headroom)
     pace.record(seconds)
 
-    camera = Camera(F64(canvas.client_width), F64(canvas.client_height))
     sharpness = min(window.device_pixel_ratio, pace.most_sharpness)
     painter.draw(play.world, camera, sharpness, play.is_peeking)
-    if play.hand is some(hand) { painter.draw_tool(play.tool, hand, play.is_pressing) }
+    if play.hand_on_stage is some(hand) { painter.draw_tool(play.tool, hand, play.is_pressing) }
   }
 }

@@ -4,6 +4,7 @@ import ./picture/camera { Camera }
 import ./play
 import ./rules/geometry { Vector, xy }
 import ./rules/world { World }
+import ./rules/body
 
 pub const stage = css("canvas")
 
@@ -77,3 +78,27 @@ pub fn throw_snowballs(tab: BrowserTab, count: Int, x: F64, y: F64) {
 
 // The panel's figure for each part, from his head down.
 pub fn part_loads(tab: BrowserTab) -> List<Int> { numbers(tab, ".parts .number") }
+
+// Moves a twin on as the page would in that many of its frames, in a test's usual window.
+pub fn run_frames(edit twin: World, frames: Int) {
+  for _ in 0..frames * 15 { twin.advance(headroom: Camera(1280.0, 800.0).headroom) }
+}
+
+// Peeking shows his strands against his undercoat, so each of the twin's should hide some of that.
+pub fn check_strands_shown(tab: BrowserTab, twin: World) {
+  joints = twin.monster.coat.strands.filter_map(strand => {
+    joint = strand.curve().outer
+    is_hidden = body.Part.all[Int(strand.root.part) + 1..].any(
+      nearer => twin.monster.pose.covers(nearer, joint)
+    )
+    if is_hidden { none } else { some(joint + xy(0.0, twin.view_lift)) }
+  })
+
+  expect not joints.any(joint => is_undercoat(tab, joint))
+  expect joints.any(joint => is_undercoat(tab, joint + 5.0))
+}
+
+fn is_undercoat(tab: BrowserTab, at: Vector) -> Bool {
+  seen = color(tab, at.x, at.y)
+  (seen.r, seen.g, seen.b) == (0xb5, 0x34, 0x29)
+}

@@ -9,13 +9,15 @@ import ./frost { ice_blue, snow_white, water_blue }
 import ./pen { Pen, fill_circle, fill_oval, fill_polygon, noise }
 
 // These flakes never land, so where each one is follows from the time. `thickness` is from 0 to 1.
-pub fn draw_distant_snow(pen: Pen, camera: Camera, seconds: F64, thickness: F64) {
+pub fn draw_distant_snow(pen: Pen, camera: Camera, seconds: F64, view_lift: F64, thickness: F64) {
   span = camera.bottom_right() - camera.top_left()
   for flake in 0..(thickness * 240.0).to_int_clamped() {
     nearness = noise(flake, 1).powi(2)
     sway = (seconds * 0.9 + F64(flake)).sin_full_range() * 16.0
     x = (noise(flake, 2) * span.x + seconds * 14.0 + sway).floor_mod(span.x)
-    y = (noise(flake, 3) * span.y + seconds * (40.0 + nearness * 75.0)).floor_mod(span.y)
+    y = (noise(flake, 3) * span.y + seconds * (40.0 + nearness * 75.0) + view_lift).floor_mod(
+      span.y
+    )
     fill_circle(pen, "#ffffffc0", camera.top_left() + xy(x, y), 1.6 + nearness * 4.0)
   }
 }

@@ -1,15 +1,17 @@
 // Fits the monster into a window of any shape, and leaves room for the buttons and gauges.
 import ../rules/geometry { Frame, Vector, xy }
 
-// How much of the stage has to show.
+// How much of the stage has to show, and how much of that is below the ground.
 const stage_width = 860.0
 const stage_height = 920.0
+const footroom = 20.0
 
 // These are in the window's pixels.
 const toolbar_height = 112.0
 const header_height = 170.0
 
-pub data Camera { size: Vector, scale: F64, origin: Vector }
+// `headroom` is how much of the stage shows between the ground and whatever is above him.
+pub data Camera { size: Vector, scale: F64, origin: Vector, headroom: F64 }
 
 pub fn Camera.new(width: F64, height: F64) -> Camera {
   // As in style.css, a tall window has its gauges above him, and a short one its buttons beside
@@ -23,7 +25,8 @@ pub fn Camera.new(width: F64, height: F64) -> Camera {
   Camera {
     size: xy(width, height),
     scale,
-    origin: xy(width / 2.0, height - below - spare * 0.25 - 20.0 * scale),
+    origin: xy(width / 2.0, height - below - spare * 0.25 - footroom * scale),
+    headroom: stage_height - footroom + spare * 0.75 / scale,
   }
 }
 

@@ -53,10 +53,12 @@ fn draw_hill(pen: Pen, camera: Camera, color: Str, height_at: fn(F64) -> F64) {
   fill_polygon(pen, color, skyline + [corner + 2.0, xy(-corner.x - 2.0, corner.y + 2.0)])
 }
 
+pub fn high_sky(warmth: F64) -> Text { tint(0x1f2a63, 0x2f8fe0, warmth) }
+
 fn draw_sky(pen: Pen, camera: Camera, warmth: F64) {
   corner = camera.top_left()
   sky = pen.create_linear_gradient(0, corner.y, 0, -220)
-  sky.add_color_stop(0, tint(0x1f2a63, 0x2f8fe0, warmth))
+  sky.add_color_stop(0, high_sky(warmth))
   sky.add_color_stop(0.55, tint(0x5b5fae, 0x86cff7, warmth))
   sky.add_color_stop(1, tint(0xf0b0c0, 0xfff6cf, warmth))
   pen.fill_style = sky

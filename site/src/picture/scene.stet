@@ -8,7 +8,7 @@ import ./camera { Camera }
 import ./figure { draw_monster }
 import ./friends { draw_friends }
 import ./fur { Tuft, grow_tufts }
-import ./landscape { draw_landscape }
+import ./landscape { draw_landscape, high_sky }
 import ./pen { Pen, fill_oval, fill_shape, new_pen, placed, resize, set_frame, stroke_shape }
 
 // The landscape is kept on a canvas of its own, and only drawn again when one of these changes.
@@ -25,11 +25,11 @@ pub fn Painter.draw(edit self, world: World, camera: Camera, sharpness: F64, is_
   (pen, warmth) = (@pen, world.thaw.warmth)
   @update_backdrop(Outlook { camera, sharpness, warmth: warmth.round_to(2) })
   resize(pen, camera.size * sharpness)
-  pen.reset_transform()
-  pen.draw_image(@backdrop.canvas, 0, 0)
+  @draw_backdrop((world.view_lift * camera.scale * sharpness).round(), warmth.round_to(2))
 
   set_frame(pen, camera.view(sharpness))
-  draw_distant_snow(pen, camera, world.seconds(), thickness: 1.0 - warmth)
+  draw_distant_snow(pen, camera, world.seconds(), world.view_lift, thickness: 1.0 - warmth)
+  pen.translate(0, world.view_lift)
   shadow = 1.0 - world.monster.bounce.height / 500.0
   fill_oval(pen, "#2a2f7a30", xy(0.0, 2.0), 300.0 * shadow, 34.0 * shadow)
   draw_monster(pen, world, @tufts, pixel: 0.99 / (camera.scale * sharpness), is_peeking)
@@ -46,6 +46,14 @@ fn Painter.update_backdrop(edit self, outlook: Outlook) {
   resize(@backdrop, camera.size * sharpness)
   set_frame(@backdrop, camera.view(sharpness))
   draw_landscape(@backdrop, camera, warmth)
+}
+
+// As the view rises, the landscape slides down by `drop` pixels, under plain sky.
+fn Painter.draw_backdrop(self, drop: F64, warmth: F64) {
+  @pen.reset_transform()
+  @pen.fill_style = high_sky(warmth)
+  @pen.fill_rect(0, 0, F64(@pen.canvas.width), drop)
+  @pen.draw_image(@backdrop.canvas, 0, drop)
 }
 
 // A tool is tilted and a little nearer until it's pressed into his fur.

@@ -44,6 +44,12 @@ pub fn Posture.bristle(self, root: Root) -> Vector {
   if vigor < 0.01 { xy(0.0, 0.0) } else { root.part.slope(root.at) * (vigor * 9.0) }
 }
 
+// How far above the ground his horns may be. It allows for the whole swing of his head, so that a
+// view that follows it doesn't judder as he shakes.
+pub fn Posture.reach(self, bounce: Bounce) -> F64 {
+  mix(850.0, 890.0, @vigor[Int(Part.head)]) * (1.0 - bounce.squash) + bounce.height
+}
+
 pub fn Posture.pose(self, bounce: Bounce) -> Pose {
   squash = bounce.squash + @tension * 0.07 + @wave(0.03) * 0.008
   lean = @wave(0.017) * 0.008

@@ -25,6 +25,7 @@ import ./weather { Weather, ticks_per_round }
 pub const ticks_per_second = 60.0
 
 const relief_ticks = 150
+const sky_above_horns = 10.0
 
 // What comes off him counts toward spring for this long after a stroke, a snowball or a bounce.
 const play_ticks = 900
@@ -43,6 +44,8 @@ pub type World {
   play_ticks_left: Size = 0,
   cues: Set<Cue> = Set(),
   pub readonly ticks: Int = 0,
+  // How far the child's view has risen to follow a leap.
+  pub readonly view_lift: F64 = 0.0,
   pub readonly monster: Monster,
   pub readonly snowfall: Snowfall,
   pub readonly snowballs: List<Snowball> = [],
@@ -127,8 +130,9 @@ fn sprinkle(edit coat: Coat, edit rng: Rng) {
 
 pub fn World.seconds(self) -> F64 { F64(@ticks) / ticks_per_second }
 
-// Moves on by one tick. His eyes follow `watched`.
-pub fn World.advance(edit self, watched: Vector? = none) {
+// Moves on by one tick. His eyes follow `watched`. `headroom` is how far above the ground the child
+// can see as he stands.
+pub fn World.advance(edit self, watched: Vector? = none, headroom: F64 = F64.infinity()) {
   claim every strand in @monster.coat.strands { is_rooted(strand, @monster.pose) }
 
   // Strands join only when they're touching and both wet.
@@ -162,6 +166,7 @@ pub fn World.advance(edit self, watched: Vector? = none) {
   @ticks += 1
   @age_play(1)
   @move_monster()
+  @lift_view(headroom)
   @snowfall.advance(
     edit @monster.coat,
     @monster.pose,
@@ -201,6 +206,16 @@ fn World.move_monster(edit self) {
   if was_calm and @monster.shake.stage != :calm { @cues.add(:wind_up) }
   if @monster.shake.stage is :shaking(_, ticks_left) and ticks_left % 8 == 1 { @cues.add(:shake) }
 }
+
+// Snowballs go up and down with the view, so that each lands where the finger was.
+fn World.lift_view(edit self, headroom: F64) {
+  lift = max(@monster.posture.reach(@monster.bounce) + sky_above_horns - headroom, 0.0)
+  for edit snowball in @snowballs { snowball.target.y -= lift - @view_lift }
+  @view_lift = lift
+}
+
+// The point of the stage that now shows where `in_view` does as he stands.
+pub fn World.under(self, in_view: Vector) -> Vector { in_view - xy(0.0, @view_lift) }
 
 fn World.fly_snowballs(edit self) {
   claim is_snowed_on(old @monster.coat, @monster.coat, snow_in_air(old self) - snow_in_air(self))
