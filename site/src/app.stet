@@ -14,10 +14,16 @@ import ./toolbar { Toolbar }
 claim never uses World.ruffle except [play.press, play.move, play.nudge]
 claim never uses World.comb except [play.press, play.move, play.nudge]
 
+// Only "Snow again!" takes spring back.
+claim never uses World.bring_back_winter except [Season]
+
 // Nothing is saved.
 claim never uses Storage
 
 view Page() {
+  // No button, key or finger makes a new monster, who wouldn't have his hairstyle.
+  claim never uses World.new except [play.world]
+
   <main
     class="light"
     on.keydown={keys.press(event)}

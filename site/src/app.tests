@@ -589,3 +589,44 @@ test "a snowball that's thrown as the view moves lands on what's then under the 
   wait(500ms)
   expect part_loads(tab)[4] == 12
 }
+
+test "no button or key loses his hairstyle, or takes spring back" {
+  set_time_limit(120s)
+  tab = open_page()
+  var twin = opened_world()
+  tab.click("Comb")
+  for y in [-400.0, -320.0, -240.0] {
+    point(tab, -500.0, y)
+    tab.pointer_down()
+    point(tab, 500.0, y)
+    tab.pointer_up()
+    twin.comb(Stroke { from: xy(-500.0, y), to: xy(500.0, y) })
+  }
+
+  // Each is pressed twice, which turns it on and off. The last tool is the snowball, so the arrows
+  // stroke nothing.
+  expect tab.count(css("button")) == 7
+  for button in ["Peek", "Sound", "Ruffle", "Comb", "Snowball", "Bounce!"] {
+    for _ in 0..2 { tab.click(button) }
+  }
+
+  tab.click("Help")
+  tab.click("Let’s play")
+  tab.click("Help")
+  tab.press("escape")
+  for command in keys.commands {
+    for _ in 0..2 { tab.press(command.keys) }
+  }
+
+  expect spring(tab) == twin.thaw.percent() and spring(tab) > 0
+  for _ in 0..2 {
+    twin.bounce()
+    twin.throw_snowball(Part.tummy.center)
+  }
+
+  tab.click("Peek")
+  wait(2s)
+  run_frames(edit twin, 8)
+  expect spring(tab) == twin.thaw.percent()
+  check_strands_shown(tab, twin)
+}

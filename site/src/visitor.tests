@@ -4,7 +4,7 @@ import ./picture/camera { Camera }
 import ./play
 import ./rules/geometry { Vector, xy }
 import ./rules/world { World }
-import ./rules/body
+import ./rules/body { Part }
 
 pub const stage = css("canvas")
 
@@ -88,9 +88,8 @@ pub fn run_frames(edit twin: World, frames: Int) {
 pub fn check_strands_shown(tab: BrowserTab, twin: World) {
   joints = twin.monster.coat.strands.filter_map(strand => {
     joint = strand.curve().outer
-    is_hidden = body.Part.all[Int(strand.root.part) + 1..].any(
-      nearer => twin.monster.pose.covers(nearer, joint)
-    )
+    is_hidden =
+      Part.all[Int(strand.root.part) + 1..].any(nearer => twin.monster.pose.covers(nearer, joint))
     if is_hidden { none } else { some(joint + xy(0.0, twin.view_lift)) }
   })
 
