@@ -6,9 +6,12 @@ import ./help { Help }
 import ./keys
 import ./play
 import ./rules/world { World }
-import ./sounds
+import ./sounds { Sound }
+import ./speaker { Synthesizer }
 import ./stage { Stage }
 import ./toolbar { Toolbar }
+
+with Sound = Synthesizer {}
 
 // Only the child's own strokes ruffle or comb him.
 claim never uses World.ruffle except [play.press, play.move, play.nudge]
@@ -16,6 +19,10 @@ claim never uses World.comb except [play.press, play.move, play.nudge]
 
 // Only "Snow again!" takes spring back.
 claim never uses World.bring_back_winter except [Season]
+
+// Every sound goes by way of `sounds.make`, which minds the Sound button.
+claim never uses Sound.play except [sounds.make]
+claim never uses speaker.Speaker.envelope except [sounds.make]
 
 // Nothing is saved.
 claim never uses Storage
@@ -27,9 +34,9 @@ view Page() {
   <main
     class="light"
     on.keydown={keys.press(event)}
-    on.keyup={sounds.wake()}
-    on.pointerdown={sounds.wake()}
-    on.pointerup={sounds.wake()}
+    on.keyup={speaker.wake()}
+    on.pointerdown={speaker.wake()}
+    on.pointerup={speaker.wake()}
   >
     <Stage/>
     <header>
