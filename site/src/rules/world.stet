@@ -82,7 +82,7 @@ pub type World {
   }
   // Spring comes no nearer once nobody has played for 15 seconds.
   claim @play_ticks_left <= 15 * 60
-  claim every pub method {
+  claim every method {
     if @play_ticks_left == 0 { progress(@thaw) <= progress(old @thaw) }
   }
   claim every method except [ruffle, comb, throw_snowball, bounce] {
@@ -167,17 +167,21 @@ pub fn World.advance(edit self, watched: Vector? = none, headroom: F64 = F64.inf
   @age_play(1)
   @move_monster()
   @lift_view(headroom)
+  prove snow_in_air(self) == snow_in_air(old self)
+  prove specks_on(@monster.coat) <= specks_on(before.coat)
   @snowfall.advance(
     edit @monster.coat,
     @monster.pose,
     is_snowing: @thaw.season() == :winter,
     edit @rng,
   )
+  prove specks_on(@monster.coat) <= specks_on(before.coat) + most_landed(old self, self)
   if @ticks % ticks_per_round == 0 {
     drops = @weather.work_on(edit @monster.coat, @thaw.season(), edit @rng)
     @spray.add(drops, burst: 0.0, edit @rng)
   }
 
+  prove specks_on(@monster.coat) <= specks_on(before.coat) + most_landed(old self, self)
   @fly_snowballs()
   @spray.advance()
   @thaw.advance()
@@ -192,6 +196,10 @@ pub fn World.take_cues(edit self) -> Set<Cue> { replace(edit @cues, Set()) }
 
 fn World.move_monster(edit self) {
   claim specks_on(@monster.coat) <= specks_on(old @monster.coat)
+  claim is_set_off_by_load(old @monster.shake, @monster.shake, old @monster.coat)
+  claim takes_snowiest_next(old @monster.shake, @monster.shake, old @monster.coat)
+  claim spares_bare_parts(old @monster.shake, @monster.shake, old @monster.coat)
+  claim runs_its_course(old @monster.shake, @monster.shake, old @monster.coat)
 
   seconds = @seconds()
   (was_calm, was_grounded) = (@monster.shake.stage == :calm, @monster.bounce.height == 0.0)
@@ -209,6 +217,8 @@ fn World.move_monster(edit self) {
 
 // Snowballs go up and down with the view, so that each lands where the finger was.
 fn World.lift_view(edit self, headroom: F64) {
+  claim @snowballs.size == old @snowballs.size
+
   lift = max(@monster.posture.reach(@monster.bounce) + sky_above_horns - headroom, 0.0)
   for edit snowball in @snowballs { snowball.target.y -= lift - @view_lift }
   @view_lift = lift
