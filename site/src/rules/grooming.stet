@@ -3,6 +3,8 @@ import random { Rng }
 import ./chance { scatter }
 import ./coat { Coat, is_loose, is_same_hairstyle, keeps_ice, nothing_joined, specks_on }
 import ./geometry { Vector, angle_of, distance_to_segment }
+import ./icicles { has_same_ice }
+import ./locks { only_split }
 import ./shedding { Shed, shed, specks_in }
 import ./strand { Lie }
 
@@ -60,11 +62,13 @@ pub fn comb(edit coat: Coat, stroke: Stroke) -> List<Shed> {
   claim is_same_hairstyle(old coat.strands, coat.strands, stroked: stroke.strands_in(old coat))
   claim every strand in stroke.strands_in(old coat) { is_loose(coat.locks, strand) }
   claim nothing_joined(old coat.locks, coat.locks) and keeps_ice(old coat, coat)
+  claim only_split(old coat.locks, coat.locks) and has_same_ice(old coat, coat)
   claim specks_on(coat) + specks_in(result) == specks_on(old coat)
 
   var fallen = List<Shed>()
   for strand in stroke.strands_in(coat) {
     invariant specks_on(coat) + specks_in(fallen) == specks_on(old coat)
+    invariant only_split(old coat.locks, coat.locks)
 
     coat.stroke(strand, Lie { angle: stroke.angle() }, stroke.share(), stroke.tug())
     for mate in coat.locks.mates_of(strand) {

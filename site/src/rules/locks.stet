@@ -20,6 +20,15 @@ pub fn Locks.strand_count(self) -> Size { @leaders.size }
 
 pub spec fn leaders_in(locks: Locks) -> [Size] { locks.leaders }
 
+// Whether each strand that still has a lock-mate has the leader that it had.
+pub spec fn only_split(before: Locks, after: Locks) -> Bool {
+  after.leaders.size == before.leaders.size and every a in 0..after.leaders.size {
+    every b in 0..after.leaders.size {
+      if a != b and after.leaders[a] == after.leaders[b] { after.leaders[a] == before.leaders[a] }
+    }
+  }
+}
+
 pub fn Locks.are_together(self, a: Int, b: Int) -> Bool { @leaders[a] == @leaders[b] }
 
 // The strands that share a lock with this one, including itself.
@@ -39,6 +48,10 @@ pub fn Locks.mates_of(self, strand: Int) -> List<Size> {
 pub fn Locks.by_leader(self) -> List<List<Size>> {
   // Every strand is listed once, in its own lock.
   claim result.size == @leaders.size
+  claim every lock in result {
+    every member in lock { member < @leaders.size }
+  }
+
   claim every strand in 0..@leaders.size {
     every leader in 0..result.size {
       result[leader].count(member => member == strand)
@@ -84,6 +97,7 @@ pub fn Locks.merge(edit self, first: Int, second: Int) {
 pub fn Locks.split(edit self, strand: Int) {
   require 0 <= strand < @leaders.size
   spec before = old self
+  claim only_split(before, self)
   claim every a in 0..@strand_count() {
     every b in 0..@strand_count() {
       @are_together(a, b)

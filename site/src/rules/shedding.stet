@@ -19,7 +19,7 @@ pub fn shed(edit coat: Coat, strand: Int, form: Form, wanted: Size) -> Shed? {
   Shed { form, amount, at, velocity: coat.strands[strand].tip_velocity() }
 }
 
-// A landing snaps this much off every icicle.
+// A landing snaps this much off every icicle, and off any frost.
 pub fn crack_ice(edit coat: Coat, force: Size) -> List<Shed> {
   claim specks_on(coat) + specks_in(result) == specks_on(old coat)
   claim coat.moisture.size == old coat.moisture.size and every i, was in old coat.moisture {

@@ -1,6 +1,7 @@
 // The figures that the page shows about his coat.
 import ./body { Part }
 import ./coat { Coat }
+import ./icicles { count_icicles, icicles_on }
 import ./shake { snowiest, too_heavy }
 
 // Snow is given as a percentage of the load that sets off a shake.
@@ -16,6 +17,8 @@ pub data Tally {
 const top_down: List<Part> = [:head, :left_arm, :right_arm, :tummy, :left_leg, :right_leg]
 
 pub fn Tally.new(coat: Coat) -> Tally {
+  claim result.icicles == icicles_on(coat)
+
   // A part is named just when some part shows snow, and it's the one that has the most.
   claim (result.snowiest is none) == every row in result.loads { row.1 == 0 }
   claim if result.snowiest is some(named) {
@@ -32,7 +35,7 @@ pub fn Tally.new(coat: Coat) -> Tally {
       none
     },
     locks: locks.count(lock => lock.size > 1),
-    icicles: locks.count(lock => coat.has_icicle(lock)),
+    icicles: count_icicles(coat),
     has_frost: locks.any(lock => coat.has_frost(lock)),
   }
 }

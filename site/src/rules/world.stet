@@ -7,6 +7,7 @@ import ./coat {
 import ./expression { Expression, Mood }
 import ./geometry { Vector, xy }
 import ./grooming { Stroke }
+import ./icicles { has_same_ice, icicles_on, splitting_adds_no_icicle }
 import ./joining { joined_by_the_rule }
 import ./monster { Monster }
 import ./planting { plant_strands }
@@ -268,6 +269,7 @@ pub fn World.comb(edit self, stroke: Stroke) {
   claim is_same_hairstyle(coat.strands, @monster.coat.strands, stroked: stroke.strands_in(coat))
   claim every strand in stroke.strands_in(coat) { is_loose(@monster.coat.locks, strand) }
   claim nothing_joined(coat.locks, @monster.coat.locks)
+  claim has_same_ice(coat, @monster.coat) and icicles_on(@monster.coat) <= icicles_on(coat)
   claim if stroke.strands_in(coat).is_empty() { identical(self, old self) }
 
   if stroke.strands_in(@monster.coat).is_empty() { return }
@@ -275,6 +277,7 @@ pub fn World.comb(edit self, stroke: Stroke) {
   @feel(:blissful)
   @cues.add(:comb)
   fallen = grooming.comb(edit @monster.coat, stroke)
+  proof splitting_adds_no_icicle(coat, @monster.coat, coat.strands.size)
   @cast_off(fallen, burst: 3.0)
 }
 
