@@ -68,6 +68,8 @@ pub fn comb(edit coat: Coat, stroke: Stroke) -> List<Shed> {
   var fallen = List<Shed>()
   for strand in stroke.strands_in(coat) {
     invariant specks_on(coat) + specks_in(fallen) == specks_on(old coat)
+
+    // A lock is left whole or set loose, which is why no icicle is added.
     invariant only_split(old coat.locks, coat.locks)
 
     coat.stroke(strand, Lie { angle: stroke.angle() }, stroke.share(), stroke.tug())

@@ -37,15 +37,14 @@ pub fn count_icicles(coat: Coat) -> Int {
   for leader, lock in coat.locks.by_leader() {
     invariant count == icicles_among(coat, leader)
 
-    has_icicle = coat.has_icicle(lock)
     proof lists_once(lock, leaders_in(coat.locks), leader)
-    prove has_icicle == leads_icicle(coat, leader)
-    if has_icicle { count += 1 }
+    if coat.has_icicle(lock) { count += 1 }
   }
 
   count
 }
 
+// A list that has each of a lock's strands once has no others, and no two the same.
 proof fn lists_once(lock: [Size], leaders: [Size], leader: Int) {
   require every member in lock { member < leaders.size }
   require every strand in 0..leaders.size {
@@ -60,18 +59,11 @@ proof fn lists_once(lock: [Size], leaders: [Size], leader: Int) {
   }
 
   claim if lock.size > 1 { lock[0] != lock[1] }
-
-  if lock.size > 1 {
-    count_join(lock[..1], lock[1..], member => member == lock[0])
-  }
 }
 
 pub proof fn splitting_adds_no_icicle(before: Coat, after: Coat, count: Int) {
   require only_split(before.locks, after.locks), has_same_ice(before, after), count >= 0
   claim icicles_among(after, count) <= icicles_among(before, count)
 
-  if count > 0 {
-    splitting_adds_no_icicle(before, after, count - 1)
-    prove if leads_icicle(after, count - 1) { leads_icicle(before, count - 1) }
-  }
+  if count > 0 { splitting_adds_no_icicle(before, after, count - 1) }
 }
