@@ -630,3 +630,18 @@ test "no button or key loses his hairstyle, or takes spring back" {
   expect spring(tab) == twin.thaw.percent()
   check_strands_shown(tab, twin)
 }
+
+test "as the first flakes land on him, the panel marks no part until one shows 1%" {
+  set_time_limit(120s)
+  tab = open_page()
+  tab.click("Comb")
+  groom_all_over(tab)
+  tab.set_frame_rate(20)
+  while part_loads(tab).all(percent => percent == 0) {
+    expect tab.texts(css(".first")) == ["No snow to shake"] and tab.count(css(".snowiest")) == 0
+    wait(50ms)
+  }
+
+  expect tab.texts(css(".first")) == ["Most snow: Head"]
+  expect tab.texts(css(".snowiest")) == ["Head 1%"]
+}
