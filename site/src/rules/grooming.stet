@@ -6,7 +6,7 @@ import ./geometry { Vector, angle_of, distance_to_segment }
 import ./icicles { has_same_ice }
 import ./locks { only_split }
 import ./shedding { Shed, shed, specks_in }
-import ./strand { Lie }
+import ./strand { Lie, Strand }
 
 const reach = 46.0
 
@@ -22,15 +22,18 @@ fn Stroke.share(self) -> F64 { 1.0 - (-(@to - @from).length() / persuasion).exp(
 
 fn Stroke.tug(self) -> Vector { (@to - @from).normalize_or_zero() * (@share() * 14.0) }
 
-fn Stroke.reaches(self, point: Vector) -> Bool { distance_to_segment(point, @from, @to) <= reach }
+// How near it comes to either of a strand's middle joints.
+pub fn Stroke.distance_to(self, strand: Strand) -> F64 {
+  curve = strand.curve()
+  min(distance_to_segment(curve.inner, @from, @to), distance_to_segment(curve.outer, @from, @to))
+}
 
 pub fn Stroke.strands_in(self, coat: Coat) -> List<Int> {
   claim every strand in result { 0 <= strand < coat.strands.size }
 
   var touched = List<Int>()
   for i, strand in coat.strands {
-    curve = strand.curve()
-    if @reaches(curve.inner) or @reaches(curve.outer) { touched.push(i) }
+    if @distance_to(strand) <= reach { touched.push(i) }
   }
 
   touched

@@ -1,5 +1,6 @@
 // Everything that's simulated, moved on in fixed ticks.
 import random { Rng }
+import ./bows { Bows, Refusal, are_on_him, clips_only_to_groomed_fur, moves_one_at_most }
 import ./coat {
   Coat, are_same_strands, is_loose, is_same_hairstyle, is_snowed_on, keeps_ice, nothing_joined,
   specks_on,
@@ -26,6 +27,7 @@ import ./weather { Weather, ticks_per_round }
 pub const ticks_per_second = 60.0
 
 const relief_ticks = 150
+const remark_ticks = 150
 const sky_above_horns = 10.0
 
 // What comes off him counts toward spring for this long after a stroke, a snowball or a bounce.
@@ -33,6 +35,9 @@ const play_ticks = 900
 
 // Something that has happened and can be heard.
 pub type Cue = ruffle | comb | leap | landing | crack | splat | wind_up | shake | spring
+
+// What he says in answer to the child, whatever else is going on.
+pub type Remark = refusal(Refusal)
 
 pub type World {
   rng: Rng,
@@ -42,12 +47,15 @@ pub type World {
   feeling_ends: Int = 0,
   // Relief is kept apart from that, since the comb that spared him a shake is often still at work.
   relief_ends: Int = 0,
+  last_remark: Remark? = none,
+  remark_ends: Int = 0,
   play_ticks_left: Size = 0,
   cues: Set<Cue> = Set(),
   pub readonly ticks: Int = 0,
   // How far the child's view has risen to follow a leap.
   pub readonly view_lift: F64 = 0.0,
   pub readonly monster: Monster,
+  pub readonly bows: Bows = Bows(),
   pub readonly snowfall: Snowfall,
   pub readonly snowballs: List<Snowball> = [],
   pub readonly spray: Spray = Spray(),
@@ -89,6 +97,9 @@ pub type World {
   claim every method except [ruffle, comb, throw_snowball, bounce] {
     @play_ticks_left <= old @play_ticks_left
   }
+  // A bow that isn't in the box is on one of his strands, and only the Bow tool moves one.
+  claim are_on_him(@bows, @monster.coat.strands.size)
+  claim every method except [tap_bow] { identical(@bows, old @bows) }
 
 spec fn snow_in_air(world: World) -> Int {
   snow_in(world.snowfall.flakes) + world.snowballs.size * snowball_snow
@@ -286,7 +297,19 @@ pub fn World.bounce(edit self) {
   @monster.bounce.start()
 }
 
-// He keeps his hairstyle.
+pub fn World.tap_bow(edit self, at: Vector) {
+  claim moves_one_at_most(old @bows, @bows)
+  claim clips_only_to_groomed_fur(old @bows, @bows, @monster.coat)
+  claim identical(@thaw, old @thaw)
+
+  match @bows.tap(at, @monster.coat) {
+    :missed => {}
+    :moved => if @last_remark is some(:refusal(_)) { @last_remark = none }
+    :refused(refusal) => @say(:refusal(refusal))
+  }
+}
+
+// He keeps his hairstyle and his bows.
 pub fn World.bring_back_winter(edit self) { @thaw.start_over() }
 
 fn World.cast_off(edit self, fallen: [Shed], burst: F64) {
@@ -300,6 +323,14 @@ fn World.cast_off(edit self, fallen: [Shed], burst: F64) {
 }
 
 fn World.feel(edit self, mood: Mood) { (@feeling, @feeling_ends) = (mood, @ticks + 55) }
+
+fn World.say(edit self, remark: Remark) {
+  (@last_remark, @remark_ends) = (some(remark), @ticks + remark_ticks)
+}
+
+pub fn World.remark(self) -> Remark? {
+  if @ticks < @remark_ends { @last_remark } else { none }
+}
 
 pub fn World.mood(self) -> Mood {
   if @monster.shake.stage is :winding_up(_) { return :straining }

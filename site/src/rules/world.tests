@@ -1,4 +1,5 @@
 import ./body { Part }
+import ./bows { knot_on }
 import ./chance { scatter }
 import ./geometry { from_angle }
 import ./samples { Antics, leaping_world }
@@ -325,6 +326,7 @@ table Deed       | is_play: Bool {
   comb_the_air   | false
   snow_again     | false
   watch          | false
+  move_bow       | false
 }
 
 fn Deed.do_to(self, edit world: World) {
@@ -340,6 +342,7 @@ fn Deed.do_to(self, edit world: World) {
     :comb_the_air => world.comb(in_the_air)
     :snow_again => world.bring_back_winter()
     :watch => {}
+    :move_bow => world.tap_bow(Part.left_leg.center)
   }
 }
 
@@ -370,11 +373,69 @@ test "what comes off him counts just within 15 seconds of a child's play" (visit
 
 test "each kind of play counts until the last tick of its 15 seconds" {
   set_time_limit(120s)
-  deed = Deed.all[each(0..9)]
+  deed = Deed.all[each(0..Deed.all.size)]
   var world = World(3)
   deed.do_to(edit world)
   for _ in 0..899 { world.advance(watched: Part.tummy.center) }
   expect would_count(world) == deed.is_play
   world.advance()
   expect not would_count(world)
+}
+
+fn knot_of(world: World, bow: Int) -> Vector {
+  knot_on(world.monster.coat.strands[world.bows.all[bow].strand else panic("it's in the box")])
+}
+
+const high_on_tummy = xy(60.0, -400.0)
+
+test "a bow stays on through ice, a shake, leaps and a comb, and its strand never notices" {
+  set_time_limit(120s)
+  var world = World(3), bare = World(3), has_frozen = false, has_shaken = false
+  world.tap_bow(high_on_tummy)
+  worn = copy world.bows
+  strand = worn.all[0].strand else panic("he refused it")
+  for tick in 0..1500 {
+    if tick % 100 == 0 and tick < 1000 {
+      world.throw_snowball(high_on_tummy)
+      bare.throw_snowball(high_on_tummy)
+    }
+
+    if tick is 1300 | 1301 | 1360 {
+      world.bounce()
+      bare.bounce()
+    }
+
+    world.advance()
+    bare.advance()
+    coat = world.monster.coat
+    if coat.has_icicle(coat.locks.mates_of(strand)) { has_frozen = true }
+    if world.monster.shake.stage is :shaking(:tummy, _) { has_shaken = true }
+  }
+
+  comb_bare(edit world)
+  comb_bare(edit bare)
+  expect has_frozen and has_shaken and world.monster == bare.monster
+  world.bring_back_winter()
+  expect world.bows == worn
+}
+
+test "in any pose, a tap on a bow takes it off" (antics: Antics) {
+  var world = antics.world()
+  comb_bare(edit world)
+  world.tap_bow(world.monster.pose.frame(:tummy).place(xy(0.0, -190.0)))
+  expect world.bows.boxed() == [:green]
+  run(edit world, 1)
+  world.tap_bow(knot_of(world, 0))
+  expect world.bows == Bows()
+}
+
+test "a refusal lasts long enough to be read, or until a bow is moved" {
+  var world = World(3)
+  coat = copy world.monster.coat
+  world.tap_bow(coat.strands[coat.clumps()[0][0]].curve().outer)
+  run(edit world, 2)
+  world.tap_bow(xy(700.0, -600.0))
+  expect world.remark() == :refusal(:in_lock)
+  if each(false, true) { world.tap_bow(Part.left_leg.center) } else { run(edit world, 1) }
+  expect world.remark() is none
 }
