@@ -8,6 +8,7 @@
   --night: #26344f;
   --cream: #fffaf0;
   --edge: 24px;
+  --beside-tools: 180px;
 }
 
 body { margin: 0; overflow: hidden; background: #3d4f8f }
@@ -89,8 +90,10 @@ h1 span { display: block; color: #ffdf94; font-size: 0.8em }
   bottom: 16px;
   left: 50%;
   translate: -50%;
-  display: flex;
-  gap: min(12px, 2vw);
+  display: grid;
+  grid-template-columns: repeat(5, minmax(0, 1fr));
+  gap: min(12px, 1.2vw);
+  width: min(568px, 100vw - 2 * var(--beside-tools));
 }
 
 button {
@@ -124,19 +127,31 @@ button:is([aria-pressed="true"], :active) { translate: 0 4px; box-shadow: 0 1px 
 .wide-button { width: 100%; height: 48px; font-size: min(16px, 4.2vw) }
 
 .tools button {
+  position: relative;
   display: grid;
   place-content: center;
   justify-items: center;
   gap: 0;
-  width: min(104px, 22vw);
   height: 84px;
   padding: 0;
-  font-size: min(16px, 3.7vw);
+  font-size: min(16px, 2.9vw);
 }
 
 .tools svg { width: 48px; height: 48px; transition: rotate 150ms }
 .tools button:hover svg { rotate: -10deg }
 .tools button.bounce { background: #ffab5e }
+
+#boxed {
+  position: absolute;
+  top: -5px;
+  right: 0;
+  min-width: 1.6em;
+  border-radius: 1em;
+  background: var(--night);
+  color: white;
+  font-size: max(13px, 1em);
+  line-height: 1.6;
+}
 
 /* A tall window has its gauges above him. picture/camera.stet leaves the room for them. */
 @media (max-aspect-ratio: 6/5), (max-height: 500px), (max-width: 900px) {
@@ -159,13 +174,18 @@ button:is([aria-pressed="true"], :active) { translate: 0 4px; box-shadow: 0 1px 
   .speech::after { top: auto; bottom: -5px; right: calc(50% - 9px) }
 }
 
-@media (max-width: 900px) and (height > 500px) { .extras { flex-direction: column } }
+@media (max-width: 900px) and (height > 500px) {
+  :root { --beside-tools: 60px }
+  .extras { flex-direction: column }
+}
+
+@media (max-aspect-ratio: 6/5) { :root { --beside-tools: 5px } }
 
 @media (max-width: 370px) { .counts svg { display: none } }
 
 @media (max-height: 500px) {
   .tools { bottom: 10px }
-  .tools button { height: 64px; border-radius: 16px; font-size: min(12px, 3.7vw) }
+  .tools button { height: 64px; border-radius: 16px; font-size: min(12px, 2.9vw) }
   .tools svg { width: 34px; height: 34px }
 }
 
@@ -174,6 +194,7 @@ button:is([aria-pressed="true"], :active) { translate: 0 4px; box-shadow: 0 1px 
   .speech { --room: max(50% - 44vh, 170px); top: 118px; right: calc(100% - var(--room)); max-width: calc(var(--room) - var(--edge)) }
   .speech::after { top: 8px }
   .extras { bottom: 10px }
-  .tools { left: auto; right: var(--edge); translate: none; display: grid; grid-template-columns: auto auto }
-  .tools button { width: 76px }
+  .tools { left: auto; right: var(--edge); translate: none; grid-template-columns: repeat(3, minmax(0, 1fr)); width: min(244px, 35vw) }
+  .tools button { font-size: min(12px, 1.7vw) }
+  .tools .bounce { grid-column: span 2 }
 }

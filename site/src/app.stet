@@ -17,6 +17,9 @@ with Sound = Synthesizer {}
 claim never uses World.ruffle except [play.press, play.move, play.nudge]
 claim never uses World.comb except [play.press, play.move, play.nudge]
 
+// Only a tap of the Bow tool moves a bow.
+claim never uses World.tap_bow except [play.press, play.tap_bow_from_hand]
+
 // Only "Snow again!" takes spring back.
 claim never uses World.bring_back_winter except [Season]
 

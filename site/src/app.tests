@@ -5,8 +5,9 @@ import ./rules/grooming { Stroke }
 import ./rules/tally { Tally }
 import ./rules/world { World }
 import ./visitor {
-  check_strands_shown, run_frames, color, groom_all_over, icicles, load, locks, numbers, open_page,
-  opened_world, part_loads, pixel, point, speech, spring, stage, sweep, throw_snowballs,
+  bounce_to_the_top, check_strands_shown, run_frames, color, groom_all_over, icicles, load, locks,
+  numbers, open_page, opened_world, part_loads, pixel, point, speech, spring, stage, sweep,
+  throw_snowballs,
 }
 
 with test_tabs
@@ -352,7 +353,7 @@ test "he can be bounced while another finger is in his fur" {
 }
 
 fn pressed(tab: BrowserTab) -> List<Text> {
-  ["Ruffle", "Comb", "Snowball", "Peek", "Sound"]
+  ["Ruffle", "Comb", "Snowball", "Bow", "Peek", "Sound"]
     .filter(button => tab.attribute(button, "aria-pressed") == "true")
     .map(button => "{button}")
 }
@@ -361,12 +362,14 @@ test "a tap works each button just once, whether or not a thumb is on the screen
   set_time_limit(120s)
   tab = open_page()
   if each(false, true) { tab.finger_down(stage, 5.0, 400.0) }
-  expect tab.count(css("button")) == 7
+  expect tab.count(css("button")) == 8
 
   for button in ["Comb", "Peek", "Sound"] { touch(tab, button) }
   expect pressed(tab) == ["Comb", "Peek"]
   touch(tab, "Snowball")
   expect pressed(tab) == ["Snowball", "Peek"]
+  touch(tab, "Bow")
+  expect pressed(tab) == ["Bow", "Peek"]
   touch(tab, "Ruffle")
   expect pressed(tab) == ["Ruffle", "Peek"]
 
@@ -492,7 +495,8 @@ test "after time away, his shake brings spring nearer only once the child plays 
   tab.show()
   wait(250ms)
 
-  for button in ["Ruffle", "Snowball", "Comb", "Peek", "Sound", "Help", "Let’s play"] {
+  for key in ["t", "left", "t"] { tab.press(key) }
+  for button in ["Ruffle", "Snowball", "Bow", "Comb", "Peek", "Sound", "Help", "Let’s play"] {
     tab.click(button)
   }
 
@@ -515,14 +519,6 @@ fn shows_in_row(tab: BrowserTab, y: F64, side: F64) -> Bool {
   List
     .filled_by(12, i => 640.0 + side * (110.0 + F64(i) * 8.0))
     .any(x => is_warm(tab.color_at(stage, x, y)))
-}
-
-// This ends on the frame that's nearest to the top of his third leap.
-fn bounce_to_the_top(tab: BrowserTab) {
-  for _ in 0..2 { tab.press("b") }
-  wait(1s)
-  tab.press("b")
-  wait(750ms)
 }
 
 test "both horns are in the window at the top of his third leap" {
@@ -603,10 +599,10 @@ test "no button or key loses his hairstyle, or takes spring back" {
     twin.comb(Stroke { from: xy(-500.0, y), to: xy(500.0, y) })
   }
 
-  // Each is pressed twice, which turns it on and off. The last tool is the snowball, so the arrows
+  // Each is pressed twice, which turns it on and off. The last tool is the bow, so the arrows
   // stroke nothing.
-  expect tab.count(css("button")) == 7
-  for button in ["Peek", "Sound", "Ruffle", "Comb", "Snowball", "Bounce!"] {
+  expect tab.count(css("button")) == 8
+  for button in ["Peek", "Sound", "Ruffle", "Comb", "Snowball", "Bow", "Bounce!"] {
     for _ in 0..2 { tab.click(button) }
   }
 

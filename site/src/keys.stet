@@ -4,7 +4,7 @@ import ./play
 import ./rules/geometry { xy }
 import ./tools { Tool }
 
-pub type Action = pick_up(Tool) | nudge(across: Int, down: Int) | throw | bounce
+pub type Action = pick_up(Tool) | nudge(across: Int, down: Int) | throw | tap_bow | bounce
 
 const nudge_distance = 30.0
 
@@ -12,6 +12,7 @@ pub const commands: List<Command<Action>> = [
   Command { id: :pick_up(:ruffle), label: "Pick up the mitten", keys: "r" },
   Command { id: :pick_up(:comb), label: "Pick up the comb", keys: "c" },
   Command { id: :throw, label: "Throw a snowball", keys: "s" },
+  Command { id: :tap_bow, label: "Clip on a bow, or take one off", keys: "t" },
   Command { id: :bounce, label: "Bounce him", keys: "b" },
   Command { id: :nudge(-1, 0), label: "Stroke left", keys: "left" },
   Command { id: :nudge(1, 0), label: "Stroke right", keys: "right" },
@@ -27,6 +28,8 @@ pub fn press(event: KeyEvent) {
     :pick_up(tool) => play.pick_up(tool)
     :nudge(across, down) => play.nudge(xy(F64(across), F64(down)) * nudge_distance)
     :throw => play.throw_from_hand()
+    // A held key would flick one bow on and off.
+    :tap_bow => if not event.repeat { play.tap_bow_from_hand() }
     :bounce => play.bounce()
   }
 }

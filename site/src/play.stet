@@ -17,6 +17,7 @@ pub const seed = 3
 pub var world = World(seed)
 pub live tally = Tally(@world.monster.coat)
 pub live spring_percent = @world.thaw.percent()
+pub live boxed = @world.bows.boxed()
 pub live words = speech(@world, @tally)
 
 pub var tool = Tool.ruffle
@@ -65,6 +66,7 @@ pub fn press(pointer: Int, at: Vector) {
   @hand = at
   @presses[pointer] = at
   if @tool == :snowball { @world.throw_snowball(@world.under(at)) }
+  if @tool == :bow { @world.tap_bow(@world.under(at)) }
   groom(at, at)
 }
 
@@ -84,9 +86,20 @@ pub fn nudge(by: Vector) {
 }
 
 pub fn throw_from_hand() {
-  target = @hand else Part.tummy.center
-  (@tool, @hand) = (Tool.snowball, some(target))
-  @world.throw_snowball(@world.under(target))
+  target = hold(:snowball)
+  @world.throw_snowball(target)
+}
+
+pub fn tap_bow_from_hand() {
+  at = hold(:bow)
+  @world.tap_bow(at)
+}
+
+// Picks up a tool by its key, and returns where on the stage it is.
+fn hold(picked: Tool) -> Vector {
+  at = @hand else Part.tummy.center
+  (@tool, @hand) = (picked, some(at))
+  @world.under(at)
 }
 
 pub fn release(pointer: Int) { _ = @presses.swap_remove(pointer) }
@@ -109,6 +122,6 @@ fn groom(from: Vector, to: Vector) {
   match @tool {
     :ruffle => @world.ruffle(stroke)
     :comb => @world.comb(stroke)
-    :snowball => {}
+    :snowball | :bow => {}
   }
 }

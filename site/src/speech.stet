@@ -1,11 +1,12 @@
 // What he says. It tells a child what's happening, and what to try next.
 import ./rules/tally { Tally }
-import ./rules/world { World }
+import ./rules/world { Remark, World }
 
 // He keeps to one hint for this long, so that there's time to read it.
 const hint_seconds = 7.0
 
 pub fn speech(world: World, tally: Tally) -> Text {
+  if world.remark() is some(remark) { return words_for(remark) }
   shake = world.monster.shake
   if shake.stage is :shaking(part, _) {
     return if shake.order.size == 1 { "BRRRRR! {part.label} first!" } else { "{part.label}!" }
@@ -21,6 +22,14 @@ pub fn speech(world: World, tally: Tally) -> Text {
     :burdened => "This snow is getting heavy…"
     :happy => "We shook off the winter! Thank you, little one."
     :patient => hint(world.seconds(), tally)
+  }
+}
+
+fn words_for(remark: Remark) -> Text {
+  match remark {
+    :refusal(:in_lock) => "Comb me there first!"
+    :refusal(:frosty) => "Bounce my frost off first!"
+    :refusal(:empty_box) => "Grant my wish to win a bow!"
   }
 }
 

@@ -6,9 +6,15 @@ import ./tools { Shape, Tool, outline_color, outline_width, spring_arrow }
 pub view Toolbar() {
   <div class="tools" role="group" aria-label="Things to do">
     for tool in Tool.all {
-      <Button aria-pressed={play.tool == tool} on.press={play.pick_up(tool)}>
-        <Picture shapes={tool.picture()}/>
+      <Button
+        aria-label={tool.label}
+        aria-describedby={if tool == :bow { some("boxed") } else { none }}
+        aria-pressed={play.tool == tool}
+        on.press={play.pick_up(tool)}
+      >
+        <Picture shapes={tool.picture(next_bow: play.boxed.first())}/>
         {tool.label}
+        if tool == :bow { <span id="boxed">"{play.boxed.size}"</span> }
       </Button>
     }
     <Button class="bounce" on.press={play.bounce()}>

@@ -1,9 +1,11 @@
 // The things that a child can hold, and their pictures, which the buttons and the canvas share.
+import ./rules/bows { Ribbon }
 
 pub table Tool | label: Str {
   ruffle       | "Ruffle"
   comb         | "Comb"
   snowball     | "Snowball"
+  bow          | "Bow"
 }
 
 // An outline is an SVG path, in a square from -50 to 50.
@@ -42,10 +44,22 @@ pub const spring_arrow = [
   Shape { color: "#7fd0c6", outline: "M-40 24Q0 42 40 24L43 34Q0 56 -43 34Z" },
 ]
 
-pub fn Tool.picture(self) -> [Shape] {
+// With no ribbon, it's the ghost of a bow, which hides none that he wears.
+pub fn bow_picture(ribbon: Ribbon?) -> List<Shape> {
+  color: Literal = ribbon?.color else "#ffffff50"
+  [
+    Shape { color, outline: "M0 0L-27 33L-15 31L-9 41L0 8L9 41L15 31L27 33Z" },
+    Shape { color, outline: "M0 0C-56 -62 -60 48 0 0C56 -62 60 48 0 0Z" },
+    Shape { color, outline: "M-12 0a12 13 0 1 0 24 0a12 13 0 1 0 -24 0Z" },
+  ]
+}
+
+// The Bow tool shows the bow that's next out of the box.
+pub fn Tool.picture(self, next_bow: Ribbon? = none) -> List<Shape> {
   match self {
     :ruffle => mitten
     :comb => comb
     :snowball => snowball
+    :bow => bow_picture(next_bow)
   }
 }

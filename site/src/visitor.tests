@@ -2,6 +2,7 @@
 import test_tabs { BrowserTab, TestColor, css, open_tab, wait }
 import ./picture/camera { Camera }
 import ./play
+import ./rules/bows { Ribbon, knot_on }
 import ./rules/geometry { Vector, xy }
 import ./rules/world { World }
 import ./rules/body { Part }
@@ -100,4 +101,33 @@ pub fn check_strands_shown(tab: BrowserTab, twin: World) {
 fn is_undercoat(tab: BrowserTab, at: Vector) -> Bool {
   seen = color(tab, at.x, at.y)
   (seen.r, seen.g, seen.b) == (0xb5, 0x34, 0x29)
+}
+
+// This ends on the frame that's nearest to the top of his third leap.
+pub fn bounce_to_the_top(tab: BrowserTab) {
+  for _ in 0..2 { tab.press("b") }
+  wait(1s)
+  tab.press("b")
+  wait(750ms)
+}
+
+pub fn boxed(tab: BrowserTab) -> Int { numbers(tab, "#boxed")[0] }
+
+// The tool is then moved away, since it's drawn at the pointer.
+pub fn tap(tab: BrowserTab, at: Vector) {
+  point(tab, at.x, at.y)
+  tab.pointer_down()
+  tab.pointer_up()
+  point(tab, -600.0, -100.0)
+}
+
+// Where one of the twin's bows is tied, in the view.
+pub fn knot(twin: World, bow: Int) -> Vector {
+  strand = twin.bows.all[bow].strand else panic("it's in the box")
+  knot_on(twin.monster.coat.strands[strand]) + xy(0.0, twin.view_lift)
+}
+
+pub fn ribbon_at(tab: BrowserTab, at: Vector) -> Ribbon? {
+  seen = color(tab, at.x, at.y)
+  Ribbon.all.first_where(ribbon => ribbon.color == "#{seen.r.hex(2)}{seen.g.hex(2)}{seen.b.hex(2)}")
 }

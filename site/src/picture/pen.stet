@@ -2,6 +2,7 @@
 import browser
 import math { tau }
 import ../rules/geometry { Frame, Vector, xy }
+import ../tools { Shape, outline_color, outline_width }
 
 pub type Pen = CanvasRenderingContext2D
 
@@ -75,6 +76,13 @@ pub fn stroke_shape(pen: Pen, color: Str, width: F64, outline: Str) {
   pen.line_cap = :round
   pen.line_join = :round
   pen.stroke(Path2D(outline))
+}
+
+pub fn draw_picture(pen: Pen, shapes: [Shape]) {
+  for shape in shapes {
+    fill_shape(pen, shape.color, shape.outline)
+    stroke_shape(pen, outline_color, outline_width, shape.outline)
+  }
 }
 
 // A number from 0 to 1 that looks random, but is always the same for one thing and one quality of

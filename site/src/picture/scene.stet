@@ -2,14 +2,15 @@
 import browser
 import ../rules/geometry { Vector, xy }
 import ../rules/world { World }
-import ../tools { Tool, outline_color, outline_width }
+import ../tools { Shape }
 import ./air { draw_distant_snow, draw_flakes, draw_snowballs, draw_spray }
 import ./camera { Camera }
 import ./figure { draw_monster }
 import ./friends { draw_friends }
 import ./fur { Tuft, grow_tufts }
 import ./landscape { draw_landscape, high_sky }
-import ./pen { Pen, fill_oval, fill_shape, new_pen, placed, resize, set_frame, stroke_shape }
+import ./pen { Pen, draw_picture, fill_oval, new_pen, placed, resize, set_frame }
+import ./ribbons { draw_bows }
 
 // The landscape is kept on a canvas of its own, and only drawn again when one of these changes.
 data Outlook { camera: Camera, sharpness: F64, warmth: F64 }
@@ -33,6 +34,7 @@ pub fn Painter.draw(edit self, world: World, camera: Camera, sharpness: F64, is_
   shadow = 1.0 - world.monster.bounce.height / 500.0
   fill_oval(pen, "#2a2f7a30", xy(0.0, 2.0), 300.0 * shadow, 34.0 * shadow)
   draw_monster(pen, world, @tufts, pixel: 0.99 / (camera.scale * sharpness), is_peeking)
+  draw_bows(pen, world.bows, world.monster.coat)
   draw_friends(pen, world.monster.pose.frame(:head), world.seconds(), warmth)
   draw_flakes(pen, world.snowfall.flakes)
   draw_spray(pen, world.spray.pieces)
@@ -57,12 +59,9 @@ fn Painter.draw_backdrop(self, drop: F64, warmth: F64) {
 }
 
 // A tool is tilted and a little nearer until it's pressed into his fur.
-pub fn Painter.draw_tool(self, tool: Tool, at: Vector, is_pressed: Bool) {
+pub fn Painter.draw_tool(self, picture: [Shape], at: Vector, is_pressed: Bool) {
   placed(@pen, at, if is_pressed { 1.0 } else { 1.1 }, () => {
     if not is_pressed { @pen.rotate(-0.3) }
-    for shape in tool.picture() {
-      fill_shape(@pen, shape.color, shape.outline)
-      stroke_shape(@pen, outline_color, outline_width, shape.outline)
-    }
+    draw_picture(@pen, picture)
   })
 }

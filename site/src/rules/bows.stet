@@ -7,7 +7,7 @@ import ./strand { Strand }
 const first_bows = 2
 
 // A tap this near the knot is on the bow.
-const bow_radius = 38.0
+const bow_radius = 40.0
 
 // New bows take these colors in turn. His fur is red, orange and yellow, so none of them is.
 pub table Ribbon | color: Literal {
