@@ -52,3 +52,13 @@ pub fn Antics.world(self) -> World {
 
   world
 }
+
+// Lays the first `count` strands of a part at an angle, and the rest the opposite way.
+pub fn lay(edit coat: Coat, part: Part, count: Int, angle: F64) {
+  var laid = 0
+  for i in 0..coat.strands.size {
+    if coat.strands[i].root.part != part { continue }
+    coat.stroke(i, Lie { angle: if laid < count { angle } else { angle + pi } }, 1.0, xy(0.0, 0.0))
+    laid += 1
+  }
+}

@@ -1,0 +1,88 @@
+// When his wishes come and go, and which comes next.
+import ./body { Part }
+import ./coat { Coat }
+import ./wish { Favor, Way, Wish, can_grant, locks_on, strands_lying, strands_on }
+
+const pause_ticks = 300
+const patience_ticks = 3_600
+
+type Kind = untangle | lose_ice | style
+
+// Every part and way, starting with his head up. Each differs from the last in both.
+const styles: List<(Part, Way)> = List.filled_by(24, turn => {
+  parts: List<Part> = [:head, :tummy, :left_arm, :right_leg, :right_arm, :left_leg]
+  (parts[turn % 6], Way.all[(turn + turn / 6) % 4])
+})
+
+pub type Wishes {
+  pub readonly standing: Wish? = none,
+  // The tick when that came, or else when the last one ended.
+  pub readonly since: Int = 0,
+  // Where in `Kind.all` and `styles` he looks first for the next. Both wrap round.
+  kind_turn: Size = 0,
+  style_turn: Size = 0,
+  // What's left to do, and the most that has been since the wish came.
+  left_to_do: Size = 0,
+  most_to_do: Size = 0,
+}
+
+pub fn Wishes.new() -> Wishes { Wishes {} }
+
+// How near done the standing wish is.
+pub fn Wishes.percent(self) -> Int { (@most_to_do - @left_to_do) * 100 / max(@most_to_do, 1) }
+
+// Moves on to the tick `now`. This grants nothing.
+pub fn Wishes.advance(edit self, now: Int, coat: Coat) {
+  if @standing is some(wish) {
+    @measure(wish, coat)
+    if @left_to_do == 0 or now - @since >= patience_ticks { (@standing, @since) = (none, now) }
+  } else if now - @since >= pause_ticks and @choose(coat) is some(wish) {
+    (@standing, @since, @most_to_do) = (some(wish), now, 0)
+    @measure(wish, coat)
+  }
+}
+
+// Returns whether a favor that has left him with this coat grants his wish, which then ends.
+pub fn Wishes.receive(edit self, favor: Favor, now: Int, coat: Coat) -> Bool {
+  wish = @standing else return false
+  @measure(wish, coat)
+  if @left_to_do > 0 { return false }
+  (@standing, @since) = (none, now)
+  can_grant(favor, wish)
+}
+
+fn Wishes.measure(edit self, wish: Wish, coat: Coat) {
+  @left_to_do = wish.left_to_do(coat)
+  @most_to_do = max(@most_to_do, @left_to_do)
+}
+
+fn Wishes.choose(edit self, coat: Coat) -> Wish? {
+  for _ in Kind.all {
+    kind = Kind.all[@kind_turn % Kind.all.size]
+    @kind_turn += 1
+    offer: Wish? = match kind {
+      :untangle => :untangle(most_tangled(coat))
+      :lose_ice => :lose_ice
+      :style => @choose_style(coat)
+    }
+
+    if offer is some(wish) and wish.left_to_do(coat) > 0 { return wish }
+  }
+
+  none
+}
+
+// A tie goes to the part that's further back.
+fn most_tangled(coat: Coat) -> Part {
+  Part.all.max_by(part => locks_on(coat, part)) else panic("he has no parts")
+}
+
+fn Wishes.choose_style(edit self, coat: Coat) -> Wish? {
+  for _ in styles {
+    (part, way) = styles[@style_turn % styles.size]
+    @style_turn += 1
+    if strands_lying(coat, part, way) * 2 < strands_on(coat, part) { return :style(part, way) }
+  }
+
+  none
+}
