@@ -1,5 +1,5 @@
 import test_tabs { BrowserTab, becomes_true, wait }
-import ./visitor { open_page, speech, stage }
+import ./visitor { groom_all_over, open_page, point, speech, stage }
 
 type FakeSpeaker {}
 
@@ -7,8 +7,15 @@ FakeSpeaker is Sound {
   fn play(self, _cue: Cue) {}
 }
 
-// Ruffles, combs and bounces him, and throws enough snowballs that his shake brings spring.
+// Grants his first wish, ruffles, combs and bounces him, and throws enough snowballs that his shake
+// brings spring.
 fn do_everything(tab: BrowserTab) {
+  wait(5s)
+  tab.press("c")
+  groom_all_over(tab)
+  expect speech(tab).starts_with("Thank you!")
+  point(tab, 0.0, -335.0)
+  wait(2s)
   for key in ["r", "left", "c", "right", "b"] { tab.press(key) }
   for _ in 0..64 { tab.press("s") }
   expect becomes_true(2s, () => speech(tab).starts_with("BRRRRR!"))

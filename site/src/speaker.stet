@@ -43,6 +43,9 @@ fn synthesize(cue: Cue) {
       out.hiss(900.0 * variety, 0.14, volume: 0.4)
       out.tone(170.0 * variety, 90.0, 0.12, volume: 0.2)
     }
+    :cheer => for i, pitch in [392.0, 523.25, 783.99] {
+      out.tone(pitch * 0.9, pitch, 0.35, volume: 0.2, delay: F64(i) * 0.11)
+    }
     :spring => for i, pitch in [523.25, 659.25, 783.99, 1046.5, 1318.5] {
       out.tone(pitch, pitch, 1.0, volume: 0.15, delay: F64(i) * 0.16)
     }

@@ -5,6 +5,7 @@ import ./grooming { Stroke }
 import ./strand { Strand }
 
 const first_bows = 2
+const most_bows = 12
 
 // A tap this near the knot is on the bow.
 const bow_radius = 40.0
@@ -49,6 +50,13 @@ pub spec fn are_on_him(bows: Bows, strand_count: Int) -> Bool {
   }
 }
 
+// Whether each bow is where it was, in the same color, and any new one is in the box.
+pub spec fn keeps_every_bow(before: Bows, after: Bows) -> Bool {
+  after.all.size >= before.all.size and every i in 0..after.all.size {
+    if i < before.all.size { after.all[i] == before.all[i] } else { after.all[i].strand is none }
+  }
+}
+
 // Whether they're the same bows in the same colors, and at most one is in another place.
 pub spec fn moves_one_at_most(before: Bows, after: Bows) -> Bool {
   after.all.size == before.all.size and every a in 0..after.all.size {
@@ -68,6 +76,14 @@ pub spec fn clips_only_to_groomed_fur(before: Bows, after: Bows, coat: Coat) -> 
         and coat.moisture[strand].ice == 0
     }
   }
+}
+
+// Puts a new bow in the box and returns its color, unless he already has all that he'll give.
+pub fn Bows.add(edit self) -> Ribbon? {
+  if @all.size == most_bows { return none }
+  bow = new_bow(@all.size)
+  @all.push(bow)
+  bow.ribbon
 }
 
 // The colors in the box. The first is the next to come out.

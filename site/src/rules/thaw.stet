@@ -5,6 +5,7 @@ import ./shedding { Shed }
 import ./weather { Season }
 
 const whole_winter = 300_000
+const wish_worth = whole_winter / 10
 
 // There's less water and ice than snow, and they take more care to get off.
 table worth(form: Form) -> Size {
@@ -38,6 +39,12 @@ pub fn Thaw.count(edit self, shed: Shed) {
   claim @winter_gone >= old @winter_gone
 
   @winter_gone = min(@winter_gone + shed.amount * worth(shed.form), whole_winter)
+}
+
+pub fn Thaw.count_wish(edit self) {
+  claim @percent() == min(old @percent() + 10, 100)
+
+  @winter_gone = min(@winter_gone + wish_worth, whole_winter)
 }
 
 pub fn Thaw.start_over(edit self) { @winter_gone = 0 }

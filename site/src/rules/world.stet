@@ -1,6 +1,8 @@
 // Everything that's simulated, moved on in fixed ticks.
 import random { Rng }
-import ./bows { Bows, Refusal, are_on_him, clips_only_to_groomed_fur, moves_one_at_most }
+import ./bows {
+  Bows, Refusal, Ribbon, are_on_him, clips_only_to_groomed_fur, keeps_every_bow, moves_one_at_most,
+}
 import ./coat {
   Coat, are_same_strands, is_loose, is_same_hairstyle, is_snowed_on, keeps_ice, nothing_joined,
   specks_on,
@@ -23,6 +25,8 @@ import ./spray { Spray }
 import ./strand { is_rooted }
 import ./thaw { Thaw, progress }
 import ./weather { Weather, ticks_per_round }
+import ./wish { Favor }
+import ./wishes { Wishes }
 
 pub const ticks_per_second = 60.0
 
@@ -34,10 +38,10 @@ const sky_above_horns = 10.0
 const play_ticks = 900
 
 // Something that has happened and can be heard.
-pub type Cue = ruffle | comb | leap | landing | crack | splat | wind_up | shake | spring
+pub type Cue = ruffle | comb | leap | landing | crack | splat | wind_up | shake | spring | cheer
 
 // What he says in answer to the child, whatever else is going on.
-pub type Remark = refusal(Refusal)
+pub type Remark = refusal(Refusal) | thanks(gift: Ribbon?)
 
 pub type World {
   rng: Rng,
@@ -56,6 +60,7 @@ pub type World {
   pub readonly view_lift: F64 = 0.0,
   pub readonly monster: Monster,
   pub readonly bows: Bows = Bows(),
+  pub readonly wishes: Wishes = Wishes(),
   pub readonly snowfall: Snowfall,
   pub readonly snowballs: List<Snowball> = [],
   pub readonly spray: Spray = Spray(),
@@ -99,7 +104,7 @@ pub type World {
   }
   // A bow that isn't in the box is on one of his strands, and only the Bow tool moves one.
   claim are_on_him(@bows, @monster.coat.strands.size)
-  claim every method except [tap_bow] { identical(@bows, old @bows) }
+  claim every method except [tap_bow] { keeps_every_bow(old @bows, @bows) }
 
 spec fn snow_in_air(world: World) -> Int {
   snow_in(world.snowfall.flakes) + world.snowballs.size * snowball_snow
@@ -197,6 +202,10 @@ pub fn World.advance(edit self, watched: Vector? = none, headroom: F64 = F64.inf
   @fly_snowballs()
   @spray.advance()
   @thaw.advance()
+  @wishes.advance(@ticks, @monster.coat)
+
+  // His relief waits for a remark to end, since one stroke can both grant a wish and spare a shake.
+  if @remark() is not none and @ticks <= @relief_ends { @relief_ends += 1 }
   @expression.advance(@mood(), watched)
 }
 
@@ -218,6 +227,7 @@ fn World.move_monster(edit self) {
   was_winding_up = @monster.shake.stage is :winding_up(_)
   outcome = @monster.advance(at => breeze(at, seconds))
   @cast_off(outcome.shed, burst: 13.0)
+  if outcome.landing is not none { @receive(:landing) }
   if was_winding_up and @monster.shake.stage == :calm { @relief_ends = @ticks + relief_ticks }
 
   if was_grounded and @monster.bounce.height > 0.0 { @cues.add(:leap) }
@@ -273,6 +283,7 @@ pub fn World.ruffle(edit self, stroke: Stroke) {
   @cues.add(:ruffle)
   fallen = grooming.ruffle(edit @monster.coat, stroke, edit @rng)
   @cast_off(fallen, burst: 5.0)
+  @receive(:hand)
 }
 
 pub fn World.comb(edit self, stroke: Stroke) {
@@ -290,6 +301,7 @@ pub fn World.comb(edit self, stroke: Stroke) {
   fallen = grooming.comb(edit @monster.coat, stroke)
   proof splitting_adds_no_icicle(coat, @monster.coat, coat.strands.size)
   @cast_off(fallen, burst: 3.0)
+  @receive(:comb)
 }
 
 pub fn World.bounce(edit self) {
@@ -322,6 +334,20 @@ fn World.cast_off(edit self, fallen: [Shed], burst: F64) {
   @spray.add(fallen, burst, edit @rng)
 }
 
+// He thanks the child if what they've just done grants his wish.
+fn World.receive(edit self, favor: Favor) {
+  if not @wishes.receive(favor, @ticks, @monster.coat) { return }
+  gift = @bows.add()
+  @say(:thanks(gift))
+  @cues.add(:cheer)
+
+  // A leap that was left in a hidden tab can land long after the child last played.
+  if @play_ticks_left > 0 and @thaw.season() == :winter {
+    @thaw.count_wish()
+    if @thaw.season() == :spring { @cues.add(:spring) }
+  }
+}
+
 fn World.feel(edit self, mood: Mood) { (@feeling, @feeling_ends) = (mood, @ticks + 55) }
 
 fn World.say(edit self, remark: Remark) {
@@ -335,6 +361,7 @@ pub fn World.remark(self) -> Remark? {
 pub fn World.mood(self) -> Mood {
   if @monster.shake.stage is :winding_up(_) { return :straining }
   if @monster.shake.stage is :shaking(_, _) { return :tickled }
+  if @remark() is some(:thanks(_)) { return :excited }
   if @ticks < @relief_ends { return :relieved }
   if @monster.bounce.is_moving() { return :excited }
   if @ticks < @feeling_ends { return @feeling }

@@ -1,9 +1,11 @@
+import math { pi }
 import ./body { Part }
-import ./bows { knot_on }
+import ./bows { Bow, knot_on }
 import ./chance { scatter }
 import ./geometry { from_angle }
-import ./samples { Antics, leaping_world }
+import ./samples { Antics, lay, leaping_world }
 import ./tally { Tally }
+import ./wish { Way, Wish, locks_on }
 
 fn run(edit world: World, seconds: Int) {
   for _ in 0..seconds * 60 { world.advance() }
@@ -299,16 +301,20 @@ test "spared a shake, he's relieved for long enough to be read, whatever the chi
   expect world.mood() != :relieved
 }
 
-test "left for six minutes he shakes, but spring waits for a child" {
+test "left for six minutes he shakes and wishes, but spring and bows wait for a child" {
   set_time_limit(120s)
-  var world = World(3), shakes = 0
+  var world = World(3), shakes = 0, wishes = 0, stood = 0
   for _ in 0..6 * 60 * 60 {
     was_shaking = world.monster.shake.stage is :shaking(_, _)
     world.advance(watched: Part.tummy.center)
     if was_shaking and world.monster.shake.stage == :calm { shakes += 1 }
+    stood = if world.wishes.standing is none { 0 } else { stood + 1 }
+    if stood == 1 { wishes += 1 }
+    expect stood <= 60 * 60 and world.remark() is none
   }
 
   expect shakes >= 3 and world.thaw.percent() == 0
+  expect wishes == 6 and world.bows == Bows()
 
   while world.monster.shake.stage != :calm { world.advance() }
   wind_up(edit world, snowballs: 9)
@@ -416,17 +422,20 @@ test "a bow stays on through ice, a shake, leaps and a comb, and its strand neve
   comb_bare(edit bare)
   expect has_frozen and has_shaken and world.monster == bare.monster
   world.bring_back_winter()
-  expect world.bows == worn
+
+  // The combing has won him a third.
+  expect world.bows.all == worn.all + [Bow { ribbon: :violet, strand: none }]
 }
 
 test "in any pose, a tap on a bow takes it off" (antics: Antics) {
   var world = antics.world()
   comb_bare(edit world)
+  before = copy world.bows
   world.tap_bow(world.monster.pose.frame(:tummy).place(xy(0.0, -190.0)))
-  expect world.bows.boxed() == [:green]
+  expect world.bows.boxed() == before.boxed()[1..]
   run(edit world, 1)
   world.tap_bow(knot_of(world, 0))
-  expect world.bows == Bows()
+  expect world.bows == before
 }
 
 test "a refusal lasts long enough to be read, or until a bow is moved" {
@@ -438,4 +447,166 @@ test "a refusal lasts long enough to be read, or until a bow is moved" {
   expect world.remark() == :refusal(:in_lock)
   if each(false, true) { world.tap_bow(Part.left_leg.center) } else { run(edit world, 1) }
   expect world.remark() is none
+}
+
+// He's five seconds in, and wants his tummy untangled.
+fn wishing_world() -> World {
+  var world = World(3)
+  for _ in 0..299 { world.advance() }
+  expect world.wishes.standing is none
+  world.advance()
+  expect world.wishes.standing == :untangle(:tummy)
+  world
+}
+
+// Combs a part's locks out one at a time, and checks that only the last stroke is thanked.
+fn untangle(edit world: World, part: Part) {
+  while locks_on(world.monster.coat, part) > 0 {
+    expect world.remark() is none
+    coat = world.monster.coat
+    lock = coat.clumps().filter(lock => coat.strands[lock[0]].root.part == part)[0]
+    at = coat.strands[lock[0]].curve().outer
+    world.comb(Stroke { from: at, to: at })
+  }
+}
+
+test "he thanks a comb, a bounce and a style in turn, each with a bow and ten points of spring" {
+  var world = wishing_world()
+  before = worth(world.monster.coat)
+  for y in [-450.0, -350.0, -250.0] {
+    world.ruffle(Stroke { from: xy(-250.0, y), to: xy(250.0, y) })
+  }
+
+  expect world.bows == Bows() and world.wishes.percent() == 0
+  untangle(edit world, :tummy)
+  expect world.remark() == :thanks(:violet) and world.bows.boxed() == [:blue, :green, :violet]
+  expect world.thaw.percent() == (before - worth(world.monster.coat)) / 3_000 + 10
+  expect world.take_cues().has(:cheer) and world.mood() == :excited
+
+  for _ in 0..299 {
+    world.comb(Stroke { from: xy(0.0, -300.0), to: xy(0.0, -200.0) })
+    world.advance()
+    expect world.wishes.standing is none and world.bows.all.size == 3
+  }
+
+  world.advance()
+  expect world.wishes.standing == :lose_ice
+  while world.bows.all.size == 3 {
+    tally = Tally(world.monster.coat)
+    expect tally.icicles > 0 or tally.has_frost
+    world.bounce()
+    world.advance()
+  }
+
+  landed = Tally(world.monster.coat)
+  expect world.monster.bounce.height == 0.0 and landed.icicles == 0 and not landed.has_frost
+  run(edit world, 5)
+  expect world.wishes.standing == :style(:head, :up)
+
+  // A tap turns no strand, so it's a stroke that leaves just as many lying up.
+  tap = Stroke { from: xy(0.0, -720.0), to: xy(0.0, -720.0) }
+  is_combed = each(false, true)
+  for (count, bows) in [(73, 4), (74, 5)] {
+    lay(edit world.monster.coat, :head, count, -pi / 2.0)
+    if is_combed { world.comb(tap) } else { world.ruffle(tap) }
+    expect world.bows.boxed().size == bows
+  }
+}
+
+fn wait_for(edit world: World, wish: Wish) {
+  while world.wishes.standing != wish {
+    // This skips to the end of the wish or the pause.
+    world.ticks += 3_600
+    world.advance()
+  }
+}
+
+test "a comb or a hand can give any part any style" {
+  set_time_limit(120s)
+  (part, way) = (Part.all[each(0..6)], Way.all[each(0..4)])
+  is_combed = each(false, true)
+  var world = World(3)
+  lay(edit world.monster.coat, part, 0, way.direction.y.atan2(way.direction.x))
+  wait_for(edit world, :style(part, way))
+  for lane in -7..=7 {
+    middle = part.center + way.direction.perpendicular() * (F64(lane) * 45.0)
+    stroke = Stroke { from: middle - way.direction * 320.0, to: middle + way.direction * 320.0 }
+    if is_combed { world.comb(stroke) } else { world.ruffle(stroke) }
+  }
+
+  expect world.bows.all.size == 3
+}
+
+fn bring_spring_to(edit world: World, percent: Size) {
+  world.thaw.count(Shed {
+    form: :snow,
+    amount: percent * 3_000,
+    at: xy(0.0, 0.0),
+    velocity: xy(0.0, 0.0),
+  })
+}
+
+test "in spring, a wish that comes true by itself ends with no thanks, even as he leaps" {
+  var world = World(3)
+  wish = each(Wish.lose_ice, Wish.untangle(:tummy))
+  wait_for(edit world, wish)
+  bring_spring_to(edit world, 100)
+  while world.wishes.standing == wish {
+    if wish == :lose_ice and ice_on(world).all(specks => specks < 25) { world.bounce() }
+    world.advance()
+  }
+
+  expect wish.left_to_do(world.monster.coat) == 0 and world.remark() is none
+  run(edit world, 5)
+  expect world.bows == Bows() and world.wishes.standing is not none
+}
+
+test "with 12 bows he gives no more, but a wish still brings spring, and he goes on wishing" {
+  var world = wishing_world()
+  for _ in 0..10 { _ = world.bows.add() }
+  for x in [-150.0, -90.0, 90.0, 150.0] { world.tap_bow(xy(x, -60.0)) }
+  world.tap_bow(xy(0.0, -170.0))
+  bows = copy world.bows
+  expect bows.boxed().size == 7
+
+  // What's combed off him isn't enough by itself.
+  bring_spring_to(edit world, 90)
+  if each(false, true) { bring_spring_to(edit world, 5) }
+  untangle(edit world, :tummy)
+  expect world.remark() == :thanks(none) and world.bows == bows
+  expect world.thaw.percent() == 100 and world.take_cues().has(:spring)
+  run(edit world, 5)
+  expect world.wishes.standing is not none
+  world.bring_back_winter()
+  expect world.bows == bows
+}
+
+test "a wish stands through a shake" {
+  var world = wishing_world()
+  wind_up(edit world, snowballs: 8)
+  while world.monster.shake.stage != :calm { world.advance() }
+  expect world.wishes.standing == :untangle(:tummy) and world.wishes.since == 300
+}
+
+test "a leap that lands 15 seconds after the child left wins its bow, but spring waits" {
+  var world = World(3)
+  wait_for(edit world, :lose_ice)
+  for edit held in world.monster.coat.moisture { held.ice = min(held.ice, 30) }
+  world.bounce()
+  world.age_play(900)
+  run(edit world, 1)
+  expect world.bows.all.size == 3 and world.thaw.percent() == 0
+}
+
+test "if one combing grants a wish and spares a shake, he says both in full" {
+  var world = wishing_world(), thankful = 0, relieved = 0
+  wind_up(edit world, snowballs: 8)
+  comb_bare(edit world)
+  for _ in 0..400 {
+    if world.remark() is some(:thanks(_)) { thankful += 1 }
+    if world.mood() == :relieved { relieved += 1 }
+    world.advance()
+  }
+
+  expect (thankful, relieved) == (150, 150)
 }
