@@ -7,6 +7,7 @@
   --font-heading: var(--font-sans);
   --night: #26344f;
   --cream: #fffaf0;
+  --wish: #fff35c;
   --edge: 24px;
   --beside-tools: 180px;
 }
@@ -65,6 +66,17 @@ h1 span { display: block; color: #ffdf94; font-size: 0.8em }
   rotate: 45deg;
   z-index: -1;
 }
+
+.speech p { margin: 0 }
+
+.wishing { display: grid; grid-template-columns: auto 1fr; align-items: center; gap: 0.2em 0.4em }
+.wanted { grid-area: 1 / 1 / 3; }
+.wanted svg { display: block; width: 2.5em; height: 2.5em }
+
+.progress { --fill: #8fdc7c; display: grid; font-size: max(10px, 0.65em); line-height: 1.4 }
+.progress > * { grid-area: 1 / 1 }
+.progress .bar { height: auto }
+.progress small { padding: 0 4px; color: inherit; font-size: inherit }
 
 .meter { display: grid; grid-template-columns: auto 1fr auto; align-items: center; gap: 6px; font-size: 16px }
 .meter .bar { grid-column: 1 / -1; height: 14px }
@@ -141,6 +153,23 @@ button:is([aria-pressed="true"], :active) { translate: 0 4px; box-shadow: 0 1px 
 .tools button:hover svg { rotate: -10deg }
 .tools button.bounce { background: #ffab5e }
 
+.tools .wished { box-shadow: inset 0 0 0 4px var(--wish), 0 2px 0 var(--night), 0 0 12px 7px var(--wish) }
+.wished:not([aria-pressed="true"], .bounce) { background: var(--wish) }
+.wished svg { animation: beckon 400ms ease-in-out infinite alternate }
+
+@keyframes beckon { to { translate: 0 -9px } }
+
+/* A bow that he gives flies from him to the box. */
+.gift { position: absolute; top: 4px; opacity: 0; pointer-events: none; animation: give 1.2s ease-in-out }
+
+@keyframes give {
+  from { translate: var(--from-him, -100% -45vh); scale: 0; opacity: 1 }
+  30% { translate: var(--from-him, -100% -45vh); scale: 2.5 }
+  to { opacity: 1 }
+}
+
+@media (prefers-reduced-motion: reduce) { .wished svg, .gift { animation: none } }
+
 #boxed {
   position: absolute;
   top: -5px;
@@ -168,8 +197,8 @@ button:is([aria-pressed="true"], :active) { translate: 0 4px; box-shadow: 0 1px 
 }
 
 @media (max-aspect-ratio: 6/5) {
-  /* The small buttons begin below two lines of his speech. */
-  .extras { inset: 188px var(--edge) auto auto; flex-direction: column }
+  /* The small buttons begin below two lines of his speech, and a wish's bar. */
+  .extras { inset: 216px var(--edge) auto auto; flex-direction: column }
   .speech { top: 118px; right: 50%; translate: 50%; width: max-content; max-width: 94%; font-size: clamp(13px, 3.4vw, 20px) }
   .speech::after { top: auto; bottom: -5px; right: calc(50% - 9px) }
 }
@@ -181,18 +210,26 @@ button:is([aria-pressed="true"], :active) { translate: 0 4px; box-shadow: 0 1px 
 
 @media (max-aspect-ratio: 6/5) { :root { --beside-tools: 5px } }
 
+/* Beside him in a narrow window, a wish runs to several lines, and has to clear the small buttons. */
+@media (max-width: 900px) and (height > 500px) and (aspect-ratio > 6/5) { .speech { top: 28vh } }
+
 @media (max-width: 370px) { .counts svg { display: none } }
 
 @media (max-height: 500px) {
+  .speech { font-size: 13px }
   .tools { bottom: 10px }
   .tools button { height: 64px; border-radius: 16px; font-size: min(12px, 2.9vw) }
   .tools svg { width: 34px; height: 34px }
 }
 
+@media (max-height: 500px) and (max-aspect-ratio: 6/5) { .extras { top: 188px } }
+
 /* A phone on its side has no room under him, so the buttons go in a corner. */
 @media (max-height: 500px) and (aspect-ratio > 6/5) {
   .speech { --room: max(50% - 44vh, 170px); top: 118px; right: calc(100% - var(--room)); max-width: calc(var(--room) - var(--edge)) }
   .speech::after { top: 8px }
+  .wishing { --room: max(50% - 44vh, 200px); padding: 6px 8px; font-size: 12px }
+  .gift { --from-him: -25vw -35vh }
   .extras { bottom: 10px }
   .tools { left: auto; right: var(--edge); translate: none; grid-template-columns: repeat(3, minmax(0, 1fr)); width: min(244px, 35vw) }
   .tools button { font-size: min(12px, 1.7vw) }

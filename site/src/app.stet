@@ -1,5 +1,6 @@
 import icons { Icon }
 import widgets/tooltips { Tooltips }
+import ./bubble { Bubble }
 import ./button { Button }
 import ./gauges { Gauges, Meter }
 import ./help { Help }
@@ -46,7 +47,7 @@ view Page() {
       <h1>"Shake Off " <span>"the Winter"</span></h1>
       <Season/>
     </header>
-    <p class="panel speech" role="status">{play.words}</p>
+    <Bubble/>
     <Gauges tally={play.tally}/>
     <Toolbar/>
     <Extras/>

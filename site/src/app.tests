@@ -5,9 +5,9 @@ import ./rules/grooming { Stroke }
 import ./rules/tally { Tally }
 import ./rules/world { World }
 import ./visitor {
-  bounce_to_the_top, check_strands_shown, run_frames, color, groom_all_over, icicles, load, locks,
-  numbers, open_page, opened_world, part_loads, pixel, point, speech, spring, stage, sweep,
-  throw_snowballs,
+  bounce_ice_off, bounce_to_the_top, comb_part, check_strands_shown, run_frames, color,
+  groom_all_over, icicles, load, locks, numbers, open_page, opened_world, part_loads, pixel, point,
+  speech, spring, stage, sweep, throw_snowballs,
 }
 
 with test_tabs
@@ -214,7 +214,7 @@ fn check_layout(tab: BrowserTab, width: Int, height: Int) {
     expect not boxes[..i].any(other => other.overlaps(box))
   }
 
-  expect not tab.overflows_horizontally(css(".gauges, button"))
+  expect not tab.overflows_horizontally(css(".gauges, .speech p, .progress, button"))
 }
 
 test "nothing overlaps or spills in a small, tall or short window" {
@@ -242,14 +242,36 @@ test "nothing overlaps in any window that's large enough, even with his longest 
   tab = open_page()
   check_tight_windows(tab)
 
+  // His hints come only between wishes.
   tab.resize(320, 420)
-  expect becomes_true(25s, () => speech(tab).starts_with("Throw snowballs"))
+  wait(20s)
+  tab.resize(1280, 800)
+  comb_part(tab, :tummy, :left)
+  expect becomes_true(4s, () => speech(tab).starts_with("Throw snowballs"))
   check_tight_windows(tab)
 
   tab.resize(320, 420)
   for _ in 0..64 { tab.press("s") }
   expect becomes_true(10s, () => speech(tab).starts_with("We shook off"))
   expect tab.is_visible("Snow again!")
+  check_tight_windows(tab)
+}
+
+test "nothing overlaps with his longest wish showing, in winter or in spring" {
+  set_time_limit(300s)
+  tab = open_page()
+  comb_part(tab, :head, :up)
+  wait(5s)
+  comb_part(tab, :tummy, :left)
+  tab.resize(320, 420)
+  bounce_ice_off(tab)
+  expect becomes_true(6s, () => speech(tab) == "Will you comb my right arm to the right?")
+  check_tight_windows(tab)
+
+  tab.resize(320, 420)
+  for _ in 0..64 { tab.press("s") }
+  expect becomes_true(10s, () => speech(tab).starts_with("We shook off"))
+  expect tab.is_visible("Style right arm right")
   check_tight_windows(tab)
 }
 
@@ -471,8 +493,10 @@ test "combing every strand turns his icicles to frost, which two leaps crack off
 
   tab.click("Bounce!")
   tab.click("Bounce!")
-  wait(4s)
-  expect speech(tab).starts_with("Hello") and frosty_spots(tab) == 0
+  wait(2s)
+  expect speech(tab).starts_with("Hello")
+  wait(2s)
+  expect frosty_spots(tab) == 0
 }
 
 test "combed bare as he winds up, he calms down and says so" {

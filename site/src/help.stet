@@ -13,6 +13,7 @@ pub view Help(on.close) {
       <li><b>"Comb"</b> " the dark, wet locks to split them."</li>
       <li><b>"Bounce"</b> " him to crack the ice. Bounce again in the air to go higher."</li>
       <li><b>"Snowballs"</b> " make him shake, starting with his snowiest part."</li>
+      <li><b>"Wishes"</b> " win bows. Do what the picture in his speech shows."</li>
       <li><b>"Bows"</b> " clip on to loose fur. Tap one to put it back in the box."</li>
     </ul>
     <p>"Everything that you get off him brings spring nearer."</p>

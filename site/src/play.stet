@@ -18,6 +18,9 @@ pub var world = World(seed)
 pub live tally = Tally(@world.monster.coat)
 pub live spring_percent = @world.thaw.percent()
 pub live boxed = @world.bows.boxed()
+pub live wish = @world.wishes.standing
+pub live wish_percent = @world.wishes.percent()
+pub live gift = if @world.remark() is some(:thanks(ribbon)) { ribbon } else { none }
 pub live words = speech(@world, @tally)
 
 pub var tool = Tool.ruffle

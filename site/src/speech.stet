@@ -1,5 +1,6 @@
 // What he says. It tells a child what's happening, and what to try next.
 import ./rules/tally { Tally }
+import ./rules/wish { Wish }
 import ./rules/world { Remark, World }
 
 // He keeps to one hint for this long, so that there's time to read it.
@@ -21,7 +22,11 @@ pub fn speech(world: World, tally: Tally) -> Text {
     :surprised => "Oof! Good shot!"
     :burdened => "This snow is getting heavy…"
     :happy => "We shook off the winter! Thank you, little one."
-    :patient => hint(world.seconds(), tally)
+    :patient => if world.wishes.standing is some(wish) {
+      request(wish)
+    } else {
+      hint(world.seconds(), tally)
+    }
   }
 }
 
@@ -32,6 +37,26 @@ fn words_for(remark: Remark) -> Text {
     :refusal(:in_lock) => "Comb me there first!"
     :refusal(:frosty) => "Bounce my frost off first!"
     :refusal(:empty_box) => "Grant my wish to win a bow!"
+  }
+}
+
+fn request(wish: Wish) -> Text {
+  match wish {
+    :untangle(part) => "Will you untangle my {part.label.lower_ascii()}?"
+    :lose_ice => "Will you bounce my ice off?"
+    :style(part, way) => {
+      toward = if way is :left | :right { "to the " } else { "" }
+      "Will you comb my {part.label.lower_ascii()} {toward}{way.name}?"
+    }
+  }
+}
+
+// This labels a wish's bar, so that it can still be read while he says other things.
+pub fn caption(wish: Wish) -> Text {
+  match wish {
+    :untangle(part) => "Untangle {part.label.lower_ascii()}"
+    :lose_ice => "Get the ice off"
+    :style(part, way) => "Style {part.label.lower_ascii()} {way.name}"
   }
 }
 

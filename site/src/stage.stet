@@ -39,6 +39,8 @@ fn animate(canvas: HTMLCanvasElement) {
 
     sharpness = min(window.device_pixel_ratio, pace.most_sharpness)
     painter.draw(play.world, camera, sharpness, play.is_peeking)
-    if play.hand_on_stage is some(hand) { painter.draw_tool(play.tool.picture(next_bow: play.boxed.first()), hand, play.is_pressing) }
+    if play.hand_on_stage is some(hand) {
+      painter.draw_tool(play.tool.picture(next_bow: play.boxed.first()), hand, play.is_pressing)
+    }
   }
 }

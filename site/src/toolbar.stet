@@ -1,12 +1,13 @@
 // The big buttons along the bottom.
 import ./button { Button }
 import ./play
-import ./tools { Shape, Tool, outline_color, outline_width, spring_arrow }
+import ./tools { Shape, Tool, bow_picture, outline_color, outline_width, spring_arrow, tool_for }
 
 pub view Toolbar() {
   <div class="tools" role="group" aria-label="Things to do">
     for tool in Tool.all {
       <Button
+        class.wished={play.wish is some(wish) and tool_for(wish) == tool}
         aria-label={tool.label}
         aria-describedby={if tool == :bow { some("boxed") } else { none }}
         aria-pressed={play.tool == tool}
@@ -15,15 +16,18 @@ pub view Toolbar() {
         <Picture shapes={tool.picture(next_bow: play.boxed.first())}/>
         {tool.label}
         if tool == :bow { <span id="boxed">"{play.boxed.size}"</span> }
+        if tool == :bow and play.gift is some(ribbon) {
+          <span class="gift"><Picture shapes={bow_picture(ribbon)}/></span>
+        }
       </Button>
     }
-    <Button class="bounce" on.press={play.bounce()}>
+    <Button class="bounce" class.wished={play.wish == :lose_ice} on.press={play.bounce()}>
       <Picture shapes={spring_arrow}/>"Bounce!"
     </Button>
   </div>
 }
 
-view Picture(shapes: [Shape]) {
+pub view Picture(shapes: [Shape]) {
   <svg
     viewBox="-50 -50 100 100"
     aria-hidden="true"

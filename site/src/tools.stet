@@ -1,5 +1,6 @@
 // The things that a child can hold, and their pictures, which the buttons and the canvas share.
 import ./rules/bows { Ribbon }
+import ./rules/wish { Wish }
 
 pub table Tool | label: Str {
   ruffle       | "Ruffle"
@@ -8,11 +9,19 @@ pub table Tool | label: Str {
   bow          | "Bow"
 }
 
+// The tool that he asks for. His ice takes none, but a bounce.
+pub fn tool_for(wish: Wish) -> Tool? {
+  if wish == :lose_ice { none } else { :comb }
+}
+
 // An outline is an SVG path, in a square from -50 to 50.
 pub data Shape { color: Literal, outline: Literal }
 
 pub const outline_color = "#26344f"
 pub const outline_width = 4.5
+
+// style.css marks a button in this color too.
+pub const wish_color: Literal = "#fff35c"
 
 const mitten = [
   Shape {
@@ -43,6 +52,8 @@ pub const spring_arrow = [
   Shape { color: "#ffffff", outline: "M0 -44L32 -8H14V14H-14V-8H-32Z" },
   Shape { color: "#7fd0c6", outline: "M-40 24Q0 42 40 24L43 34Q0 56 -43 34Z" },
 ]
+
+pub const arrow = [Shape { color: wish_color, outline: "M46 0L8 34V14H-42V-14H8V-34Z" }]
 
 // With no ribbon, it's the ghost of a bow, which hides none that he wears.
 pub fn bow_picture(ribbon: Ribbon?) -> List<Shape> {

@@ -1,9 +1,10 @@
 // What a child does with the page, and reads from it.
-import test_tabs { BrowserTab, TestColor, css, open_tab, wait }
+import test_tabs { BrowserTab, TestColor, becomes_true, css, open_tab, wait }
 import ./picture/camera { Camera }
 import ./play
 import ./rules/bows { Ribbon, knot_on }
 import ./rules/geometry { Vector, xy }
+import ./rules/wish { Way }
 import ./rules/world { World }
 import ./rules/body { Part }
 
@@ -63,7 +64,7 @@ pub fn groom_all_over(tab: BrowserTab) {
   tab.pointer_up()
 }
 
-pub fn speech(tab: BrowserTab) -> Text { tab.texts(css(".speech"))[0] }
+pub fn speech(tab: BrowserTab) -> Text { tab.texts(css(".speech p"))[0] }
 
 pub fn throw_snowballs(tab: BrowserTab, count: Int, x: F64, y: F64) {
   tab.click("Snowball")
@@ -130,4 +131,27 @@ pub fn knot(twin: World, bow: Int) -> Vector {
 pub fn ribbon_at(tab: BrowserTab, at: Vector) -> Ribbon? {
   seen = color(tab, at.x, at.y)
   Ribbon.all.first_where(ribbon => ribbon.color == "#{seen.r.hex(2)}{seen.g.hex(2)}{seen.b.hex(2)}")
+}
+
+// Combs all of a part one way, as he stands.
+pub fn comb_part(tab: BrowserTab, part: Part, way: Way) {
+  tab.click("Comb")
+  (along, across) = (way.direction * part.radii, way.direction.perpendicular() * part.radii)
+  for lane in -4..=4 {
+    middle = part.center + across * (F64(lane) * 0.27)
+    (from, to) = (middle - along * 1.3, middle + along * 1.3)
+    point(tab, from.x, from.y)
+    tab.pointer_down()
+    point(tab, to.x, to.y)
+    tab.pointer_up()
+  }
+
+  point(tab, -600.0, -100.0)
+}
+
+// Waits for his wish to have the ice off, and grants it.
+pub fn bounce_ice_off(tab: BrowserTab) {
+  expect becomes_true(6s, () => tab.is_visible("Get the ice off"))
+  for _ in 0..2 { tab.press("b") }
+  expect becomes_true(3s, () => speech(tab).starts_with("Thank you!"))
 }

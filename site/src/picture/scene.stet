@@ -9,6 +9,7 @@ import ./figure { draw_monster }
 import ./friends { draw_friends }
 import ./fur { Tuft, grow_tufts }
 import ./landscape { draw_landscape, high_sky }
+import ./marks { draw_marks }
 import ./pen { Pen, draw_picture, fill_oval, new_pen, placed, resize, set_frame }
 import ./ribbons { draw_bows }
 
@@ -34,6 +35,10 @@ pub fn Painter.draw(edit self, world: World, camera: Camera, sharpness: F64, is_
   shadow = 1.0 - world.monster.bounce.height / 500.0
   fill_oval(pen, "#2a2f7a30", xy(0.0, 2.0), 300.0 * shadow, 34.0 * shadow)
   draw_monster(pen, world, @tufts, pixel: 0.99 / (camera.scale * sharpness), is_peeking)
+  if world.wishes.standing is some(wish) {
+    draw_marks(pen, wish, world.monster.pose, world.seconds())
+  }
+
   draw_bows(pen, world.bows, world.monster.coat)
   draw_friends(pen, world.monster.pose.frame(:head), world.seconds(), warmth)
   draw_flakes(pen, world.snowfall.flakes)

@@ -10,7 +10,7 @@ type Kind = untangle | lose_ice | style
 
 // Every part and way, starting with his head up. Each differs from the last in both.
 const styles: List<(Part, Way)> = List.filled_by(24, turn => {
-  parts: List<Part> = [:head, :tummy, :left_arm, :right_leg, :right_arm, :left_leg]
+  parts: List<Part> = [:head, :tummy, :right_arm, :left_leg, :left_arm, :right_leg]
   (parts[turn % 6], Way.all[(turn + turn / 6) % 4])
 })
 
