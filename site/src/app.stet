@@ -7,6 +7,7 @@ import ./help { Help }
 import ./keys
 import ./play
 import ./rules/world { World }
+import ./saving
 import ./sounds { Sound }
 import ./speaker { Synthesizer }
 import ./stage { Stage }
@@ -28,8 +29,8 @@ claim never uses World.bring_back_winter except [Season]
 claim never uses Sound.play except [sounds.make]
 claim never uses speaker.Speaker.envelope except [sounds.make]
 
-// Nothing is saved.
-claim never uses Storage
+// Nothing is saved but his hairstyle and bows.
+claim never uses Storage except [saving.load, saving.save]
 
 view Page() {
   // No button, key or finger makes a new monster, who wouldn't have his hairstyle.

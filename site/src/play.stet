@@ -4,6 +4,7 @@ import ./rules/geometry { Vector, xy }
 import ./rules/grooming { Stroke }
 import ./rules/tally { Tally }
 import ./rules/world { World, ticks_per_second }
+import ./saving
 import ./sounds
 import ./speech { speech }
 import ./tools { Tool }
@@ -14,7 +15,7 @@ const longest_frame = 0.25
 // Every child meets the same monster.
 pub const seed = 3
 
-pub var world = World(seed)
+pub var world = World(seed, kept: saving.load())
 pub live tally = Tally(@world.monster.coat)
 pub live spring_percent = @world.thaw.percent()
 pub live boxed = @world.bows.boxed()
@@ -39,6 +40,20 @@ pub live is_pressing = not @presses.is_empty()
 
 // The part of a tick that the last frame left over.
 var ticks_owed = 0.0
+
+live keepsake = @world.keepsake()
+
+// What this tab opened with, or last tried to save.
+var last_kept = @keepsake
+
+// A change is saved at once, and nothing else ever is, so the tab that was changed last is kept.
+task keep_changes {
+  restart on @keepsake
+
+  if @keepsake == @last_kept { return }
+  @last_kept = @keepsake
+  saving.save(@keepsake)
+}
 
 pub fn pass_time(seconds: F64, headroom: F64) {
   // He waits while the tab is hidden, but the child has still been away.

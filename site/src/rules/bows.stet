@@ -1,4 +1,5 @@
 // His bows, and what a tap with the Bow tool does to them.
+import json { Json }
 import ./coat { Coat, is_loose }
 import ./geometry { Vector }
 import ./grooming { Stroke }
@@ -32,6 +33,8 @@ pub type Bows { pub readonly all: List<Bow> }
   claim every a in 0..@all.size {
     every b in 0..a { @all[a].strand is none or @all[a].strand != @all[b].strand }
   }
+
+pub Bows is Json
 
 pub fn Bows.new() -> Bows {
   claim result.all.size == 2 and every bow in result.all { bow.strand is none }

@@ -12,6 +12,7 @@ import ./geometry { Vector, xy }
 import ./grooming { Stroke }
 import ./icicles { has_same_ice, icicles_on, splitting_adds_no_icicle }
 import ./joining { joined_by_the_rule }
+import ./keepsake { Keepsake }
 import ./monster { Monster }
 import ./planting { plant_strands }
 import ./shake {
@@ -59,7 +60,7 @@ pub type World {
   // How far the child's view has risen to follow a leap.
   pub readonly view_lift: F64 = 0.0,
   pub readonly monster: Monster,
-  pub readonly bows: Bows = Bows(),
+  pub readonly bows: Bows,
   pub readonly wishes: Wishes = Wishes(),
   pub readonly snowfall: Snowfall,
   pub readonly snowballs: List<Snowball> = [],
@@ -116,10 +117,16 @@ spec fn most_landed(before: World, after: World) -> Int {
   snow_in_air(before) + from_cloud - snow_in_air(after)
 }
 
-// He has been standing in the snow for a while before the child comes.
-pub fn World.new(seed: Int) -> World {
+// He has been standing in the snow for a while before the child comes, with the hairstyle and bows
+// that were kept, if they fit him.
+pub fn World.new(seed: Int, kept: Keepsake? = none) -> World {
   var rng = random.new(seed)
-  var monster = Monster(Coat(plant_strands(edit rng)))
+  var strands = plant_strands(edit rng), bows = Bows()
+  if kept is some(keepsake) and keepsake.fits(strands.size) {
+    (strands, bows) = (keepsake.restyle(strands), keepsake.bows)
+  }
+
+  var monster = Monster(Coat(strands))
   weather = Weather(monster.coat)
   sprinkle(edit monster.coat, edit rng)
   for _ in 0..120 {
@@ -128,7 +135,11 @@ pub fn World.new(seed: Int) -> World {
   }
 
   snowfall = Snowfall(edit rng)
-  World { rng, weather, monster, snowfall }
+  World { rng, weather, monster, bows, snowfall }
+}
+
+pub fn World.keepsake(self) -> Keepsake {
+  Keepsake { hairstyle: @monster.coat.strands.map(strand => strand.lie), bows: @bows }
 }
 
 // Heaps snow on his head and shoulders, and dusts some patches lower down.

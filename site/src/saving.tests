@@ -1,0 +1,114 @@
+import test_tabs { BrowserTab, open_blank_tab, wait }
+import ./play
+import ./rules/geometry { xy }
+import ./rules/world { World }
+import ./visitor {
+  bounce_ice_off, boxed, check_strands_shown, comb_part, knot, open_page, opened_world, ribbon_at,
+  run_frames, set_up, speech, spring, tap,
+}
+
+with test_tabs
+
+fn stored(tab: BrowserTab) -> Text? { tab.stored(:local, storage_key) }
+
+fn clip_bow(tab: BrowserTab, x: F64) {
+  tab.click("Bow")
+  tap(tab, xy(x, -80.0))
+}
+
+// The world that's on the screen once the tab has been reloaded.
+fn reload(tab: BrowserTab) -> World {
+  var twin = World(play.seed, kept: Keepsake.read(stored(tab) else ""))
+  tab.reload()
+  _ = set_up(tab)
+  run_frames(edit twin, 2)
+  twin
+}
+
+test "a reload brings back his hairstyle and bows, and an untouched tab undoes none of it" {
+  set_time_limit(240s)
+  idle = open_page()
+  tab = open_page()
+  expect stored(tab) is none
+  comb_part(tab, :head, :up)
+  clip_bow(tab, -112.0)
+  expect spring(tab) > 0
+  saved = stored(tab)
+
+  // The idle tab's first wish comes meanwhile.
+  wait(5s)
+  idle.hide()
+  idle.close()
+  var twin = reload(tab)
+  expect stored(tab) == saved and boxed(tab) == 1 and spring(tab) == 0
+  expect ribbon_at(tab, knot(twin, 0)) == :blue and knot(twin, 0).x < -80.0
+  expect twin.monster.coat.strands.all(
+    strand => strand.root.part != :head or strand.lie.angle.sin() < -0.9
+  )
+
+  // The bow would hide some strands.
+  tab.click("Bow")
+  tap(tab, knot(twin, 0))
+  tab.click("Peek")
+  wait(250ms)
+  run_frames(edit twin, 1)
+  check_strands_shown(tab, twin)
+}
+
+test "of two tabs, the one that was changed last is kept, whole" {
+  set_time_limit(180s)
+  (first, second) = (open_page(), open_page())
+  clip_bow(first, -112.0)
+  for key in ["c", "up", "up"] { second.press(key) }
+  combed = Keepsake.read(stored(first) else "") else panic("nothing is saved")
+  untouched = opened_world().keepsake()
+  expect combed.bows == untouched.bows and combed.hairstyle != untouched.hairstyle
+
+  // A snowball, a bounce and a tap of the comb change neither hairstyle nor bows.
+  for key in ["s", "b", "c"] { first.press(key) }
+  tap(first, xy(0.0, -300.0))
+  wait(2s)
+  expect stored(first) == combed.write()
+
+  clip_bow(first, 112.0)
+  second.close()
+  twin = reload(first)
+  expect boxed(first) == 0 and twin.keepsake().hairstyle == untouched.hairstyle
+}
+
+test "a bow that's won by a landing is saved" {
+  set_time_limit(180s)
+  tab = open_page()
+  wait(5s)
+  comb_part(tab, :tummy, :down)
+  tab.resize(320, 420)
+  bounce_ice_off(tab)
+  _ = reload(tab)
+  expect boxed(tab) == 4
+}
+
+test "with a save that's cut short, he opens as on a first visit" {
+  set_time_limit(120s)
+  var world = opened_world()
+  world.tap_bow(xy(-112.0, -80.0))
+  text = world.keepsake().write()
+  (saved, bows) = each((text[..], 1), (text[..text.size - 2], 2))
+  tab = open_blank_tab()
+  tab.store(:local, storage_key, saved)
+  tab.visit("/")
+  expect boxed(tab) == bows and speech(tab).starts_with("Hello")
+}
+
+test "with the storage full, wishes and bows still work, and are saved once there's room" {
+  set_time_limit(180s)
+  tab = open_page()
+  tab.set_storage_full(true)
+  wait(5s)
+  comb_part(tab, :tummy, :down)
+  clip_bow(tab, -112.0)
+  expect speech(tab) == "Thank you! Here's a bow." and boxed(tab) == 2 and stored(tab) is none
+
+  tab.set_storage_full(false)
+  clip_bow(tab, 112.0)
+  expect reload(tab).bows.all.size == 3 and boxed(tab) == 1
+}
