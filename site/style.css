@@ -131,8 +131,11 @@ button:is([aria-pressed="true"], :active) { translate: 0 4px; box-shadow: 0 1px 
 .help h2 { font-size: 24px; font-weight: 900 }
 .help b { color: #c23c14 }
 
-/* This gets the focus, which would scroll the help to its end if it weren't already in sight. */
-.help button { position: sticky; bottom: 0 }
+/* One of these gets the focus, which would scroll the help to its end if it weren't already in sight. */
+.choices { position: sticky; bottom: 0; display: grid; grid-template-columns: 1fr 1fr; gap: 10px }
+.choices { background: var(--cream); box-shadow: 0 20px 0 24px var(--cream) }
+.choices button { padding: 0 4px; font-size: min(16px, 3.8vw) }
+.choices .go-on { background: #a5e6dc }
 
 @media (pointer: coarse) { .help .shortcuts { display: none } }
 

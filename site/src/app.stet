@@ -30,11 +30,15 @@ claim never uses Sound.play except [sounds.make]
 claim never uses speaker.Speaker.envelope except [sounds.make]
 
 // Nothing is saved but his hairstyle and bows.
-claim never uses Storage except [saving.load, saving.save]
+claim never uses Storage except [saving.load, saving.save, saving.erase]
+
+// Only a yes to the help's question replaces him, or erases what's saved.
+claim never uses play.start_over except [help.Question]
+claim never uses saving.erase except [play.start_over]
 
 view Page() {
-  // No button, key or finger makes a new monster, who wouldn't have his hairstyle.
-  claim never uses World.new except [play.world]
+  // No other button, key or finger makes a new monster, who wouldn't have his hairstyle or bows.
+  claim never uses World.new except [play.world, play.start_over]
 
   <main
     class="light"

@@ -409,6 +409,9 @@ test "a tap works each button just once, whether or not a thumb is on the screen
 
   touch(tab, "Help")
   expect tab.count(css("dialog")) == 1
+  touch(tab, "New monster")
+  expect tab.count(css("dialog")) == 2
+  touch(tab, "No, keep him")
   touch(tab, "Let’s play")
   expect tab.count(css("dialog")) == 0
 }
@@ -432,6 +435,12 @@ test "in any window, the help opens with its title and its way out in sight" {
       expect box.y >= sheet.y and box.y + box.height <= sheet.y + sheet.height
     }
 
+    // A double tap on "New monster" mustn't answer yes.
+    asking = tab.bounding_box("New monster")
+    tab.click("New monster")
+    expect not tab.bounding_box("Yes, start over").overlaps(asking)
+    expect not tab.overflows_horizontally(css("dialog button"))
+    tab.click("No, keep him")
     tab.click("Let’s play")
   }
 }
@@ -633,7 +642,11 @@ test "no button or key loses his hairstyle, or takes spring back" {
   tab.click("Help")
   tab.click("Let’s play")
   tab.click("Help")
-  tab.press("escape")
+  tab.click("New monster")
+  tab.click("No, keep him")
+  tab.click("New monster")
+  for _ in 0..2 { tab.press("escape") }
+  expect tab.count(css("dialog")) == 0
   for command in keys.commands {
     for _ in 0..2 { tab.press(command.keys) }
   }

@@ -80,6 +80,15 @@ pub fn bring_back_winter() {
   @world.bring_back_winter()
 }
 
+// Makes everything as on a first visit.
+pub fn start_over() {
+  @world = World(seed)
+  @last_kept = @keepsake
+  saving.erase()
+  (@tool, @is_peeking, @hand, @presses) = (Tool.ruffle, false, none, Map())
+  sounds.turn_on()
+}
+
 pub fn press(pointer: Int, at: Vector) {
   @hand = at
   @presses[pointer] = at

@@ -112,3 +112,49 @@ test "with the storage full, wishes and bows still work, and are saved once ther
   clip_bow(tab, 112.0)
   expect reload(tab).bows.all.size == 3 and boxed(tab) == 1
 }
+
+fn ask_for_new_monster(tab: BrowserTab) {
+  for button in ["Help", "New monster"] { tab.click(button) }
+}
+
+test "a new monster comes only after a yes, and then everything is as on a first visit" {
+  set_time_limit(240s)
+  tab = open_page()
+  first_screen = tab.screen()
+  wait(5s)
+  comb_part(tab, :tummy, :up)
+  clip_bow(tab, -112.0)
+  for button in ["Peek", "Sound"] { tab.click(button) }
+  (saved, screen) = (stored(tab), tab.screen())
+
+  // The focus starts on no.
+  ask_for_new_monster(tab)
+  tab.press("enter")
+  tab.click("Let’s play")
+  expect saved is not none and stored(tab) == saved and tab.screen() == screen
+
+  tab.set_storage_full(each(false, true))
+  ask_for_new_monster(tab)
+  tab.click("Yes, start over")
+  wait(500ms)
+  expect tab.screen() == first_screen and boxed(tab) == 2 and stored(tab) is none
+  var twin = opened_world()
+  tab.click("Peek")
+  wait(250ms)
+  run_frames(edit twin, 1)
+  check_strands_shown(tab, twin)
+
+  _ = reload(tab)
+  expect tab.screen() == first_screen and boxed(tab) == 2
+}
+
+test "a new monster in an untouched tab replaces the one that another tab saved" {
+  set_time_limit(120s)
+  (first, second) = (open_page(), open_page())
+  clip_bow(first, -112.0)
+  ask_for_new_monster(second)
+  second.click("Yes, start over")
+  wait(1s)
+  _ = reload(first)
+  expect boxed(first) == 2
+}

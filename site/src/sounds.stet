@@ -10,6 +10,8 @@ pub var is_on = true
 
 pub fn toggle() { @is_on = not @is_on }
 
+pub fn turn_on() { @is_on = true }
+
 pub fn make(cue: Cue) {
   if @is_on { Sound.play(cue) }
 }

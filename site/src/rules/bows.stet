@@ -30,6 +30,7 @@ pub type Tap = missed | moved | refused(Refusal)
 pub type Bows { pub readonly all: List<Bow> }
   claim 2 <= @all.size <= 12
   // No strand has two.
+  // allow(slow-guard): a reader has already refused more than 12.
   claim every a in 0..@all.size {
     every b in 0..a { @all[a].strand is none or @all[a].strand != @all[b].strand }
   }
