@@ -19,6 +19,10 @@ with Sound = Synthesizer {}
 claim never uses World.ruffle except [play.press, play.move, play.nudge]
 claim never uses World.comb except [play.press, play.move, play.nudge]
 
+// Only the child bounces him, so every landing is theirs.
+claim never uses World.bounce except [play.bounce]
+claim never uses play.bounce except [Toolbar, keys.press]
+
 // Only a tap of the Bow tool moves a bow.
 claim never uses World.tap_bow except [play.press, play.tap_bow_from_hand]
 

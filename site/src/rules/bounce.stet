@@ -36,6 +36,8 @@ spec fn wobble_energy(squash: F64, speed: F64) -> F64 {
   0.1008 * squash * squash + 0.0592 * squash * speed + 0.84 * speed * speed
 }
 
+pub spec fn is_in_air(bounce: Bounce) -> Bool { bounce.footing is :flying(_) }
+
 pub fn Bounce.new() -> Bounce { Bounce {} }
 
 pub fn Bounce.is_moving(self) -> Bool { @footing != :standing }

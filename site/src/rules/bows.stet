@@ -84,6 +84,9 @@ pub spec fn clips_only_to_groomed_fur(before: Bows, after: Bows, coat: Coat) -> 
 
 // Puts a new bow in the box and returns its color, unless he already has all that he'll give.
 pub fn Bows.add(edit self) -> Ribbon? {
+  claim keeps_every_bow(old self, self) and @all.size == min(old @all.size + 1, 12)
+  claim (result is none) == (old @all.size == 12)
+
   if @all.size == most_bows { return none }
   bow = new_bow(@all.size)
   @all.push(bow)

@@ -45,7 +45,7 @@ pub fn count_icicles(coat: Coat) -> Int {
 }
 
 // A list that has each of a lock's strands once has no others, and no two the same.
-proof fn lists_once(lock: [Size], leaders: [Size], leader: Int) {
+pub proof fn lists_once(lock: [Size], leaders: [Size], leader: Int) {
   require every member in lock { member < leaders.size }
   require every strand in 0..leaders.size {
     lock.count(member => member == strand) == if leaders[strand] == leader { 1 } else { 0 }

@@ -19,6 +19,10 @@ pub fn Keepsake.read(text: Str) -> Keepsake? {
 
 pub fn Keepsake.write(self) -> Text { json.encode(self) }
 
+pub proof fn reads_back(keepsake: Keepsake) {
+  claim identical(Keepsake.read(keepsake.write()), some(keepsake))
+}
+
 // Whether it could have been kept from a monster with this many strands.
 pub fn Keepsake.fits(self, strand_count: Int) -> Bool {
   claim if result {

@@ -1,7 +1,9 @@
 // What he can wish for, and how far each wish is from coming true.
 import ./body { Part }
-import ./coat { Coat }
+import ./coat { Coat, is_loose }
 import ./geometry { Vector, from_angle, xy }
+import ./icicles { lists_once }
+import ./locks { leaders_in }
 import ./strand { Strand }
 
 // These are as the child sees him standing still, and turn with a part as its fur does.
@@ -24,8 +26,32 @@ pub table can_grant(favor: Favor, wish: Wish) -> Bool {
   _              | _            => false
 }
 
+pub spec fn has_come_true(wish: Wish, coat: Coat) -> Bool {
+  match wish {
+    :untangle(part) => is_untangled(coat, part)
+    :lose_ice => has_no_icicle_or_frost(coat)
+    :style(part, way) => strands_lying(coat, part, way) * 4 >= strands_on(coat, part) * 3
+  }
+}
+
+spec fn is_untangled(coat: Coat, part: Part) -> Bool {
+  every i, strand in coat.strands { strand.root.part != part or is_loose(coat.locks, i) }
+}
+
+// Any ice is frost on a loose strand, and 20 specks make an icicle in a lock.
+spec fn has_no_icicle_or_frost(coat: Coat) -> Bool {
+  every i in 0..coat.strands.size { shows_no_ice(coat, i) }
+}
+
+spec fn shows_no_ice(coat: Coat, strand: Int) -> Bool {
+  held = coat.moisture.get(strand) else return true
+  held.ice == 0 or (held.ice < 20 and not is_loose(coat.locks, strand))
+}
+
 // This is 0 once the wish has come true. It counts locks, specks of ice or strands.
 pub fn Wish.left_to_do(self, coat: Coat) -> Size {
+  claim (result == 0) == has_come_true(self, coat)
+
   match self {
     :untangle(part) => locks_on(coat, part)
     :lose_ice => ice_in_sight(coat)
@@ -35,15 +61,39 @@ pub fn Wish.left_to_do(self, coat: Coat) -> Size {
 }
 
 pub fn locks_on(coat: Coat, part: Part) -> Size {
-  coat.clumps().count(lock => coat.strands[lock[0]].root.part == part)
+  claim (result == 0) == is_untangled(coat, part)
+
+  var count = 0
+  spec leaders = leaders_in(coat.locks)
+  for leader, lock in coat.locks.by_leader() {
+    invariant count >= 0
+      and (count == 0) == every i, strand in coat.strands {
+        leaders[i] >= leader or strand.root.part != part or is_loose(coat.locks, i)
+      }
+
+    proof lists_once(lock, leaders, leader)
+    prove every member in lock { is_loose(coat.locks, member) == (lock.size == 1) }
+    if lock.size > 1 and coat.strands[lock[0]].root.part == part { count += 1 }
+  }
+
+  count
 }
 
 // A lock that has too little ice for an icicle doesn't count.
 fn ice_in_sight(coat: Coat) -> Size {
+  claim (result == 0) == has_no_icicle_or_frost(coat)
+
   var specks = 0
-  for lock in coat.locks.by_leader() {
+  spec leaders = leaders_in(coat.locks)
+  for leader, lock in coat.locks.by_leader() {
+    invariant specks >= 0
+      and (specks == 0)
+        == every i in 0..coat.strands.size { leaders[i] >= leader or shows_no_ice(coat, i) }
+
+    proof lists_once(lock, leaders, leader)
+    prove every member in lock { is_loose(coat.locks, member) == (lock.size == 1) }
     if coat.has_icicle(lock) or coat.has_frost(lock) {
-      for strand in lock { specks += coat.moisture[strand].ice }
+      specks += lock.sum(strand => Int(coat.moisture[strand].ice))
     }
   }
 

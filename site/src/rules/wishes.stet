@@ -1,7 +1,7 @@
 // When his wishes come and go, and which comes next.
 import ./body { Part }
 import ./coat { Coat }
-import ./wish { Favor, Way, Wish, can_grant, locks_on, strands_lying, strands_on }
+import ./wish { Favor, Way, Wish, can_grant, has_come_true, locks_on, strands_lying, strands_on }
 
 const pause_ticks = 300
 const patience_ticks = 3_600
@@ -26,6 +26,31 @@ pub type Wishes {
   most_to_do: Size = 0,
 }
 
+// The rule for one tick, at the end of which he has `coat`. A wish stands until it's true or a
+// minute old. A new one comes no sooner than five seconds after the last, and is never already
+// true.
+pub spec fn come_and_go(before: Wishes, after: Wishes, now: Int, coat: Coat) -> Bool {
+  match (before.standing, after.standing) {
+    (some(was), some(wish)) => wish == was
+      and after.since == before.since
+      and now - after.since < 60 * 60
+      and not has_come_true(wish, coat)
+    (some(was), none) =>
+      after.since == now and (now - before.since >= 60 * 60 or has_come_true(was, coat))
+    (none, some(wish)) =>
+      after.since == now and now - before.since >= 5 * 60 and may_ask_for(wish, coat)
+    (none, none) => after.since == before.since
+  }
+}
+
+spec fn may_ask_for(wish: Wish, coat: Coat) -> Bool {
+  not has_come_true(wish, coat) and match wish {
+    :untangle(part) => every other: Part { locks_on(coat, other) <= locks_on(coat, part) }
+    :lose_ice => true
+    :style(part, way) => strands_lying(coat, part, way) * 2 < strands_on(coat, part)
+  }
+}
+
 pub fn Wishes.new() -> Wishes { Wishes {} }
 
 // How near done the standing wish is.
@@ -33,6 +58,8 @@ pub fn Wishes.percent(self) -> Int { (@most_to_do - @left_to_do) * 100 / max(@mo
 
 // Moves on to the tick `now`. This grants nothing.
 pub fn Wishes.advance(edit self, now: Int, coat: Coat) {
+  claim come_and_go(old self, self, now, coat)
+
   if @standing is some(wish) {
     @measure(wish, coat)
     if @left_to_do == 0 or now - @since >= patience_ticks { (@standing, @since) = (none, now) }
@@ -44,6 +71,14 @@ pub fn Wishes.advance(edit self, now: Int, coat: Coat) {
 
 // Returns whether a favor that has left him with this coat grants his wish, which then ends.
 pub fn Wishes.receive(edit self, favor: Favor, now: Int, coat: Coat) -> Bool {
+  spec is_true = old @standing is some(wished) and has_come_true(wished, coat)
+  claim result == (is_true and old @standing is some(wished) and can_grant(favor, wished))
+  claim if is_true {
+    @standing is none and @since == now
+  } else {
+    @standing == old @standing and @since == old @since
+  }
+
   wish = @standing else return false
   @measure(wish, coat)
   if @left_to_do > 0 { return false }
@@ -57,6 +92,8 @@ fn Wishes.measure(edit self, wish: Wish, coat: Coat) {
 }
 
 fn Wishes.choose(edit self, coat: Coat) -> Wish? {
+  claim if result is some(wish) { may_ask_for(wish, coat) }
+
   for _ in Kind.all {
     kind = Kind.all[@kind_turn % Kind.all.size]
     @kind_turn += 1

@@ -1,5 +1,6 @@
 // Everything that's simulated, moved on in fixed ticks.
 import random { Rng }
+import ./bounce { is_in_air }
 import ./bows {
   Bows, Refusal, Ribbon, are_on_him, clips_only_to_groomed_fur, keeps_every_bow, moves_one_at_most,
 }
@@ -23,11 +24,11 @@ import ./shedding { Shed }
 import ./snowball { Snowball, snowball_snow }
 import ./snowfall { Snowfall, new_snow, snow_in }
 import ./spray { Spray }
-import ./strand { is_rooted }
+import ./strand { Strand, is_rooted }
 import ./thaw { Thaw, progress }
 import ./weather { Weather, ticks_per_round }
-import ./wish { Favor }
-import ./wishes { Wishes }
+import ./wish { Favor, can_grant, has_come_true }
+import ./wishes { Wishes, come_and_go }
 
 pub const ticks_per_second = 60.0
 
@@ -106,6 +107,48 @@ pub type World {
   // A bow that isn't in the box is on one of his strands, and only the Bow tool moves one.
   claim are_on_him(@bows, @monster.coat.strands.size)
   claim every method except [tap_bow] { keeps_every_bow(old @bows, @bows) }
+  // He gives a bow only as a wish ends, so no wish wins two.
+  claim every method {
+    @bows.all.size == old @bows.all.size or ends_wish_with_bow(old self, self)
+  }
+  // Only time, a hand or a comb ends a wish, and only a child sets him bouncing.
+  claim every pub method except [advance, ruffle, comb] { identical(@wishes, old @wishes) }
+  claim every method except [bounce] {
+    if @monster.bounce.is_moving() { old @monster.bounce.is_moving() }
+  }
+
+spec fn ends_wish_with_bow(before: World, after: World) -> Bool {
+  before.wishes.standing is not none
+    and after.wishes.standing is none
+    and after.wishes.since == after.ticks
+    and after.bows.all.size == min(before.bows.all.size + 1, 12)
+}
+
+// A favor grants his wish just if it's of the right kind and leaves the wish true. A wish that it
+// leaves untrue still stands.
+spec fn answers(favor: Favor, before: World, after: World) -> Bool {
+  wish = before.wishes.standing
+    else return after.wishes.standing is none
+      and after.wishes.since == before.wishes.since
+      and after.bows == before.bows
+  if not has_come_true(wish, after.monster.coat) {
+    after.wishes.standing == wish
+      and after.wishes.since == before.wishes.since
+      and after.bows == before.bows
+  } else if can_grant(favor, wish) {
+    ends_wish_with_bow(before, after)
+      and (after.play_ticks_left == 0
+        or progress(after.thaw) >= min(progress(before.thaw) + 30_000, 300_000))
+  } else {
+    after.wishes.standing is none
+      and after.wishes.since == after.ticks
+      and after.bows == before.bows
+  }
+}
+
+spec fn has_landed(before: Monster, after: Monster) -> Bool {
+  is_in_air(before.bounce) and not is_in_air(after.bounce)
+}
 
 spec fn snow_in_air(world: World) -> Int {
   snow_in(world.snowfall.flakes) + world.snowballs.size * snowball_snow
@@ -117,9 +160,34 @@ spec fn most_landed(before: World, after: World) -> Int {
   snow_in_air(before) + from_cloud - snow_in_air(after)
 }
 
+// His strands on a first visit.
+spec fn first_strands(seed: Int) -> [Strand] {
+  var rng = random.new(seed)
+  plant_strands(edit rng)
+}
+
+spec fn wears(world: World, keepsake: Keepsake) -> Bool {
+  strands = world.monster.coat.strands
+  identical(world.bows, keepsake.bows)
+    and strands.size == keepsake.hairstyle.size
+    and every i in 0..strands.size { identical(strands[i].lie, keepsake.hairstyle[i]) }
+}
+
 // He has been standing in the snow for a while before the child comes, with the hairstyle and bows
 // that were kept, if they fit him.
 pub fn World.new(seed: Int, kept: Keepsake? = none) -> World {
+  spec first = first_strands(seed)
+  claim are_same_strands(first, result.monster.coat.strands)
+  claim if kept is some(keepsake) and keepsake.fits(first.size) {
+    wears(result, keepsake)
+  } else {
+    is_same_hairstyle(first, result.monster.coat.strands, stroked: [])
+      and result.bows.all.size == 2
+      and every bow in result.bows.all { bow.strand is none }
+  }
+
+  claim progress(result.thaw) == 0 and result.wishes.standing is none
+
   var rng = random.new(seed)
   var strands = plant_strands(edit rng), bows = Bows()
   if kept is some(keepsake) and keepsake.fits(strands.size) {
@@ -139,6 +207,8 @@ pub fn World.new(seed: Int, kept: Keepsake? = none) -> World {
 }
 
 pub fn World.keepsake(self) -> Keepsake {
+  claim wears(self, result)
+
   Keepsake { hairstyle: @monster.coat.strands.map(strand => strand.lie), bows: @bows }
 }
 
@@ -191,6 +261,17 @@ pub fn World.advance(edit self, watched: Vector? = none, headroom: F64 = F64.inf
 
   claim @play_ticks_left == max(old @play_ticks_left - 1, 0)
 
+  // Time wins no bow but by a landing. Without one, his wishes only come and go.
+  claim if has_landed(before, @monster) {
+    @bows == old @bows or old @wishes.standing == :lose_ice
+  } else {
+    @bows == old @bows and come_and_go(old @wishes, @wishes, @ticks, @monster.coat)
+  }
+
+  claim if @wishes.standing is some(wish) {
+    @ticks - @wishes.since < 60 * 60 and not has_come_true(wish, @monster.coat)
+  }
+
   @ticks += 1
   @age_play(1)
   @move_monster()
@@ -232,6 +313,11 @@ fn World.move_monster(edit self) {
   claim takes_snowiest_next(old @monster.shake, @monster.shake, old @monster.coat)
   claim spares_bare_parts(old @monster.shake, @monster.shake, old @monster.coat)
   claim runs_its_course(old @monster.shake, @monster.shake, old @monster.coat)
+  claim if has_landed(old @monster, @monster) {
+    answers(:landing, old self, self)
+  } else {
+    identical(@wishes, old @wishes) and identical(@bows, old @bows)
+  }
 
   seconds = @seconds()
   (was_calm, was_grounded) = (@monster.shake.stage == :calm, @monster.bounce.height == 0.0)
@@ -286,7 +372,11 @@ pub fn World.throw_snowball(edit self, target: Vector) {
 pub fn World.ruffle(edit self, stroke: Stroke) {
   spec coat = old @monster.coat
   claim is_same_hairstyle(coat.strands, @monster.coat.strands, stroked: stroke.strands_in(coat))
-  claim if stroke.strands_in(coat).is_empty() { identical(self, old self) }
+  claim if stroke.strands_in(coat).is_empty() {
+    identical(self, old self)
+  } else {
+    answers(:hand, old self, self) and @play_ticks_left > 0
+  }
 
   if stroke.strands_in(@monster.coat).is_empty() { return }
   @play_ticks_left = play_ticks
@@ -303,7 +393,11 @@ pub fn World.comb(edit self, stroke: Stroke) {
   claim every strand in stroke.strands_in(coat) { is_loose(@monster.coat.locks, strand) }
   claim nothing_joined(coat.locks, @monster.coat.locks)
   claim has_same_ice(coat, @monster.coat) and icicles_on(@monster.coat) <= icicles_on(coat)
-  claim if stroke.strands_in(coat).is_empty() { identical(self, old self) }
+  claim if stroke.strands_in(coat).is_empty() {
+    identical(self, old self)
+  } else {
+    answers(:comb, old self, self) and @play_ticks_left > 0
+  }
 
   if stroke.strands_in(@monster.coat).is_empty() { return }
   @play_ticks_left = play_ticks
@@ -336,6 +430,8 @@ pub fn World.tap_bow(edit self, at: Vector) {
 pub fn World.bring_back_winter(edit self) { @thaw.start_over() }
 
 fn World.cast_off(edit self, fallen: [Shed], burst: F64) {
+  claim progress(@thaw) >= progress(old @thaw)
+
   was_winter = @thaw.season() == :winter
   if @play_ticks_left > 0 {
     for shed in fallen { @thaw.count(shed) }
@@ -347,6 +443,8 @@ fn World.cast_off(edit self, fallen: [Shed], burst: F64) {
 
 // He thanks the child if what they've just done grants his wish.
 fn World.receive(edit self, favor: Favor) {
+  claim answers(favor, old self, self)
+
   if not @wishes.receive(favor, @ticks, @monster.coat) { return }
   gift = @bows.add()
   @say(:thanks(gift))
