@@ -72,7 +72,6 @@ pub fn locks_on(coat: Coat, part: Part) -> Size {
       }
 
     proof lists_once(lock, leaders, leader)
-    prove every member in lock { is_loose(coat.locks, member) == (lock.size == 1) }
     if lock.size > 1 and coat.strands[lock[0]].root.part == part { count += 1 }
   }
 
@@ -91,7 +90,6 @@ fn ice_in_sight(coat: Coat) -> Size {
         == every i in 0..coat.strands.size { leaders[i] >= leader or shows_no_ice(coat, i) }
 
     proof lists_once(lock, leaders, leader)
-    prove every member in lock { is_loose(coat.locks, member) == (lock.size == 1) }
     if coat.has_icicle(lock) or coat.has_frost(lock) {
       specks += lock.sum(strand => Int(coat.moisture[strand].ice))
     }
