@@ -121,3 +121,14 @@ test "the arrow for his head up has its point at the top" {
     and widths[widest - 1] > widths[widest + 2]
     and widths[widest + 4] >= 5
 }
+
+test "his wish waits with him while the tab is hidden" {
+  set_time_limit(120s)
+  tab = open_page()
+  wait(5s)
+  tab.hide()
+  wait(5m)
+  tab.show()
+  wait(250ms)
+  expect speech(tab) == "Will you untangle my tummy?"
+}

@@ -1,10 +1,10 @@
-import test_tabs { BrowserTab, open_blank_tab, wait }
+import test_tabs { BrowserTab, becomes_true, css, open_blank_tab, wait }
 import ./play
 import ./rules/geometry { xy }
 import ./rules/world { World }
 import ./visitor {
   bounce_ice_off, boxed, check_strands_shown, comb_part, knot, open_page, opened_world, ribbon_at,
-  run_frames, set_up, speech, spring, tap,
+  run_frames, set_up, speech, spring, tap, throw_snowballs,
 }
 
 with test_tabs
@@ -157,4 +157,27 @@ test "a new monster in an untouched tab replaces the one that another tab saved"
   wait(1s)
   _ = reload(first)
   expect boxed(first) == 2
+}
+
+test "with 12 bows kept he just says thanks, and wears the same five after it snows again" {
+  set_time_limit(240s)
+  var kept = World(play.seed).keepsake()
+  for _ in 0..10 { _ = kept.bows.add() }
+  var twin = World(play.seed, kept: kept)
+  for x in [-150.0, -90.0, 90.0, 150.0] { twin.tap_bow(xy(x, -60.0)) }
+  twin.tap_bow(xy(0.0, -170.0))
+  tab = open_blank_tab()
+  tab.store(:local, storage_key, twin.keepsake().write())
+  tab.visit("/")
+  _ = set_up(tab)
+  wait(5s)
+  comb_part(tab, :tummy, :down)
+  expect speech(tab) == "Thank you!" and boxed(tab) == 7 and spring(tab) >= 10
+  expect tab.count(css(".gift")) == 0
+
+  throw_snowballs(tab, 64, 0.0, -335.0)
+  tab.resize(320, 420)
+  expect becomes_true(10s, () => tab.is_visible("Snow again!") and tab.count(css(".wished")) == 1)
+  tab.click("Snow again!")
+  expect boxed(tab) == 7 and Keepsake.read(stored(tab) else "")?.bows == twin.bows
 }

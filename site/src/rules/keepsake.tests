@@ -70,6 +70,7 @@ test "with a damaged save, he opens as on a first visit" {
     "{sound[..sound.size - 1]}",
     "{sound[..sound.size / 2]}",
     save_with(List.filled(13, none)),
+    save_with(List.filled(250_000, none)),
     save_with([none]),
     save_with([5, none, 5]),
     save_with([418, none]),
