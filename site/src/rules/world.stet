@@ -187,6 +187,7 @@ pub fn World.new(seed: Int, kept: Keepsake? = none) -> World {
   }
 
   claim progress(result.thaw) == 0 and result.wishes.standing is none
+  claim not result.monster.bounce.is_moving()
 
   var rng = random.new(seed)
   var strands = plant_strands(edit rng), bows = Bows()
