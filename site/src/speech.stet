@@ -34,6 +34,7 @@ fn words_for(remark: Remark) -> Text {
   match remark {
     :thanks(some(_)) => "Thank you! Here's a bow."
     :thanks(none) => "Thank you!"
+    :all_better => "All better!"
     :refusal(:in_lock) => "Comb me there first!"
     :refusal(:frosty) => "Bounce my frost off first!"
     :refusal(:empty_box) => "Grant my wish to win a bow!"

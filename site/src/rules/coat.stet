@@ -30,7 +30,7 @@ pub type Coat {
   }
   // No strand is ever added, lost, moved or resized.
   claim every method { are_same_strands(old @strands, @strands) }
-  claim every method except [stroke] { is_same_hairstyle(old @strands, @strands, stroked: []) }
+  claim every method except [stroke, restore] { is_same_hairstyle(old @strands, @strands, stroked: []) }
   // `join` is the only way for two strands to come together.
   claim every method except [join] { nothing_joined(old @locks, @locks) }
 
@@ -156,6 +156,10 @@ pub fn Coat.stroke(edit self, strand: Int, lie: Lie, share: F64, velocity: Vecto
   @strands[strand].stroke(lie, share)
   @strands[strand].flick(velocity)
 }
+
+pub fn Coat.restore(edit self, strand: Int, lie: Lie) { @strands[strand].restore(lie) }
+
+pub fn Coat.hairstyle(self) -> List<Lie> { @strands.map(strand => strand.lie) }
 
 // Moves every strand on by one tick.
 pub fn Coat.sway(edit self, pose: Pose, wind_at: fn(Root) -> Vector) {

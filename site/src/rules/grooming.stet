@@ -13,8 +13,12 @@ const reach = 46.0
 // A strand takes on a stroke's direction over this distance, however many events that comes in.
 const persuasion = 22.0
 
+// What a child would call one stroke, which Oops takes back whole. It lasts while any finger is
+// down, or for a run of arrow presses. Each kind is numbered in turn.
+pub type Gesture = fingers(Int) | arrows(Int)
+
 // One movement of a finger. A tap is a stroke that goes nowhere.
-pub data Stroke { from: Vector, to: Vector }
+pub data Stroke { from: Vector, to: Vector, gesture: Gesture = :fingers(0) }
 
 fn Stroke.angle(self) -> F64 { angle_of(@to - @from) }
 

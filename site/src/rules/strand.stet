@@ -59,7 +59,7 @@ pub type Strand {
   claim every method {
     identical(@root, old @root) and identical(@length, old @length)
   }
-  claim every method except [stroke] { identical(@lie, old @lie) }
+  claim every method except [stroke, restore] { identical(@lie, old @lie) }
 
 pub fn Strand.new(root: Root, length: F64, lie: Lie) -> Strand {
   proved require is_within(root.at, 1e3), 1.0 <= length <= 200.0
@@ -94,7 +94,7 @@ pub fn Strand.curve(self) -> Curve {
 // How far the tip moved in the last tick.
 pub fn Strand.tip_velocity(self) -> Vector { @velocities[2] }
 
-// Changes how the strand lies, by `share` of the way to `lie`. Nothing else changes that, so the
+// Changes how the strand lies, by `share` of the way to `lie`. Only `restore` undoes that, so the
 // strand remembers the stroke. The angle is given as the child sees it, and is kept as it is on
 // the skin, however that has been turned.
 pub fn Strand.stroke(edit self, lie: Lie, share: F64) {
@@ -104,6 +104,9 @@ pub fn Strand.stroke(edit self, lie: Lie, share: F64) {
     curl: mix(@lie.curl, lie.curl, share),
   }
 }
+
+// Gives it back a way that it lay before. It springs there by itself.
+pub fn Strand.restore(edit self, lie: Lie) { @lie = lie }
 
 pub fn Strand.flick(edit self, velocity: Vector) {
   for edit joint_velocity in @velocities { joint_velocity = joint_velocity.mix(velocity, 0.5) }

@@ -16,8 +16,9 @@ pub table Way | direction: Vector {
 
 pub type Wish = untangle(Part) | lose_ice | style(Part, Way)
 
-// What a child can do toward a wish. Every landing comes of a child's bounce.
-pub type Favor = hand | comb | landing
+// What a child can do toward a wish. Every landing comes of a child's bounce. Oops grants nothing,
+// but it can make a style come true.
+pub type Favor = hand | comb | landing | oops
 
 pub table can_grant(favor: Favor, wish: Wish) -> Bool {
   :comb          | :untangle(_) => true

@@ -26,6 +26,7 @@ import ./snowfall { Snowfall, new_snow, snow_in }
 import ./spray { Spray }
 import ./strand { Strand, is_rooted }
 import ./thaw { Thaw, progress }
+import ./undo { Undo }
 import ./weather { Weather, ticks_per_round }
 import ./wish { Favor, can_grant, has_come_true }
 import ./wishes { Wishes, come_and_go }
@@ -43,7 +44,7 @@ const play_ticks = 900
 pub type Cue = ruffle | comb | leap | landing | crack | splat | wind_up | shake | spring | cheer
 
 // What he says in answer to the child, whatever else is going on.
-pub type Remark = refusal(Refusal) | thanks(gift: Ribbon?)
+pub type Remark = refusal(Refusal) | thanks(gift: Ribbon?) | all_better
 
 pub type World {
   rng: Rng,
@@ -57,6 +58,7 @@ pub type World {
   remark_ends: Int = 0,
   play_ticks_left: Size = 0,
   cues: Set<Cue> = Set(),
+  undo: Undo = Undo(),
   pub readonly ticks: Int = 0,
   // How far the child's view has risen to follow a leap.
   pub readonly view_lift: F64 = 0.0,
@@ -73,16 +75,16 @@ pub type World {
   claim every method {
     are_same_strands(old @monster.coat.strands, @monster.coat.strands)
   }
-  // Only time, a hand or a comb changes his coat.
-  claim every pub method except [advance, ruffle, comb] {
+  // Only time, a hand, a comb or Oops changes his coat.
+  claim every pub method except [advance, ruffle, comb, take_back] {
     identical(@monster.coat, old @monster.coat)
   }
   // Only the weather and the comb change his locks at all.
   claim every method except [advance, comb] {
     identical(@monster.coat.locks, old @monster.coat.locks)
   }
-  // Only a hand or a comb changes how a strand lies.
-  claim every method except [ruffle, comb] {
+  // Only a hand, a comb or Oops changes how a strand lies.
+  claim every method except [ruffle, comb, take_back] {
     is_same_hairstyle(old @monster.coat.strands, @monster.coat.strands, stroked: [])
   }
   // Only as time passes does he gain snow, or go on with a shake.
@@ -111,8 +113,10 @@ pub type World {
   claim every method {
     @bows.all.size == old @bows.all.size or ends_wish_with_bow(old self, self)
   }
-  // Only time, a hand or a comb ends a wish, and only a child sets him bouncing.
-  claim every pub method except [advance, ruffle, comb] { identical(@wishes, old @wishes) }
+  // Only time, a hand, a comb or Oops ends a wish, and only a child sets him bouncing.
+  claim every pub method except [advance, ruffle, comb, take_back] {
+    identical(@wishes, old @wishes)
+  }
   claim every method except [bounce] {
     if @monster.bounce.is_moving() { old @monster.bounce.is_moving() }
   }
@@ -210,7 +214,7 @@ pub fn World.new(seed: Int, kept: Keepsake? = none) -> World {
 pub fn World.keepsake(self) -> Keepsake {
   claim wears(self, result)
 
-  Keepsake { hairstyle: @monster.coat.strands.map(strand => strand.lie), bows: @bows }
+  Keepsake { hairstyle: @monster.coat.hairstyle(), bows: @bows }
 }
 
 // Heaps snow on his head and shoulders, and dusts some patches lower down.
@@ -383,7 +387,9 @@ pub fn World.ruffle(edit self, stroke: Stroke) {
   @play_ticks_left = play_ticks
   @feel(:tickled)
   @cues.add(:ruffle)
+  hairstyle = @monster.coat.hairstyle()
   fallen = grooming.ruffle(edit @monster.coat, stroke, edit @rng)
+  @undo.record(stroke.gesture, hairstyle, @monster.coat.hairstyle())
   @cast_off(fallen, burst: 5.0)
   @receive(:hand)
 }
@@ -404,10 +410,24 @@ pub fn World.comb(edit self, stroke: Stroke) {
   @play_ticks_left = play_ticks
   @feel(:blissful)
   @cues.add(:comb)
+  hairstyle = @monster.coat.hairstyle()
   fallen = grooming.comb(edit @monster.coat, stroke)
+  @undo.record(stroke.gesture, hairstyle, @monster.coat.hairstyle())
   proof splitting_adds_no_icicle(coat, @monster.coat, coat.strands.size)
   @cast_off(fallen, burst: 3.0)
   @receive(:comb)
+}
+
+pub fn World.can_take_back(self) -> Bool { @undo.gesture is not none }
+
+// This is Oops. If the gesture is still going on, the rest of it counts as a new one.
+pub fn World.take_back(edit self) {
+  if not @can_take_back() { return }
+  @undo.apply(edit @monster.coat)
+  @say(:all_better)
+
+  // A wish that this makes true ends now, or a finger that's still down would be thanked for it.
+  _ = @wishes.receive(:oops, @ticks, @monster.coat)
 }
 
 pub fn World.bounce(edit self) {
@@ -422,7 +442,7 @@ pub fn World.tap_bow(edit self, at: Vector) {
 
   match @bows.tap(at, @monster.coat) {
     :missed => {}
-    :moved => if @last_remark is some(:refusal(_)) { @last_remark = none }
+    :moved => if @last_remark is some(:refusal(_) | :all_better) { @last_remark = none }
     :refused(refusal) => @say(:refusal(refusal))
   }
 }

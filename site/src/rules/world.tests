@@ -3,9 +3,11 @@ import ./body { Part }
 import ./bows { Bow, knot_on }
 import ./chance { scatter }
 import ./geometry { from_angle }
+import ./grooming { Gesture }
 import ./samples { Antics, lay, leaping_world }
+import ./strand { Lie }
 import ./tally { Tally }
-import ./wish { Way, Wish, locks_on }
+import ./wish { Way, Wish, locks_on, strands_lying }
 
 fn run(edit world: World, seconds: Int) {
   for _ in 0..seconds * 60 { world.advance() }
@@ -333,6 +335,7 @@ table Deed       | is_play: Bool {
   snow_again     | false
   watch          | false
   move_bow       | false
+  oops           | false
 }
 
 fn Deed.do_to(self, edit world: World) {
@@ -349,6 +352,7 @@ fn Deed.do_to(self, edit world: World) {
     :snow_again => world.bring_back_winter()
     :watch => {}
     :move_bow => world.tap_bow(Part.left_leg.center)
+    :oops => world.take_back()
   }
 }
 
@@ -609,4 +613,146 @@ test "if one combing grants a wish and spares a shake, he says both in full" {
   }
 
   expect (thankful, relieved) == (150, 150)
+}
+
+fn hairstyle(world: World) -> List<Lie> { world.monster.coat.strands.map(strand => strand.lie) }
+
+fn across(part: Part, gesture: Gesture) -> Stroke {
+  Stroke { from: part.center - xy(40.0, 0.0), to: part.center + xy(40.0, 0.0), gesture }
+}
+
+type Move =
+  | stroke(part: Part, is_combed: Bool)
+  | tap(part: Part, is_combed: Bool)
+  | stroke_the_sky
+  | begin_another
+  | oops
+  | throw(Part)
+  | bounce
+  | move_bow(Part)
+  | snow_again
+  | wait
+
+test "Oops agrees with a model that keeps a copy of his hairstyle" (moves: List<Move>) {
+  set_time_limit(120s)
+  var world = World(3), number = 0, kept: List<Lie>? = none, has_turned = false
+  for move in moves {
+    (before, gesture) = (hairstyle(world), Gesture.fingers(number))
+    match move {
+      :stroke(part, is_combed) | :tap(part, is_combed) => {
+        var stroke = across(part, gesture)
+        if move is :tap(_, _) { stroke.to = stroke.from }
+        if is_combed { world.comb(stroke) } else { world.ruffle(stroke) }
+        if not has_turned and hairstyle(world) != before {
+          (kept, has_turned) = (some(before), true)
+        }
+      }
+      :stroke_the_sky =>
+        world.ruffle(Stroke { from: xy(700.0, -600.0), to: xy(700.0, 0.0), gesture })
+      :begin_another => (number, has_turned) = (number + 1, false)
+      :oops => {
+        world.take_back()
+        expect hairstyle(world) == (kept else before)
+        (kept, has_turned) = (none, false)
+      }
+      :throw(part) => world.throw_snowball(part.center)
+      :bounce => world.bounce()
+      :move_bow(part) => world.tap_bow(part.center)
+      :snow_again => world.bring_back_winter()
+      :wait => for _ in 0..10 { world.advance() }
+    }
+
+    expect world.can_take_back() == (kept is not none)
+  }
+
+  last = hairstyle(world)
+  world.take_back()
+  expect hairstyle(world) == (kept else last)
+}
+
+test "a slip across his combed head is taken back once, whatever has happened since" {
+  set_time_limit(120s)
+  var world = World(3)
+  lay(edit world.monster.coat, :head, 98, -pi / 2.0)
+  combed = hairstyle(world)
+  world.ruffle(Stroke { ..over_his_head, gesture: :fingers(1) })
+  expect strands_lying(world.monster.coat, :head, :up) < 74
+
+  tap = Stroke { from: Part.tummy.center, to: Part.tummy.center, gesture: :fingers(2) }
+  world.ruffle(tap)
+  world.comb(tap)
+  world.tap_bow(Part.left_leg.center)
+  wind_up(edit world, snowballs: 8)
+  world.bounce()
+  run(edit world, 60)
+  world.bring_back_winter()
+  world.take_back()
+  expect hairstyle(world) == combed and not world.can_take_back()
+
+  run(edit world, 3)
+  world.take_back()
+  expect hairstyle(world) == combed and world.remark() is none
+}
+
+test "Oops isn't play, and gives back no lock, snow, spring or bow" {
+  var world = wishing_world()
+  first = hairstyle(world)
+  comb_bare(edit world)
+  world.age_play(900)
+  combed = copy world
+  world.take_back()
+  expect hairstyle(world) == first and not would_count(world)
+  expect world.monster.coat.locks == combed.monster.coat.locks
+  expect world.monster.coat.moisture == combed.monster.coat.moisture
+  expect world.thaw == combed.thaw and world.bows == combed.bows and world.bows.all.size == 3
+}
+
+test "Oops at the top of a leap puts back his leg, and leaves a bow on its strand" {
+  var world = World(3)
+  first = hairstyle(world)
+  world.ruffle(across(:left_leg, :fingers(1)))
+  world.tap_bow(Part.right_arm.center)
+  worn = copy world.bows
+  expect hairstyle(world) != first and worn.boxed().size == 1
+  world.bounce()
+  while world.monster.bounce.height < 80.0 { world.advance() }
+  world.take_back()
+  run(edit world, 2)
+  expect hairstyle(world) == first and world.bows == worn
+}
+
+test "Oops puts a wish's bar back where it was" {
+  var world = World(3)
+  wait_for(edit world, :style(:tummy, :left))
+  var shown: List<Int> = [0]
+  for number, y in [-420.0, -300.0] {
+    world.comb(Stroke { from: xy(40.0, y), to: xy(-40.0, y), gesture: :fingers(number) })
+    shown.push(world.wishes.percent())
+  }
+
+  world.take_back()
+  expect 0 < shown[1] < shown[2] and world.wishes.percent() == shown[1]
+}
+
+test "a wish that Oops makes true earns nothing, even with a finger still in his fur" {
+  var world = World(3)
+  lay(edit world.monster.coat, :head, 98, -pi / 2.0)
+  for y in [-730.0, -650.0, -570.0] { world.comb(Stroke { from: xy(-300.0, y), to: xy(300.0, y) }) }
+  wait_for(edit world, :style(:head, :up))
+  before = world.thaw.percent()
+  world.take_back()
+  expect world.wishes.standing is none and world.thaw.percent() == before
+  world.ruffle(across(:left_leg, :fingers(0)))
+  expect world.bows == Bows() and world.remark() == :all_better
+}
+
+test "\"All better!\" replaces his thanks, and lasts just as a refusal does" {
+  var world = wishing_world()
+  comb_bare(edit world)
+  expect world.remark() == :thanks(:violet)
+  world.take_back()
+  for _ in 0..149 { world.advance() }
+  expect world.remark() == :all_better
+  if each(false, true) { world.tap_bow(Part.left_leg.center) } else { world.advance() }
+  expect world.remark() is none
 }
