@@ -19,6 +19,10 @@ with Sound = Synthesizer {}
 claim never uses World.ruffle except [play.press, play.move, play.nudge]
 claim never uses World.comb except [play.press, play.move, play.nudge]
 
+// Only the child takes a stroke back.
+claim never uses World.take_back except [play.take_back]
+claim never uses play.take_back except [keys.press]
+
 // Only the child bounces him, so every landing is theirs.
 claim never uses World.bounce except [play.bounce]
 claim never uses play.bounce except [Toolbar, keys.press]

@@ -619,17 +619,17 @@ test "a snowball that's thrown as the view moves lands on what's then under the 
   expect part_loads(tab)[4] == 12
 }
 
-test "no button or key loses his hairstyle, or takes spring back" {
+test "no button or key but Oops loses a stroke, and none takes spring back" {
   set_time_limit(120s)
   tab = open_page()
   var twin = opened_world()
   tab.click("Comb")
-  for y in [-400.0, -320.0, -240.0] {
+  for number, y in [-400.0, -320.0, -240.0] {
     point(tab, -500.0, y)
     tab.pointer_down()
     point(tab, 500.0, y)
     tab.pointer_up()
-    twin.comb(Stroke { from: xy(-500.0, y), to: xy(500.0, y) })
+    twin.comb(Stroke { from: xy(-500.0, y), to: xy(500.0, y), gesture: :fingers(number) })
   }
 
   // Each is pressed twice, which turns it on and off. The last tool is the bow, so the arrows
@@ -651,6 +651,7 @@ test "no button or key loses his hairstyle, or takes spring back" {
     for _ in 0..2 { tab.press(command.keys) }
   }
 
+  twin.take_back()
   expect spring(tab) == twin.thaw.percent() and spring(tab) > 0
   for _ in 0..2 {
     twin.bounce()

@@ -1,7 +1,7 @@
 // The page's state, and what the child can do to it.
 import ./rules/body { Part }
 import ./rules/geometry { Vector, xy }
-import ./rules/grooming { Stroke }
+import ./rules/grooming { Gesture, Stroke }
 import ./rules/tally { Tally }
 import ./rules/world { World, ticks_per_second }
 import ./saving
@@ -11,6 +11,9 @@ import ./tools { Tool }
 
 // A hidden tab gets no frames, so a long gap counts as this many seconds.
 const longest_frame = 0.25
+
+// Arrow presses that are fewer than this many milliseconds apart are one gesture.
+const arrow_gap = 1000.0
 
 // Every child meets the same monster.
 pub const seed = 3
@@ -37,6 +40,18 @@ pub live hand_on_stage = @hand.map(at => @world.under(at))
 // Where each finger or button that's down was last seen, by its pointer's id.
 var presses = Map<Int, Vector>()
 pub live is_pressing = not @presses.is_empty()
+
+// How many gestures of each kind have begun, and when an arrow was last pressed.
+var finger_gestures = 0
+var arrow_gestures = 0
+var last_arrow_time = 0.0
+
+// An arrow that's pressed while a finger is down is part of that finger's gesture.
+live gesture: Gesture = if @is_pressing {
+  :fingers(@finger_gestures)
+} else {
+  :arrows(@arrow_gestures)
+}
 
 // The part of a tick that the last frame left over.
 var ticks_owed = 0.0
@@ -73,6 +88,8 @@ pub fn toggle_peeking() { @is_peeking = not @is_peeking }
 
 pub fn bounce() { @world.bounce() }
 
+pub fn take_back() { @world.take_back() }
+
 pub fn bring_back_winter() {
   // A new monster wouldn't have his hairstyle.
   claim World.new never called
@@ -90,6 +107,7 @@ pub fn start_over() {
 }
 
 pub fn press(pointer: Int, at: Vector) {
+  if not @is_pressing { @finger_gestures += 1 }
   @hand = at
   @presses[pointer] = at
   if @tool == :snowball { @world.throw_snowball(@world.under(at)) }
@@ -105,7 +123,10 @@ pub fn move(pointer: Int, to: Vector) {
 }
 
 // The keys move the tool through his fur, starting from his tummy, and can't lose it off the stage.
-pub fn nudge(by: Vector) {
+// `time` is the key's time stamp, which runs on while the tab is hidden.
+pub fn nudge(by: Vector, time: F64) {
+  if time - @last_arrow_time >= arrow_gap { @arrow_gestures += 1 }
+  @last_arrow_time = time
   from = @hand else Part.tummy.center
   to = (from + by).max(xy(-420.0, -840.0)).min(xy(420.0, 0.0))
   @hand = to
@@ -145,7 +166,7 @@ task release_all {
 }
 
 fn groom(from: Vector, to: Vector) {
-  stroke = Stroke { from: @world.under(from), to: @world.under(to) }
+  stroke = Stroke { from: @world.under(from), to: @world.under(to), gesture: @gesture }
   match @tool {
     :ruffle => @world.ruffle(stroke)
     :comb => @world.comb(stroke)
