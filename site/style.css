@@ -19,7 +19,7 @@ main { color: var(--night); font-weight: 700; user-select: none; -webkit-user-se
 canvas { position: fixed; inset: 0; width: 100%; height: 100%; touch-action: none; cursor: none }
 
 /* A stroke that strays over the title or a gauge still reaches his fur. */
-header, .panel { pointer-events: none }
+header, .panel, .extras { pointer-events: none }
 
 header { position: fixed; top: var(--edge); left: var(--edge); width: 236px }
 
@@ -126,6 +126,7 @@ button:is([aria-pressed="true"], :active) { translate: 0 4px; box-shadow: 0 1px 
 .extras { position: fixed; bottom: 20px; left: var(--edge); display: flex; gap: 8px }
 .extras button { width: 44px; height: 44px; padding: 0 }
 .extras svg { width: 22px; height: 22px }
+.extras [aria-disabled="true"] { opacity: 0.45; translate: none; box-shadow: 0 5px 0 var(--night) }
 
 .help { width: 540px; border-radius: 24px; background: var(--cream); color: var(--night); font-weight: 500 }
 .help h2 { font-size: 24px; font-weight: 900 }
@@ -200,8 +201,9 @@ button:is([aria-pressed="true"], :active) { translate: 0 4px; box-shadow: 0 1px 
 }
 
 @media (max-aspect-ratio: 6/5) {
-  /* The small buttons begin below two lines of his speech, and a wish's bar. */
-  .extras { inset: 216px var(--edge) auto auto; flex-direction: column }
+  /* The small buttons begin below two lines of his speech, and a wish's bar. One that would reach
+     the big buttons goes on his other side. */
+  .extras { inset: 216px var(--edge) 108px; flex-flow: column wrap-reverse; align-content: space-between }
   .speech { top: 118px; right: 50%; translate: 50%; width: max-content; max-width: 94%; font-size: clamp(13px, 3.4vw, 20px) }
   .speech::after { top: auto; bottom: -5px; right: calc(50% - 9px) }
 }
@@ -211,10 +213,19 @@ button:is([aria-pressed="true"], :active) { translate: 0 4px; box-shadow: 0 1px 
   .extras { flex-direction: column }
 }
 
+/* Here only three small buttons fit beside the big ones, so the fourth goes above them. */
+@media (900px < width < 1032px) and (height > 500px) and (aspect-ratio > 6/5) {
+  .extras { width: 148px; flex-wrap: wrap-reverse }
+}
+
 @media (max-aspect-ratio: 6/5) { :root { --beside-tools: 5px } }
 
-/* Beside him in a narrow window, a wish runs to several lines, and has to clear the small buttons. */
-@media (max-width: 900px) and (height > 500px) and (aspect-ratio > 6/5) { .speech { top: 28vh } }
+/* Beside him in a narrow window, a wish runs to several lines, and has to clear the small buttons.
+   Only three fit under it, so the fourth goes in the other corner. */
+@media (max-width: 900px) and (height > 500px) and (aspect-ratio > 6/5) {
+  .speech { top: 28vh }
+  .extras { right: var(--edge); height: 148px; flex-wrap: wrap; place-content: space-between end }
+}
 
 @media (max-width: 370px) { .counts svg { display: none } }
 
@@ -225,7 +236,7 @@ button:is([aria-pressed="true"], :active) { translate: 0 4px; box-shadow: 0 1px 
   .tools svg { width: 34px; height: 34px }
 }
 
-@media (max-height: 500px) and (max-aspect-ratio: 6/5) { .extras { top: 188px } }
+@media (max-height: 500px) and (max-aspect-ratio: 6/5) { .extras { top: 188px; bottom: 82px } }
 
 /* A phone on its side has no room under him, so the buttons go in a corner. */
 @media (max-height: 500px) and (aspect-ratio > 6/5) {

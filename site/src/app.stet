@@ -21,7 +21,7 @@ claim never uses World.comb except [play.press, play.move, play.nudge]
 
 // Only the child takes a stroke back.
 claim never uses World.take_back except [play.take_back]
-claim never uses play.take_back except [keys.press]
+claim never uses play.take_back except [Extras, keys.press]
 
 // Only the child bounces him, so every landing is theirs.
 claim never uses World.bounce except [play.bounce]
@@ -102,6 +102,15 @@ view Extras() {
       on.press={sounds.toggle()}
     >
       <Icon name={if sounds.is_on { icons.volume_2 } else { icons.volume_x }}/>
+    </Button>
+    // `disabled` would drop the focus as it's pressed.
+    <Button
+      aria-label="Oops"
+      data-tip="Oops! Take back the last stroke"
+      aria-disabled={not play.can_take_back}
+      on.press={play.take_back()}
+    >
+      <Icon name={icons.undo_2}/>
     </Button>
   </div>
   if @shows_help { <Help on.close={@shows_help = false}/> }

@@ -201,6 +201,7 @@ test "the help opens and closes, and the keys rest meanwhile" {
   tab = open_page()
   tab.click("Help")
   expect tab.has_text(css("dialog"), "Pick up the comb")
+  expect tab.has_text(css("dialog ul"), "Oops") and tab.has_text(css("dialog dl"), "Oops")
   tab.press("c")
   tab.click("Let’s play")
   expect tab.count(css("dialog")) == 0 and tab.attribute("Ruffle", "aria-pressed") == "true"
@@ -215,6 +216,8 @@ fn check_layout(tab: BrowserTab, width: Int, height: Int) {
   }
 
   expect not tab.overflows_horizontally(css(".gauges, .speech p, .progress, button"))
+  small = tab.bounding_boxes(css(".extras button"))
+  expect small.size == 4 and small.all(box => (box.width, box.height) == (44.0, 44.0))
 }
 
 test "nothing overlaps or spills in a small, tall or short window" {
@@ -235,6 +238,9 @@ fn check_tight_windows(tab: BrowserTab) {
       if width >= 568 or height >= 420 { check_layout(tab, width, height) }
     }
   }
+
+  // In these, Oops only just fits in line with the other small buttons.
+  for (width, height) in [(320, 470), (320, 524), (1032, 501)] { check_layout(tab, width, height) }
 }
 
 test "nothing overlaps in any window that's large enough, even with his longest sayings" {
@@ -384,7 +390,7 @@ test "a tap works each button just once, whether or not a thumb is on the screen
   set_time_limit(120s)
   tab = open_page()
   if each(false, true) { tab.finger_down(stage, 5.0, 400.0) }
-  expect tab.count(css("button")) == 8
+  expect tab.count(css("button")) == 9
 
   for button in ["Comb", "Peek", "Sound"] { touch(tab, button) }
   expect pressed(tab) == ["Comb", "Peek"]
@@ -634,7 +640,7 @@ test "no button or key but Oops loses a stroke, and none takes spring back" {
 
   // Each is pressed twice, which turns it on and off. The last tool is the bow, so the arrows
   // stroke nothing.
-  expect tab.count(css("button")) == 8
+  expect tab.count(css("button")) == 9
   for button in ["Peek", "Sound", "Ruffle", "Comb", "Snowball", "Bow", "Bounce!"] {
     for _ in 0..2 { tab.click(button) }
   }

@@ -18,6 +18,7 @@ pub view Help(on.close) {
       <li><b>"Snowballs"</b> " make him shake, starting with his snowiest part."</li>
       <li><b>"Wishes"</b> " win bows. Do what the picture in his speech shows."</li>
       <li><b>"Bows"</b> " clip on to loose fur. Tap one to put it back in the box."</li>
+      <li><b>"Oops"</b> ", the backward arrow, takes back your last stroke."</li>
     </ul>
     <p>"Everything that you get off him brings spring nearer."</p>
     <shortcuts.Sheet commands={keys.commands}/>

@@ -4,7 +4,13 @@ import ./play
 import ./rules/geometry { xy }
 import ./tools { Tool }
 
-pub type Action = pick_up(Tool) | nudge(across: Int, down: Int) | throw | tap_bow | bounce | take_back
+pub type Action =
+  | pick_up(Tool)
+  | nudge(across: Int, down: Int)
+  | throw
+  | tap_bow
+  | bounce
+  | take_back
 
 const nudge_distance = 30.0
 
@@ -27,7 +33,8 @@ pub fn press(event: KeyEvent) {
   chosen = @listener.press(event, commands) else return
   match chosen {
     :pick_up(tool) => play.pick_up(tool)
-    :nudge(across, down) => play.nudge(xy(F64(across), F64(down)) * nudge_distance, event.time_stamp)
+    :nudge(across, down) =>
+      play.nudge(xy(F64(across), F64(down)) * nudge_distance, event.time_stamp)
     :throw => play.throw_from_hand()
     // A held key would flick one bow on and off.
     :tap_bow => if not event.repeat { play.tap_bow_from_hand() }

@@ -25,6 +25,7 @@ pub live boxed = @world.bows.boxed()
 pub live wish = @world.wishes.standing
 pub live wish_percent = @world.wishes.percent()
 pub live gift = if @world.remark() is some(:thanks(ribbon)) { ribbon } else { none }
+pub live can_take_back = @world.can_take_back()
 pub live words = speech(@world, @tally)
 
 pub var tool = Tool.ruffle

@@ -1,9 +1,12 @@
 // What counts as one stroke, and taking it back.
-import test_tabs { BrowserTab, becomes_true, wait }
+import test_tabs { BrowserTab, becomes_true, css, wait }
 import ./rules/keepsake { Keepsake }
 import ./rules/strand { Lie }
 import ./rules/wish { strands_lying }
-import ./visitor { comb_part, icicles, load, locks, open_page, pixel, point, stage, tap }
+import ./visitor {
+  boxed, check_strands_shown, comb_part, icicles, load, locks, open_page, opened_world, pixel,
+  point, run_frames, set_up, spring, stage, tap,
+}
 
 with test_tabs
 
@@ -178,7 +181,107 @@ test "Z in the middle of a stroke takes it back so far, and the rest is a new on
   tab.key_repeat("z")
   tab.key_up("z")
   tab.finger_up(finger: 1)
-  expect hairstyle(tab) != first
-  tab.press("z")
+  expect hairstyle(tab) != first and not tab.is_disabled("Oops")
+  tab.click("Oops")
   expect hairstyle(tab) == first
+}
+
+// A click would be refused by the test, and not by the page.
+fn touch_oops(tab: BrowserTab) {
+  tab.finger_down("Oops", 20.0, 20.0, finger: 2)
+  tab.finger_up(finger: 2)
+}
+
+test "Oops is dimmed until the first stroke, and again once it has taken that back" {
+  set_time_limit(120s)
+  tab = open_page()
+  var twin = opened_world()
+  tab.click("Peek")
+  touch_oops(tab)
+  tab.press("z")
+  expect tab.is_disabled("Oops") and tab.stored(:local, saving.storage_key) is none
+  expect visitor.speech(tab).starts_with("Hello")
+
+  tab.click("Comb")
+  stroke = Stroke { from: xy(90.0, -50.0), to: xy(130.0, -50.0) }
+  drag(tab, stroke.from, stroke.to)
+  expect not tab.is_disabled("Oops") and hairstyle(tab) != twin.keepsake().hairstyle
+  before = spring(tab)
+  tab.click("Oops")
+  expect hairstyle(tab) == twin.keepsake().hairstyle and visitor.speech(tab) == "All better!"
+  expect tab.attribute("Comb", "aria-pressed") == "true" and spring(tab) == before
+  expect tab.is_disabled("Oops") and tab.is_focused("Oops")
+
+  // His leg is drawn as if it had never been combed.
+  point(tab, -600.0, -100.0)
+  wait(2s)
+  run_frames(edit twin, 8)
+  check_strands_shown(tab, twin)
+}
+
+test "a second finger can press Oops while the first is in his fur" {
+  set_time_limit(120s)
+  tab = open_page()
+  first = hairstyle(tab)
+  put_down(tab, 1, -150.0, -335.0)
+  for x in [0.0, 150.0] {
+    slide(tab, 1, x, -335.0)
+    touch_oops(tab)
+    expect hairstyle(tab) == first and tab.is_disabled("Oops")
+  }
+}
+
+test "Oops at the top of a leap leaves his bow, and later puts a wish's bar back" {
+  set_time_limit(300s)
+  tab = open_in_spring()
+  first = hairstyle(tab)
+  drag(tab, xy(-150.0, -80.0), xy(-80.0, -80.0))
+  tab.click("Bow")
+  tap(tab, Part.right_arm.center)
+  worn = saved(tab).bows
+  expect hairstyle(tab) != first and boxed(tab) == 1
+  tab.click("Bounce!")
+  wait(375ms)
+  tab.click("Oops")
+  wait(1s)
+  expect hairstyle(tab) == first and saved(tab).bows == worn
+
+  expect becomes_true(6s, () => tab.is_visible("Style head up"))
+  comb_part(tab, :head, :up)
+  expect becomes_true(6s, () => tab.is_visible("Style tummy left"))
+  drag(tab, xy(40.0, -300.0), xy(-40.0, -300.0))
+  bar = tab.attribute(css(".progress"), "aria-valuenow")
+  drag(tab, xy(40.0, -420.0), xy(-40.0, -420.0))
+  expect bar != "0" and tab.attribute(css(".progress"), "aria-valuenow") != bar
+  tab.click("Oops")
+  expect tab.attribute(css(".progress"), "aria-valuenow") == bar
+}
+
+test "what Oops gives back is saved, and a reload or a new monster leaves nothing to take back" {
+  set_time_limit(240s)
+  tab = open_in_spring()
+  comb_part(tab, :head, :up)
+  combed = hairstyle(tab)
+  tab.click("Ruffle")
+  drag(tab, xy(-150.0, -335.0), xy(150.0, -335.0))
+  tab.click("Oops")
+  wait(2s)
+  tab.reload()
+  _ = set_up(tab)
+  expect hairstyle(tab) == combed and tab.is_disabled("Oops")
+
+  for is_reloaded in [true, false] {
+    drag(tab, xy(150.0, -335.0), xy(-150.0, -335.0))
+    expect not tab.is_disabled("Oops")
+    if is_reloaded {
+      tab.reload()
+      _ = set_up(tab)
+    } else {
+      for button in ["Help", "New monster", "Yes, start over"] { tab.click(button) }
+    }
+
+    before = hairstyle(tab)
+    tab.press("z")
+    expect tab.is_disabled("Oops") and hairstyle(tab) == before
+  }
 }

@@ -30,7 +30,9 @@ pub type Coat {
   }
   // No strand is ever added, lost, moved or resized.
   claim every method { are_same_strands(old @strands, @strands) }
-  claim every method except [stroke, restore] { is_same_hairstyle(old @strands, @strands, stroked: []) }
+  claim every method except [stroke, restore] {
+    is_same_hairstyle(old @strands, @strands, stroked: [])
+  }
   // `join` is the only way for two strands to come together.
   claim every method except [join] { nothing_joined(old @locks, @locks) }
 
