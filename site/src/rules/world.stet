@@ -24,7 +24,7 @@ import ./shedding { Shed }
 import ./snowball { Snowball, snowball_snow }
 import ./snowfall { Snowfall, new_snow, snow_in }
 import ./spray { Spray }
-import ./strand { Strand, is_rooted }
+import ./strand { Lie, Strand, is_rooted }
 import ./thaw { Thaw, progress }
 import ./undo { Undo }
 import ./weather { Weather, ticks_per_round }
@@ -87,6 +87,8 @@ pub type World {
   claim every method except [ruffle, comb, take_back] {
     is_same_hairstyle(old @monster.coat.strands, @monster.coat.strands, stroked: [])
   }
+  // Nothing but a stroke or Oops changes what there is to take back.
+  claim every method except [ruffle, comb, take_back] { identical(@undo, old @undo) }
   // Only as time passes does he gain snow, or go on with a shake.
   claim every pub method except [advance] {
     specks_on(@monster.coat) <= specks_on(old @monster.coat)
@@ -150,6 +152,30 @@ spec fn answers(favor: Favor, before: World, after: World) -> Bool {
   }
 }
 
+// How a strand would lie if Oops were pressed now.
+spec fn lie_after_oops(world: World, strand: Int) -> Lie {
+  require 0 <= strand < world.monster.coat.strands.size
+
+  world.undo.lies.get(strand) else world.monster.coat.strands[strand].lie
+}
+
+// A movement that turns no strand doesn't count. After the first of a gesture that turns one, Oops
+// would give back the hairstyle from just before it, and the gesture's later movements don't change
+// that. Oops gets to change only the strands that those movements find.
+spec fn can_be_taken_back(stroke: Stroke, before: World, after: World) -> Bool {
+  (was, now) = (before.monster.coat.strands, after.monster.coat.strands)
+  if is_same_hairstyle(was, now, stroked: []) { return identical(after.undo, before.undo) }
+  found = stroke.strands_in(before.monster.coat)
+  after.undo.gesture == stroke.gesture and now.size == was.size and every i in 0..now.size {
+    if before.undo.gesture == stroke.gesture {
+      identical(lie_after_oops(after, i), lie_after_oops(before, i))
+        and if after.undo.lies.has(i) { found.has(i) or before.undo.lies.has(i) }
+    } else {
+      identical(lie_after_oops(after, i), was[i].lie) and if after.undo.lies.has(i) { found.has(i) }
+    }
+  }
+}
+
 spec fn has_landed(before: Monster, after: Monster) -> Bool {
   is_in_air(before.bounce) and not is_in_air(after.bounce)
 }
@@ -191,7 +217,7 @@ pub fn World.new(seed: Int, kept: Keepsake? = none) -> World {
   }
 
   claim progress(result.thaw) == 0 and result.wishes.standing is none
-  claim not result.monster.bounce.is_moving()
+  claim not result.monster.bounce.is_moving() and not result.can_take_back()
 
   var rng = random.new(seed)
   var strands = plant_strands(edit rng), bows = Bows()
@@ -377,6 +403,7 @@ pub fn World.throw_snowball(edit self, target: Vector) {
 pub fn World.ruffle(edit self, stroke: Stroke) {
   spec coat = old @monster.coat
   claim is_same_hairstyle(coat.strands, @monster.coat.strands, stroked: stroke.strands_in(coat))
+  claim can_be_taken_back(stroke, old self, self)
   claim if stroke.strands_in(coat).is_empty() {
     identical(self, old self)
   } else {
@@ -400,6 +427,7 @@ pub fn World.comb(edit self, stroke: Stroke) {
   claim every strand in stroke.strands_in(coat) { is_loose(@monster.coat.locks, strand) }
   claim nothing_joined(coat.locks, @monster.coat.locks)
   claim has_same_ice(coat, @monster.coat) and icicles_on(@monster.coat) <= icicles_on(coat)
+  claim can_be_taken_back(stroke, old self, self)
   claim if stroke.strands_in(coat).is_empty() {
     identical(self, old self)
   } else {
@@ -422,6 +450,22 @@ pub fn World.can_take_back(self) -> Bool { @undo.gesture is not none }
 
 // This is Oops. If the gesture is still going on, the rest of it counts as a new one.
 pub fn World.take_back(edit self) {
+  claim every i, strand in @monster.coat.strands {
+    identical(strand.lie, lie_after_oops(old self, i))
+  }
+
+  // It works only once.
+  claim not @can_take_back()
+  claim if old @can_take_back() {
+    @remark() == :all_better and answers(:oops, old self, self)
+  } else {
+    identical(self, old self)
+  }
+
+  // No child loses a bow or any spring by it, or gains any by stroking and taking back.
+  claim identical(@bows, old @bows) and identical(@thaw, old @thaw)
+  claim identical(@monster.coat.moisture, old @monster.coat.moisture)
+
   if not @can_take_back() { return }
   @undo.apply(edit @monster.coat)
   @say(:all_better)
