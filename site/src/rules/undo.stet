@@ -19,6 +19,7 @@ pub fn Undo.record(edit self, gesture: Gesture, before: [Lie], after: [Lie]) {
   claim has_noted(old self, self, gesture, before, after, before.size)
 
   for strand, lie in before {
+    // The strands before this one have been noted.
     invariant has_noted(old self, self, gesture, before, after, strand)
 
     if is_same_lie(lie, after[strand]) { continue }
