@@ -217,7 +217,8 @@ pub fn World.new(seed: Int, kept: Keepsake? = none) -> World {
   }
 
   claim progress(result.thaw) == 0 and result.wishes.standing is none
-  claim not result.monster.bounce.is_moving() and not result.can_take_back()
+  claim not result.monster.bounce.is_moving()
+  claim not result.can_take_back()
 
   var rng = random.new(seed)
   var strands = plant_strands(edit rng), bows = Bows()
@@ -229,6 +230,9 @@ pub fn World.new(seed: Int, kept: Keepsake? = none) -> World {
   weather = Weather(monster.coat)
   sprinkle(edit monster.coat, edit rng)
   for _ in 0..120 {
+    // Nobody has bounced him yet.
+    invariant not monster.bounce.is_moving()
+
     _ = monster.advance(_ => xy(0.0, 0.0))
     _ = weather.work_on(edit monster.coat, :winter, edit rng)
   }
