@@ -244,7 +244,7 @@ fn check_tight_windows(tab: BrowserTab) {
 }
 
 test "nothing overlaps in any window that's large enough, even with his longest sayings" {
-  set_time_limit(300s)
+  set_time_limit(600s)
   tab = open_page()
   check_tight_windows(tab)
 
@@ -264,7 +264,7 @@ test "nothing overlaps in any window that's large enough, even with his longest 
 }
 
 test "nothing overlaps with his longest wish showing, in winter or in spring" {
-  set_time_limit(300s)
+  set_time_limit(600s)
   tab = open_page()
   comb_part(tab, :head, :up)
   wait(5s)

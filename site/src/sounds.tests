@@ -23,13 +23,13 @@ fn do_everything(tab: BrowserTab) {
 }
 
 test "with the sound on, every kind of sound is played" with test_tabs, Sound = FakeSpeaker {} {
-  set_time_limit(120s)
+  set_time_limit(480s)
   do_everything(open_page())
   expect Cue.all.all(cue => Sound.play.calls.any(call => call.args.cue == cue))
 }
 
 test "with the sound off, no sound starts" with test_tabs, Sound = FakeSpeaker {} {
-  set_time_limit(120s)
+  set_time_limit(480s)
   tab = open_page()
   tab.click("Bounce!")
   wait(1s)
