@@ -285,3 +285,66 @@ test "what Oops gives back is saved, and a reload or a new monster leaves nothin
     expect tab.is_disabled("Oops") and hairstyle(tab) == before
   }
 }
+
+// The mouse or the first finger, at a pixel of the window.
+type Pointer = mouse | finger
+
+fn Pointer.press(self, tab: BrowserTab, at: Vector) {
+  if self == :finger { return tab.finger_down(stage, at.x, at.y) }
+  tab.point_at(stage, at.x, at.y)
+  tab.pointer_down()
+}
+
+fn Pointer.move(self, tab: BrowserTab, to: Vector) {
+  if self == :finger { tab.finger_move(stage, to.x, to.y) } else { tab.point_at(stage, to.x, to.y) }
+}
+
+fn Pointer.lift(self, tab: BrowserTab) {
+  if self == :finger { tab.finger_up() } else { tab.pointer_up() }
+}
+
+fn Pointer.trace(self, tab: BrowserTab, path: [Vector]) {
+  @press(tab, path[0])
+  for to in path[1..] { @move(tab, to) }
+  @lift(tab)
+}
+
+test "a tap that slips one pixel, or ten, doesn't use up Oops" {
+  set_time_limit(120s)
+  pointer = each(Pointer.mouse, Pointer.finger)
+  tab = open_page()
+  comb_part(tab, :head, :up)
+  combed = hairstyle(tab)
+  tab.click("Ruffle")
+  drag(tab, xy(-300.0, -730.0), xy(300.0, -730.0))
+  spoiled = hairstyle(tab)
+  for x in [641.0, 650.0] {
+    pointer.trace(tab, [xy(640.0, 450.0), xy(x, 450.0)])
+    expect hairstyle(tab) == spoiled
+  }
+
+  tab.click("Oops")
+  expect hairstyle(tab) == combed and combed != spoiled
+}
+
+test "a comb's tap that slips three pixels still splits a lock" {
+  set_time_limit(120s)
+  tab = open_page()
+  coat = opened_world().monster.coat
+  in_lock = coat.strands[coat.clumps()[0][0]].curve().outer
+  (at, before) = (pixel(in_lock.x, in_lock.y), locks(tab))
+  tab.click("Comb")
+  each(Pointer.mouse, Pointer.finger).trace(tab, [at, at + xy(3.0, 0.0)])
+  expect locks(tab) < before and tab.is_disabled("Oops")
+}
+
+test "eleven pixels are a stroke, even one at a time" {
+  set_time_limit(120s)
+  tab = open_page()
+  drag(tab, xy(-300.0, -730.0), xy(300.0, -730.0))
+  ruffled = hairstyle(tab)
+  each(Pointer.mouse, Pointer.finger).trace(tab, List.filled_by(12, i => xy(F64(640 + i), 450.0)))
+  expect hairstyle(tab) != ruffled
+  tab.click("Oops")
+  expect hairstyle(tab) == ruffled
+}
