@@ -1,5 +1,7 @@
 // What counts as one stroke, and taking it back.
+import random { Rng }
 import test_tabs { BrowserTab, becomes_true, css, wait }
+import ./picture/camera { Camera }
 import ./rules/keepsake { Keepsake }
 import ./rules/strand { Lie }
 import ./rules/wish { strands_lying }
@@ -16,7 +18,10 @@ fn saved(tab: BrowserTab) -> World {
   World(seed, kept: Keepsake.read(text) else panic("the save is damaged"))
 }
 
-fn hairstyle(tab: BrowserTab) -> List<Lie> { saved(tab).keepsake().hairstyle }
+fn hairstyle(tab: BrowserTab) -> List<Lie> {
+  text = tab.stored(:local, saving.storage_key) else return World(seed).keepsake().hairstyle
+  Keepsake.read(text)?.hairstyle else panic("the save is damaged")
+}
 
 // A small window is quicker to draw.
 fn wait_unseen(tab: BrowserTab, time: Duration) {
@@ -347,4 +352,66 @@ test "eleven pixels are a stroke, even one at a time" {
   expect hairstyle(tab) != ruffled
   tab.click("Oops")
   expect hairstyle(tab) == ruffled
+}
+
+// A step of whole pixels, in any direction, whose length is in this range.
+fn step_of(edit rng: Rng, shortest: F64, longest: F64) -> Vector {
+  loop {
+    step = xy(F64(rng.between(-40, 40)), F64(rng.between(-40, 40)))
+    if shortest <= step.length() <= longest { return step }
+  }
+}
+
+// The browser's sines differ from the tests' in their last digits.
+fn lies_like(tab: BrowserTab, twin: World) -> Bool {
+  shown = hairstyle(tab)
+  for i, lie in twin.keepsake().hairstyle {
+    if not (lie.angle.is_near(shown[i].angle, 1e-6) and lie.curl.is_near(shown[i].curl, 1e-6)) {
+      return false
+    }
+  }
+
+  true
+}
+
+test "in any window, a press is a still tap until it's over 10 pixels away, and then a stroke" {
+  set_time_limit(240s)
+  (width, height) = each((568, 260), (820, 1180))
+  camera = Camera(F64(width), F64(height))
+  tab = open_page()
+  tab.resize(width, height)
+  var twin = opened_world(), rng = random.new(width)
+  for number in 0..24 {
+    (is_combed, goes_further) = (rng.below(2) == 0, rng.below(3) == 0)
+
+    // A test's finger takes eight moves to get anywhere, so the twin can only follow a mouse's
+    // stroke.
+    pointer = if goes_further or rng.below(2) == 0 { Pointer.mouse } else { Pointer.finger }
+    middle = camera.view(1.0).place(Part.all[rng.below(4)].center)
+    start = xy(middle.x.round(), middle.y.round())
+    var path = [start] + List.filled_by(3, _ => start + step_of(edit rng, 1.0, 10.0))
+    var meant: List<Vector> = [start, start]
+    if goes_further {
+      // Coming back doesn't make it a tap again.
+      rest = [start + step_of(edit rng, 10.01, 12.0), start + step_of(edit rng, 1.0, 10.0)]
+      path.extend(rest)
+      meant.extend(rest)
+    }
+
+    tab.press(if is_combed { "c" } else { "r" })
+    pointer.trace(tab, path)
+    for i in 1..meant.size {
+      (from, to) = (camera.on_stage(meant[i - 1]), camera.on_stage(meant[i]))
+      stroke = Stroke { from, to, gesture: :fingers(number) }
+      if is_combed { twin.comb(stroke) } else { twin.ruffle(stroke) }
+    }
+
+    if rng.below(4) == 0 {
+      tab.press("z")
+      twin.take_back()
+    }
+
+    expect lies_like(tab, twin) and tab.is_disabled("Oops") == not twin.can_take_back()
+    expect locks(tab) == twin.monster.coat.clumps().size and spring(tab) == twin.thaw.percent()
+  }
 }
