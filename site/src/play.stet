@@ -1,5 +1,6 @@
 // The page's state, and what the child can do to it.
 import ./rules/body { Part }
+import ./rules/fingers { Fingers, Spot }
 import ./rules/geometry { Vector, xy }
 import ./rules/grooming { Gesture, Stroke }
 import ./rules/tally { Tally }
@@ -38,9 +39,8 @@ pub var is_peeking = false
 var hand: Vector? = none
 pub live hand_on_stage = @hand.map(at => @world.under(at))
 
-// Where each finger or button that's down was last seen, by its pointer's id.
-var presses = Map<Int, Vector>()
-pub live is_pressing = not @presses.is_empty()
+var fingers = Fingers()
+pub live is_pressing = @fingers.are_any_down()
 
 // How many gestures of each kind have begun, and when an arrow was last pressed.
 var finger_gestures = 0
@@ -103,24 +103,28 @@ pub fn start_over() {
   @world = World(seed)
   @last_kept = @keepsake
   saving.erase()
-  (@tool, @is_peeking, @hand, @presses) = (Tool.ruffle, false, none, Map())
+  (@tool, @is_peeking, @hand, @fingers) = (Tool.ruffle, false, none, Fingers())
   sounds.turn_on()
 }
 
-pub fn press(pointer: Int, at: Vector) {
+pub fn press(pointer: Int, spot: Spot) {
   if not @is_pressing { @finger_gestures += 1 }
+  at = spot.in_view
   @hand = at
-  @presses[pointer] = at
+  @fingers.press(pointer, spot)
   if @tool == :snowball { @world.throw_snowball(@world.under(at)) }
   if @tool == :bow { @world.tap_bow(@world.under(at)) }
   groom(at, at)
 }
 
-pub fn move(pointer: Int, to: Vector) {
-  @hand = to
-  from = @presses.get(pointer) else return
-  groom(from, to)
-  @presses[pointer] = to
+// A tap that slips doesn't even move the tool.
+pub fn move(pointer: Int, to: Spot) {
+  if @fingers.is_down(pointer) {
+    from = @fingers.move(pointer, to) else return
+    groom(from, to.in_view)
+  }
+
+  @hand = to.in_view
 }
 
 // The keys move the tool through his fur, starting from his tummy, and can't lose it off the stage.
@@ -151,7 +155,7 @@ fn hold(picked: Tool) -> Vector {
   @world.under(at)
 }
 
-pub fn release(pointer: Int) { _ = @presses.swap_remove(pointer) }
+pub fn release(pointer: Int) { @fingers.lift(pointer) }
 
 pub fn leave(pointer: Int) {
   release(pointer)
@@ -162,7 +166,7 @@ pub fn leave(pointer: Int) {
 task release_all {
   loop {
     await Window.wait_for(["blur"])
-    @presses = Map()
+    @fingers = Fingers()
   }
 }
 

@@ -4,15 +4,16 @@ import ./picture/camera { Camera }
 import ./picture/pace { Pace }
 import ./picture/scene { Painter }
 import ./play
-import ./rules/geometry { Vector, xy }
+import ./rules/fingers { Spot }
+import ./rules/geometry { xy }
 
 pub view Stage() {
   <canvas
     role="img"
     aria-label="A huge, shaggy monster"
     on.mount={await animate(element)}
-    on.pointerdown={if event.button == 0 { play.press(event.id, in_view(event)) }}
-    on.pointermove={play.move(event.id, in_view(event))}
+    on.pointerdown={if event.button == 0 { play.press(event.id, spot(event)) }}
+    on.pointermove={play.move(event.id, spot(event))}
     on.pointerup={play.release(event.id)}
     on.pointercancel={play.leave(event.id)}
     on.pointerleave={play.leave(event.id)}
@@ -20,8 +21,9 @@ pub view Stage() {
   ></canvas>
 }
 
-fn in_view(event: PointerEvent) -> Vector {
-  Camera(event.width, event.height).on_stage(xy(event.x, event.y))
+fn spot(event: PointerEvent) -> Spot {
+  pixel = xy(event.x, event.y)
+  Spot { pixel, in_view: Camera(event.width, event.height).on_stage(pixel) }
 }
 
 fn animate(canvas: HTMLCanvasElement) {

@@ -22,7 +22,10 @@ pub data Stroke { from: Vector, to: Vector, gesture: Gesture = :fingers(0) }
 
 fn Stroke.angle(self) -> F64 { angle_of(@to - @from) }
 
-fn Stroke.share(self) -> F64 { 1.0 - (-(@to - @from).length() / persuasion).exp() }
+fn Stroke.share(self) -> F64 {
+  if @from == @to { return 0.0 }
+  1.0 - (-(@to - @from).length() / persuasion).exp()
+}
 
 fn Stroke.tug(self) -> Vector { (@to - @from).normalize_or_zero() * (@share() * 14.0) }
 
@@ -46,6 +49,10 @@ pub fn Stroke.strands_in(self, coat: Coat) -> List<Int> {
 // A hand leaves the fur tousled, and knocks off some of its snow. It can't undo a lock.
 pub fn ruffle(edit coat: Coat, stroke: Stroke, edit rng: Rng) -> List<Shed> {
   claim is_same_hairstyle(old coat.strands, coat.strands, stroked: stroke.strands_in(old coat))
+  claim if stroke.from == stroke.to {
+    is_same_hairstyle(old coat.strands, coat.strands, stroked: [])
+  }
+
   claim specks_on(coat) + specks_in(result) == specks_on(old coat)
 
   var fallen = List<Shed>()
@@ -67,6 +74,10 @@ pub fn ruffle(edit coat: Coat, stroke: Stroke, edit rng: Rng) -> List<Shed> {
 // their strands out too, or they would only join again.
 pub fn comb(edit coat: Coat, stroke: Stroke) -> List<Shed> {
   claim is_same_hairstyle(old coat.strands, coat.strands, stroked: stroke.strands_in(old coat))
+  claim if stroke.from == stroke.to {
+    is_same_hairstyle(old coat.strands, coat.strands, stroked: [])
+  }
+
   claim every strand in stroke.strands_in(old coat) { is_loose(coat.locks, strand) }
   claim nothing_joined(old coat.locks, coat.locks) and keeps_ice(old coat, coat)
   claim only_split(old coat.locks, coat.locks) and has_same_ice(old coat, coat)

@@ -98,6 +98,8 @@ pub fn Strand.tip_velocity(self) -> Vector { @velocities[2] }
 // strand remembers the stroke. The angle is given as the child sees it, and is kept as it is on
 // the skin, however that has been turned.
 pub fn Strand.stroke(edit self, lie: Lie, share: F64) {
+  // Even adding nothing would turn -0 into 0, and Oops would count that as a stroke.
+  if share == 0.0 { return }
   on_skin = angle_of(@skin.turn_back(from_angle(lie.angle)))
   @lie = Lie {
     angle: mix_angles(@lie.angle, on_skin, share),

@@ -177,7 +177,7 @@ spec fn can_be_taken_back(stroke: Stroke, before: World, after: World) -> Bool {
 }
 
 // Whether every strand lies as it did, and Oops would take back just what it would have.
-spec fn is_harmless(before: World, after: World) -> Bool {
+spec fn turns_nothing(before: World, after: World) -> Bool {
   is_same_hairstyle(before.monster.coat.strands, after.monster.coat.strands, stroked: [])
     and identical(after.undo, before.undo)
 }
@@ -414,7 +414,7 @@ pub fn World.ruffle(edit self, stroke: Stroke) {
   spec coat = old @monster.coat
   claim is_same_hairstyle(coat.strands, @monster.coat.strands, stroked: stroke.strands_in(coat))
   claim can_be_taken_back(stroke, old self, self)
-  claim if stroke.from == stroke.to { is_harmless(old self, self) }
+  claim if stroke.from == stroke.to { turns_nothing(old self, self) }
   claim if stroke.strands_in(coat).is_empty() {
     identical(self, old self)
   } else {
@@ -439,7 +439,7 @@ pub fn World.comb(edit self, stroke: Stroke) {
   claim nothing_joined(coat.locks, @monster.coat.locks)
   claim has_same_ice(coat, @monster.coat) and icicles_on(@monster.coat) <= icicles_on(coat)
   claim can_be_taken_back(stroke, old self, self)
-  claim if stroke.from == stroke.to { is_harmless(old self, self) }
+  claim if stroke.from == stroke.to { turns_nothing(old self, self) }
   claim if stroke.strands_in(coat).is_empty() {
     identical(self, old self)
   } else {
