@@ -1,6 +1,6 @@
 // What counts as one stroke, and taking it back.
 import random { Rng }
-import test_tabs { BrowserTab, becomes_true, css, wait }
+import test_tabs { BrowserTab, becomes_true, css, open_blank_tab, wait }
 import ./picture/camera { Camera }
 import ./rules/keepsake { Keepsake }
 import ./rules/strand { Lie }
@@ -414,4 +414,59 @@ test "in any window, a press is a still tap until it's over 10 pixels away, and 
     expect lies_like(tab, twin) and tab.is_disabled("Oops") == not twin.can_take_back()
     expect locks(tab) == twin.monster.coat.clumps().size and spring(tab) == twin.thaw.percent()
   }
+}
+
+test "with a thumb resting on the screen, Oops takes back only the slip" {
+  set_time_limit(300s)
+  (is_on_leg, lifts_first) = each((false, true), (true, false))
+  tab = open_blank_tab()
+  tab.add_touch_screen()
+  tab.resize(1180, 820)
+  tab.visit("/")
+  _ = set_up(tab)
+  view = Camera(1180.0, 820.0).view(1.0)
+  thumb = if is_on_leg { view.place(Part.left_leg.center) } else { xy(8.0, 500.0) }
+  tab.finger_down(stage, thumb.x, thumb.y, finger: 3)
+  tab.press("c")
+  for lane in -4..=4 {
+    x = F64(lane) * 55.0
+    Pointer.finger.trace(tab, [view.place(xy(x, -480.0)), view.place(xy(x, -820.0))])
+    if is_on_leg and lane % 3 == 0 {
+      tab.finger_move(stage, thumb.x + F64(lane), thumb.y, finger: 3)
+    }
+
+    wait(2s)
+  }
+
+  combed = hairstyle(tab)
+  tab.press("r")
+  Pointer.finger.trace(tab, [view.place(xy(-300.0, -730.0)), view.place(xy(300.0, -730.0))])
+  expect hairstyle(tab) != combed
+  if lifts_first { tab.finger_up(finger: 3) }
+  touch_oops(tab)
+  expect hairstyle(tab) == combed
+}
+
+test "arrows ignore a resting finger, and one that has combed keeps a stroke going" {
+  set_time_limit(120s)
+  tab = open_page()
+  put_down(tab, 3, 0.0, -335.0)
+  tab.press("c")
+  after_left = press_arrow(tab, "left")
+  wait(2s)
+  _ = press_arrow(tab, "up")
+  tab.press("z")
+  expect hairstyle(tab) == after_left
+
+  put_down(tab, 1, -300.0, -300.0)
+  slide(tab, 1, -270.0, -400.0)
+  for x in [270.0, 320.0] {
+    put_down(tab, 2, 300.0, -300.0)
+    slide(tab, 2, x, -400.0)
+    tab.finger_up(finger: 2)
+  }
+
+  for finger in [1, 3] { tab.finger_up(finger: finger) }
+  tab.click("Oops")
+  expect hairstyle(tab) == after_left
 }
