@@ -291,21 +291,26 @@ test "what Oops gives back is saved, and a reload or a new monster leaves nothin
   }
 }
 
-// The mouse or the first finger, at a pixel of the window.
-type Pointer = mouse | finger
+// These are used at pixels of the window. Finger 2 is left free to press Oops.
+table Pointer | number: Int {
+  mouse       | 0
+  finger      | 1
+  thumb       | 3
+}
 
 fn Pointer.press(self, tab: BrowserTab, at: Vector) {
-  if self == :finger { return tab.finger_down(stage, at.x, at.y) }
+  if self != :mouse { return tab.finger_down(stage, at.x, at.y, finger: @number) }
   tab.point_at(stage, at.x, at.y)
   tab.pointer_down()
 }
 
 fn Pointer.move(self, tab: BrowserTab, to: Vector) {
-  if self == :finger { tab.finger_move(stage, to.x, to.y) } else { tab.point_at(stage, to.x, to.y) }
+  if self != :mouse { return tab.finger_move(stage, to.x, to.y, finger: @number) }
+  tab.point_at(stage, to.x, to.y)
 }
 
 fn Pointer.lift(self, tab: BrowserTab) {
-  if self == :finger { tab.finger_up() } else { tab.pointer_up() }
+  if self == :mouse { tab.pointer_up() } else { tab.finger_up(finger: @number) }
 }
 
 fn Pointer.trace(self, tab: BrowserTab, path: [Vector]) {
@@ -426,14 +431,12 @@ test "with a thumb resting on the screen, Oops takes back only the slip" {
   _ = set_up(tab)
   view = Camera(1180.0, 820.0).view(1.0)
   thumb = if is_on_leg { view.place(Part.left_leg.center) } else { xy(8.0, 500.0) }
-  tab.finger_down(stage, thumb.x, thumb.y, finger: 3)
+  Pointer.thumb.press(tab, thumb)
   tab.press("c")
   for lane in -4..=4 {
     x = F64(lane) * 55.0
     Pointer.finger.trace(tab, [view.place(xy(x, -480.0)), view.place(xy(x, -820.0))])
-    if is_on_leg and lane % 3 == 0 {
-      tab.finger_move(stage, thumb.x + F64(lane), thumb.y, finger: 3)
-    }
+    if is_on_leg and lane % 3 == 0 { Pointer.thumb.move(tab, thumb + xy(F64(lane), 0.0)) }
 
     wait(2s)
   }
@@ -442,7 +445,7 @@ test "with a thumb resting on the screen, Oops takes back only the slip" {
   tab.press("r")
   Pointer.finger.trace(tab, [view.place(xy(-300.0, -730.0)), view.place(xy(300.0, -730.0))])
   expect hairstyle(tab) != combed
-  if lifts_first { tab.finger_up(finger: 3) }
+  if lifts_first { Pointer.thumb.lift(tab) }
   touch_oops(tab)
   expect hairstyle(tab) == combed
 }
@@ -469,4 +472,69 @@ test "arrows ignore a resting finger, and one that has combed keeps a stroke goi
   for finger in [1, 3] { tab.finger_up(finger: finger) }
   tab.click("Oops")
   expect hairstyle(tab) == after_left
+}
+
+// What Oops should give back, worked out from nothing but who turned a strand, and when.
+data Model {
+  kept: List<Lie>? = none,
+  joined: Set<Pointer> = Set(),
+  is_arrows_stroke: Bool = false,
+  since_arrow: Duration = 1m,
+}
+
+fn Model.turned_by(edit self, pointer: Pointer, before: [Lie]) {
+  if @joined.is_empty() { @kept = before.list() }
+  @joined.add(pointer)
+  @is_arrows_stroke = false
+}
+
+fn Model.press_arrow(edit self, before: [Lie], has_turned: Bool) {
+  if @since_arrow >= 1s { @is_arrows_stroke = false }
+  @since_arrow = 0s
+  if has_turned and @joined.is_empty() and not @is_arrows_stroke {
+    (@kept, @is_arrows_stroke) = (some(before.list()), true)
+  }
+}
+
+test "whichever fingers rest, tap, stroke or lift among the arrows, Oops agrees with a model" {
+  set_time_limit(240s)
+  var rng = random.new(each(0..3)), model = Model {}, down = Map<Pointer, Vector>()
+  tab = open_page()
+  tab.resize(568, 260)
+
+  // Two of these are on his tummy, and two in the sky.
+  places = [xy(270.0, 150.0), xy(300.0, 165.0), xy(440.0, 90.0), xy(470.0, 85.0)]
+  for _ in 0..100 {
+    (before, pointer, place) = (hairstyle(tab), Pointer.all[rng.below(3)], places[rng.below(4)])
+    match (rng.below(12), down.get(pointer)) {
+      (0, _) => {
+        tab.press("z")
+        expect hairstyle(tab) == (model.kept else before)
+        model = Model { since_arrow: model.since_arrow }
+      }
+      (1 | 2, _) => {
+        tab.press(["left", "right", "up", "down"][rng.below(4)])
+        model.press_arrow(before, has_turned: hairstyle(tab) != before)
+      }
+      (3, _) => {
+        wait(750ms)
+        model.since_arrow += 750ms
+      }
+      (_, none) => {
+        pointer.press(tab, place)
+        down[pointer] = place
+      }
+      (4..=7, some(start)) => {
+        pointer.move(tab, if place == start { start + xy(3.0, 0.0) } else { place })
+        if hairstyle(tab) != before { model.turned_by(pointer, before) }
+      }
+      else => {
+        pointer.lift(tab)
+        _ = down.swap_remove(pointer)
+        model.joined.swap_remove(pointer)
+      }
+    }
+
+    expect tab.is_disabled("Oops") == (model.kept is none)
+  }
 }
