@@ -42,17 +42,9 @@ pub live hand_on_stage = @hand.map(at => @world.under(at))
 var fingers = Fingers()
 pub live is_pressing = @fingers.are_any_down()
 
-// How many gestures of each kind have begun, and when an arrow was last pressed.
-var finger_gestures = 0
+// How many runs of arrow presses have begun, and when an arrow was last pressed.
 var arrow_gestures = 0
 var last_arrow_time = 0.0
-
-// An arrow that's pressed while a finger is down is part of that finger's gesture.
-live gesture: Gesture = if @is_pressing {
-  :fingers(@finger_gestures)
-} else {
-  :arrows(@arrow_gestures)
-}
 
 // The part of a tick that the last frame left over.
 var ticks_owed = 0.0
@@ -89,7 +81,10 @@ pub fn toggle_peeking() { @is_peeking = not @is_peeking }
 
 pub fn bounce() { @world.bounce() }
 
-pub fn take_back() { @world.take_back() }
+pub fn take_back() {
+  @world.take_back()
+  @fingers.end_stroke()
+}
 
 pub fn bring_back_winter() {
   // A new monster wouldn't have his hairstyle.
@@ -108,20 +103,19 @@ pub fn start_over() {
 }
 
 pub fn press(pointer: Int, spot: Spot) {
-  if not @is_pressing { @finger_gestures += 1 }
   at = spot.in_view
   @hand = at
   @fingers.press(pointer, spot)
   if @tool == :snowball { @world.throw_snowball(@world.under(at)) }
   if @tool == :bow { @world.tap_bow(@world.under(at)) }
-  groom(at, at)
+  _ = groom(at, at, @fingers.gesture())
 }
 
 // A tap that slips doesn't even move the tool.
 pub fn move(pointer: Int, to: Spot) {
   if @fingers.is_down(pointer) {
     from = @fingers.move(pointer, to) else return
-    groom(from, to.in_view)
+    if groom(from, to.in_view, @fingers.gesture()) { @fingers.join(pointer) }
   }
 
   @hand = to.in_view
@@ -135,7 +129,13 @@ pub fn nudge(by: Vector, time: F64) {
   from = @hand else Part.tummy.center
   to = (from + by).max(xy(-420.0, -840.0)).min(xy(420.0, 0.0))
   @hand = to
-  groom(from, to)
+
+  // An arrow is part of any stroke that fingers are making.
+  _ = groom(
+    from,
+    to,
+    if @fingers.are_stroking() { @fingers.gesture() } else { :arrows(@arrow_gestures) },
+  )
 }
 
 pub fn throw_from_hand() {
@@ -166,15 +166,16 @@ pub fn leave(pointer: Int) {
 task release_all {
   loop {
     await Window.wait_for(["blur"])
-    @fingers = Fingers()
+    @fingers.lift_all()
   }
 }
 
-fn groom(from: Vector, to: Vector) {
-  stroke = Stroke { from: @world.under(from), to: @world.under(to), gesture: @gesture }
+// Returns whether it turned a strand.
+fn groom(from: Vector, to: Vector, gesture: Gesture) -> Bool {
+  stroke = Stroke { from: @world.under(from), to: @world.under(to), gesture }
   match @tool {
     :ruffle => @world.ruffle(stroke)
     :comb => @world.comb(stroke)
-    :snowball | :bow => {}
+    :snowball | :bow => false
   }
 }

@@ -81,7 +81,7 @@ test "Z takes back a slip of the mitten, after a tap, a drag through the sky and
   expect hairstyle(tab) == combed and visitor.speech(tab).starts_with("We shook off")
 }
 
-test "a stroke lasts from the first finger down until the last one lifts" {
+test "a stroke lasts until the last finger that has joined it lifts" {
   set_time_limit(240s)
   tab = open_in_spring()
   tab.click("Comb")
@@ -537,4 +537,30 @@ test "whichever fingers rest, tap, stroke or lift among the arrows, Oops agrees 
 
     expect tab.is_disabled("Oops") == (model.kept is none)
   }
+}
+
+test "after Oops, a finger that stays down has to turn a strand to join the next stroke" {
+  set_time_limit(120s)
+  tab = open_page()
+  put_down(tab, 1, -150.0, -335.0)
+  slide(tab, 1, -100.0, -335.0)
+  tab.press("z")
+  drag(tab, xy(0.0, -400.0), xy(60.0, -400.0))
+  dragged = hairstyle(tab)
+  drag(tab, xy(0.0, -300.0), xy(60.0, -300.0))
+  tab.press("z")
+  expect hairstyle(tab) == dragged
+}
+
+test "a stroke ends if the child leaves the tab with the button down" {
+  set_time_limit(120s)
+  tab = open_page()
+  Pointer.mouse.press(tab, xy(600.0, 450.0))
+  Pointer.mouse.move(tab, xy(680.0, 450.0))
+  dragged = hairstyle(tab)
+  tab.hide()
+  tab.show()
+  Pointer.finger.trace(tab, [xy(640.0, 400.0), xy(640.0, 500.0)])
+  tab.press("z")
+  expect hairstyle(tab) == dragged
 }

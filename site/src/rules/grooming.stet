@@ -13,8 +13,8 @@ const reach = 46.0
 // A strand takes on a stroke's direction over this distance, however many events that comes in.
 const persuasion = 22.0
 
-// What a child would call one stroke, which Oops takes back whole. It lasts while any finger is
-// down, or for a run of arrow presses. Each kind is numbered in turn.
+// What a child would call one stroke, which Oops takes back whole. It lasts until every finger
+// that has joined it lifts, or for a run of arrow presses. Each kind is numbered in turn.
 pub type Gesture = fingers(Int) | arrows(Int)
 
 // One movement of a finger. A tap is a stroke that goes nowhere.

@@ -13,19 +13,25 @@ pub type Undo {
 
 pub fn Undo.new() -> Undo { Undo {} }
 
-// Notes one movement of a gesture, given his hairstyle on either side of it.
-pub fn Undo.record(edit self, gesture: Gesture, before: [Lie], after: [Lie]) {
+// Notes one movement of a gesture, given his hairstyle on either side of it. Returns whether that
+// turned a strand.
+pub fn Undo.record(edit self, gesture: Gesture, before: [Lie], after: [Lie]) -> Bool {
   require before.size == after.size
   claim has_noted(old self, self, gesture, before, after, before.size)
+  claim result == any i in 0..before.size { not identical(before[i], after[i]) }
 
+  var has_turned = false
   for strand, lie in before {
     // The strands before this one have been noted.
     invariant has_noted(old self, self, gesture, before, after, strand)
 
     if is_same_lie(lie, after[strand]) { continue }
+    has_turned = true
     if @gesture != gesture { self = Undo { gesture } }
     if not @lies.has(strand) { @lies[strand] = lie }
   }
+
+  has_turned
 }
 
 // Whether the first `count` strands have been noted. Each that's turned keeps its earliest lie in

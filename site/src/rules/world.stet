@@ -410,29 +410,32 @@ pub fn World.throw_snowball(edit self, target: Vector) {
   @snowballs.push(Snowball { target })
 }
 
-pub fn World.ruffle(edit self, stroke: Stroke) {
+// This and `comb` return whether the stroke turned a strand.
+pub fn World.ruffle(edit self, stroke: Stroke) -> ignorable Bool {
   spec coat = old @monster.coat
   claim is_same_hairstyle(coat.strands, @monster.coat.strands, stroked: stroke.strands_in(coat))
   claim can_be_taken_back(stroke, old self, self)
   claim if stroke.from == stroke.to { turns_nothing(old self, self) }
+  claim result == not turns_nothing(old self, self)
   claim if stroke.strands_in(coat).is_empty() {
     identical(self, old self)
   } else {
     answers(:hand, old self, self) and @play_ticks_left > 0
   }
 
-  if stroke.strands_in(@monster.coat).is_empty() { return }
+  if stroke.strands_in(@monster.coat).is_empty() { return false }
   @play_ticks_left = play_ticks
   @feel(:tickled)
   @cues.add(:ruffle)
   hairstyle = @monster.coat.hairstyle()
   fallen = grooming.ruffle(edit @monster.coat, stroke, edit @rng)
-  @undo.record(stroke.gesture, hairstyle, @monster.coat.hairstyle())
+  has_turned = @undo.record(stroke.gesture, hairstyle, @monster.coat.hairstyle())
   @cast_off(fallen, burst: 5.0)
   @receive(:hand)
+  has_turned
 }
 
-pub fn World.comb(edit self, stroke: Stroke) {
+pub fn World.comb(edit self, stroke: Stroke) -> ignorable Bool {
   spec coat = old @monster.coat
   claim is_same_hairstyle(coat.strands, @monster.coat.strands, stroked: stroke.strands_in(coat))
   claim every strand in stroke.strands_in(coat) { is_loose(@monster.coat.locks, strand) }
@@ -440,22 +443,24 @@ pub fn World.comb(edit self, stroke: Stroke) {
   claim has_same_ice(coat, @monster.coat) and icicles_on(@monster.coat) <= icicles_on(coat)
   claim can_be_taken_back(stroke, old self, self)
   claim if stroke.from == stroke.to { turns_nothing(old self, self) }
+  claim result == not turns_nothing(old self, self)
   claim if stroke.strands_in(coat).is_empty() {
     identical(self, old self)
   } else {
     answers(:comb, old self, self) and @play_ticks_left > 0
   }
 
-  if stroke.strands_in(@monster.coat).is_empty() { return }
+  if stroke.strands_in(@monster.coat).is_empty() { return false }
   @play_ticks_left = play_ticks
   @feel(:blissful)
   @cues.add(:comb)
   hairstyle = @monster.coat.hairstyle()
   fallen = grooming.comb(edit @monster.coat, stroke)
-  @undo.record(stroke.gesture, hairstyle, @monster.coat.hairstyle())
+  has_turned = @undo.record(stroke.gesture, hairstyle, @monster.coat.hairstyle())
   proof splitting_adds_no_icicle(coat, @monster.coat, coat.strands.size)
   @cast_off(fallen, burst: 3.0)
   @receive(:comb)
+  has_turned
 }
 
 pub fn World.can_take_back(self) -> Bool { @undo.gesture is not none }
