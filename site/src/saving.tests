@@ -1,10 +1,14 @@
+import random
 import test_tabs { BrowserTab, becomes_true, css, open_blank_tab, wait }
 import ./play
+import ./rules/body { Part }
 import ./rules/geometry { xy }
+import ./rules/planting { plant_strands }
+import ./rules/strand { Lie }
 import ./rules/world { World }
 import ./visitor {
   bounce_ice_off, boxed, check_strands_shown, comb_part, knot, open_page, opened_world, ribbon_at,
-  run_frames, set_up, speech, spring, tap, throw_snowballs,
+  point, run_frames, set_up, speech, spring, tap, throw_snowballs,
 }
 
 with test_tabs
@@ -180,4 +184,103 @@ test "with 12 bows kept he just says thanks, and wears the same five after it sn
   expect becomes_true(10s, () => tab.is_visible("Snow again!") and tab.count(css(".wished")) == 1)
   tab.click("Snow again!")
   expect boxed(tab) == 7 and Keepsake.read(stored(tab) else "")?.bows == twin.bows
+}
+
+fn kept(tab: BrowserTab) -> Keepsake {
+  Keepsake.read(stored(tab) else "") else panic("there's no sound save")
+}
+
+fn lies_on(keepsake: Keepsake, part: Part) -> List<Lie> {
+  var rng = random.new(play.seed)
+  strands = keepsake.restyle(plant_strands(edit rng))
+  strands.filter(strand => strand.root.part == part).map(strand => strand.lie)
+}
+
+fn stroke_leg(tab: BrowserTab) {
+  point(tab, -150.0, -60.0)
+  tab.pointer_down()
+  point(tab, -80.0, -60.0)
+  tab.pointer_up()
+}
+
+// He's left with three bows, one of them on his right leg, and his head combed up.
+fn dress_up(tab: BrowserTab) {
+  wait(5s)
+  comb_part(tab, :tummy, :down)
+  comb_part(tab, :head, :up)
+  clip_bow(tab, 112.0)
+  expect kept(tab).bows.all.size == 3 and boxed(tab) == 2
+}
+
+test "a second tab takes up the first's hairstyle and bows, and a ruffle there loses none" {
+  set_time_limit(240s)
+  is_side_by_side = each(false, true)
+  (first, second) = (open_page(), open_page())
+  if not is_side_by_side {
+    second.press("left")
+    second.hide()
+  }
+
+  dress_up(first)
+  (saved, dressed) = (stored(first), kept(first))
+  if not is_side_by_side {
+    second.show()
+    expect boxed(second) == 2 and second.is_disabled("Oops")
+    wait(1s)
+    var twin = World(play.seed, kept: dressed)
+    run_frames(edit twin, 4)
+    expect ribbon_at(second, knot(twin, 0)) == :blue and stored(second) == saved
+  }
+
+  stroke_leg(second)
+  _ = reload(first)
+  expect kept(first).bows == dressed.bows and boxed(first) == 2
+  expect lies_on(kept(first), :head) == lies_on(dressed, :head)
+  expect lies_on(kept(first), :left_leg) != lies_on(dressed, :left_leg)
+}
+
+test "a second tab takes up a new monster, and keeps its tool, Peek and sound" {
+  set_time_limit(240s)
+  (first, second) = (open_page(), open_page())
+  for button in ["Comb", "Peek", "Sound"] { second.click(button) }
+  dress_up(first)
+  clip_bow(first, -112.0)
+  expect boxed(second) == 1
+
+  second.hide()
+  ask_for_new_monster(first)
+  first.click("Yes, start over")
+  second.show()
+  expect boxed(second) == 2 and stored(second) is none
+  for (button, is_on) in [("Comb", "true"), ("Peek", "true"), ("Sound", "false")] {
+    expect second.attribute(button, "aria-pressed") == is_on
+  }
+
+  stroke_leg(second)
+  new = World(play.seed).keepsake()
+  expect kept(second).bows == new.bows and lies_on(kept(second), :head) == lies_on(new, :head)
+}
+
+test "neither a damaged save nor a failure to save makes an open tab give up what it has" {
+  set_time_limit(240s)
+  tab = open_page()
+  harm = each("cut short", "doesn't fit", "full", "always full")
+  if harm != "always full" { clip_bow(tab, 112.0) }
+  tab.set_storage_full(harm.ends_with("full"))
+  if harm == "always full" { clip_bow(tab, 112.0) }
+  comb_part(tab, :head, :up)
+  tab.hide()
+  if harm == "cut short" { tab.store(:local, storage_key, kept(tab).write()[..100]) }
+  if harm == "doesn't fit" {
+    tab.store(:local, storage_key, Keepsake { ..kept(tab), hairstyle: [] }.write())
+  }
+
+  saved = stored(tab)
+  tab.show()
+  wait(500ms)
+  expect boxed(tab) == 1 and not tab.is_disabled("Oops") and stored(tab) == saved
+
+  tab.set_storage_full(false)
+  stroke_leg(tab)
+  expect lies_on(kept(tab), :head).all(lie => lie.angle.sin() < -0.9)
 }
