@@ -58,6 +58,12 @@ var last_kept = @keepsake
 task keep_changes {
   restart on @keepsake
 
+  save_changes()
+}
+
+fn save_changes() {
+  claim before saving.save(_) { saving.load called }
+
   if @keepsake == @last_kept { return }
   @last_kept = @keepsake
   saving.save(@keepsake)
@@ -82,6 +88,8 @@ pub fn toggle_peeking() { @is_peeking = not @is_peeking }
 pub fn bounce() { @world.bounce() }
 
 pub fn take_back() {
+  claim before World.take_back(_) { saving.load called }
+
   @world.take_back()
   @fingers.end_stroke()
 }
@@ -103,6 +111,9 @@ pub fn start_over() {
 }
 
 pub fn press(pointer: Int, spot: Spot) {
+  claim before groom(_, _, _) { saving.load called }
+  claim before World.tap_bow(_, _) { saving.load called }
+
   at = spot.in_view
   @hand = at
   @fingers.press(pointer, spot)
@@ -113,6 +124,8 @@ pub fn press(pointer: Int, spot: Spot) {
 
 // A tap that slips doesn't even move the tool.
 pub fn move(pointer: Int, to: Spot) {
+  claim before groom(_, _, _) { saving.load called }
+
   if @fingers.is_down(pointer) {
     from = @fingers.move(pointer, to) else return
     if groom(from, to.in_view, @fingers.gesture()) { @fingers.join(pointer) }
@@ -124,6 +137,8 @@ pub fn move(pointer: Int, to: Spot) {
 // The keys move the tool through his fur, starting from his tummy, and can't lose it off the stage.
 // `time` is the key's time stamp, which runs on while the tab is hidden.
 pub fn nudge(by: Vector, time: F64) {
+  claim before groom(_, _, _) { saving.load called }
+
   if time - @last_arrow_time >= arrow_gap { @arrow_gestures += 1 }
   @last_arrow_time = time
   from = @hand else Part.tummy.center
@@ -144,6 +159,8 @@ pub fn throw_from_hand() {
 }
 
 pub fn tap_bow_from_hand() {
+  claim before World.tap_bow(_, _) { saving.load called }
+
   at = hold(:bow)
   @world.tap_bow(at)
 }

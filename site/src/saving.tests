@@ -284,3 +284,44 @@ test "neither a damaged save nor a failure to save makes an open tab give up wha
   stroke_leg(tab)
   expect lies_on(kept(tab), :head).all(lie => lie.angle.sin() < -0.9)
 }
+
+// These change nothing on his head. The arrows go on from wherever the pointer is.
+type Touch = stroke | drag_on | arrow | bow_by_hand | bow_by_key | oops
+
+fn Touch.make(self, tab: BrowserTab) {
+  match self {
+    :stroke => stroke_leg(tab)
+    :drag_on => {
+      point(tab, -150.0, -60.0)
+      tab.pointer_up()
+    }
+    :arrow => tab.press("left")
+    :bow_by_hand => tap(tab, xy(112.0, -80.0))
+    :bow_by_key => tab.press("t")
+    :oops => tab.press("z")
+  }
+}
+
+test "whatever a child does first in a tab, it's done to the monster that was saved last" {
+  set_time_limit(240s)
+  tabs = [open_page(), open_page()]
+  var rng = random.new(each(0..2)), latest = World(play.seed).keepsake()
+  for round in 0..24 {
+    (tab, touch) = (tabs[rng.below(2)], Touch.all[round % Touch.all.size])
+    tab.click(if touch == :bow_by_hand { "Bow" } else { ["Ruffle", "Comb"][rng.below(2)] })
+    stroke_leg(tab)
+    if touch == :drag_on { tab.pointer_down() }
+
+    // A third tab restyles him and may win a bow. This one may be told, or may have slept through
+    // it.
+    for edit lie in latest.hairstyle { lie.curl = F64(round) / 32.0 }
+    if rng.below(2) == 0 { _ = latest.bows.add() }
+    tab.store(:local, storage_key, latest.write(), is_heard: rng.below(3) == 0)
+    touch.make(tab)
+
+    now = kept(tab)
+    expect now.bows.all.size == latest.bows.all.size and boxed(tab) == now.bows.boxed().size
+    expect lies_on(now, :head) == lies_on(latest, :head)
+    expect if touch == :oops { now == latest } else { now != latest }
+  }
+}
