@@ -43,6 +43,9 @@ claim never uses Storage except [saving.load, saving.save, saving.erase]
 // That reads the save first, in case another tab has changed it.
 claim never uses saving.save except [play.save_changes]
 
+// Nothing but another tab's save is taken up.
+claim never uses World.take_up except [play.catch_up]
+
 // Only a yes to the help's question replaces him, or erases what's saved.
 claim never uses play.start_over except [help.Question]
 claim never uses saving.erase except [play.start_over]

@@ -3,6 +3,8 @@ import ./rules/body { Part }
 import ./rules/fingers { Fingers, Spot }
 import ./rules/geometry { Vector, xy }
 import ./rules/grooming { Gesture, Stroke }
+import ./rules/keepsake { Keepsake }
+import ./rules/tabs { Save, to_take_up }
 import ./rules/tally { Tally }
 import ./rules/world { World, ticks_per_second }
 import ./saving
@@ -19,7 +21,10 @@ const arrow_gap = 1000.0
 // Every child meets the same monster.
 pub const seed = 3
 
-pub var world = World(seed, kept: saving.load())
+// The save as this tab last read or wrote it.
+var last_seen = saving.load()
+
+pub var world = World(seed, kept: Keepsake.read(@last_seen else ""))
 pub live tally = Tally(@world.monster.coat)
 pub live spring_percent = @world.thaw.percent()
 pub live boxed = @world.bows.boxed()
@@ -51,10 +56,10 @@ var ticks_owed = 0.0
 
 live keepsake = @world.keepsake()
 
-// What this tab opened with, or last tried to save.
+// What this tab opened with, or last took up or tried to save.
 var last_kept = @keepsake
 
-// A change is saved at once, and nothing else ever is, so the tab that was changed last is kept.
+// A change is saved at once, and nothing else ever is.
 task keep_changes {
   restart on @keepsake
 
@@ -64,9 +69,33 @@ task keep_changes {
 fn save_changes() {
   claim before saving.save(_) { saving.load called }
 
+  catch_up()
   if @keepsake == @last_kept { return }
   @last_kept = @keepsake
-  saving.save(@keepsake)
+  text = @keepsake.write()
+  if saving.save(text) { @last_seen = text }
+}
+
+// A tab that's frozen isn't told of another's saves, so it also looks as it comes back.
+task follow_other_tabs {
+  loop {
+    await Window.wait_for(["storage", "visibilitychange", "pageshow"])
+    catch_up()
+  }
+}
+
+// Takes up whatever another tab has saved since this one last looked.
+fn catch_up() {
+  claim saving.save never called
+
+  text = saving.load()
+  if text == @last_seen { return }
+  count = @world.monster.coat.strands.size
+  (was, now) = (Save.read(@last_seen, count), Save.read(text, count))
+  @last_seen = text
+  @world.take_up(to_take_up(now, was, @world.bows, seed) else return)
+  @last_kept = @keepsake
+  @fingers.end_stroke()
 }
 
 pub fn pass_time(seconds: F64, headroom: F64) {
@@ -85,11 +114,15 @@ pub fn pick_up(picked: Tool) { @tool = picked }
 
 pub fn toggle_peeking() { @is_peeking = not @is_peeking }
 
-pub fn bounce() { @world.bounce() }
+pub fn bounce() {
+  catch_up()
+  @world.bounce()
+}
 
 pub fn take_back() {
   claim before World.take_back(_) { saving.load called }
 
+  catch_up()
   @world.take_back()
   @fingers.end_stroke()
 }
@@ -106,6 +139,7 @@ pub fn start_over() {
   @world = World(seed)
   @last_kept = @keepsake
   saving.erase()
+  @last_seen = saving.load()
   (@tool, @is_peeking, @hand, @fingers) = (Tool.ruffle, false, none, Fingers())
   sounds.turn_on()
 }
@@ -114,6 +148,7 @@ pub fn press(pointer: Int, spot: Spot) {
   claim before groom(_, _, _) { saving.load called }
   claim before World.tap_bow(_, _) { saving.load called }
 
+  catch_up()
   at = spot.in_view
   @hand = at
   @fingers.press(pointer, spot)
@@ -126,6 +161,7 @@ pub fn press(pointer: Int, spot: Spot) {
 pub fn move(pointer: Int, to: Spot) {
   claim before groom(_, _, _) { saving.load called }
 
+  catch_up()
   if @fingers.is_down(pointer) {
     from = @fingers.move(pointer, to) else return
     if groom(from, to.in_view, @fingers.gesture()) { @fingers.join(pointer) }
@@ -139,6 +175,7 @@ pub fn move(pointer: Int, to: Spot) {
 pub fn nudge(by: Vector, time: F64) {
   claim before groom(_, _, _) { saving.load called }
 
+  catch_up()
   if time - @last_arrow_time >= arrow_gap { @arrow_gestures += 1 }
   @last_arrow_time = time
   from = @hand else Part.tummy.center
@@ -154,6 +191,7 @@ pub fn nudge(by: Vector, time: F64) {
 }
 
 pub fn throw_from_hand() {
+  catch_up()
   target = hold(:snowball)
   @world.throw_snowball(target)
 }
@@ -161,6 +199,7 @@ pub fn throw_from_hand() {
 pub fn tap_bow_from_hand() {
   claim before World.tap_bow(_, _) { saving.load called }
 
+  catch_up()
   at = hold(:bow)
   @world.tap_bow(at)
 }

@@ -3,6 +3,7 @@ import test_tabs { BrowserTab, becomes_true, css, open_blank_tab, wait }
 import ./play
 import ./rules/body { Part }
 import ./rules/geometry { xy }
+import ./rules/keepsake { Keepsake }
 import ./rules/planting { plant_strands }
 import ./rules/strand { Lie }
 import ./rules/world { World }
@@ -59,14 +60,14 @@ test "a reload brings back his hairstyle and bows, and an untouched tab undoes n
   check_strands_shown(tab, twin)
 }
 
-test "of two tabs, the one that was changed last is kept, whole" {
+test "two tabs take turns with one monster, and only a change is saved" {
   set_time_limit(180s)
   (first, second) = (open_page(), open_page())
   clip_bow(first, -112.0)
+  clipped = kept(first)
   for key in ["c", "up", "up"] { second.press(key) }
-  combed = Keepsake.read(stored(first) else "") else panic("nothing is saved")
-  untouched = opened_world().keepsake()
-  expect combed.bows == untouched.bows and combed.hairstyle != untouched.hairstyle
+  combed = kept(first)
+  expect combed.bows == clipped.bows and combed.hairstyle != clipped.hairstyle
 
   // A snowball, a bounce and a tap of the comb change neither hairstyle nor bows.
   for key in ["s", "b", "c"] { first.press(key) }
@@ -77,7 +78,7 @@ test "of two tabs, the one that was changed last is kept, whole" {
   clip_bow(first, 112.0)
   second.close()
   twin = reload(first)
-  expect boxed(first) == 0 and twin.keepsake().hairstyle == untouched.hairstyle
+  expect boxed(first) == 0 and twin.keepsake().hairstyle == combed.hairstyle
 }
 
 test "a bow that's won by a landing is saved" {
@@ -303,7 +304,7 @@ fn Touch.make(self, tab: BrowserTab) {
 }
 
 test "whatever a child does first in a tab, it's done to the monster that was saved last" {
-  set_time_limit(240s)
+  set_time_limit(480s)
   tabs = [open_page(), open_page()]
   var rng = random.new(each(0..2)), latest = World(play.seed).keepsake()
   for round in 0..24 {
@@ -324,4 +325,67 @@ test "whatever a child does first in a tab, it's done to the monster that was sa
     expect lies_on(now, :head) == lies_on(latest, :head)
     expect if touch == :oops { now == latest } else { now != latest }
   }
+}
+
+test "a tab that slept through a save has taken it up when it's back in sight" {
+  set_time_limit(120s)
+  tab = open_page()
+  stroke_leg(tab)
+  var newer = kept(tab)
+  _ = newer.bows.add()
+  tab.hide()
+  tab.store(:local, storage_key, newer.write(), is_heard: false)
+  tab.show()
+  expect boxed(tab) == 3 and tab.is_disabled("Oops") and kept(tab) == newer
+}
+
+test "a landing in one window doesn't save over the bows that another has just won" {
+  set_time_limit(180s)
+  tab = open_page()
+  wait(5s)
+  comb_part(tab, :tummy, :down)
+  var newer = kept(tab)
+  for _ in 0..3 { _ = newer.bows.add() }
+  tab.resize(320, 420)
+  expect becomes_true(6s, () => tab.is_visible("Get the ice off"))
+  for _ in 0..2 { tab.press("b") }
+  tab.store(:local, storage_key, newer.write(), is_heard: each(true, false))
+  wait(3s)
+  expect kept(tab) == newer and boxed(tab) == 6
+}
+
+test "two windows that are stroked at the same time keep both strokes" {
+  set_time_limit(120s)
+  (first, second) = (open_page(), open_page())
+  var last = World(play.seed).keepsake()
+  for (tab, y) in [(first, -60.0), (second, -700.0)] {
+    point(tab, -150.0, y)
+    tab.pointer_down()
+  }
+
+  for x in [-110.0, -70.0] {
+    for (tab, y, stroked, other) in [
+      (first, -60.0, Part.left_leg, Part.head),
+      (second, -700.0, Part.head, Part.left_leg),
+    ] {
+      point(tab, x, y)
+      now = kept(tab)
+      expect lies_on(now, stroked) != lies_on(last, stroked)
+      expect lies_on(now, other) == lies_on(last, other)
+      last = now
+    }
+  }
+}
+
+test "a tab that opens on a damaged save can't take the bows from one that's still open" {
+  set_time_limit(180s)
+  first = open_page()
+  wait(5s)
+  comb_part(first, :tummy, :down)
+  first.store(:local, storage_key, "damaged")
+  second = open_page()
+  for _ in 0..2 { stroke_leg(second) }
+  expect (boxed(first), boxed(second)) == (3, 2)
+  stroke_leg(first)
+  expect boxed(second) == 3 and kept(first).bows.all.size == 3
 }

@@ -107,7 +107,7 @@ pub fn Strand.stroke(edit self, lie: Lie, share: F64) {
   }
 }
 
-// Gives it back a way that it lay before. It springs there by itself.
+// Gives it a way that it lay before, here or in another tab. It springs there by itself.
 pub fn Strand.restore(edit self, lie: Lie) { @lie = lie }
 
 pub fn Strand.flick(edit self, velocity: Vector) {

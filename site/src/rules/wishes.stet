@@ -69,6 +69,9 @@ pub fn Wishes.advance(edit self, now: Int, coat: Coat) {
   }
 }
 
+// Ends any wish quietly, and waits the whole pause for the next.
+pub fn Wishes.start_over(edit self, now: Int) { (@standing, @since) = (none, now) }
+
 // Returns whether a favor that has left him with this coat grants his wish, which then ends.
 pub fn Wishes.receive(edit self, favor: Favor, now: Int, coat: Coat) -> Bool {
   spec is_true = old @standing is some(wished) and has_come_true(wished, coat)

@@ -75,20 +75,20 @@ pub type World {
   claim every method {
     are_same_strands(old @monster.coat.strands, @monster.coat.strands)
   }
-  // Only time, a hand, a comb or Oops changes his coat.
-  claim every pub method except [advance, ruffle, comb, take_back] {
+  // Only time, a hand, a comb, Oops or another tab changes his coat.
+  claim every pub method except [advance, ruffle, comb, take_back, take_up] {
     identical(@monster.coat, old @monster.coat)
   }
   // Only the weather and the comb change his locks at all.
   claim every method except [advance, comb] {
     identical(@monster.coat.locks, old @monster.coat.locks)
   }
-  // Only a hand, a comb or Oops changes how a strand lies.
-  claim every method except [ruffle, comb, take_back] {
+  // Only a hand, a comb, Oops or another tab changes how a strand lies.
+  claim every method except [ruffle, comb, take_back, take_up] {
     is_same_hairstyle(old @monster.coat.strands, @monster.coat.strands, stroked: [])
   }
-  // Nothing but a stroke or Oops changes what there is to take back.
-  claim every method except [ruffle, comb, take_back] { identical(@undo, old @undo) }
+  // Nothing but a stroke, Oops or another tab changes what there is to take back.
+  claim every method except [ruffle, comb, take_back, take_up] { identical(@undo, old @undo) }
   // Only as time passes does he gain snow, or go on with a shake.
   claim every pub method except [advance] {
     specks_on(@monster.coat) <= specks_on(old @monster.coat)
@@ -108,15 +108,16 @@ pub type World {
   claim every method except [ruffle, comb, throw_snowball, bounce] {
     @play_ticks_left <= old @play_ticks_left
   }
-  // A bow that isn't in the box is on one of his strands, and only the Bow tool moves one.
+  // A bow that isn't in the box is on one of his strands, and in this tab only the Bow tool moves
+  // one.
   claim are_on_him(@bows, @monster.coat.strands.size)
-  claim every method except [tap_bow] { keeps_every_bow(old @bows, @bows) }
+  claim every method except [tap_bow, take_up] { keeps_every_bow(old @bows, @bows) }
   // He gives a bow only as a wish ends, so no wish wins two.
-  claim every method {
+  claim every method except [take_up] {
     @bows.all.size == old @bows.all.size or ends_wish_with_bow(old self, self)
   }
-  // Only time, a hand, a comb or Oops ends a wish, and only a child sets him bouncing.
-  claim every pub method except [advance, ruffle, comb, take_back] {
+  // Only time, a hand, a comb, Oops or another tab ends a wish, and only a child sets him bouncing.
+  claim every pub method except [advance, ruffle, comb, take_back, take_up] {
     identical(@wishes, old @wishes)
   }
   claim every method except [bounce] {
@@ -251,6 +252,20 @@ pub fn World.keepsake(self) -> Keepsake {
   claim wears(self, result)
 
   Keepsake { hairstyle: @monster.coat.hairstyle(), bows: @bows }
+}
+
+// Puts on the hairstyle and bows from another tab. His wish starts over, so that a leap which is
+// still in the air here can't win a bow, and save it, just as that tab is saving too.
+pub fn World.take_up(edit self, keepsake: Keepsake) {
+  require keepsake.fits(@monster.coat.strands.size)
+  claim wears(self, keepsake) and not @can_take_back()
+  claim @wishes.standing is none and @wishes.since == @ticks
+  claim identical(@thaw, old @thaw)
+    and identical(@monster.coat.moisture, old @monster.coat.moisture)
+
+  for strand, lie in keepsake.hairstyle { @monster.coat.restore(strand, lie) }
+  (@bows, @undo) = (keepsake.bows, Undo())
+  @wishes.start_over(@ticks)
 }
 
 // Heaps snow on his head and shoulders, and dusts some patches lower down.
