@@ -17,6 +17,7 @@ body { margin: 0; overflow: hidden; background: #3d4f8f }
 main { color: var(--night); font-weight: 700; user-select: none; -webkit-user-select: none }
 
 canvas { position: fixed; inset: 0; width: 100%; height: 100%; touch-action: none; cursor: none }
+canvas.enlarged { touch-action: manipulation }
 
 /* A stroke that strays over the title or a gauge still reaches his fur. */
 header, .panel, .extras { pointer-events: none }

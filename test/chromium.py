@@ -15,13 +15,11 @@ import time
 
 
 class Page:
-    def __init__(self, commands, replies):
+    def __init__(self, commands, replies, address, before_each_load):
         self.commands, self.replies = commands, replies
+        self.address, self.before_each_load = address, before_each_load
         self.sent, self.unread = 0, b""
-        target = self.send_to(None, "Target.createTarget", url="about:blank")["targetId"]
-        self.session = self.send_to(
-            None, "Target.attachToTarget", targetId=target, flatten=True
-        )["sessionId"]
+        self.target = self.session = None
 
     def send_to(self, session, method, **params):
         self.sent += 1
@@ -70,14 +68,30 @@ class Page:
         self.load("Page.reload")
 
     def first_visit(self, width, height, touch=False, mobile=False):
-        self.send("Page.navigate", url="about:blank")
+        # A tab that has been to another page stops getting emulated fingers, so this opens a new one.
+        if self.target:
+            self.send_to(None, "Target.closeTarget", targetId=self.target)
+        self.target = self.send_to(None, "Target.createTarget", url="about:blank")["targetId"]
+        self.session = self.send_to(
+            None, "Target.attachToTarget", targetId=self.target, flatten=True
+        )["sessionId"]
         self.send("Storage.clearDataForOrigin", origin=self.address, storageTypes="local_storage")
         self.send(
             "Emulation.setDeviceMetricsOverride",
             width=width, height=height, deviceScaleFactor=1, mobile=mobile,
         )
         self.send("Emulation.setTouchEmulationEnabled", enabled=touch, maxTouchPoints=5)
+        self.send("Page.enable")
+        self.send("Page.addScriptToEvaluateOnNewDocument", source=self.before_each_load)
         self.load("Page.navigate", url=self.address)
+
+    def mouse(self, kind, at, **details):
+        self.send("Input.dispatchMouseEvent", type=kind, x=at[0], y=at[1], **details)
+
+    def drag(self, start, end):
+        for kind, at in [("mousePressed", start), ("mouseMoved", end), ("mouseReleased", end)]:
+            self.mouse(kind, at, button="left", clickCount=1)
+        self.pass_frames()
 
     def saved(self):
         return self.ask("localStorage.getItem('monster')")
@@ -89,7 +103,7 @@ class QuietHandler(http.server.SimpleHTTPRequestHandler):
 
 
 @contextlib.contextmanager
-def open_page(*flags):
+def open_page(*flags, before_each_load=""):
     chromium = os.environ.get("CHROME") or os.environ.get("CHROME_PATH") or shutil.which("chromium")
     assert chromium, "this needs Chromium"
     signal.signal(signal.SIGALRM, lambda *_: sys.exit("this took over ten minutes"))
@@ -106,9 +120,8 @@ def open_page(*flags):
             stdin=subprocess.PIPE, stdout=subprocess.PIPE, start_new_session=True,
         )
         try:
-            page = Page(browser.stdin.fileno(), browser.stdout.fileno())
-            page.address = f"http://127.0.0.1:{server.server_port}"
-            yield page
+            address = f"http://127.0.0.1:{server.server_port}"
+            yield Page(browser.stdin.fileno(), browser.stdout.fileno(), address, before_each_load)
         finally:
             os.killpg(browser.pid, signal.SIGKILL)
             browser.wait()

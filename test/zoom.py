@@ -10,7 +10,9 @@ def scale(page):
 
 
 def touch(page, kind, points):
-    fingers = [{"x": x, "y": y, "id": id} for id, (x, y) in enumerate(points)]
+    """The points are on the screen. Chromium wants them in the pixels of the enlarged page."""
+    zoom = scale(page)
+    fingers = [{"x": x / zoom, "y": y / zoom, "id": id} for id, (x, y) in enumerate(points)]
     page.send("Input.dispatchTouchEvent", type=kind, touchPoints=fingers)
 
 
@@ -35,6 +37,7 @@ def middle_of(page, name):
       button.scrollIntoView({{ block: 'nearest', inline: 'nearest' }})
       const box = button.getBoundingClientRect(), view = visualViewport;
       [box.x + box.width / 2 - view.offsetLeft, box.y + box.height / 2 - view.offsetTop]
+        .map(length => length * view.scale)
     }}""")
 
 
@@ -56,17 +59,15 @@ def enlarge_help(page, x, y):
     tap(page, "Help")
     pinch(page, x, y, 160, 340)
     assert scale(page) > 1.5, "the help can't be enlarged"
-    tap(page, "Let’s play")
-    assert page.ask("document.querySelector('dialog') == null"), "the help is still open"
 
 
-def check_way_back(page, across=0.5, down=0.5, head_start=0):
-    (width, height) = page.ask("[visualViewport.width, visualViewport.height]")
+def check_way_back(page, *how):
     if scale(page) > 1:
-        pinch(page, width * across, height * down, width * 0.8, width * 0.1, head_start)
+        pinch(page, *how)
     assert scale(page) == 1, f"the page is still {scale(page):.2f} times its size"
     assert buttons_in_sight(page) == 9, f"{buttons_in_sight(page)} buttons are in sight"
     assert page.saved() is None, "the pinch changed him"
+    assert page.ask("document.querySelector('[aria-label=Oops]').ariaDisabled") == "true"
 
 
 def check_two_fingers_stroke(page, width, height):
@@ -75,34 +76,58 @@ def check_two_fingers_stroke(page, width, height):
     assert page.saved() is not None, "two fingers on him didn't stroke"
 
 
-with open_page() as page:
-    for width, height, x, y, is_reloaded in [
-        (820, 1180, 300, 700, False),
-        (820, 1180, 300, 700, True),
-        (1180, 820, 590, 410, False),
-        (390, 800, 195, 400, False),
-    ]:
-        print(f"the help, at {width} by {height}", flush=True)
-        page.first_visit(width, height, touch=True, mobile=True)
-        enlarge_help(page, x, y)
-        if is_reloaded:
-            page.reload()
-        check_way_back(page)
-        check_two_fingers_stroke(page, width, height)
+def enlarge(page, zoom):
+    page.send("Emulation.setPageScaleFactor", pageScaleFactor=zoom)
+    page.pass_frames()
+    assert scale(page) > 1, "the page wasn't enlarged"
+
+
+# Each move of a finger waits for a frame, and those are slow to paint without a GPU.
+NO_PAINT = """for (const name of ['fill', 'stroke', 'drawImage']) {
+  CanvasRenderingContext2D.prototype[name] = () => {}
+}"""
+
+with open_page(before_each_load=NO_PAINT) as page:
+    # A tablet goes back to normal size by itself, and a laptop's touch screen needs the pinch.
+    for mobile in [True, False]:
+        for width, height, x, y, is_reloaded in [
+            (820, 1180, 300, 700, False),
+            (820, 1180, 300, 700, True),
+            (1180, 820, 590, 410, False),
+            (390, 800, 195, 400, False),
+        ]:
+            print(f"the help, at {width} by {height}, mobile: {mobile}", flush=True)
+            page.first_visit(width, height, touch=True, mobile=mobile)
+            enlarge_help(page, x, y)
+            if is_reloaded:
+                page.reload()
+            else:
+                tap(page, "Let’s play")
+            assert page.ask("document.querySelector('dialog') == null"), "the help is still open"
+            assert scale(page) == 1 or not mobile, "it didn't go back by itself"
+            check_way_back(page, width / 2, height * 0.6, 340, 160)
+            check_two_fingers_stroke(page, width, height)
 
     # Whatever enlarged the page, and whichever tool is in hand, any pinch is a safe way back.
     draw = random.Random(1)
-    for tool in ["Ruffle", "Comb", "Snowball", "Bow"]:
-        for mobile in [True, False]:
-            (width, height) = draw.choice([(390, 800), (667, 375), (600, 700)])
-            zoom = draw.choice([1.02, 1.3, 2.5])
-            print(f"{tool}, at {width} by {height}, {zoom} times, mobile: {mobile}", flush=True)
-            page.first_visit(width, height, touch=True, mobile=mobile)
-            tap(page, tool)
-            page.send("Emulation.setPageScaleFactor", pageScaleFactor=zoom)
-            page.pass_frames()
-            (across, down) = (draw.uniform(0.42, 0.58), draw.uniform(0.3, 0.95))
-            check_way_back(page, across, down, head_start=draw.choice([0, 12, 40]))
-            assert page.ask("document.querySelector('[aria-label=Oops]').ariaDisabled") == "true"
-            tap(page, "Ruffle")
-            check_two_fingers_stroke(page, width, height)
+    for tool in ["Ruffle", "Comb", "Snowball", "Bow"] * 2:
+        (width, height) = draw.choice([(390, 800), (667, 375), (600, 700)])
+        zoom = draw.choice([1.02, 1.3, 2.5])
+        print(f"{tool}, at {width} by {height}, {zoom} times", flush=True)
+        page.first_visit(width, height, touch=True)
+        tap(page, tool)
+        enlarge(page, zoom)
+        (x, y) = (width * draw.uniform(0.42, 0.58), height * draw.uniform(0.3, 0.95))
+        how = (x, y, width * 0.8, width * 0.1, draw.choice([0, 12, 40]))
+        if zoom > 2:
+            # Chromium ignores fingers that are close together, so a small screen needs two pinches.
+            pinch(page, *how)
+        check_way_back(page, *how)
+        tap(page, "Ruffle")
+        check_two_fingers_stroke(page, width, height)
+
+    print("a mouse, on an enlarged page", flush=True)
+    page.first_visit(600, 700)
+    enlarge(page, 1.3)
+    page.drag((250, 400), (350, 400))
+    assert page.saved() is not None, "the mouse didn't stroke"

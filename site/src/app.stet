@@ -12,6 +12,7 @@ import ./sounds { Sound }
 import ./speaker { Synthesizer }
 import ./stage { Stage }
 import ./toolbar { Toolbar }
+import ./zoom { ZoomLimit }
 
 with Sound = Synthesizer {}
 
@@ -119,5 +120,6 @@ view Extras() {
       <Icon name={icons.undo_2}/>
     </Button>
   </div>
+  <ZoomLimit may_enlarge={@shows_help}/>
   if @shows_help { <Help on.close={@shows_help = false}/> }
 }

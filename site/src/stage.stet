@@ -6,19 +6,26 @@ import ./picture/scene { Painter }
 import ./play
 import ./rules/fingers { Spot }
 import ./rules/geometry { xy }
+import ./zoom
 
 pub view Stage() {
   <canvas
     role="img"
     aria-label="A huge, shaggy monster"
+    class.enlarged={zoom.is_enlarged}
     on.mount={await animate(element)}
-    on.pointerdown={if event.button == 0 { play.press(event.id, spot(event)) }}
+    on.pointerdown={if is_for_him(event) { play.press(event.id, spot(event)) }}
     on.pointermove={play.move(event.id, spot(event))}
     on.pointerup={play.release(event.id)}
     on.pointercancel={play.leave(event.id)}
     on.pointerleave={play.leave(event.id)}
     on.contextmenu.prevent={}
   ></canvas>
+}
+
+// While the page is enlarged, any finger may be the first of a pinch. A pen moves the view too.
+fn is_for_him(event: PointerEvent) -> Bool {
+  event.button == 0 and not (zoom.is_enlarged and (event.touch or event.pen))
 }
 
 fn spot(event: PointerEvent) -> Spot {
