@@ -1,5 +1,6 @@
 #!/usr/bin/env -S python3 -B
 """After the browser resets its graphics, the whole scene shows again, and play goes on."""
+import itertools
 import time
 
 from chromium import open_page
@@ -11,8 +12,25 @@ GPU = [
     "--disable-gpu-process-crash-limit",
 ]
 
-COUNT_RESETS = """window.resets = 0
-addEventListener('contextrestored', () => resets++, { capture: true })"""
+WATCH_CANVASES = """window.resets = 0
+addEventListener('contextrestored', () => resets++, { capture: true })
+
+const pens = new Set(), getContext = HTMLCanvasElement.prototype.getContext
+HTMLCanvasElement.prototype.getContext = function (...options) {
+  const pen = getContext.apply(this, options)
+  pens.add(pen)
+  return pen
+}
+
+async function wipe(order) {
+  const lost = order.map(i => [...pens][i])
+  for (const pen of lost) pen.canvas.dispatchEvent(new Event('contextlost'))
+  for (const pen of lost) {
+    await new Promise(requestAnimationFrame)
+    pen.reset()
+    pen.canvas.dispatchEvent(new Event('contextrestored'))
+  }
+}"""
 
 
 def scenery(page):
@@ -46,18 +64,60 @@ def spring(page):
     return page.ask("parseInt(document.querySelector('.spring .number')?.textContent ?? 100)")
 
 
-with open_page(*GPU, before_each_load=COUNT_RESETS) as page:
+def press(page, key):
+    for kind in ["keyDown", "keyUp"]:
+        page.send("Input.dispatchKeyEvent", type=kind, key=key)
+
+
+def settled_scenery(page):
+    """A change of season would draw the landscape again, so this waits for that to end."""
+    time.sleep(5)
+    page.pass_frames(10)
+    return scenery(page)
+
+
+def check_recovery(page, before, harm):
+    (saved, least_spring) = (page.saved(), spring(page))
+    harm()
+    time.sleep(1)
+    check_scenery(page, before)
+    assert page.saved() == saved and spring(page) >= least_spring
+    assert page.ask("document.querySelector('[aria-label=Oops]').ariaDisabled") == "false"
+
+
+def reset_and_wave(page):
+    reset_graphics(page)
+    for y in range(100, 500, 80):
+        page.mouse("mouseMoved", (100, y))
+    page.mouse("mouseMoved", (450, 300))
+
+
+def first_ruffle(page):
     page.first_visit(900, 600)
     page.drag((430, 440), (470, 440))
-    time.sleep(3)
-    (before, saved, least_spring) = (scenery(page), page.saved(), spring(page))
-    for _ in range(2):
-        reset_graphics(page)
-        time.sleep(1)
-        for y in range(100, 500, 80):
-            page.mouse("mouseMoved", (100, y))
-        page.mouse("mouseMoved", (450, 300))
-        page.pass_frames()
-        check_scenery(page, before)
-        assert page.saved() == saved and spring(page) >= least_spring
-        assert page.ask("document.querySelector('[aria-label=Oops]').ariaDisabled") == "false"
+
+
+def bring_spring(page):
+    for _ in range(64):
+        press(page, "s")
+    page.wait_for("document.body.innerText.includes('Snow again!')")
+
+
+if __name__ == "__main__":
+    with open_page(*GPU, before_each_load=WATCH_CANVASES) as page:
+        first_ruffle(page)
+        before = settled_scenery(page)
+        for _ in range(2):
+            print("a reset in winter", flush=True)
+            check_recovery(page, before, lambda: reset_and_wave(page))
+
+    # A browser may take any canvas, shown or not, and give each back in its own time.
+    with open_page(before_each_load=WATCH_CANVASES) as page:
+        first_ruffle(page)
+        bring_spring(page)
+        before = settled_scenery(page)
+        count = page.ask("pens.size")
+        for size in range(1, count + 1):
+            for order in itertools.permutations(range(count), size):
+                print(f"in spring, canvases {order} come back blank", flush=True)
+                check_recovery(page, before, lambda: page.ask(f"wipe({list(order)})"))
