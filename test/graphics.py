@@ -80,6 +80,8 @@ def check_recovery(page, before, harm):
     (saved, least_spring) = (page.saved(), spring(page))
     harm()
     time.sleep(1)
+    # On an emulated GPU, one frame can take longer than that.
+    page.pass_frames(1)
     check_scenery(page, before)
     assert page.saved() == saved and spring(page) >= least_spring
     assert page.ask("document.querySelector('[aria-label=Oops]').ariaDisabled") == "false"
@@ -98,9 +100,11 @@ def first_ruffle(page):
 
 
 def bring_spring(page):
-    for _ in range(64):
-        press(page, "s")
-    page.wait_for("document.body.innerText.includes('Snow again!')")
+    """How many snowballs that takes depends on where his shakes fall among them."""
+    while spring(page) < 100:
+        for _ in range(32):
+            press(page, "s")
+        page.pass_frames(10)
 
 
 if __name__ == "__main__":

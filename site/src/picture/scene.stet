@@ -13,7 +13,8 @@ import ./marks { draw_marks }
 import ./pen { Pen, draw_picture, fill_oval, new_pen, placed, resize, set_frame }
 import ./ribbons { draw_bows }
 
-// The landscape is kept on a canvas of its own, and only drawn again when one of these changes.
+// The landscape is kept on a canvas of its own, and only drawn again when one of these changes, or
+// the browser resets its graphics.
 data Outlook { camera: Camera, sharpness: F64, warmth: F64 }
 
 pub type Painter { pen: Pen, tufts: List<Tuft>, backdrop: Pen, outlook: Outlook? = none }
@@ -47,7 +48,9 @@ pub fn Painter.draw(edit self, world: World, camera: Camera, sharpness: F64, is_
 }
 
 fn Painter.update_backdrop(edit self, outlook: Outlook) {
-  if @outlook == outlook { return }
+  // A canvas that the browser has lost and given back is blank, and has forgotten its frame too.
+  is_blank = @backdrop.get_transform().is_identity
+  if @outlook == outlook and not is_blank { return }
   @outlook = outlook
   Outlook { camera, sharpness, warmth } = outlook
   resize(@backdrop, camera.size * sharpness)
