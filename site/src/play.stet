@@ -183,11 +183,8 @@ pub fn nudge(by: Vector, time: F64) {
   @hand = to
 
   // An arrow is part of any stroke that fingers are making.
-  _ = groom(
-    from,
-    to,
-    if @fingers.are_stroking() { @fingers.gesture() } else { :arrows(@arrow_gestures) },
-  )
+  gesture = if @fingers.are_stroking() { @fingers.gesture() } else { :arrows(@arrow_gestures) }
+  _ = groom(from, to, gesture)
 }
 
 pub fn throw_from_hand() {
