@@ -8,15 +8,14 @@ import sys
 
 sys.path.insert(0, os.path.join(os.path.dirname(__file__), "..", "test"))
 from chromium import open_page
-from graphics import (
-    GPU, WATCH_CANVASES, bring_spring, check_recovery, first_ruffle, press, reset_graphics,
-    settled_scenery,
+from resets import (
+    GPU, WATCH_CANVASES, bring_spring, check_recovery, first_ruffle, reset_graphics, settled_scenery,
 )
 
 
 def reset_and_leap(page):
     reset_graphics(page)
-    press(page, "b")
+    page.press("b")
     page.wait_for("document.body.innerText.includes('Boing!')")
     page.wait_for("!document.body.innerText.includes('Boing!')")
 

@@ -1,5 +1,4 @@
-"""Drives the built site in Chromium, for what a page test can't do: a zoom that lasts, and a reset
-of the graphics."""
+"""Drives the built site in Chromium, for the scripts that do what a page test can't."""
 import contextlib
 import functools
 import http.server
@@ -12,6 +11,11 @@ import sys
 import tempfile
 import threading
 import time
+
+# Each move of a finger waits for a frame, and those are slow to paint without a GPU.
+NO_PAINT = """for (const name of ['fill', 'stroke', 'drawImage']) {
+  CanvasRenderingContext2D.prototype[name] = () => {}
+}"""
 
 
 class Page:
@@ -93,8 +97,56 @@ class Page:
             self.mouse(kind, at, button="left", clickCount=1)
         self.pass_frames()
 
+    def press(self, key):
+        for kind in ["keyDown", "keyUp"]:
+            self.send("Input.dispatchKeyEvent", type=kind, key=key)
+
+    def touch(self, kind, points):
+        """The points are on the screen. Chromium wants them in the pixels of the enlarged page."""
+        zoom = self.scale()
+        fingers = [{"x": x / zoom, "y": y / zoom, "id": id} for id, (x, y) in enumerate(points)]
+        self.send("Input.dispatchTouchEvent", type=kind, touchPoints=fingers)
+
+    def pinch(self, x, y, start, end, head_start=0):
+        """Moves two fingers, on either side of a point of the screen, from one gap to another. The
+        first may come down early, and slide this far before the second does."""
+        if head_start:
+            self.touch("touchStart", [(x - start / 2, y - head_start)])
+            self.touch("touchMove", [(x - start / 2, y)])
+        for step in range(9):
+            reach = (start + (end - start) * step / 8) / 2
+            self.touch("touchMove" if step else "touchStart", [(x - reach, y), (x + reach, y)])
+        self.touch("touchEnd", [])
+        self.pass_frames()
+
+    def middle_of(self, name):
+        """Scrolls to a button if the page is enlarged, and returns where to touch it."""
+        return self.ask(f"""{{
+          const button = [...document.querySelectorAll('button')]
+            .find(it => (it.ariaLabel ?? it.textContent) == '{name}')
+          button.scrollIntoView({{ block: 'nearest', inline: 'nearest' }})
+          const box = button.getBoundingClientRect(), view = visualViewport;
+          [box.x + box.width / 2 - view.offsetLeft, box.y + box.height / 2 - view.offsetTop]
+            .map(length => length * view.scale)
+        }}""")
+
+    def tap(self, name):
+        self.touch("touchStart", [self.middle_of(name)])
+        self.touch("touchEnd", [])
+        self.pass_frames()
+
+    def scale(self):
+        return self.ask("visualViewport.scale")
+
     def saved(self):
         return self.ask("localStorage.getItem('monster')")
+
+    def spring(self):
+        return self.ask("parseInt(document.querySelector('.spring .number')?.textContent ?? 100)")
+
+    def is_oops_dimmed(self):
+        dimmed = self.ask("document.querySelector('[aria-label=Oops]').ariaDisabled")
+        return {"true": True, "false": False}[dimmed]
 
 
 class QuietHandler(http.server.SimpleHTTPRequestHandler):
