@@ -5,9 +5,9 @@ import ./rules/grooming { Stroke }
 import ./rules/tally { Tally }
 import ./rules/world { World }
 import ./visitor {
-  bounce_ice_off, bounce_to_the_top, comb_part, check_strands_shown, run_frames, color,
-  groom_all_over, icicles, load, locks, numbers, open_page, opened_world, part_loads, pixel, point,
-  speech, spring, stage, sweep, throw_snowballs,
+  Pointer, bounce_ice_off, bounce_to_the_top, bounce_twin_to_the_top, check_strands_shown, color,
+  comb_part, drag, groom_all_over, hurry, icicles, load, locks, numbers, open_page, opened_world,
+  part_loads, pixel, point, run_frames, speech, spring, stage, sweep, throw_snowballs, touch,
 }
 
 with test_tabs
@@ -75,15 +75,15 @@ test "two fingers on either side of him don't comb the fur between them" {
   tab.click("Comb")
   before = locks(tab)
   (left, right) = (pixel(-600.0, -400.0), pixel(600.0, -400.0))
-  tab.finger_down(stage, left.x, left.y, finger: 1)
-  tab.finger_down(stage, right.x, right.y, finger: 2)
-  tab.finger_move(stage, left.x, left.y + 20.0, finger: 1)
-  tab.finger_move(stage, right.x, right.y + 20.0, finger: 2)
+  Pointer.finger.press(tab, left)
+  Pointer.second_finger.press(tab, right)
+  Pointer.finger.move(tab, left + xy(0.0, 20.0))
+  Pointer.second_finger.move(tab, right + xy(0.0, 20.0))
   tab.cancel_touch()
-  tab.finger_down(stage, left.x, left.y, finger: 2)
+  Pointer.second_finger.press(tab, left)
   expect locks(tab) >= before
 
-  tab.finger_move(stage, right.x, right.y, finger: 2)
+  Pointer.second_finger.move(tab, right)
   expect locks(tab) < before
 }
 
@@ -91,14 +91,11 @@ test "two fingers each comb their own side of him, at the same time" {
   set_time_limit(120s)
   tab = open_page()
   tab.click("Comb")
-  sides = [(1, -130.0), (2, 130.0)]
-  for (finger, x) in sides {
-    tab.finger_down(stage, pixel(x, -860.0).x, pixel(x, -860.0).y, finger: finger)
-  }
-
+  sides = [(Pointer.finger, -130.0), (Pointer.second_finger, 130.0)]
+  for (finger, x) in sides { finger.press(tab, pixel(x, -860.0)) }
   for (finger, x) in sides {
     before = locks(tab)
-    tab.finger_move(stage, pixel(x, -100.0).x, pixel(x, -100.0).y, finger: finger)
+    finger.move(tab, pixel(x, -100.0))
     expect locks(tab) < before
   }
 }
@@ -249,16 +246,16 @@ test "nothing overlaps in any window that's large enough, even with his longest 
   check_tight_windows(tab)
 
   // His hints come only between wishes.
-  tab.resize(320, 420)
-  wait(20s)
-  tab.resize(1280, 800)
+  hurry(tab, () => wait(20s))
   comb_part(tab, :tummy, :left)
   expect becomes_true(4s, () => speech(tab).starts_with("Throw snowballs"))
   check_tight_windows(tab)
 
-  tab.resize(320, 420)
-  for _ in 0..64 { tab.press("s") }
-  expect becomes_true(10s, () => speech(tab).starts_with("We shook off"))
+  hurry(tab, () => {
+    for _ in 0..64 { tab.press("s") }
+    expect becomes_true(10s, () => speech(tab).starts_with("We shook off"))
+  })
+
   expect tab.is_visible("Snow again!")
   check_tight_windows(tab)
 }
@@ -269,14 +266,18 @@ test "nothing overlaps with his longest wish showing, in winter or in spring" {
   comb_part(tab, :head, :up)
   wait(5s)
   comb_part(tab, :tummy, :left)
-  tab.resize(320, 420)
-  bounce_ice_off(tab)
-  expect becomes_true(6s, () => speech(tab) == "Will you comb my right arm to the right?")
+  hurry(tab, () => {
+    bounce_ice_off(tab)
+    expect becomes_true(6s, () => speech(tab) == "Will you comb my right arm to the right?")
+  })
+
   check_tight_windows(tab)
 
-  tab.resize(320, 420)
-  for _ in 0..64 { tab.press("s") }
-  expect becomes_true(10s, () => speech(tab).starts_with("We shook off"))
+  hurry(tab, () => {
+    for _ in 0..64 { tab.press("s") }
+    expect becomes_true(10s, () => speech(tab).starts_with("We shook off"))
+  })
+
   expect tab.is_visible("Style right arm right")
   check_tight_windows(tab)
 }
@@ -304,12 +305,7 @@ test "peeking hides his hairs, until it's pressed again" {
 fn comb_bib_up(tab: BrowserTab) {
   expect yellow_spots(tab, -180.0) >= 3
   tab.click("Comb")
-  for x in [-50.0, 0.0, 50.0] {
-    point(tab, x, -170.0)
-    tab.pointer_down()
-    point(tab, x, -400.0)
-    tab.pointer_up()
-  }
+  for x in [-50.0, 0.0, 50.0] { drag(tab, [pixel(x, -170.0), pixel(x, -400.0)]) }
 }
 
 test "his bib stays up once it's been combed up, even after a bounce" {
@@ -366,16 +362,10 @@ test "a bar is as full as its number says" {
   }
 }
 
-// A finger's tap, which leaves any other finger where it is.
-fn touch(tab: BrowserTab, button: Str) {
-  tab.finger_down(button, 20.0, 20.0, finger: 2)
-  tab.finger_up(finger: 2)
-}
-
 test "he can be bounced while another finger is in his fur" {
   set_time_limit(120s)
   tab = open_page()
-  tab.finger_down(stage, 640.0, 450.0)
+  Pointer.finger.press(tab, xy(640.0, 450.0))
   touch(tab, "Bounce!")
   expect speech(tab) == "Boing!"
 }
@@ -389,7 +379,7 @@ fn pressed(tab: BrowserTab) -> List<Text> {
 test "a tap works each button just once, whether or not a thumb is on the screen" {
   set_time_limit(120s)
   tab = open_page()
-  if each(false, true) { tab.finger_down(stage, 5.0, 400.0) }
+  if each(false, true) { Pointer.thumb.press(tab, xy(5.0, 400.0)) }
   expect tab.count(css("button")) == 9
 
   for button in ["Comb", "Peek", "Sound"] { touch(tab, button) }
@@ -593,17 +583,13 @@ test "at the top of his third leap, a comb combs the fur that's under it" {
   for button in ["Peek", "Comb"] { tab.click(button) }
 
   // The comb is already down as the view rises, which mustn't make a stroke of its own.
-  point(tab, -500.0, -400.0)
-  tab.pointer_down()
+  Pointer.mouse.press(tab, pixel(-500.0, -400.0))
   bounce_to_the_top(tab)
   point(tab, 500.0, -400.0)
   wait(250ms)
 
   var twin = opened_world()
-  for _ in 0..2 { twin.bounce() }
-  run_frames(edit twin, 4)
-  twin.bounce()
-  run_frames(edit twin, 3)
+  bounce_twin_to_the_top(edit twin)
   expect twin.monster.bounce.height > 175.0 and twin.view_lift > 100.0
   y = -400.0 - twin.view_lift
   twin.comb(Stroke { from: xy(-500.0, y), to: xy(500.0, y) })
@@ -631,10 +617,7 @@ test "no button or key but Oops loses a stroke, and none takes spring back" {
   var twin = opened_world()
   tab.click("Comb")
   for number, y in [-400.0, -320.0, -240.0] {
-    point(tab, -500.0, y)
-    tab.pointer_down()
-    point(tab, 500.0, y)
-    tab.pointer_up()
+    drag(tab, [pixel(-500.0, y), pixel(500.0, y)])
     twin.comb(Stroke { from: xy(-500.0, y), to: xy(500.0, y), gesture: :fingers(number) })
   }
 

@@ -4,8 +4,8 @@ import ./rules/body { Part }
 import ./rules/geometry { Vector, from_angle, xy }
 import ./rules/world { World }
 import ./visitor {
-  bounce_ice_off, bounce_to_the_top, boxed, color, comb_part, groom_all_over, open_page,
-  opened_world, run_frames, speech, spring, tap,
+  bounce_ice_off, bounce_to_the_top, bounce_twin_to_the_top, boxed, color, comb_part,
+  groom_all_over, open_page, opened_world, run_frames, speech, spring, tap,
 }
 
 with test_tabs
@@ -56,10 +56,7 @@ test "his first wish is for a comb, and the ring stays on his tummy as he leaps"
   expect ringed(tab, twin) == [:tummy]
 
   bounce_to_the_top(tab)
-  for _ in 0..2 { twin.bounce() }
-  run_frames(edit twin, 4)
-  twin.bounce()
-  run_frames(edit twin, 3)
+  bounce_twin_to_the_top(edit twin)
   expect twin.view_lift > 100.0 and ringed(tab, twin) == [:tummy]
   expect speech(tab) == "Boing!" and asked_for(tab) == ["Comb", "Comb"]
 }

@@ -2,118 +2,84 @@
 import random { Rng }
 import test_tabs { BrowserTab, becomes_true, css, open_blank_tab, wait }
 import ./picture/camera { Camera }
-import ./rules/keepsake { Keepsake }
 import ./rules/strand { Lie }
 import ./rules/wish { strands_lying }
 import ./visitor {
-  boxed, check_strands_shown, comb_part, icicles, load, locks, open_page, opened_world, pixel,
-  point, run_frames, set_up, spring, stage, tap,
+  Pointer, boxed, check_strands_shown, comb_part, drag, hurry, icicles, kept, load, locks,
+  open_page, opened_world, pixel, point, run_frames, set_up, spring, stored, tap, touch,
 }
 
 with test_tabs
 
-// The world that a reload would bring back.
-fn saved(tab: BrowserTab) -> World {
-  text = tab.stored(:local, saving.storage_key) else return World(seed)
-  World(seed, kept: Keepsake.read(text) else panic("the save is damaged"))
-}
-
-fn hairstyle(tab: BrowserTab) -> List<Lie> {
-  text = tab.stored(:local, saving.storage_key) else return World(seed).keepsake().hairstyle
-  Keepsake.read(text)?.hairstyle else panic("the save is damaged")
-}
-
-// A small window is quicker to draw.
-fn wait_unseen(tab: BrowserTab, time: Duration) {
-  tab.resize(320, 420)
-  wait(time)
-  tab.resize(1280, 800)
-}
-
 fn open_in_spring() -> BrowserTab {
   tab = open_page()
-  tab.resize(320, 420)
-  for _ in 0..64 { tab.press("s") }
-  expect becomes_true(50s, () => {
-    (load(tab), locks(tab), icicles(tab)) == (0, 0, 0) and tab.is_visible("Snow again!")
+  hurry(tab, () => {
+    for _ in 0..64 { tab.press("s") }
+    expect becomes_true(50s, () => {
+      (load(tab), locks(tab), icicles(tab)) == (0, 0, 0) and tab.is_visible("Snow again!")
+    })
   })
 
-  tab.resize(1280, 800)
   tab.click("Ruffle")
   tab
 }
 
-fn drag(tab: BrowserTab, from: Vector, to: Vector) {
-  point(tab, from.x, from.y)
-  tab.pointer_down()
-  point(tab, to.x, to.y)
-  tab.pointer_up()
+// Takes a step, and checks that it turns some strand.
+fn check_turns_fur(tab: BrowserTab, step: fn()) {
+  before = kept(tab).hairstyle
+  step()
+  expect kept(tab).hairstyle != before
 }
 
-fn put_down(tab: BrowserTab, finger: Int, x: F64, y: F64) {
-  tab.finger_down(stage, pixel(x, y).x, pixel(x, y).y, finger: finger)
-}
-
-// This checks that the finger turns some strand on its way.
-fn slide(tab: BrowserTab, finger: Int, x: F64, y: F64) {
-  before = hairstyle(tab)
-  tab.finger_move(stage, pixel(x, y).x, pixel(x, y).y, finger: finger)
-  expect hairstyle(tab) != before
+fn lying_up_on_head(tab: BrowserTab) -> Int {
+  strands_lying(World(seed, kept: kept(tab)).monster.coat, :head, :up)
 }
 
 test "Z takes back a slip of the mitten, after a tap, a drag through the sky and a minute" {
   set_time_limit(300s)
   tab = open_in_spring()
   comb_part(tab, :head, :up)
-  combed = hairstyle(tab)
-  expect strands_lying(saved(tab).monster.coat, :head, :up) == 98
+  combed = kept(tab).hairstyle
+  expect lying_up_on_head(tab) == 98
   tab.click("Ruffle")
-  drag(tab, xy(-300.0, -730.0), xy(300.0, -730.0))
-  expect strands_lying(saved(tab).monster.coat, :head, :up) < 74
+  drag(tab, [pixel(-300.0, -730.0), pixel(300.0, -730.0)])
+  expect lying_up_on_head(tab) < 74
 
   tap(tab, Part.tummy.center)
-  drag(tab, xy(600.0, -700.0), xy(600.0, -400.0))
-  wait_unseen(tab, 1m)
+  drag(tab, [pixel(600.0, -700.0), pixel(600.0, -400.0)])
+  hurry(tab, () => wait(1m))
   tab.press("z")
-  expect hairstyle(tab) == combed and visitor.speech(tab) == "All better!"
+  expect kept(tab).hairstyle == combed and visitor.speech(tab) == "All better!"
   wait(3s)
   tab.press("z")
-  expect hairstyle(tab) == combed and visitor.speech(tab).starts_with("We shook off")
+  expect kept(tab).hairstyle == combed and visitor.speech(tab).starts_with("We shook off")
 }
 
 test "a stroke lasts until the last finger that has joined it lifts" {
   set_time_limit(240s)
   tab = open_in_spring()
   tab.click("Comb")
-  first = hairstyle(tab)
-  put_down(tab, 1, -300.0, -300.0)
-  slide(tab, 1, -270.0, -400.0)
-  put_down(tab, 2, 300.0, -300.0)
-  slide(tab, 2, 290.0, -350.0)
-  tab.finger_up(finger: 1)
+  first = kept(tab).hairstyle
+  Pointer.finger.press(tab, pixel(-300.0, -300.0))
+  check_turns_fur(tab, () => Pointer.finger.move(tab, pixel(-270.0, -400.0)))
+  Pointer.second_finger.press(tab, pixel(300.0, -300.0))
+  check_turns_fur(tab, () => Pointer.second_finger.move(tab, pixel(290.0, -350.0)))
+  Pointer.finger.lift(tab)
   wait(2s)
-  slide(tab, 2, 270.0, -420.0)
-  tab.finger_up(finger: 2)
+  check_turns_fur(tab, () => Pointer.second_finger.move(tab, pixel(270.0, -420.0)))
+  Pointer.second_finger.lift(tab)
   tab.press("z")
-  expect hairstyle(tab) == first
+  expect kept(tab).hairstyle == first
 
-  put_down(tab, 1, -300.0, -300.0)
-  slide(tab, 1, -270.0, -400.0)
-  tab.finger_up(finger: 1)
-  left_combed = hairstyle(tab)
-  put_down(tab, 1, 300.0, -300.0)
-  slide(tab, 1, 270.0, -400.0)
-  tab.finger_up(finger: 1)
+  Pointer.finger.press(tab, pixel(-300.0, -300.0))
+  check_turns_fur(tab, () => Pointer.finger.move(tab, pixel(-270.0, -400.0)))
+  Pointer.finger.lift(tab)
+  left_combed = kept(tab).hairstyle
+  Pointer.finger.press(tab, pixel(300.0, -300.0))
+  check_turns_fur(tab, () => Pointer.finger.move(tab, pixel(270.0, -400.0)))
+  Pointer.finger.lift(tab)
   tab.press("z")
-  expect hairstyle(tab) == left_combed
-}
-
-// Presses an arrow, checks that it turns some strand, and returns the hairstyle that it leaves.
-fn press_arrow(tab: BrowserTab, key: Str) -> List<Lie> {
-  before = hairstyle(tab)
-  tab.press(key)
-  expect hairstyle(tab) != before
-  hairstyle(tab)
+  expect kept(tab).hairstyle == left_combed
 }
 
 test "Z takes back both ups, and none of the lefts that came two seconds before" {
@@ -122,79 +88,75 @@ test "Z takes back both ups, and none of the lefts that came two seconds before"
   tab.press("c")
   for _ in 0..3 {
     wait(500ms)
-    _ = press_arrow(tab, "left")
+    check_turns_fur(tab, () => tab.press("left"))
   }
 
-  after_lefts = hairstyle(tab)
+  after_lefts = kept(tab).hairstyle
   wait(2s)
-  _ = press_arrow(tab, "up")
+  check_turns_fur(tab, () => tab.press("up"))
   wait(500ms)
-  _ = press_arrow(tab, "up")
+  check_turns_fur(tab, () => tab.press("up"))
   tab.press("z")
-  expect hairstyle(tab) == after_lefts
+  expect kept(tab).hairstyle == after_lefts
 }
 
 test "arrows are one stroke just while each is under a second after the last" {
   set_time_limit(120s)
   (gap, is_hidden) = each((999ms, false), (1001ms, false), (5s, true))
   tab = open_page()
-  first = hairstyle(tab)
-  _ = press_arrow(tab, "left")
+  first = kept(tab).hairstyle
+  check_turns_fur(tab, () => tab.press("left"))
   wait(900ms)
-  second = press_arrow(tab, "left")
+  check_turns_fur(tab, () => tab.press("left"))
+  second = kept(tab).hairstyle
   if is_hidden { tab.hide() }
   wait(gap)
   if is_hidden { tab.show() }
-  _ = press_arrow(tab, "up")
+  check_turns_fur(tab, () => tab.press("up"))
   tab.press("z")
-  expect hairstyle(tab) == if gap < 1s { first } else { second }
+  expect kept(tab).hairstyle == if gap < 1s { first } else { second }
 }
 
 test "arrows and a finger share a stroke only while the finger is down" {
   set_time_limit(120s)
   tab = open_page()
-  after_arrow = press_arrow(tab, "left")
-  put_down(tab, 1, 0.0, -400.0)
-  slide(tab, 1, 60.0, -400.0)
-  _ = press_arrow(tab, "up")
-  tab.finger_up(finger: 1)
+  check_turns_fur(tab, () => tab.press("left"))
+  after_arrow = kept(tab).hairstyle
+  Pointer.finger.press(tab, pixel(0.0, -400.0))
+  check_turns_fur(tab, () => Pointer.finger.move(tab, pixel(60.0, -400.0)))
+  check_turns_fur(tab, () => tab.press("up"))
+  Pointer.finger.lift(tab)
   tab.press("z")
-  expect hairstyle(tab) == after_arrow
+  expect kept(tab).hairstyle == after_arrow
 
-  drag(tab, xy(0.0, -400.0), xy(60.0, -400.0))
-  dragged = hairstyle(tab)
+  drag(tab, [pixel(0.0, -400.0), pixel(60.0, -400.0)])
+  dragged = kept(tab).hairstyle
 
   // A tap between two arrows doesn't part them.
-  _ = press_arrow(tab, "down")
+  check_turns_fur(tab, () => tab.press("down"))
   tab.pointer_down()
   tab.pointer_up()
-  _ = press_arrow(tab, "down")
+  check_turns_fur(tab, () => tab.press("down"))
   tab.press("z")
-  expect hairstyle(tab) == dragged and dragged != after_arrow
+  expect kept(tab).hairstyle == dragged and dragged != after_arrow
 }
 
 test "Z in the middle of a stroke takes it back so far, and the rest is a new one" {
   set_time_limit(240s)
   tab = open_in_spring()
   tab.click("Comb")
-  first = hairstyle(tab)
-  put_down(tab, 1, -150.0, -335.0)
-  slide(tab, 1, 0.0, -335.0)
+  first = kept(tab).hairstyle
+  Pointer.finger.press(tab, pixel(-150.0, -335.0))
+  check_turns_fur(tab, () => Pointer.finger.move(tab, pixel(0.0, -335.0)))
   tab.key_down("z")
-  expect hairstyle(tab) == first
-  slide(tab, 1, 150.0, -335.0)
+  expect kept(tab).hairstyle == first
+  check_turns_fur(tab, () => Pointer.finger.move(tab, pixel(150.0, -335.0)))
   tab.key_repeat("z")
   tab.key_up("z")
-  tab.finger_up(finger: 1)
-  expect hairstyle(tab) != first and not tab.is_disabled("Oops")
+  Pointer.finger.lift(tab)
+  expect kept(tab).hairstyle != first and not tab.is_disabled("Oops")
   tab.click("Oops")
-  expect hairstyle(tab) == first
-}
-
-// A click would be refused by the test, and not by the page.
-fn touch_oops(tab: BrowserTab) {
-  tab.finger_down("Oops", 20.0, 20.0, finger: 2)
-  tab.finger_up(finger: 2)
+  expect kept(tab).hairstyle == first
 }
 
 test "Oops is dimmed until the first stroke, and again once it has taken that back" {
@@ -202,18 +164,17 @@ test "Oops is dimmed until the first stroke, and again once it has taken that ba
   tab = open_page()
   var twin = opened_world()
   tab.click("Peek")
-  touch_oops(tab)
+  touch(tab, "Oops")
   tab.press("z")
-  expect tab.is_disabled("Oops") and tab.stored(:local, saving.storage_key) is none
+  expect tab.is_disabled("Oops") and stored(tab) is none
   expect visitor.speech(tab).starts_with("Hello")
 
   tab.click("Comb")
-  stroke = Stroke { from: xy(90.0, -50.0), to: xy(130.0, -50.0) }
-  drag(tab, stroke.from, stroke.to)
-  expect not tab.is_disabled("Oops") and hairstyle(tab) != twin.keepsake().hairstyle
+  drag(tab, [pixel(90.0, -50.0), pixel(130.0, -50.0)])
+  expect not tab.is_disabled("Oops") and kept(tab).hairstyle != twin.keepsake().hairstyle
   before = spring(tab)
   tab.click("Oops")
-  expect hairstyle(tab) == twin.keepsake().hairstyle and visitor.speech(tab) == "All better!"
+  expect kept(tab).hairstyle == twin.keepsake().hairstyle and visitor.speech(tab) == "All better!"
   expect tab.attribute("Comb", "aria-pressed") == "true" and spring(tab) == before
   expect tab.is_disabled("Oops") and tab.is_focused("Oops")
 
@@ -227,36 +188,36 @@ test "Oops is dimmed until the first stroke, and again once it has taken that ba
 test "a second finger can press Oops while the first is in his fur" {
   set_time_limit(120s)
   tab = open_page()
-  first = hairstyle(tab)
-  put_down(tab, 1, -150.0, -335.0)
+  first = kept(tab).hairstyle
+  Pointer.finger.press(tab, pixel(-150.0, -335.0))
   for x in [0.0, 150.0] {
-    slide(tab, 1, x, -335.0)
-    touch_oops(tab)
-    expect hairstyle(tab) == first and tab.is_disabled("Oops")
+    check_turns_fur(tab, () => Pointer.finger.move(tab, pixel(x, -335.0)))
+    touch(tab, "Oops")
+    expect kept(tab).hairstyle == first and tab.is_disabled("Oops")
   }
 }
 
 test "Oops at the top of a leap leaves his bow, and later puts a wish's bar back" {
   set_time_limit(300s)
   tab = open_in_spring()
-  first = hairstyle(tab)
-  drag(tab, xy(-150.0, -80.0), xy(-80.0, -80.0))
+  first = kept(tab).hairstyle
+  drag(tab, [pixel(-150.0, -80.0), pixel(-80.0, -80.0)])
   tab.click("Bow")
   tap(tab, Part.right_arm.center)
-  worn = saved(tab).bows
-  expect hairstyle(tab) != first and boxed(tab) == 1
+  worn = kept(tab).bows
+  expect kept(tab).hairstyle != first and boxed(tab) == 1
   tab.click("Bounce!")
   wait(375ms)
   tab.click("Oops")
   wait(1s)
-  expect hairstyle(tab) == first and saved(tab).bows == worn
+  expect kept(tab).hairstyle == first and kept(tab).bows == worn
 
   expect becomes_true(6s, () => tab.is_visible("Style head up"))
   comb_part(tab, :head, :up)
   expect becomes_true(6s, () => tab.is_visible("Style tummy left"))
-  drag(tab, xy(40.0, -300.0), xy(-40.0, -300.0))
+  drag(tab, [pixel(40.0, -300.0), pixel(-40.0, -300.0)])
   bar = tab.attribute(css(".progress"), "aria-valuenow")
-  drag(tab, xy(40.0, -420.0), xy(-40.0, -420.0))
+  drag(tab, [pixel(40.0, -420.0), pixel(-40.0, -420.0)])
   expect bar != "0" and tab.attribute(css(".progress"), "aria-valuenow") != bar
   tab.click("Oops")
   expect tab.attribute(css(".progress"), "aria-valuenow") == bar
@@ -266,17 +227,17 @@ test "what Oops gives back is saved, and a reload or a new monster leaves nothin
   set_time_limit(240s)
   tab = open_in_spring()
   comb_part(tab, :head, :up)
-  combed = hairstyle(tab)
+  combed = kept(tab).hairstyle
   tab.click("Ruffle")
-  drag(tab, xy(-150.0, -335.0), xy(150.0, -335.0))
+  drag(tab, [pixel(-150.0, -335.0), pixel(150.0, -335.0)])
   tab.click("Oops")
   wait(2s)
   tab.reload()
   _ = set_up(tab)
-  expect hairstyle(tab) == combed and tab.is_disabled("Oops")
+  expect kept(tab).hairstyle == combed and tab.is_disabled("Oops")
 
   for is_reloaded in [true, false] {
-    drag(tab, xy(150.0, -335.0), xy(-150.0, -335.0))
+    drag(tab, [pixel(150.0, -335.0), pixel(-150.0, -335.0)])
     expect not tab.is_disabled("Oops")
     if is_reloaded {
       tab.reload()
@@ -285,38 +246,10 @@ test "what Oops gives back is saved, and a reload or a new monster leaves nothin
       for button in ["Help", "New monster", "Yes, start over"] { tab.click(button) }
     }
 
-    before = hairstyle(tab)
+    before = kept(tab).hairstyle
     tab.press("z")
-    expect tab.is_disabled("Oops") and hairstyle(tab) == before
+    expect tab.is_disabled("Oops") and kept(tab).hairstyle == before
   }
-}
-
-// These are used at pixels of the window. Finger 2 is left free to press Oops.
-table Pointer | number: Int {
-  mouse       | 0
-  finger      | 1
-  thumb       | 3
-}
-
-fn Pointer.press(self, tab: BrowserTab, at: Vector) {
-  if self != :mouse { return tab.finger_down(stage, at.x, at.y, finger: @number) }
-  tab.point_at(stage, at.x, at.y)
-  tab.pointer_down()
-}
-
-fn Pointer.move(self, tab: BrowserTab, to: Vector) {
-  if self != :mouse { return tab.finger_move(stage, to.x, to.y, finger: @number) }
-  tab.point_at(stage, to.x, to.y)
-}
-
-fn Pointer.lift(self, tab: BrowserTab) {
-  if self == :mouse { tab.pointer_up() } else { tab.finger_up(finger: @number) }
-}
-
-fn Pointer.trace(self, tab: BrowserTab, path: [Vector]) {
-  @press(tab, path[0])
-  for to in path[1..] { @move(tab, to) }
-  @lift(tab)
 }
 
 test "a tap that slips one pixel, or ten, doesn't use up Oops" {
@@ -324,17 +257,17 @@ test "a tap that slips one pixel, or ten, doesn't use up Oops" {
   pointer = each(Pointer.mouse, Pointer.finger)
   tab = open_page()
   comb_part(tab, :head, :up)
-  combed = hairstyle(tab)
+  combed = kept(tab).hairstyle
   tab.click("Ruffle")
-  drag(tab, xy(-300.0, -730.0), xy(300.0, -730.0))
-  spoiled = hairstyle(tab)
+  drag(tab, [pixel(-300.0, -730.0), pixel(300.0, -730.0)])
+  spoiled = kept(tab).hairstyle
   for x in [641.0, 650.0] {
-    pointer.trace(tab, [xy(640.0, 450.0), xy(x, 450.0)])
-    expect hairstyle(tab) == spoiled
+    drag(tab, [xy(640.0, 450.0), xy(x, 450.0)], using: pointer)
+    expect kept(tab).hairstyle == spoiled
   }
 
   tab.click("Oops")
-  expect hairstyle(tab) == combed and combed != spoiled
+  expect kept(tab).hairstyle == combed and combed != spoiled
 }
 
 test "a comb's tap that slips three pixels still splits a lock" {
@@ -344,19 +277,23 @@ test "a comb's tap that slips three pixels still splits a lock" {
   in_lock = coat.strands[coat.clumps()[0][0]].curve().outer
   (at, before) = (pixel(in_lock.x, in_lock.y), locks(tab))
   tab.click("Comb")
-  each(Pointer.mouse, Pointer.finger).trace(tab, [at, at + xy(3.0, 0.0)])
+  drag(tab, [at, at + xy(3.0, 0.0)], using: each(Pointer.mouse, Pointer.finger))
   expect locks(tab) < before and tab.is_disabled("Oops")
 }
 
 test "eleven pixels are a stroke, even one at a time" {
   set_time_limit(120s)
   tab = open_page()
-  drag(tab, xy(-300.0, -730.0), xy(300.0, -730.0))
-  ruffled = hairstyle(tab)
-  each(Pointer.mouse, Pointer.finger).trace(tab, List.filled_by(12, i => xy(F64(640 + i), 450.0)))
-  expect hairstyle(tab) != ruffled
+  drag(tab, [pixel(-300.0, -730.0), pixel(300.0, -730.0)])
+  ruffled = kept(tab).hairstyle
+  drag(
+    tab,
+    List.filled_by(12, i => xy(F64(640 + i), 450.0)),
+    using: each(Pointer.mouse, Pointer.finger),
+  )
+  expect kept(tab).hairstyle != ruffled
   tab.click("Oops")
-  expect hairstyle(tab) == ruffled
+  expect kept(tab).hairstyle == ruffled
 }
 
 // A step of whole pixels, in any direction, whose length is in this range.
@@ -369,7 +306,7 @@ fn step_of(edit rng: Rng, shortest: F64, longest: F64) -> Vector {
 
 // The browser's sines differ from the tests' in their last digits.
 fn lies_like(tab: BrowserTab, twin: World) -> Bool {
-  shown = hairstyle(tab)
+  shown = kept(tab).hairstyle
   for i, lie in twin.keepsake().hairstyle {
     if not (lie.angle.is_near(shown[i].angle, 1e-6) and lie.curl.is_near(shown[i].curl, 1e-6)) {
       return false
@@ -404,7 +341,7 @@ test "in any window, a press is a still tap until it's over 10 pixels away, and 
     }
 
     tab.press(if is_combed { "c" } else { "r" })
-    pointer.trace(tab, path)
+    drag(tab, path, using: pointer)
     for i in 1..meant.size {
       (from, to) = (camera.on_stage(meant[i - 1]), camera.on_stage(meant[i]))
       stroke = Stroke { from, to, gesture: :fingers(number) }
@@ -435,43 +372,44 @@ test "with a thumb resting on the screen, Oops takes back only the slip" {
   tab.press("c")
   for lane in -4..=4 {
     x = F64(lane) * 55.0
-    Pointer.finger.trace(tab, [view.place(xy(x, -480.0)), view.place(xy(x, -820.0))])
+    drag(tab, [view.place(xy(x, -480.0)), view.place(xy(x, -820.0))], using: :finger)
     if is_on_leg and lane % 3 == 0 { Pointer.thumb.move(tab, thumb + xy(F64(lane), 0.0)) }
 
     wait(2s)
   }
 
-  combed = hairstyle(tab)
+  combed = kept(tab).hairstyle
   tab.press("r")
-  Pointer.finger.trace(tab, [view.place(xy(-300.0, -730.0)), view.place(xy(300.0, -730.0))])
-  expect hairstyle(tab) != combed
+  drag(tab, [view.place(xy(-300.0, -730.0)), view.place(xy(300.0, -730.0))], using: :finger)
+  expect kept(tab).hairstyle != combed
   if lifts_first { Pointer.thumb.lift(tab) }
-  touch_oops(tab)
-  expect hairstyle(tab) == combed
+  touch(tab, "Oops")
+  expect kept(tab).hairstyle == combed
 }
 
 test "arrows ignore a resting finger, and one that has combed keeps a stroke going" {
   set_time_limit(120s)
   tab = open_page()
-  put_down(tab, 3, 0.0, -335.0)
+  Pointer.thumb.press(tab, pixel(0.0, -335.0))
   tab.press("c")
-  after_left = press_arrow(tab, "left")
+  check_turns_fur(tab, () => tab.press("left"))
+  after_left = kept(tab).hairstyle
   wait(2s)
-  _ = press_arrow(tab, "up")
+  check_turns_fur(tab, () => tab.press("up"))
   tab.press("z")
-  expect hairstyle(tab) == after_left
+  expect kept(tab).hairstyle == after_left
 
-  put_down(tab, 1, -300.0, -300.0)
-  slide(tab, 1, -270.0, -400.0)
+  Pointer.finger.press(tab, pixel(-300.0, -300.0))
+  check_turns_fur(tab, () => Pointer.finger.move(tab, pixel(-270.0, -400.0)))
   for x in [270.0, 320.0] {
-    put_down(tab, 2, 300.0, -300.0)
-    slide(tab, 2, x, -400.0)
-    tab.finger_up(finger: 2)
+    Pointer.second_finger.press(tab, pixel(300.0, -300.0))
+    check_turns_fur(tab, () => Pointer.second_finger.move(tab, pixel(x, -400.0)))
+    Pointer.second_finger.lift(tab)
   }
 
-  for finger in [1, 3] { tab.finger_up(finger: finger) }
+  for finger in [Pointer.finger, :thumb] { finger.lift(tab) }
   tab.click("Oops")
-  expect hairstyle(tab) == after_left
+  expect kept(tab).hairstyle == after_left
 }
 
 // What Oops should give back, worked out from nothing but who turned a strand, and when.
@@ -502,19 +440,21 @@ test "whichever fingers rest, tap, stroke or lift among the arrows, Oops agrees 
   tab = open_page()
   tab.resize(568, 260)
 
+  pointers = [Pointer.mouse, :finger, :thumb]
+
   // Two of these are on his tummy, and two in the sky.
   places = [xy(270.0, 150.0), xy(300.0, 165.0), xy(440.0, 90.0), xy(470.0, 85.0)]
   for _ in 0..100 {
-    (before, pointer, place) = (hairstyle(tab), Pointer.all[rng.below(3)], places[rng.below(4)])
+    (before, pointer, place) = (kept(tab).hairstyle, pointers[rng.below(3)], places[rng.below(4)])
     match (rng.below(12), down.get(pointer)) {
       (0, _) => {
         tab.press("z")
-        expect hairstyle(tab) == (model.kept else before)
+        expect kept(tab).hairstyle == (model.kept else before)
         model = Model { since_arrow: model.since_arrow }
       }
       (1 | 2, _) => {
         tab.press(["left", "right", "up", "down"][rng.below(4)])
-        model.press_arrow(before, has_turned: hairstyle(tab) != before)
+        model.press_arrow(before, has_turned: kept(tab).hairstyle != before)
       }
       (3, _) => {
         wait(750ms)
@@ -526,7 +466,7 @@ test "whichever fingers rest, tap, stroke or lift among the arrows, Oops agrees 
       }
       (4..=7, some(start)) => {
         pointer.move(tab, if place == start { start + xy(3.0, 0.0) } else { place })
-        if hairstyle(tab) != before { model.turned_by(pointer, before) }
+        if kept(tab).hairstyle != before { model.turned_by(pointer, before) }
       }
       else => {
         pointer.lift(tab)
@@ -542,14 +482,14 @@ test "whichever fingers rest, tap, stroke or lift among the arrows, Oops agrees 
 test "after Oops, a finger that stays down has to turn a strand to join the next stroke" {
   set_time_limit(120s)
   tab = open_page()
-  put_down(tab, 1, -150.0, -335.0)
-  slide(tab, 1, -100.0, -335.0)
+  Pointer.finger.press(tab, pixel(-150.0, -335.0))
+  check_turns_fur(tab, () => Pointer.finger.move(tab, pixel(-100.0, -335.0)))
   tab.press("z")
-  drag(tab, xy(0.0, -400.0), xy(60.0, -400.0))
-  dragged = hairstyle(tab)
-  drag(tab, xy(0.0, -300.0), xy(60.0, -300.0))
+  drag(tab, [pixel(0.0, -400.0), pixel(60.0, -400.0)])
+  dragged = kept(tab).hairstyle
+  drag(tab, [pixel(0.0, -300.0), pixel(60.0, -300.0)])
   tab.press("z")
-  expect hairstyle(tab) == dragged
+  expect kept(tab).hairstyle == dragged
 }
 
 test "a stroke ends if the child leaves the tab with the button down" {
@@ -557,10 +497,10 @@ test "a stroke ends if the child leaves the tab with the button down" {
   tab = open_page()
   Pointer.mouse.press(tab, xy(600.0, 450.0))
   Pointer.mouse.move(tab, xy(680.0, 450.0))
-  dragged = hairstyle(tab)
+  dragged = kept(tab).hairstyle
   tab.hide()
   tab.show()
-  Pointer.finger.trace(tab, [xy(640.0, 400.0), xy(640.0, 500.0)])
+  drag(tab, [xy(640.0, 400.0), xy(640.0, 500.0)], using: :finger)
   tab.press("z")
-  expect hairstyle(tab) == dragged
+  expect kept(tab).hairstyle == dragged
 }

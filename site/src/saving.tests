@@ -8,13 +8,12 @@ import ./rules/planting { plant_strands }
 import ./rules/strand { Lie }
 import ./rules/world { World }
 import ./visitor {
-  bounce_ice_off, boxed, check_strands_shown, comb_part, knot, open_page, opened_world, ribbon_at,
-  point, run_frames, set_up, speech, spring, tap, throw_snowballs,
+  Pointer, bounce_ice_off, boxed, check_strands_shown, comb_part, drag, hurry, kept, knot,
+  open_page, opened_world, pixel, point, ribbon_at, run_frames, set_up, speech, spring, stored, tap,
+  throw_snowballs,
 }
 
 with test_tabs
-
-fn stored(tab: BrowserTab) -> Text? { tab.stored(:local, storage_key) }
 
 fn clip_bow(tab: BrowserTab, x: F64) {
   tab.click("Bow")
@@ -23,7 +22,7 @@ fn clip_bow(tab: BrowserTab, x: F64) {
 
 // The world that's on the screen once the tab has been reloaded.
 fn reload(tab: BrowserTab) -> World {
-  var twin = World(play.seed, kept: Keepsake.read(stored(tab) else ""))
+  var twin = World(play.seed, kept: kept(tab))
   tab.reload()
   _ = set_up(tab)
   run_frames(edit twin, 2)
@@ -65,6 +64,7 @@ test "two tabs take turns with one monster, and only a change is saved" {
   (first, second) = (open_page(), open_page())
   clip_bow(first, -112.0)
   clipped = kept(first)
+  expect clipped.bows.boxed().size == 1
   for key in ["c", "up", "up"] { second.press(key) }
   combed = kept(first)
   expect combed.bows == clipped.bows and combed.hairstyle != clipped.hairstyle
@@ -86,8 +86,7 @@ test "a bow that's won by a landing is saved" {
   tab = open_page()
   wait(5s)
   comb_part(tab, :tummy, :down)
-  tab.resize(320, 420)
-  bounce_ice_off(tab)
+  hurry(tab, () => bounce_ice_off(tab))
   _ = reload(tab)
   expect boxed(tab) == 4
 }
@@ -166,9 +165,9 @@ test "a new monster in an untouched tab replaces the one that another tab saved"
 
 test "with 12 bows kept he just says thanks, and wears the same five after it snows again" {
   set_time_limit(240s)
-  var kept = World(play.seed).keepsake()
-  for _ in 0..10 { _ = kept.bows.add() }
-  var twin = World(play.seed, kept: kept)
+  var keepsake = World(play.seed).keepsake()
+  for _ in 0..10 { _ = keepsake.bows.add() }
+  var twin = World(play.seed, kept: keepsake)
   for x in [-150.0, -90.0, 90.0, 150.0] { twin.tap_bow(xy(x, -60.0)) }
   twin.tap_bow(xy(0.0, -170.0))
   tab = open_blank_tab()
@@ -181,14 +180,12 @@ test "with 12 bows kept he just says thanks, and wears the same five after it sn
   expect tab.count(css(".gift")) == 0
 
   throw_snowballs(tab, 64, 0.0, -335.0)
-  tab.resize(320, 420)
-  expect becomes_true(10s, () => tab.is_visible("Snow again!") and tab.count(css(".wished")) == 1)
-  tab.click("Snow again!")
-  expect boxed(tab) == 7 and Keepsake.read(stored(tab) else "")?.bows == twin.bows
-}
+  hurry(tab, () => {
+    expect becomes_true(10s, () => tab.is_visible("Snow again!") and tab.count(css(".wished")) == 1)
+  })
 
-fn kept(tab: BrowserTab) -> Keepsake {
-  Keepsake.read(stored(tab) else "") else panic("there's no sound save")
+  tab.click("Snow again!")
+  expect boxed(tab) == 7 and kept(tab).bows == twin.bows
 }
 
 fn lies_on(keepsake: Keepsake, part: Part) -> List<Lie> {
@@ -197,12 +194,7 @@ fn lies_on(keepsake: Keepsake, part: Part) -> List<Lie> {
   strands.filter(strand => strand.root.part == part).map(strand => strand.lie)
 }
 
-fn stroke_leg(tab: BrowserTab) {
-  point(tab, -150.0, -60.0)
-  tab.pointer_down()
-  point(tab, -80.0, -60.0)
-  tab.pointer_up()
-}
+const across_leg = [pixel(-150.0, -60.0), pixel(-80.0, -60.0)]
 
 // He's left with three bows, one of them on his right leg, and his head combed up.
 fn dress_up(tab: BrowserTab) {
@@ -233,7 +225,7 @@ test "a second tab takes up the first's hairstyle and bows, and a ruffle there l
     expect ribbon_at(second, knot(twin, 0)) == :blue and stored(second) == saved
   }
 
-  stroke_leg(second)
+  drag(second, across_leg)
   _ = reload(first)
   expect kept(first).bows == dressed.bows and boxed(first) == 2
   expect lies_on(kept(first), :head) == lies_on(dressed, :head)
@@ -257,7 +249,8 @@ test "a second tab takes up a new monster, and keeps its tool, Peek and sound" {
     expect second.attribute(button, "aria-pressed") == is_on
   }
 
-  stroke_leg(second)
+  drag(second, across_leg)
+  expect stored(second) is not none
   new = World(play.seed).keepsake()
   expect kept(second).bows == new.bows and lies_on(kept(second), :head) == lies_on(new, :head)
 }
@@ -270,6 +263,7 @@ test "neither a damaged save nor a failure to save makes an open tab give up wha
   tab.set_storage_full(harm.ends_with("full"))
   if harm == "always full" { clip_bow(tab, 112.0) }
   comb_part(tab, :head, :up)
+  expect (stored(tab) is none) == (harm == "always full")
   tab.hide()
   if harm == "cut short" { tab.store(:local, storage_key, kept(tab).write()[..100]) }
   if harm == "doesn't fit" {
@@ -282,7 +276,7 @@ test "neither a damaged save nor a failure to save makes an open tab give up wha
   expect boxed(tab) == 1 and not tab.is_disabled("Oops") and stored(tab) == saved
 
   tab.set_storage_full(false)
-  stroke_leg(tab)
+  drag(tab, across_leg)
   expect lies_on(kept(tab), :head).all(lie => lie.angle.sin() < -0.9)
 }
 
@@ -291,7 +285,7 @@ type Touch = stroke | drag_on | arrow | bow_by_hand | bow_by_key | oops
 
 fn Touch.make(self, tab: BrowserTab) {
   match self {
-    :stroke => stroke_leg(tab)
+    :stroke => drag(tab, across_leg)
     :drag_on => {
       point(tab, -150.0, -60.0)
       tab.pointer_up()
@@ -310,7 +304,7 @@ test "whatever a child does first in a tab, it's done to the monster that was sa
   for round in 0..24 {
     (tab, touch) = (tabs[rng.below(2)], Touch.all[round % Touch.all.size])
     tab.click(if touch == :bow_by_hand { "Bow" } else { ["Ruffle", "Comb"][rng.below(2)] })
-    stroke_leg(tab)
+    drag(tab, across_leg)
     if touch == :drag_on { tab.pointer_down() }
 
     // A third tab restyles him and may win a bow. This one may be told, or may have slept through
@@ -330,7 +324,8 @@ test "whatever a child does first in a tab, it's done to the monster that was sa
 test "a tab that slept through a save has taken it up when it's back in sight" {
   set_time_limit(120s)
   tab = open_page()
-  stroke_leg(tab)
+  drag(tab, across_leg)
+  expect stored(tab) is not none
   var newer = kept(tab)
   _ = newer.bows.add()
   tab.hide()
@@ -341,16 +336,19 @@ test "a tab that slept through a save has taken it up when it's back in sight" {
 
 test "a landing in one window doesn't save over the bows that another has just won" {
   set_time_limit(180s)
+  is_heard = each(true, false)
   tab = open_page()
   wait(5s)
   comb_part(tab, :tummy, :down)
   var newer = kept(tab)
   for _ in 0..3 { _ = newer.bows.add() }
-  tab.resize(320, 420)
-  expect becomes_true(6s, () => tab.is_visible("Get the ice off"))
-  for _ in 0..2 { tab.press("b") }
-  tab.store(:local, storage_key, newer.write(), is_heard: each(true, false))
-  wait(3s)
+  hurry(tab, () => {
+    expect becomes_true(6s, () => tab.is_visible("Get the ice off"))
+    for _ in 0..2 { tab.press("b") }
+    tab.store(:local, storage_key, newer.write(), is_heard: is_heard)
+    wait(3s)
+  })
+
   expect kept(tab) == newer and boxed(tab) == 6
 }
 
@@ -358,10 +356,7 @@ test "two windows that are stroked at the same time keep both strokes" {
   set_time_limit(120s)
   (first, second) = (open_page(), open_page())
   var last = World(play.seed).keepsake()
-  for (tab, y) in [(first, -60.0), (second, -700.0)] {
-    point(tab, -150.0, y)
-    tab.pointer_down()
-  }
+  for (tab, y) in [(first, -60.0), (second, -700.0)] { Pointer.mouse.press(tab, pixel(-150.0, y)) }
 
   for x in [-110.0, -70.0] {
     for (tab, y, stroked, other) in [
@@ -384,8 +379,8 @@ test "a tab that opens on a damaged save can't take the bows from one that's sti
   comb_part(first, :tummy, :down)
   first.store(:local, storage_key, "damaged")
   second = open_page()
-  for _ in 0..2 { stroke_leg(second) }
+  for _ in 0..2 { drag(second, across_leg) }
   expect (boxed(first), boxed(second)) == (3, 2)
-  stroke_leg(first)
+  drag(first, across_leg)
   expect boxed(second) == 3 and kept(first).bows.all.size == 3
 }

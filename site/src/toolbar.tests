@@ -2,7 +2,8 @@
 import test_tabs { wait }
 import ./rules/geometry { xy }
 import ./visitor {
-  boxed, bounce_to_the_top, knot, open_page, opened_world, ribbon_at, run_frames, speech, tap,
+  bounce_to_the_top, bounce_twin_to_the_top, boxed, knot, open_page, opened_world, ribbon_at,
+  speech, tap,
 }
 
 with test_tabs
@@ -54,10 +55,7 @@ test "a bow is drawn on its strand at the top of a leap, even in Peek, and a tap
   twin.tap_bow(xy(60.0, -400.0))
 
   bounce_to_the_top(tab)
-  for _ in 0..2 { twin.bounce() }
-  run_frames(edit twin, 4)
-  twin.bounce()
-  run_frames(edit twin, 3)
+  bounce_twin_to_the_top(edit twin)
   expect twin.view_lift > 100.0 and ribbon_at(tab, knot(twin, 0)) == :blue and boxed(tab) == 1
   tap(tab, knot(twin, 0))
   expect boxed(tab) == 2

@@ -2,11 +2,13 @@
 import test_tabs { BrowserTab, TestColor, becomes_true, css, open_tab, wait }
 import ./picture/camera { Camera }
 import ./play
+import ./rules/body { Part }
 import ./rules/bows { Ribbon, knot_on }
 import ./rules/geometry { Vector, xy }
+import ./rules/keepsake { Keepsake }
 import ./rules/wish { Way }
 import ./rules/world { World }
-import ./rules/body { Part }
+import ./saving { storage_key }
 
 pub const stage = css("canvas")
 
@@ -24,6 +26,23 @@ pub fn set_up(tab: BrowserTab) -> BrowserTab {
   tab.set_frame_rate(4)
   wait(500ms)
   tab
+}
+
+// Takes steps that only wait or press keys in the smallest window, where frames are quickest to
+// draw, and then goes back to the usual one.
+pub fn hurry(tab: BrowserTab, steps: fn()) {
+  tab.resize(320, 420)
+  steps()
+  tab.resize(1280, 800)
+}
+
+// The save as it's written, or none if there's none.
+pub fn stored(tab: BrowserTab) -> Text? { tab.stored(:local, storage_key) }
+
+// The hairstyle and bows that a reload would bring back.
+pub fn kept(tab: BrowserTab) -> Keepsake {
+  text = stored(tab) else return World(play.seed).keepsake()
+  Keepsake.read(text) else panic("the save is damaged")
 }
 
 // The number that each match begins with.
@@ -44,10 +63,47 @@ pub fn load(tab: BrowserTab) -> Int { numbers(tab, ".gauges .meter .number")[0] 
 // Where a point of the stage is, in a test's usual window.
 pub fn pixel(x: F64, y: F64) -> Vector { Camera(1280.0, 800.0).view(1.0).place(xy(x, y)) }
 
-pub fn point(tab: BrowserTab, x: F64, y: F64) { tab.point_at(stage, pixel(x, y).x, pixel(x, y).y) }
+pub fn point(tab: BrowserTab, x: F64, y: F64) { Pointer.mouse.move(tab, pixel(x, y)) }
 
 pub fn color(tab: BrowserTab, x: F64, y: F64) -> TestColor {
   tab.color_at(stage, pixel(x, y).x, pixel(x, y).y)
+}
+
+// These are used at pixels of the window.
+pub table Pointer | number: Int {
+  mouse           | 0
+  finger          | 1
+  second_finger   | 2
+  thumb           | 3
+}
+
+pub fn Pointer.press(self, tab: BrowserTab, at: Vector) {
+  if self != :mouse { return tab.finger_down(stage, at.x, at.y, finger: @number) }
+  tab.point_at(stage, at.x, at.y)
+  tab.pointer_down()
+}
+
+pub fn Pointer.move(self, tab: BrowserTab, to: Vector) {
+  if self != :mouse { return tab.finger_move(stage, to.x, to.y, finger: @number) }
+  tab.point_at(stage, to.x, to.y)
+}
+
+pub fn Pointer.lift(self, tab: BrowserTab) {
+  if self == :mouse { tab.pointer_up() } else { tab.finger_up(finger: @number) }
+}
+
+// Presses at the first of these pixels, moves through the rest, and lifts.
+pub fn drag(tab: BrowserTab, path: [Vector], using: Pointer = :mouse) {
+  using.press(tab, path[0])
+  for to in path[1..] { using.move(tab, to) }
+  using.lift(tab)
+}
+
+// Taps a button with a spare finger, which leaves every `Pointer` where it is. Unlike a click, it
+// isn't refused by the test if the button is dimmed.
+pub fn touch(tab: BrowserTab, button: Str) {
+  tab.finger_down(button, 20.0, 20.0, finger: 4)
+  tab.finger_up(finger: 4)
 }
 
 // Moves the pointer to and fro over all of him.
@@ -58,10 +114,9 @@ pub fn sweep(tab: BrowserTab) {
 }
 
 pub fn groom_all_over(tab: BrowserTab) {
-  point(tab, 0.0, -820.0)
-  tab.pointer_down()
+  Pointer.mouse.press(tab, pixel(0.0, -820.0))
   sweep(tab)
-  tab.pointer_up()
+  Pointer.mouse.lift(tab)
 }
 
 pub fn speech(tab: BrowserTab) -> Text { tab.texts(css(".speech p"))[0] }
@@ -112,13 +167,19 @@ pub fn bounce_to_the_top(tab: BrowserTab) {
   wait(750ms)
 }
 
+// Does the same to a twin.
+pub fn bounce_twin_to_the_top(edit twin: World) {
+  for _ in 0..2 { twin.bounce() }
+  run_frames(edit twin, 4)
+  twin.bounce()
+  run_frames(edit twin, 3)
+}
+
 pub fn boxed(tab: BrowserTab) -> Int { numbers(tab, "#boxed")[0] }
 
 // The tool is then moved away, since it's drawn at the pointer.
 pub fn tap(tab: BrowserTab, at: Vector) {
-  point(tab, at.x, at.y)
-  tab.pointer_down()
-  tab.pointer_up()
+  drag(tab, [pixel(at.x, at.y)])
   point(tab, -600.0, -100.0)
 }
 
@@ -140,10 +201,7 @@ pub fn comb_part(tab: BrowserTab, part: Part, way: Way) {
   for lane in -4..=4 {
     middle = part.center + across * (F64(lane) * 0.27)
     (from, to) = (middle - along * 1.3, middle + along * 1.3)
-    point(tab, from.x, from.y)
-    tab.pointer_down()
-    point(tab, to.x, to.y)
-    tab.pointer_up()
+    drag(tab, [pixel(from.x, from.y), pixel(to.x, to.y)])
   }
 
   point(tab, -600.0, -100.0)

@@ -615,8 +615,6 @@ test "if one combing grants a wish and spares a shake, he says both in full" {
   expect (thankful, relieved) == (150, 150)
 }
 
-fn hairstyle(world: World) -> List<Lie> { world.monster.coat.strands.map(strand => strand.lie) }
-
 fn across(part: Part, gesture: Gesture) -> Stroke {
   Stroke { from: part.center - xy(40.0, 0.0), to: part.center + xy(40.0, 0.0), gesture }
 }
@@ -637,13 +635,13 @@ test "Oops agrees with a model that keeps a copy of his hairstyle" (moves: List<
   set_time_limit(120s)
   var world = World(3), number = 0, kept: List<Lie>? = none, has_turned = false
   for move in moves {
-    (before, gesture) = (hairstyle(world), Gesture.fingers(number))
+    (before, gesture) = (world.monster.coat.hairstyle(), Gesture.fingers(number))
     match move {
       :stroke(part, is_combed) | :tap(part, is_combed) => {
         var stroke = across(part, gesture)
         if move is :tap(_, _) { stroke.to = stroke.from }
         if is_combed { world.comb(stroke) } else { world.ruffle(stroke) }
-        if not has_turned and hairstyle(world) != before {
+        if not has_turned and world.monster.coat.hairstyle() != before {
           (kept, has_turned) = (some(before), true)
         }
       }
@@ -652,7 +650,7 @@ test "Oops agrees with a model that keeps a copy of his hairstyle" (moves: List<
       :begin_another => (number, has_turned) = (number + 1, false)
       :oops => {
         world.take_back()
-        expect hairstyle(world) == (kept else before)
+        expect world.monster.coat.hairstyle() == (kept else before)
         (kept, has_turned) = (none, false)
       }
       :throw(part) => world.throw_snowball(part.center)
@@ -665,16 +663,16 @@ test "Oops agrees with a model that keeps a copy of his hairstyle" (moves: List<
     expect world.can_take_back() == (kept is not none)
   }
 
-  last = hairstyle(world)
+  last = world.monster.coat.hairstyle()
   world.take_back()
-  expect hairstyle(world) == (kept else last)
+  expect world.monster.coat.hairstyle() == (kept else last)
 }
 
 test "a slip across his combed head is taken back once, whatever has happened since" {
   set_time_limit(120s)
   var world = World(3)
   lay(edit world.monster.coat, :head, 98, -pi / 2.0)
-  combed = hairstyle(world)
+  combed = world.monster.coat.hairstyle()
   world.ruffle(Stroke { ..over_his_head, gesture: :fingers(1) })
   expect strands_lying(world.monster.coat, :head, :up) < 74
 
@@ -687,21 +685,21 @@ test "a slip across his combed head is taken back once, whatever has happened si
   run(edit world, 60)
   world.bring_back_winter()
   world.take_back()
-  expect hairstyle(world) == combed and not world.can_take_back()
+  expect world.monster.coat.hairstyle() == combed and not world.can_take_back()
 
   run(edit world, 3)
   world.take_back()
-  expect hairstyle(world) == combed and world.remark() is none
+  expect world.monster.coat.hairstyle() == combed and world.remark() is none
 }
 
 test "Oops isn't play, and gives back no lock, snow, spring or bow" {
   var world = wishing_world()
-  first = hairstyle(world)
+  first = world.monster.coat.hairstyle()
   comb_bare(edit world)
   world.age_play(900)
   combed = copy world
   world.take_back()
-  expect hairstyle(world) == first and not would_count(world)
+  expect world.monster.coat.hairstyle() == first and not would_count(world)
   expect world.monster.coat.locks == combed.monster.coat.locks
   expect world.monster.coat.moisture == combed.monster.coat.moisture
   expect world.thaw == combed.thaw and world.bows == combed.bows and world.bows.all.size == 3
@@ -709,16 +707,16 @@ test "Oops isn't play, and gives back no lock, snow, spring or bow" {
 
 test "Oops at the top of a leap puts back his leg, and leaves a bow on its strand" {
   var world = World(3)
-  first = hairstyle(world)
+  first = world.monster.coat.hairstyle()
   world.ruffle(across(:left_leg, :fingers(1)))
   world.tap_bow(Part.right_arm.center)
   worn = copy world.bows
-  expect hairstyle(world) != first and worn.boxed().size == 1
+  expect world.monster.coat.hairstyle() != first and worn.boxed().size == 1
   world.bounce()
   while world.monster.bounce.height < 80.0 { world.advance() }
   world.take_back()
   run(edit world, 2)
-  expect hairstyle(world) == first and world.bows == worn
+  expect world.monster.coat.hairstyle() == first and world.bows == worn
 }
 
 test "Oops puts a wish's bar back where it was" {
