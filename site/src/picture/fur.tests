@@ -1,10 +1,12 @@
 import test_tabs { BrowserTab, TestColor }
+import ../page_tests/helpers/readings { color }
+import ../page_tests/helpers/twins { opened_world }
+import ../page_tests/helpers/visitor { open_page }
 import ../play
 import ../rules/body { Part }
 import ../rules/coat { Coat, tuft_width }
 import ../rules/geometry { Frame, distance_to_segment }
 import ../rules/world { World }
-import ../visitor { color, open_page, opened_world }
 
 const bent = Curve {
   root: xy(0.0, 0.0),

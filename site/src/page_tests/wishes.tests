@@ -1,11 +1,12 @@
 // His wishes, as a child sees them.
 import test_tabs { BrowserTab, becomes_true, css, wait }
-import ./rules/body { Part }
-import ./rules/geometry { Vector, from_angle, xy }
-import ./rules/world { World }
-import ./visitor {
-  bounce_ice_off, bounce_to_the_top, bounce_twin_to_the_top, boxed, color, comb_part,
-  groom_all_over, open_page, opened_world, run_frames, speech, spring, tap,
+import ../rules/body { Part }
+import ../rules/geometry { Vector, from_angle, xy }
+import ../rules/world { World }
+import ./helpers/readings { boxed, color, speech, spring }
+import ./helpers/twins { bounce_twin_to_the_top, opened_world, run_frames }
+import ./helpers/visitor {
+  bounce_ice_off, bounce_to_the_top, comb_part, groom_all_over, open_page, tap,
 }
 
 with test_tabs

@@ -1,5 +1,9 @@
+// What goes to the speaker.
 import test_tabs { BrowserTab, becomes_true, wait }
-import ./visitor { groom_all_over, open_page, point, speech, stage }
+import ../rules/world { Cue }
+import ../sounds { Sound }
+import ./helpers/readings { speech }
+import ./helpers/visitor { groom_all_over, open_page, point, stage }
 
 type FakeSpeaker {}
 
@@ -51,4 +55,12 @@ test "with the sound off, no sound starts" with test_tabs, Sound = FakeSpeaker {
   tab.click("Bounce!")
   wait(250ms)
   expect Sound.play.calls[3..].map(call => call.args.cue) == [:leap]
+}
+
+test "the sound can be turned off" with test_tabs {
+  set_time_limit(120s)
+  tab = open_page()
+  expect tab.attribute("Sound", "aria-pressed") == "true"
+  tab.click("Sound")
+  expect tab.attribute("Sound", "aria-pressed") == "false"
 }

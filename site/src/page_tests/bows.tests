@@ -1,10 +1,9 @@
 // The Bow button and its tool.
 import test_tabs { wait }
-import ./rules/geometry { xy }
-import ./visitor {
-  bounce_to_the_top, bounce_twin_to_the_top, boxed, knot, open_page, opened_world, ribbon_at,
-  speech, tap,
-}
+import ../rules/geometry { xy }
+import ./helpers/readings { boxed, ribbon_at, speech }
+import ./helpers/twins { bounce_twin_to_the_top, knot, opened_world }
+import ./helpers/visitor { bounce_to_the_top, open_page, tap }
 
 with test_tabs
 
