@@ -92,10 +92,14 @@ class Page:
     def mouse(self, kind, at, **details):
         self.send("Input.dispatchMouseEvent", type=kind, x=at[0], y=at[1], **details)
 
-    def drag(self, start, end):
+    def drag(self, start, end, button="left"):
         for kind, at in [("mousePressed", start), ("mouseMoved", end), ("mouseReleased", end)]:
-            self.mouse(kind, at, button="left", clickCount=1)
+            self.mouse(kind, at, button=button, clickCount=1)
         self.pass_frames()
+
+    def click(self, name):
+        at = self.middle_of(name)
+        self.drag(at, at)
 
     def press(self, key):
         for kind in ["keyDown", "keyUp"]:

@@ -1,9 +1,10 @@
 // The Bow button and its tool.
 import test_tabs { wait }
+import ../picture/camera { Camera }
 import ../rules/geometry { xy }
-import ./helpers/readings { boxed, ribbon_at, speech }
+import ./helpers/readings { boxed, kept, ribbon_at, speech }
 import ./helpers/twins { bounce_twin_to_the_top, knot, opened_world }
-import ./helpers/visitor { bounce_to_the_top, open_page, tap }
+import ./helpers/visitor { bounce_to_the_top, drag, open_page, tap }
 
 with test_tabs
 
@@ -76,4 +77,23 @@ test "T picks up the Bow tool and taps once, and the arrows move it without groo
   expect boxed(tab) == 0
   tab.press("t")
   expect boxed(tab) == 1
+}
+
+test "a drag with a bow clips on just one, where a tap would" {
+  set_time_limit(120s)
+  on_leg = xy(556.0, 615.0)
+  tab = open_page()
+  var twin = opened_world()
+  tab.click("Bow")
+  if each("tap", "drag") == "tap" {
+    drag(tab, [on_leg])
+  } else {
+    drag(tab, [on_leg, xy(724.0, 615.0)])
+  }
+
+  twin.tap_bow(Camera(1280.0, 800.0).on_stage(on_leg))
+  strand = twin.bows.all[0].strand else panic("he refused it")
+  expect twin.monster.coat.strands[strand].root.part == :left_leg
+  expect kept(tab).bows == twin.bows and twin.bows.boxed() == [:green]
+  expect boxed(tab) == 1 and tab.is_disabled("Oops")
 }

@@ -1,7 +1,7 @@
 // The buttons, under one finger or several.
-import test_tabs { BrowserTab, css, wait }
+import test_tabs { css, wait }
 import ../rules/geometry { xy }
-import ./helpers/readings { speech, yellow_spots }
+import ./helpers/readings { pressed, speech, yellow_spots }
 import ./helpers/visitor { Pointer, open_page, touch }
 
 with test_tabs
@@ -12,12 +12,6 @@ test "he can be bounced while another finger is in his fur" {
   Pointer.finger.press(tab, xy(640.0, 450.0))
   touch(tab, "Bounce!")
   expect speech(tab) == "Boing!"
-}
-
-fn pressed(tab: BrowserTab) -> List<Text> {
-  ["Ruffle", "Comb", "Snowball", "Bow", "Peek", "Sound"]
-    .filter(button => tab.attribute(button, "aria-pressed") == "true")
-    .map(button => "{button}")
 }
 
 test "a tap works each button just once, whether or not a thumb is on the screen" {

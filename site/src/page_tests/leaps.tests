@@ -2,7 +2,7 @@
 import test_tabs { BrowserTab, TestColor, wait }
 import ../rules/geometry { xy }
 import ../rules/grooming { Stroke }
-import ./helpers/readings { part_loads, speech }
+import ./helpers/readings { part_load, speech }
 import ./helpers/twins { bounce_twin_to_the_top, check_strands_shown, opened_world, run_frames }
 import ./helpers/visitor { Pointer, bounce_to_the_top, open_page, pixel, point, stage }
 
@@ -76,5 +76,5 @@ test "a snowball that's thrown as the view moves lands on what's then under the 
   point(tab, -130.0, -80.0)
   if each("finger", "key") == "key" { tab.press("s") } else { tab.pointer_down() }
   wait(500ms)
-  expect part_loads(tab)[4] == 12
+  expect part_load(tab, :left_leg) == 12
 }

@@ -4,10 +4,10 @@ import ../play
 import ../rules/geometry { xy }
 import ../rules/world { World }
 import ../saving { storage_key }
-import ./helpers/readings { boxed, kept, ribbon_at, speech, spring, stored }
+import ./helpers/readings { boxed, kept, pressed, ribbon_at, speech, spring, stored }
 import ./helpers/twins { check_strands_shown, knot, opened_world, reload, run_frames }
 import ./helpers/visitor {
-  ask_for_new_monster, bounce_ice_off, clip_bow, comb_part, hurry, open_page, set_up, tap,
+  ask_for_new_monster, bounce_ice_off, clip_bow, comb_part, drag, hurry, open_page, set_up, tap,
   throw_snowballs,
 }
 
@@ -133,4 +133,21 @@ test "a new monster comes only after a yes, and then everything is as on a first
 
   _ = reload(tab)
   expect tab.screen() == first_screen and boxed(tab) == 2
+}
+
+test "the tool, Peek and sound aren't saved" {
+  set_time_limit(120s)
+  tab = open_page()
+  for button in ["Comb", "Peek", "Sound"] { tab.click(button) }
+  expect pressed(tab) == ["Comb", "Peek"] and stored(tab) is none
+
+  drag(tab, [xy(600.0, 450.0), xy(680.0, 450.0)])
+  expect kept(tab).hairstyle != opened_world().keepsake().hairstyle
+  var twin = reload(tab)
+  expect pressed(tab) == ["Ruffle", "Sound"]
+
+  tab.click("Peek")
+  wait(250ms)
+  run_frames(edit twin, 1)
+  check_strands_shown(tab, twin)
 }

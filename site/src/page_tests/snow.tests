@@ -1,10 +1,11 @@
 // Snowfall, snowballs and the shake that they set off.
 import test_tabs { BrowserTab, becomes_true, css, wait }
+import ../picture/camera { Camera }
 import ../rules/geometry { xy }
 import ../rules/tally { Tally }
-import ./helpers/readings { color, load, part_loads, speech, spring }
-import ./helpers/twins { opened_world }
-import ./helpers/visitor { groom_all_over, open_page, throw_snowballs }
+import ./helpers/readings { color, load, part_load, part_loads, speech, spring, stored }
+import ./helpers/twins { opened_world, run_frames }
+import ./helpers/visitor { drag, groom_all_over, open_page, throw_snowballs }
 
 with test_tabs
 
@@ -81,4 +82,18 @@ test "combed bare as he winds up, he calms down and says so" {
   groom_all_over(tab)
   expect becomes_true(2s, () => not speech(tab).starts_with("Uh-oh"))
   expect speech(tab) == "Phew! That was close."
+}
+
+test "a drag with a snowball throws just one, to where the press came down" {
+  set_time_limit(120s)
+  tab = open_page()
+  var twin = opened_world()
+  tab.click("Snowball")
+  drag(tab, [xy(550.0, 620.0), xy(730.0, 620.0)])
+  twin.throw_snowball(Camera(1280.0, 800.0).on_stage(xy(550.0, 620.0)))
+  wait(500ms)
+  run_frames(edit twin, 2)
+  expect part_load(tab, :left_leg) == 12 and part_load(tab, :right_leg) == 0
+  expect part_loads(tab) == Tally(twin.monster.coat).loads.map(((_, percent)) => percent)
+  expect stored(tab) is none and tab.is_disabled("Oops")
 }

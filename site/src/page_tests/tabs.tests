@@ -1,6 +1,6 @@
 // Several tabs that share one save.
 import random
-import test_tabs { BrowserTab, becomes_true, wait }
+import test_tabs { BrowserTab, becomes_true, css, wait }
 import ../play
 import ../rules/body { Part }
 import ../rules/geometry { xy }
@@ -9,7 +9,7 @@ import ../rules/planting { plant_strands }
 import ../rules/strand { Lie }
 import ../rules/world { World }
 import ../saving { storage_key }
-import ./helpers/readings { boxed, kept, ribbon_at, stored }
+import ./helpers/readings { boxed, kept, ribbon_at, speech, spring, stored }
 import ./helpers/twins { knot, reload, run_frames }
 import ./helpers/visitor {
   Pointer, ask_for_new_monster, clip_bow, comb_part, drag, hurry, open_page, pixel, point, tap,
@@ -245,4 +245,43 @@ test "a tab that opens on a damaged save can't take the bows from one that's sti
   expect (boxed(first), boxed(second)) == (3, 2)
   drag(first, across_leg)
   expect boxed(second) == 3 and kept(first).bows.all.size == 3
+}
+
+test "catching up ends a wish quietly and keeps Spring, and the next wish comes five seconds later" {
+  set_time_limit(180s)
+  (first, second) = (open_page(), open_page())
+  first.hide()
+  drag(second, [pixel(-300.0, -730.0), pixel(300.0, -730.0)])
+  expect becomes_true(6s, () => speech(second) == "Will you untangle my tummy?")
+  before = spring(second)
+  expect before > 0
+
+  second.hide()
+  first.show()
+  first.click("Bow")
+  drag(first, [xy(556.0, 615.0)])
+  first.hide()
+  second.show()
+  expect second.count(css(".wanted")) == 0 and speech(second).starts_with("Hello")
+  expect boxed(second) == 1 and spring(second) == before
+  wait(4500ms)
+  expect second.count(css(".wanted")) == 0
+  wait(500ms)
+  expect speech(second) == "Will you bounce my ice off?"
+}
+
+test "the question about a new monster stays open as a tab catches up, and a no saves nothing" {
+  set_time_limit(120s)
+  (first, second) = (open_page(), open_page())
+  ask_for_new_monster(second)
+  second.hide()
+  first.click("Bow")
+  drag(first, [xy(556.0, 615.0)])
+  saved = stored(first)
+
+  second.show()
+  expect second.is_visible("Get a new monster?")
+  second.click("No, keep him")
+  second.click("Let’s play")
+  expect boxed(second) == 1 and saved is not none and stored(second) == saved
 }

@@ -1,6 +1,7 @@
 // What a test reads from the page: its panels, its canvas and its save.
 import test_tabs { BrowserTab, TestColor, css }
 import ../../play
+import ../../rules/body { Part }
 import ../../rules/bows { Ribbon }
 import ../../rules/geometry { Vector }
 import ../../rules/keepsake { Keepsake }
@@ -22,6 +23,11 @@ pub fn load(tab: BrowserTab) -> Int { numbers(tab, ".gauges .meter .number")[0] 
 // The panel's figure for each part, from his head down.
 pub fn part_loads(tab: BrowserTab) -> List<Int> { numbers(tab, ".parts .number") }
 
+pub fn part_load(tab: BrowserTab, part: Part) -> Int {
+  row = tab.texts(css(".parts li")).find_where(text => text.starts_with(part.label))
+  part_loads(tab)[row else panic("the panel doesn't list it")]
+}
+
 pub fn locks(tab: BrowserTab) -> Int { numbers(tab, ".locks")[0] }
 
 pub fn icicles(tab: BrowserTab) -> Int { numbers(tab, ".icicles")[0] }
@@ -29,6 +35,13 @@ pub fn icicles(tab: BrowserTab) -> Int { numbers(tab, ".icicles")[0] }
 pub fn spring(tab: BrowserTab) -> Int { numbers(tab, ".spring .number")[0] }
 
 pub fn boxed(tab: BrowserTab) -> Int { numbers(tab, "#boxed")[0] }
+
+// The buttons that are down.
+pub fn pressed(tab: BrowserTab) -> List<Text> {
+  ["Ruffle", "Comb", "Snowball", "Bow", "Peek", "Sound"]
+    .filter(button => tab.attribute(button, "aria-pressed") == "true")
+    .map(button => "{button}")
+}
 
 pub fn color(tab: BrowserTab, x: F64, y: F64) -> TestColor {
   tab.color_at(stage, pixel(x, y).x, pixel(x, y).y)
