@@ -6,7 +6,7 @@ import ./strand { Lie, Root, Strand }
 fn tick(edit monster: Monster) -> Outcome { monster.advance(_ => xy(0.0, 0.0)) }
 
 test "the snowiest part swings the most and is bare before any other loses snow" {
-  heaviest = Part.all[each(0..6)]
+  heaviest = Part.all[each(0..Part.all.size)]
   var monster =
     Monster(loaded(Part.all.map(part => (part, if part == heaviest { 9001 } else { 9000 }))))
   var swings = List.filled(6, 0.0)
@@ -65,5 +65,5 @@ test "the fur at the end of a shaken arm flies straight out" {
 
 test "the fur flies outward all round any part that's shaken" {
   // The swing itself makes it lag a little.
-  expect slant_in_shake(Part.all[each(0..6)], from_angle(F64(each(0..8)) * 0.785)) < 0.3
+  expect slant_in_shake(Part.all[each(0..Part.all.size)], from_angle(F64(each(0..8)) * 0.785)) < 0.3
 }

@@ -70,7 +70,7 @@ test "a wish is granted once, and only by the right favor" {
     (Wish.lose_ice, Set.of([Favor.landing])),
     (Wish.style(:head, :down), Set.of([Favor.comb, Favor.hand])),
   )
-  favor = Favor.all[each(0..3)]
+  favor = Favor.all[each(0..Favor.all.size)]
   var wishes = Wishes { standing: wish }
   expect wishes.receive(favor, 10, coat_with_locks([])) == granting.has(favor)
   expect not wishes.receive(favor, 10, coat_with_locks([])) and wishes.standing is none

@@ -527,7 +527,7 @@ fn wait_for(edit world: World, wish: Wish) {
 
 test "a comb or a hand can give any part any style" {
   set_time_limit(120s)
-  (part, way) = (Part.all[each(0..6)], Way.all[each(0..4)])
+  (part, way) = (Part.all[each(0..Part.all.size)], Way.all[each(0..Way.all.size)])
   is_combed = each(false, true)
   var world = World(3)
   lay(edit world.monster.coat, part, 0, way.direction.y.atan2(way.direction.x))
