@@ -17,8 +17,7 @@ import ./zoom { ZoomLimit }
 with Sound = Synthesizer {}
 
 // Only the child's own strokes ruffle or comb him.
-claim never uses World.ruffle except [play.press, play.move, play.nudge]
-claim never uses World.comb except [play.press, play.move, play.nudge]
+claim never uses World.groom except [play.press, play.move, play.nudge]
 
 // Only the child takes a stroke back.
 claim never uses World.take_back except [play.take_back]

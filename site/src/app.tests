@@ -31,7 +31,7 @@ test "no button or key but Oops loses a stroke, and none takes spring back" {
   tab.click("Comb")
   for number, y in [-400.0, -320.0, -240.0] {
     drag(tab, [pixel(-500.0, y), pixel(500.0, y)])
-    twin.comb(Stroke { from: xy(-500.0, y), to: xy(500.0, y), gesture: :fingers(number) })
+    twin.groom(:comb, Stroke { from: xy(-500.0, y), to: xy(500.0, y), gesture: :fingers(number) })
   }
 
   // Each is pressed twice, which turns it on and off. The last tool is the bow, so the arrows

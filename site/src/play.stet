@@ -227,8 +227,8 @@ task release_all {
 fn groom(from: Vector, to: Vector, gesture: Gesture) -> Bool {
   stroke = Stroke { from: @world.under(from), to: @world.under(to), gesture }
   match @tool {
-    :ruffle => @world.ruffle(stroke)
-    :comb => @world.comb(stroke)
+    :ruffle => @world.groom(:hand, stroke)
+    :comb => @world.groom(:comb, stroke)
     :snowball | :bow => false
   }
 }

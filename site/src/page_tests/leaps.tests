@@ -60,7 +60,7 @@ test "at the top of his third leap, a comb combs the fur that's under it" {
   bounce_twin_to_the_top(edit twin)
   expect twin.monster.bounce.height > 175.0 and twin.view_lift > 100.0
   y = -400.0 - twin.view_lift
-  twin.comb(Stroke { from: xy(-500.0, y), to: xy(500.0, y) })
+  twin.groom(:comb, Stroke { from: xy(-500.0, y), to: xy(500.0, y) })
   run_frames(edit twin, 1)
   check_strands_shown(tab, twin)
 }

@@ -5,7 +5,7 @@ import ../picture/camera { Camera }
 import ../rules/body { Part }
 import ../rules/geometry { Vector, xy }
 import ../rules/grooming { Stroke }
-import ../rules/world { World }
+import ../rules/world { Groomer, World }
 import ./helpers/readings { kept, locks, spring }
 import ./helpers/twins { opened_world }
 import ./helpers/visitor { Pointer, comb_part, drag, open_page, pixel }
@@ -84,7 +84,8 @@ test "in any window, a press is a still tap until it's over 10 pixels away, and 
   tab.resize(width, height)
   var twin = opened_world(), rng = random.new(width)
   for number in 0..24 {
-    (is_combed, goes_further) = (rng.below(2) == 0, rng.below(3) == 0)
+    groomer: Groomer = if rng.below(2) == 0 { :comb } else { :hand }
+    goes_further = rng.below(3) == 0
 
     // A test's finger takes eight moves to get anywhere, so the twin can only follow a mouse's
     // stroke.
@@ -100,12 +101,12 @@ test "in any window, a press is a still tap until it's over 10 pixels away, and 
       meant.extend(rest)
     }
 
-    tab.press(if is_combed { "c" } else { "r" })
+    tab.press(if groomer == :comb { "c" } else { "r" })
     drag(tab, path, using: pointer)
     for i in 1..meant.size {
       (from, to) = (camera.on_stage(meant[i - 1]), camera.on_stage(meant[i]))
       stroke = Stroke { from, to, gesture: :fingers(number) }
-      if is_combed { twin.comb(stroke) } else { twin.ruffle(stroke) }
+      twin.groom(groomer, stroke)
     }
 
     if rng.below(4) == 0 {

@@ -93,8 +93,8 @@ fn check_closed(coat: Coat) {
 // His coat in still air, ten seconds after a hand has gone up one side of him and down the other.
 fn ruffled_coat() -> Coat {
   var world = World(3)
-  world.ruffle(Stroke { from: xy(-100.0, -100.0), to: xy(-100.0, -850.0) })
-  world.ruffle(Stroke { from: xy(100.0, -850.0), to: xy(100.0, -100.0) })
+  world.groom(:hand, Stroke { from: xy(-100.0, -100.0), to: xy(-100.0, -850.0) })
+  world.groom(:hand, Stroke { from: xy(100.0, -850.0), to: xy(100.0, -100.0) })
   var coat = copy world.monster.coat
   for _ in 0..3 { settle(edit coat) }
   coat

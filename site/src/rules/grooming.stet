@@ -53,6 +53,7 @@ pub fn ruffle(edit coat: Coat, stroke: Stroke, edit rng: Rng) -> List<Shed> {
     is_same_hairstyle(old coat.strands, coat.strands, stroked: [])
   }
 
+  claim keeps_ice(old coat, coat)
   claim specks_on(coat) + specks_in(result) == specks_on(old coat)
 
   var fallen = List<Shed>()

@@ -16,8 +16,8 @@ test "after any play, a reload gives back his hairstyle and bows, in a fresh win
     stroke = Stroke { from, to: from + scatter(edit rng, 300.0) }
     match rng.below(8) {
       0 => world.bounce()
-      1 => world.comb(stroke)
-      2 => world.ruffle(stroke)
+      1 => world.groom(:comb, stroke)
+      2 => world.groom(:hand, stroke)
       3 => world.tap_bow(from)
       else => {}
     }
@@ -38,7 +38,7 @@ test "fur that has been combed round a thousand times is kept" {
   var world = World(3)
   for step in 0..3_000 {
     reach = from_angle(F64(step) * 2.1) * 60.0
-    world.comb(Stroke { from: Part.tummy.center - reach, to: Part.tummy.center + reach })
+    world.groom(:comb, Stroke { from: Part.tummy.center - reach, to: Part.tummy.center + reach })
   }
 
   expect world.keepsake().hairstyle.any(lie => lie.angle > 6_000.0)

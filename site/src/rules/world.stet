@@ -76,19 +76,19 @@ pub type World {
     are_same_strands(old @monster.coat.strands, @monster.coat.strands)
   }
   // Only time, a hand, a comb, Oops or another tab changes his coat.
-  claim every pub method except [advance, ruffle, comb, take_back, take_up] {
+  claim every pub method except [advance, groom, take_back, take_up] {
     identical(@monster.coat, old @monster.coat)
   }
-  // Only the weather and the comb change his locks at all.
-  claim every method except [advance, comb] {
+  // Only the weather and the comb change his locks at all. `groom` claims that a hand doesn't.
+  claim every method except [advance, groom] {
     identical(@monster.coat.locks, old @monster.coat.locks)
   }
   // Only a hand, a comb, Oops or another tab changes how a strand lies.
-  claim every method except [ruffle, comb, take_back, take_up] {
+  claim every method except [groom, take_back, take_up] {
     is_same_hairstyle(old @monster.coat.strands, @monster.coat.strands, stroked: [])
   }
   // Nothing but a stroke, Oops or another tab changes what there is to take back.
-  claim every method except [ruffle, comb, take_back, take_up] { identical(@undo, old @undo) }
+  claim every method except [groom, take_back, take_up] { identical(@undo, old @undo) }
   // Only as time passes does he gain snow, or go on with a shake.
   claim every pub method except [advance] {
     specks_on(@monster.coat) <= specks_on(old @monster.coat)
@@ -105,7 +105,7 @@ pub type World {
   claim every method {
     if @play_ticks_left == 0 { progress(@thaw) <= progress(old @thaw) }
   }
-  claim every method except [ruffle, comb, throw_snowball, bounce] {
+  claim every method except [groom, throw_snowball, bounce] {
     @play_ticks_left <= old @play_ticks_left
   }
   // A bow that isn't in the box is on one of his strands, and in this tab only the Bow tool moves
@@ -117,7 +117,7 @@ pub type World {
     @bows.all.size == old @bows.all.size or ends_wish_with_bow(old self, self)
   }
   // Only time, a hand, a comb, Oops or another tab ends a wish, and only a child sets him bouncing.
-  claim every pub method except [advance, ruffle, comb, take_back, take_up] {
+  claim every pub method except [advance, groom, take_back, take_up] {
     identical(@wishes, old @wishes)
   }
   claim every method except [bounce] {
@@ -425,56 +425,50 @@ pub fn World.throw_snowball(edit self, target: Vector) {
   @snowballs.push(Snowball { target })
 }
 
-// This and `comb` return whether the stroke turned a strand.
-pub fn World.ruffle(edit self, stroke: Stroke) -> ignorable Bool {
-  spec coat = old @monster.coat
-  claim is_same_hairstyle(coat.strands, @monster.coat.strands, stroked: stroke.strands_in(coat))
-  claim can_be_taken_back(stroke, old self, self)
-  claim if stroke.from == stroke.to { turns_nothing(old self, self) }
-  claim result == not turns_nothing(old self, self)
-  claim if stroke.strands_in(coat).is_empty() {
-    identical(self, old self)
-  } else {
-    answers(:hand, old self, self) and @play_ticks_left > 0
-  }
-
-  if stroke.strands_in(@monster.coat).is_empty() { return false }
-  @play_ticks_left = play_ticks
-  @feel(:tickled)
-  @cues.add(:ruffle)
-  hairstyle = @monster.coat.hairstyle()
-  fallen = grooming.ruffle(edit @monster.coat, stroke, edit @rng)
-  has_turned = @undo.record(stroke.gesture, hairstyle, @monster.coat.hairstyle())
-  @cast_off(fallen, burst: 5.0)
-  @receive(:hand)
-  has_turned
+// What he's stroked with. `burst` is how hard it scatters what comes off him.
+pub table Groomer | mood: Mood | cue: Cue | burst: F64 | favor: Favor {
+  hand            | :tickled   | :ruffle  | 5.0        | :hand
+  comb            | :blissful  | :comb    | 3.0        | :comb
 }
 
-pub fn World.comb(edit self, stroke: Stroke) -> ignorable Bool {
+// Ruffles or combs him, and returns whether that turned a strand.
+pub fn World.groom(edit self, groomer: Groomer, stroke: Stroke) -> ignorable Bool {
   spec coat = old @monster.coat
   claim is_same_hairstyle(coat.strands, @monster.coat.strands, stroked: stroke.strands_in(coat))
-  claim every strand in stroke.strands_in(coat) { is_loose(@monster.coat.locks, strand) }
-  claim nothing_joined(coat.locks, @monster.coat.locks)
-  claim has_same_ice(coat, @monster.coat) and icicles_on(@monster.coat) <= icicles_on(coat)
   claim can_be_taken_back(stroke, old self, self)
   claim if stroke.from == stroke.to { turns_nothing(old self, self) }
   claim result == not turns_nothing(old self, self)
   claim if stroke.strands_in(coat).is_empty() {
     identical(self, old self)
   } else {
-    answers(:comb, old self, self) and @play_ticks_left > 0
+    answers(if groomer == :comb { :comb } else { :hand }, old self, self) and @play_ticks_left > 0
+  }
+
+  claim if groomer == :hand { identical(@monster.coat.locks, coat.locks) }
+  claim if groomer == :comb {
+    nothing_joined(coat.locks, @monster.coat.locks)
+      and has_same_ice(coat, @monster.coat)
+      and icicles_on(@monster.coat) <= icicles_on(coat)
+      and every strand in stroke.strands_in(coat) { is_loose(@monster.coat.locks, strand) }
   }
 
   if stroke.strands_in(@monster.coat).is_empty() { return false }
   @play_ticks_left = play_ticks
-  @feel(:blissful)
-  @cues.add(:comb)
+  @feel(groomer.mood)
+  @cues.add(groomer.cue)
   hairstyle = @monster.coat.hairstyle()
-  fallen = grooming.comb(edit @monster.coat, stroke)
+  fallen = match groomer {
+    :hand => grooming.ruffle(edit @monster.coat, stroke, edit @rng)
+    :comb => grooming.comb(edit @monster.coat, stroke)
+  }
+
+  proof if groomer == :comb {
+    splitting_adds_no_icicle(coat, @monster.coat, coat.strands.size)
+  }
+
   has_turned = @undo.record(stroke.gesture, hairstyle, @monster.coat.hairstyle())
-  proof splitting_adds_no_icicle(coat, @monster.coat, coat.strands.size)
-  @cast_off(fallen, burst: 3.0)
-  @receive(:comb)
+  @cast_off(fallen, groomer.burst)
+  @receive(groomer.favor)
   has_turned
 }
 

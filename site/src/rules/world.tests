@@ -44,11 +44,7 @@ fn worth(coat: Coat) -> Int {
 test "whatever is ruffled or combed off him brings spring nearer, until it snows again" {
   var world = World(3)
   before = worth(world.monster.coat)
-  match each("ruffle", "comb") {
-    "ruffle" => world.ruffle(over_his_head)
-    else => world.comb(over_his_head)
-  }
-
+  world.groom(each(Groomer.hand, Groomer.comb), over_his_head)
   expect world.thaw.percent() == (before - worth(world.monster.coat)) / 3_000
   expect world.thaw.percent() > 0
   world.bring_back_winter()
@@ -60,8 +56,8 @@ fn play_at_random(edit world: World, edit rng: Rng) {
   stroke = Stroke { from, to: from + scatter(edit rng, 200.0) }
   match rng.below(100) {
     0 => world.bounce()
-    1 => world.comb(stroke)
-    2..=5 => world.ruffle(stroke)
+    1 => world.groom(:comb, stroke)
+    2..=5 => world.groom(:hand, stroke)
     6..=10 => world.throw_snowball(from)
     else => {}
   }
@@ -146,7 +142,7 @@ test "the fur of a raised arm goes the way that it's combed" {
   from = world.monster.pose.frame(:right_arm).place(Part.right_arm.center)
   stroke = Stroke { from, to: from + xy(200.0, 0.0) }
   found = stroke.strands_in(world.monster.coat)
-  world.comb(stroke)
+  world.groom(:comb, stroke)
   expect widest_stray(world.monster.coat, found, stroke) < 0.01
 }
 
@@ -169,11 +165,11 @@ test "in any pose, his fur goes the way that it's stroked" (antics: Antics, part
   middle = combed.monster.pose.frame(part).place(part.center)
   stroke = Stroke { from: middle, to: middle + from_angle(F64(angle)) * 200.0 }
   found = stroke.strands_in(combed.monster.coat)
-  combed.comb(stroke)
+  combed.groom(:comb, stroke)
   expect widest_stray(combed.monster.coat, found, stroke) < 0.01
 
   // A hand sends each strand up to 0.8 astray.
-  ruffled.ruffle(stroke)
+  ruffled.groom(:hand, stroke)
   expect widest_stray(ruffled.monster.coat, found, stroke) < 0.81
 }
 
@@ -239,7 +235,7 @@ test "in any pose, no stroke of the comb adds an icicle, or changes his ice" (an
   for _ in 0..30 {
     before = Tally(world.monster.coat)
     from = xy(0.0, -450.0) + scatter(edit rng, 420.0)
-    world.comb(Stroke { from, to: from + scatter(edit rng, 200.0) })
+    world.groom(:comb, Stroke { from, to: from + scatter(edit rng, 200.0) })
     after = Tally(world.monster.coat)
     expect after.icicles <= before.icicles and after.icicles <= after.locks
     expect ice_on(world) == ice
@@ -249,7 +245,7 @@ test "in any pose, no stroke of the comb adds an icicle, or changes his ice" (an
 fn comb_bare(edit world: World) {
   for row in 0..25 {
     y = F64(row) * -36.0
-    world.comb(Stroke { from: xy(-500.0, y), to: xy(500.0, y) })
+    world.groom(:comb, Stroke { from: xy(-500.0, y), to: xy(500.0, y) })
   }
 }
 
@@ -284,7 +280,7 @@ test "spared a shake, he's relieved for long enough to be read, whatever the chi
   world.bounce()
   world.throw_snowball(Part.tummy.center)
   for _ in 0..120 {
-    world.comb(over_his_head)
+    world.groom(:comb, over_his_head)
     expect world.monster.shake.stage == :calm and world.mood() == :relieved
     world.advance()
   }
@@ -342,13 +338,13 @@ fn Deed.do_to(self, edit world: World) {
   in_the_air = Stroke { from: xy(700.0, -600.0), to: xy(700.0, -300.0) }
   on_his_bib = Stroke { from: xy(0.0, -450.0), to: xy(0.0, -300.0) }
   match self {
-    :ruffle => world.ruffle(on_his_bib)
-    :comb => world.comb(on_his_bib)
+    :ruffle => world.groom(:hand, on_his_bib)
+    :comb => world.groom(:comb, on_his_bib)
     :throw => world.throw_snowball(on_his_bib.from)
     :throw_wide => world.throw_snowball(in_the_air.from)
     :bounce => world.bounce()
-    :ruffle_the_air => world.ruffle(in_the_air)
-    :comb_the_air => world.comb(in_the_air)
+    :ruffle_the_air => world.groom(:hand, in_the_air)
+    :comb_the_air => world.groom(:comb, in_the_air)
     :snow_again => world.bring_back_winter()
     :watch => {}
     :move_bow => world.tap_bow(Part.left_leg.center)
@@ -470,7 +466,7 @@ fn untangle(edit world: World, part: Part) {
     coat = world.monster.coat
     lock = coat.clumps().filter(lock => coat.strands[lock[0]].root.part == part)[0]
     at = coat.strands[lock[0]].curve().outer
-    world.comb(Stroke { from: at, to: at })
+    world.groom(:comb, Stroke { from: at, to: at })
   }
 }
 
@@ -478,7 +474,7 @@ test "he thanks a comb, a bounce and a style in turn, each with a bow and ten po
   var world = wishing_world()
   before = worth(world.monster.coat)
   for y in [-450.0, -350.0, -250.0] {
-    world.ruffle(Stroke { from: xy(-250.0, y), to: xy(250.0, y) })
+    world.groom(:hand, Stroke { from: xy(-250.0, y), to: xy(250.0, y) })
   }
 
   expect world.bows == Bows() and world.wishes.percent() == 0
@@ -488,7 +484,7 @@ test "he thanks a comb, a bounce and a style in turn, each with a bow and ten po
   expect world.take_cues().has(:cheer) and world.mood() == :excited
 
   for _ in 0..299 {
-    world.comb(Stroke { from: xy(0.0, -300.0), to: xy(0.0, -200.0) })
+    world.groom(:comb, Stroke { from: xy(0.0, -300.0), to: xy(0.0, -200.0) })
     world.advance()
     expect world.wishes.standing is none and world.bows.all.size == 3
   }
@@ -509,10 +505,10 @@ test "he thanks a comb, a bounce and a style in turn, each with a bow and ten po
 
   // A tap turns no strand, so it's a stroke that leaves just as many lying up.
   tap = Stroke { from: xy(0.0, -720.0), to: xy(0.0, -720.0) }
-  is_combed = each(false, true)
+  groomer = each(Groomer.hand, Groomer.comb)
   for (count, bows) in [(73, 4), (74, 5)] {
     lay(edit world.monster.coat, :head, count, -pi / 2.0)
-    if is_combed { world.comb(tap) } else { world.ruffle(tap) }
+    world.groom(groomer, tap)
     expect world.bows.boxed().size == bows
   }
 }
@@ -528,14 +524,14 @@ fn wait_for(edit world: World, wish: Wish) {
 test "a comb or a hand can give any part any style" {
   set_time_limit(120s)
   (part, way) = (Part.all[each(0..Part.all.size)], Way.all[each(0..Way.all.size)])
-  is_combed = each(false, true)
+  groomer = each(Groomer.hand, Groomer.comb)
   var world = World(3)
   lay(edit world.monster.coat, part, 0, way.direction.y.atan2(way.direction.x))
   wait_for(edit world, :style(part, way))
   for lane in -7..=7 {
     middle = part.center + way.direction.perpendicular() * (F64(lane) * 45.0)
     stroke = Stroke { from: middle - way.direction * 320.0, to: middle + way.direction * 320.0 }
-    if is_combed { world.comb(stroke) } else { world.ruffle(stroke) }
+    world.groom(groomer, stroke)
   }
 
   expect world.bows.all.size == 3
@@ -620,8 +616,8 @@ fn across(part: Part, gesture: Gesture) -> Stroke {
 }
 
 type Move =
-  | stroke(part: Part, is_combed: Bool)
-  | tap(part: Part, is_combed: Bool)
+  | stroke(part: Part, groomer: Groomer)
+  | tap(part: Part, groomer: Groomer)
   | stroke_the_sky
   | begin_another
   | oops
@@ -637,16 +633,16 @@ test "Oops agrees with a model that keeps a copy of his hairstyle" (moves: List<
   for move in moves {
     (before, gesture) = (world.monster.coat.hairstyle(), Gesture.fingers(number))
     match move {
-      :stroke(part, is_combed) | :tap(part, is_combed) => {
+      :stroke(part, groomer) | :tap(part, groomer) => {
         var stroke = across(part, gesture)
         if move is :tap(_, _) { stroke.to = stroke.from }
-        if is_combed { world.comb(stroke) } else { world.ruffle(stroke) }
+        world.groom(groomer, stroke)
         if not has_turned and world.monster.coat.hairstyle() != before {
           (kept, has_turned) = (some(before), true)
         }
       }
       :stroke_the_sky =>
-        world.ruffle(Stroke { from: xy(700.0, -600.0), to: xy(700.0, 0.0), gesture })
+        world.groom(:hand, Stroke { from: xy(700.0, -600.0), to: xy(700.0, 0.0), gesture })
       :begin_another => (number, has_turned) = (number + 1, false)
       :oops => {
         world.take_back()
@@ -673,12 +669,12 @@ test "a slip across his combed head is taken back once, whatever has happened si
   var world = World(3)
   lay(edit world.monster.coat, :head, 98, -pi / 2.0)
   combed = world.monster.coat.hairstyle()
-  world.ruffle(Stroke { ..over_his_head, gesture: :fingers(1) })
+  world.groom(:hand, Stroke { ..over_his_head, gesture: :fingers(1) })
   expect strands_lying(world.monster.coat, :head, :up) < 74
 
   tap = Stroke { from: Part.tummy.center, to: Part.tummy.center, gesture: :fingers(2) }
-  world.ruffle(tap)
-  world.comb(tap)
+  world.groom(:hand, tap)
+  world.groom(:comb, tap)
   world.tap_bow(Part.left_leg.center)
   wind_up(edit world, snowballs: 8)
   world.bounce()
@@ -708,7 +704,7 @@ test "Oops isn't play, and gives back no lock, snow, spring or bow" {
 test "Oops at the top of a leap puts back his leg, and leaves a bow on its strand" {
   var world = World(3)
   first = world.monster.coat.hairstyle()
-  world.ruffle(across(:left_leg, :fingers(1)))
+  world.groom(:hand, across(:left_leg, :fingers(1)))
   world.tap_bow(Part.right_arm.center)
   worn = copy world.bows
   expect world.monster.coat.hairstyle() != first and worn.boxed().size == 1
@@ -724,7 +720,7 @@ test "Oops puts a wish's bar back where it was" {
   wait_for(edit world, :style(:tummy, :left))
   var shown: List<Int> = [0]
   for number, y in [-420.0, -300.0] {
-    world.comb(Stroke { from: xy(40.0, y), to: xy(-40.0, y), gesture: :fingers(number) })
+    world.groom(:comb, Stroke { from: xy(40.0, y), to: xy(-40.0, y), gesture: :fingers(number) })
     shown.push(world.wishes.percent())
   }
 
@@ -735,12 +731,15 @@ test "Oops puts a wish's bar back where it was" {
 test "a wish that Oops makes true earns nothing, even with a finger still in his fur" {
   var world = World(3)
   lay(edit world.monster.coat, :head, 98, -pi / 2.0)
-  for y in [-730.0, -650.0, -570.0] { world.comb(Stroke { from: xy(-300.0, y), to: xy(300.0, y) }) }
+  for y in [-730.0, -650.0, -570.0] {
+    world.groom(:comb, Stroke { from: xy(-300.0, y), to: xy(300.0, y) })
+  }
+
   wait_for(edit world, :style(:head, :up))
   before = world.thaw.percent()
   world.take_back()
   expect world.wishes.standing is none and world.thaw.percent() == before
-  world.ruffle(across(:left_leg, :fingers(0)))
+  world.groom(:hand, across(:left_leg, :fingers(0)))
   expect world.bows == Bows() and world.remark() == :all_better
 }
 
