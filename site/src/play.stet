@@ -1,8 +1,8 @@
 // The page's state, and what the child can do to it.
 import ./rules/body { Part }
-import ./rules/fingers { Fingers, Spot }
+import ./rules/fingers { Fingers, Spot, Stroke }
 import ./rules/geometry { Vector, xy }
-import ./rules/grooming { Gesture, Stroke }
+import ./rules/grooming { Movement }
 import ./rules/keepsake { Keepsake }
 import ./rules/tabs { Save, to_take_up }
 import ./rules/tally { Tally }
@@ -15,7 +15,7 @@ import ./tools { Tool }
 // A hidden tab gets no frames, so a long gap counts as this many seconds.
 const longest_frame = 0.25
 
-// Arrow presses that are fewer than this many milliseconds apart are one gesture.
+// Arrow presses that are fewer than this many milliseconds apart are one stroke.
 const arrow_gap = 1000.0
 
 // Every child meets the same monster.
@@ -48,7 +48,7 @@ var fingers = Fingers()
 pub live is_pressing = @fingers.are_any_down()
 
 // How many runs of arrow presses have begun, and when an arrow was last pressed.
-var arrow_gestures = 0
+var arrow_strokes = 0
 var last_arrow_time = 0.0
 
 // The part of a tick that the last frame left over.
@@ -154,7 +154,7 @@ pub fn press(pointer: Int, spot: Spot) {
   @fingers.press(pointer, spot)
   if @tool == :snowball { @world.throw_snowball(@world.under(at)) }
   if @tool == :bow { @world.tap_bow(@world.under(at)) }
-  _ = groom(at, at, @fingers.gesture())
+  _ = groom(at, at, @fingers.stroke())
 }
 
 // A tap that slips doesn't even move the tool.
@@ -164,7 +164,7 @@ pub fn move(pointer: Int, to: Spot) {
   catch_up()
   if @fingers.is_down(pointer) {
     from = @fingers.move(pointer, to) else return
-    if groom(from, to.in_view, @fingers.gesture()) { @fingers.join(pointer) }
+    if groom(from, to.in_view, @fingers.stroke()) { @fingers.join(pointer) }
   }
 
   @hand = to.in_view
@@ -176,15 +176,15 @@ pub fn nudge(by: Vector, time: F64) {
   claim before groom(_, _, _) { saving.load called }
 
   catch_up()
-  if time - @last_arrow_time >= arrow_gap { @arrow_gestures += 1 }
+  if time - @last_arrow_time >= arrow_gap { @arrow_strokes += 1 }
   @last_arrow_time = time
   from = @hand else Part.tummy.center
   to = (from + by).max(xy(-420.0, -840.0)).min(xy(420.0, 0.0))
   @hand = to
 
   // An arrow is part of any stroke that fingers are making.
-  gesture = if @fingers.are_stroking() { @fingers.gesture() } else { :arrows(@arrow_gestures) }
-  _ = groom(from, to, gesture)
+  stroke = if @fingers.are_stroking() { @fingers.stroke() } else { :arrows(@arrow_strokes) }
+  _ = groom(from, to, stroke)
 }
 
 pub fn throw_from_hand() {
@@ -224,11 +224,11 @@ task release_all {
 }
 
 // Returns whether it turned a strand.
-fn groom(from: Vector, to: Vector, gesture: Gesture) -> Bool {
-  stroke = Stroke { from: @world.under(from), to: @world.under(to), gesture }
+fn groom(from: Vector, to: Vector, stroke: Stroke) -> Bool {
+  movement = Movement { from: @world.under(from), to: @world.under(to) }
   match @tool {
-    :ruffle => @world.groom(:hand, stroke)
-    :comb => @world.groom(:comb, stroke)
+    :ruffle => @world.groom(:hand, movement, stroke)
+    :comb => @world.groom(:comb, movement, stroke)
     :snowball | :bow => false
   }
 }

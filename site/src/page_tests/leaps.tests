@@ -1,7 +1,8 @@
 // The view that rises as he leaps.
 import test_tabs { BrowserTab, TestColor, wait }
 import ../rules/geometry { xy }
-import ../rules/grooming { Stroke }
+import ../rules/grooming { Movement }
+import ../rules/samples { one_stroke }
 import ./helpers/readings { part_load, speech }
 import ./helpers/twins { bounce_twin_to_the_top, check_strands_shown, opened_world, run_frames }
 import ./helpers/visitor { Pointer, bounce_to_the_top, open_page, pixel, point, stage }
@@ -60,7 +61,7 @@ test "at the top of his third leap, a comb combs the fur that's under it" {
   bounce_twin_to_the_top(edit twin)
   expect twin.monster.bounce.height > 175.0 and twin.view_lift > 100.0
   y = -400.0 - twin.view_lift
-  twin.groom(:comb, Stroke { from: xy(-500.0, y), to: xy(500.0, y) })
+  twin.groom(:comb, Movement { from: xy(-500.0, y), to: xy(500.0, y) }, one_stroke)
   run_frames(edit twin, 1)
   check_strands_shown(tab, twin)
 }

@@ -4,7 +4,7 @@ import test_tabs { BrowserTab }
 import ../picture/camera { Camera }
 import ../rules/body { Part }
 import ../rules/geometry { Vector, xy }
-import ../rules/grooming { Stroke }
+import ../rules/grooming { Movement }
 import ../rules/world { Groomer, World }
 import ./helpers/readings { kept, locks, spring }
 import ./helpers/twins { opened_world }
@@ -105,8 +105,7 @@ test "in any window, a press is a still tap until it's over 10 pixels away, and 
     drag(tab, path, using: pointer)
     for i in 1..meant.size {
       (from, to) = (camera.on_stage(meant[i - 1]), camera.on_stage(meant[i]))
-      stroke = Stroke { from, to, gesture: :fingers(number) }
-      twin.groom(groomer, stroke)
+      twin.groom(groomer, Movement { from, to }, :fingers(number))
     }
 
     if rng.below(4) == 0 {

@@ -2,7 +2,7 @@
 import json { Json }
 import ./coat { Coat, is_loose }
 import ./geometry { Vector }
-import ./grooming { Stroke }
+import ./grooming { Movement }
 import ./strand { Strand }
 
 const first_bows = 2
@@ -115,7 +115,7 @@ pub fn Bows.tap(edit self, at: Vector, coat: Coat) -> Tap {
     return :moved
   }
 
-  touch = Stroke { from: at, to: at }
+  touch = Movement.tap(at)
   found = touch.strands_in(coat)
   if found.is_empty() { return :missed }
   boxed = @all.find_where(bow => bow.strand is none) else return :refused(:empty_box)

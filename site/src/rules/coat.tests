@@ -1,8 +1,8 @@
 import math { pi }
 import random { Rng }
 import ./chance { between, scatter }
-import ./grooming { Stroke }
-import ./samples { hanging_at, row }
+import ./grooming { Movement }
+import ./samples { hanging_at, one_stroke, row }
 import ./world { World }
 
 fn settle(edit coat: Coat) {
@@ -93,8 +93,8 @@ fn check_closed(coat: Coat) {
 // His coat in still air, ten seconds after a hand has gone up one side of him and down the other.
 fn ruffled_coat() -> Coat {
   var world = World(3)
-  world.groom(:hand, Stroke { from: xy(-100.0, -100.0), to: xy(-100.0, -850.0) })
-  world.groom(:hand, Stroke { from: xy(100.0, -850.0), to: xy(100.0, -100.0) })
+  world.groom(:hand, Movement { from: xy(-100.0, -100.0), to: xy(-100.0, -850.0) }, one_stroke)
+  world.groom(:hand, Movement { from: xy(100.0, -850.0), to: xy(100.0, -100.0) }, one_stroke)
   var coat = copy world.monster.coat
   for _ in 0..3 { settle(edit coat) }
   coat

@@ -1,10 +1,13 @@
 // The fingers that are on the picture, and the stroke that they make. A mouse is one while its
 // button is down.
 import ./geometry { Vector }
-import ./grooming { Gesture }
 
 // A finger that stays within this many of the window's pixels of where it came down is a tap.
 const tap_radius = 10.0
+
+// What a child would call one stroke, which Oops takes back whole. It lasts until every finger
+// that has joined it lifts, or for a run of arrow presses. Each kind is numbered in turn.
+pub type Stroke = fingers(Int) | arrows(Int)
 
 // A point in the window's pixels, and the same point in the view.
 pub data Spot { pixel: Vector, in_view: Vector }
@@ -35,13 +38,13 @@ pub fn Fingers.is_down(self, pointer: Int) -> Bool { @down.has(pointer) }
 pub fn Fingers.are_stroking(self) -> Bool { not @joined.is_empty() }
 
 // The stroke that's going on, or else the one that the next finger to turn a strand will begin.
-pub fn Fingers.gesture(self) -> Gesture {
+pub fn Fingers.stroke(self) -> Stroke {
   :fingers(if @are_stroking() { @strokes_begun } else { @strokes_begun + 1 })
 }
 
 // Whether one stroke is going on both before and after, or none is and the same one comes next.
 spec fn is_same_stroke(before: Fingers, after: Fingers) -> Bool {
-  after.are_stroking() == before.are_stroking() and after.gesture() == before.gesture()
+  after.are_stroking() == before.are_stroking() and after.stroke() == before.stroke()
 }
 
 pub fn Fingers.press(edit self, pointer: Int, at: Spot) {
@@ -67,7 +70,7 @@ pub fn Fingers.move(edit self, pointer: Int, to: Spot) -> Vector? {
 // This is for a finger that has just turned a strand.
 pub fn Fingers.join(edit self, pointer: Int) {
   require @is_down(pointer)
-  claim @are_stroking() and @gesture() == old @gesture()
+  claim @are_stroking() and @stroke() == old @stroke()
 
   if not @are_stroking() { @strokes_begun += 1 }
   @joined.add(pointer)

@@ -5,7 +5,7 @@ import ./moisture { Moisture }
 import ./samples { row }
 
 // This passes rightward through a strand at 0, and falls short of one at 20.
-const sweep = Stroke { from: xy(-400.0, -270.0), to: xy(-35.0, -270.0) }
+const sweep = Movement { from: xy(-400.0, -270.0), to: xy(-35.0, -270.0) }
 
 fn two_locks() -> Coat {
   var coat = row([0.0, 20.0, 200.0, 220.0])
@@ -34,15 +34,15 @@ test "a hand turns the fur and knocks off some snow, but splits nothing" {
 
 test "a tap with the comb splits a lock, and doesn't turn its fur" {
   var coat = two_locks()
-  _ = comb(edit coat, Stroke { from: xy(0.0, -270.0), to: xy(0.0, -270.0) })
+  _ = comb(edit coat, Movement.tap(xy(0.0, -270.0)))
   expect coat.clumps() == [[2, 3]] and coat.strands[0].lie.angle == pi / 2.0
 }
 
 test "a stroke turns the fur as far in many small moves as in one" {
   var at_once = row([0.0]), by_steps = row([0.0])
-  _ = comb(edit at_once, Stroke { from: xy(0.0, -270.0), to: xy(20.0, -270.0) })
+  _ = comb(edit at_once, Movement { from: xy(0.0, -270.0), to: xy(20.0, -270.0) })
   for x in 0..20 {
-    _ = comb(edit by_steps, Stroke { from: xy(F64(x), -270.0), to: xy(F64(x + 1), -270.0) })
+    _ = comb(edit by_steps, Movement { from: xy(F64(x), -270.0), to: xy(F64(x + 1), -270.0) })
   }
 
   expect by_steps.strands[0].lie.angle.is_near(at_once.strands[0].lie.angle, 1e-9)
@@ -51,8 +51,8 @@ test "a stroke turns the fur as far in many small moves as in one" {
 test "a stroke finds a strand just if it passes within 46 of one of its two joints" {
   // The joints are at heights of 280 and 260.
   y = each(-327.0, -325.0, -215.0, -213.0)
-  stroke = Stroke { from: xy(-100.0, y), to: xy(100.0, y) }
-  expect stroke.strands_in(row([0.0])).has(0) == (-326.0 < y < -214.0)
+  movement = Movement { from: xy(-100.0, y), to: xy(100.0, y) }
+  expect movement.strands_in(row([0.0])).has(0) == (-326.0 < y < -214.0)
 }
 
 test "a hand leaves the fur curled, and a comb straightens it" {

@@ -2,7 +2,8 @@ import random
 import ./body { Part }
 import ./chance { scatter }
 import ./geometry { from_angle, xy }
-import ./grooming { Stroke }
+import ./grooming { Movement }
+import ./samples { one_stroke }
 import ./world { World }
 
 fn reloaded(text: Str) -> World { World(3, kept: Keepsake.read(text)) }
@@ -13,11 +14,11 @@ test "after any play, a reload gives back his hairstyle and bows, in a fresh win
   var world = copy first, rng = random.new(each(0..40))
   for _ in 0..400 {
     from = xy(0.0, -400.0) + scatter(edit rng, 400.0)
-    stroke = Stroke { from, to: from + scatter(edit rng, 300.0) }
+    movement = Movement { from, to: from + scatter(edit rng, 300.0) }
     match rng.below(8) {
       0 => world.bounce()
-      1 => world.groom(:comb, stroke)
-      2 => world.groom(:hand, stroke)
+      1 => world.groom(:comb, movement, one_stroke)
+      2 => world.groom(:hand, movement, one_stroke)
       3 => world.tap_bow(from)
       else => {}
     }
@@ -38,7 +39,11 @@ test "fur that has been combed round a thousand times is kept" {
   var world = World(3)
   for step in 0..3_000 {
     reach = from_angle(F64(step) * 2.1) * 60.0
-    world.groom(:comb, Stroke { from: Part.tummy.center - reach, to: Part.tummy.center + reach })
+    world.groom(
+      :comb,
+      Movement { from: Part.tummy.center - reach, to: Part.tummy.center + reach },
+      one_stroke,
+    )
   }
 
   expect world.keepsake().hairstyle.any(lie => lie.angle > 6_000.0)

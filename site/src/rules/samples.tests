@@ -2,6 +2,7 @@
 import math { pi }
 import ./body { Part }
 import ./coat { Coat }
+import ./fingers { Stroke }
 import ./geometry { xy }
 import ./strand { Lie, Root, Strand }
 import ./world { World }
@@ -62,3 +63,6 @@ pub fn lay(edit coat: Coat, part: Part, count: Int, angle: F64) {
     laid += 1
   }
 }
+
+// For the tests in which it makes no difference where one stroke ends and the next begins.
+pub const one_stroke = Stroke.fingers(0)

@@ -9,8 +9,9 @@ import ./coat {
   specks_on,
 }
 import ./expression { Expression, Mood }
+import ./fingers { Stroke }
 import ./geometry { Vector, xy }
-import ./grooming { Stroke }
+import ./grooming { Movement }
 import ./icicles { has_same_ice, icicles_on, splitting_adds_no_icicle }
 import ./joining { joined_by_the_rule }
 import ./keepsake { Keepsake }
@@ -160,15 +161,15 @@ spec fn lie_after_oops(world: World, strand: Int) -> Lie {
   world.undo.lies.get(strand) else world.monster.coat.strands[strand].lie
 }
 
-// A movement that turns no strand doesn't count. After the first of a gesture that turns one, Oops
-// would give back the hairstyle from just before it, and the gesture's later movements don't change
+// A movement that turns no strand doesn't count. After the first of a stroke that turns one, Oops
+// would give back the hairstyle from just before it, and the stroke's later movements don't change
 // that. Oops gets to change only the strands that those movements find.
-spec fn can_be_taken_back(stroke: Stroke, before: World, after: World) -> Bool {
+spec fn can_be_taken_back(movement: Movement, stroke: Stroke, before: World, after: World) -> Bool {
   (was, now) = (before.monster.coat.strands, after.monster.coat.strands)
   if is_same_hairstyle(was, now, stroked: []) { return identical(after.undo, before.undo) }
-  found = stroke.strands_in(before.monster.coat)
-  after.undo.gesture == stroke.gesture and now.size == was.size and every i in 0..now.size {
-    if before.undo.gesture == stroke.gesture {
+  found = movement.strands_in(before.monster.coat)
+  after.undo.stroke == stroke and now.size == was.size and every i in 0..now.size {
+    if before.undo.stroke == stroke {
       identical(lie_after_oops(after, i), lie_after_oops(before, i))
         and if after.undo.lies.has(i) { found.has(i) or before.undo.lies.has(i) }
     } else {
@@ -431,14 +432,19 @@ pub table Groomer | mood: Mood | cue: Cue | burst: F64 | favor: Favor {
   comb            | :blissful  | :comb    | 3.0        | :comb
 }
 
-// Ruffles or combs him, and returns whether that turned a strand.
-pub fn World.groom(edit self, groomer: Groomer, stroke: Stroke) -> ignorable Bool {
+// Makes one movement of a stroke, and returns whether that turned a strand.
+pub fn World.groom(
+  edit self,
+  groomer: Groomer,
+  movement: Movement,
+  stroke: Stroke,
+) -> ignorable Bool {
   spec coat = old @monster.coat
-  claim is_same_hairstyle(coat.strands, @monster.coat.strands, stroked: stroke.strands_in(coat))
-  claim can_be_taken_back(stroke, old self, self)
-  claim if stroke.from == stroke.to { turns_nothing(old self, self) }
+  claim is_same_hairstyle(coat.strands, @monster.coat.strands, stroked: movement.strands_in(coat))
+  claim can_be_taken_back(movement, stroke, old self, self)
+  claim if movement.from == movement.to { turns_nothing(old self, self) }
   claim result == not turns_nothing(old self, self)
-  claim if stroke.strands_in(coat).is_empty() {
+  claim if movement.strands_in(coat).is_empty() {
     identical(self, old self)
   } else {
     answers(if groomer == :comb { :comb } else { :hand }, old self, self) and @play_ticks_left > 0
@@ -449,32 +455,32 @@ pub fn World.groom(edit self, groomer: Groomer, stroke: Stroke) -> ignorable Boo
     nothing_joined(coat.locks, @monster.coat.locks)
       and has_same_ice(coat, @monster.coat)
       and icicles_on(@monster.coat) <= icicles_on(coat)
-      and every strand in stroke.strands_in(coat) { is_loose(@monster.coat.locks, strand) }
+      and every strand in movement.strands_in(coat) { is_loose(@monster.coat.locks, strand) }
   }
 
-  if stroke.strands_in(@monster.coat).is_empty() { return false }
+  if movement.strands_in(@monster.coat).is_empty() { return false }
   @play_ticks_left = play_ticks
   @feel(groomer.mood)
   @cues.add(groomer.cue)
   hairstyle = @monster.coat.hairstyle()
   fallen = match groomer {
-    :hand => grooming.ruffle(edit @monster.coat, stroke, edit @rng)
-    :comb => grooming.comb(edit @monster.coat, stroke)
+    :hand => grooming.ruffle(edit @monster.coat, movement, edit @rng)
+    :comb => grooming.comb(edit @monster.coat, movement)
   }
 
   proof if groomer == :comb {
     splitting_adds_no_icicle(coat, @monster.coat, coat.strands.size)
   }
 
-  has_turned = @undo.record(stroke.gesture, hairstyle, @monster.coat.hairstyle())
+  has_turned = @undo.record(stroke, hairstyle, @monster.coat.hairstyle())
   @cast_off(fallen, groomer.burst)
   @receive(groomer.favor)
   has_turned
 }
 
-pub fn World.can_take_back(self) -> Bool { @undo.gesture is not none }
+pub fn World.can_take_back(self) -> Bool { @undo.stroke is not none }
 
-// This is Oops. If the gesture is still going on, the rest of it counts as a new one.
+// This is Oops. If the stroke is still going on, the rest of it counts as a new one.
 pub fn World.take_back(edit self) {
   claim every i, strand in @monster.coat.strands {
     identical(strand.lie, lie_after_oops(old self, i))

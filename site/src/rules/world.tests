@@ -3,8 +3,7 @@ import ./body { Part }
 import ./bows { Bow, knot_on }
 import ./chance { scatter }
 import ./geometry { from_angle }
-import ./grooming { Gesture }
-import ./samples { Antics, lay, leaping_world }
+import ./samples { Antics, lay, leaping_world, one_stroke }
 import ./strand { Lie }
 import ./tally { Tally }
 import ./wish { Way, Wish, locks_on, strands_lying }
@@ -34,7 +33,7 @@ test "a bounce is heard once, and so is the ice that it cracks" {
   expect world.take_cues().is_empty()
 }
 
-const over_his_head = Stroke { from: xy(-300.0, -730.0), to: xy(300.0, -730.0) }
+const over_his_head = Movement { from: xy(-300.0, -730.0), to: xy(300.0, -730.0) }
 
 // What his coat is worth toward spring, which is 300,000 away.
 fn worth(coat: Coat) -> Int {
@@ -44,7 +43,7 @@ fn worth(coat: Coat) -> Int {
 test "whatever is ruffled or combed off him brings spring nearer, until it snows again" {
   var world = World(3)
   before = worth(world.monster.coat)
-  world.groom(each(Groomer.hand, Groomer.comb), over_his_head)
+  world.groom(each(Groomer.hand, Groomer.comb), over_his_head, one_stroke)
   expect world.thaw.percent() == (before - worth(world.monster.coat)) / 3_000
   expect world.thaw.percent() > 0
   world.bring_back_winter()
@@ -53,11 +52,11 @@ test "whatever is ruffled or combed off him brings spring nearer, until it snows
 
 fn play_at_random(edit world: World, edit rng: Rng) {
   from = xy(0.0, -400.0) + scatter(edit rng, 420.0)
-  stroke = Stroke { from, to: from + scatter(edit rng, 200.0) }
+  movement = Movement { from, to: from + scatter(edit rng, 200.0) }
   match rng.below(100) {
     0 => world.bounce()
-    1 => world.groom(:comb, stroke)
-    2..=5 => world.groom(:hand, stroke)
+    1 => world.groom(:comb, movement, one_stroke)
+    2..=5 => world.groom(:hand, movement, one_stroke)
     6..=10 => world.throw_snowball(from)
     else => {}
   }
@@ -127,8 +126,8 @@ test "the rules hold at every tick of half a minute's wild play" {
 }
 
 // The most that any of these strands lies away from a stroke's direction, as the child sees them.
-fn widest_stray(coat: Coat, strands: [Int], stroke: Stroke) -> F64 {
-  along = stroke.to - stroke.from
+fn widest_stray(coat: Coat, strands: [Int], movement: Movement) -> F64 {
+  along = movement.to - movement.from
   strays = strands.map(i => {
     seen = coat.strands[i].skin.turn(from_angle(coat.strands[i].lie.angle))
     along.cross(seen).atan2(along.dot(seen)).abs()
@@ -140,10 +139,10 @@ fn widest_stray(coat: Coat, strands: [Int], stroke: Stroke) -> F64 {
 test "the fur of a raised arm goes the way that it's combed" {
   var world = leaping_world()
   from = world.monster.pose.frame(:right_arm).place(Part.right_arm.center)
-  stroke = Stroke { from, to: from + xy(200.0, 0.0) }
-  found = stroke.strands_in(world.monster.coat)
-  world.groom(:comb, stroke)
-  expect widest_stray(world.monster.coat, found, stroke) < 0.01
+  movement = Movement { from, to: from + xy(200.0, 0.0) }
+  found = movement.strands_in(world.monster.coat)
+  world.groom(:comb, movement, one_stroke)
+  expect widest_stray(world.monster.coat, found, movement) < 0.01
 }
 
 // Whether he feels a snowball that lands at this moment.
@@ -163,14 +162,14 @@ test "in any pose, his fur goes the way that it's stroked" (antics: Antics, part
   var combed = antics.world()
   var ruffled = copy combed
   middle = combed.monster.pose.frame(part).place(part.center)
-  stroke = Stroke { from: middle, to: middle + from_angle(F64(angle)) * 200.0 }
-  found = stroke.strands_in(combed.monster.coat)
-  combed.groom(:comb, stroke)
-  expect widest_stray(combed.monster.coat, found, stroke) < 0.01
+  movement = Movement { from: middle, to: middle + from_angle(F64(angle)) * 200.0 }
+  found = movement.strands_in(combed.monster.coat)
+  combed.groom(:comb, movement, one_stroke)
+  expect widest_stray(combed.monster.coat, found, movement) < 0.01
 
   // A hand sends each strand up to 0.8 astray.
-  ruffled.groom(:hand, stroke)
-  expect widest_stray(ruffled.monster.coat, found, stroke) < 0.81
+  ruffled.groom(:hand, movement, one_stroke)
+  expect widest_stray(ruffled.monster.coat, found, movement) < 0.81
 }
 
 test "in any pose, he feels a snowball anywhere on his face or fur" (antics: Antics) {
@@ -235,7 +234,7 @@ test "in any pose, no stroke of the comb adds an icicle, or changes his ice" (an
   for _ in 0..30 {
     before = Tally(world.monster.coat)
     from = xy(0.0, -450.0) + scatter(edit rng, 420.0)
-    world.groom(:comb, Stroke { from, to: from + scatter(edit rng, 200.0) })
+    world.groom(:comb, Movement { from, to: from + scatter(edit rng, 200.0) }, one_stroke)
     after = Tally(world.monster.coat)
     expect after.icicles <= before.icicles and after.icicles <= after.locks
     expect ice_on(world) == ice
@@ -245,7 +244,7 @@ test "in any pose, no stroke of the comb adds an icicle, or changes his ice" (an
 fn comb_bare(edit world: World) {
   for row in 0..25 {
     y = F64(row) * -36.0
-    world.groom(:comb, Stroke { from: xy(-500.0, y), to: xy(500.0, y) })
+    world.groom(:comb, Movement { from: xy(-500.0, y), to: xy(500.0, y) }, one_stroke)
   }
 }
 
@@ -280,7 +279,7 @@ test "spared a shake, he's relieved for long enough to be read, whatever the chi
   world.bounce()
   world.throw_snowball(Part.tummy.center)
   for _ in 0..120 {
-    world.groom(:comb, over_his_head)
+    world.groom(:comb, over_his_head, one_stroke)
     expect world.monster.shake.stage == :calm and world.mood() == :relieved
     world.advance()
   }
@@ -335,16 +334,16 @@ table Deed       | is_play: Bool {
 }
 
 fn Deed.do_to(self, edit world: World) {
-  in_the_air = Stroke { from: xy(700.0, -600.0), to: xy(700.0, -300.0) }
-  on_his_bib = Stroke { from: xy(0.0, -450.0), to: xy(0.0, -300.0) }
+  in_the_air = Movement { from: xy(700.0, -600.0), to: xy(700.0, -300.0) }
+  on_his_bib = Movement { from: xy(0.0, -450.0), to: xy(0.0, -300.0) }
   match self {
-    :ruffle => world.groom(:hand, on_his_bib)
-    :comb => world.groom(:comb, on_his_bib)
+    :ruffle => world.groom(:hand, on_his_bib, one_stroke)
+    :comb => world.groom(:comb, on_his_bib, one_stroke)
     :throw => world.throw_snowball(on_his_bib.from)
     :throw_wide => world.throw_snowball(in_the_air.from)
     :bounce => world.bounce()
-    :ruffle_the_air => world.groom(:hand, in_the_air)
-    :comb_the_air => world.groom(:comb, in_the_air)
+    :ruffle_the_air => world.groom(:hand, in_the_air, one_stroke)
+    :comb_the_air => world.groom(:comb, in_the_air, one_stroke)
     :snow_again => world.bring_back_winter()
     :watch => {}
     :move_bow => world.tap_bow(Part.left_leg.center)
@@ -466,7 +465,7 @@ fn untangle(edit world: World, part: Part) {
     coat = world.monster.coat
     lock = coat.clumps().filter(lock => coat.strands[lock[0]].root.part == part)[0]
     at = coat.strands[lock[0]].curve().outer
-    world.groom(:comb, Stroke { from: at, to: at })
+    world.groom(:comb, Movement.tap(at), one_stroke)
   }
 }
 
@@ -474,7 +473,7 @@ test "he thanks a comb, a bounce and a style in turn, each with a bow and ten po
   var world = wishing_world()
   before = worth(world.monster.coat)
   for y in [-450.0, -350.0, -250.0] {
-    world.groom(:hand, Stroke { from: xy(-250.0, y), to: xy(250.0, y) })
+    world.groom(:hand, Movement { from: xy(-250.0, y), to: xy(250.0, y) }, one_stroke)
   }
 
   expect world.bows == Bows() and world.wishes.percent() == 0
@@ -484,7 +483,7 @@ test "he thanks a comb, a bounce and a style in turn, each with a bow and ten po
   expect world.take_cues().has(:cheer) and world.mood() == :excited
 
   for _ in 0..299 {
-    world.groom(:comb, Stroke { from: xy(0.0, -300.0), to: xy(0.0, -200.0) })
+    world.groom(:comb, Movement { from: xy(0.0, -300.0), to: xy(0.0, -200.0) }, one_stroke)
     world.advance()
     expect world.wishes.standing is none and world.bows.all.size == 3
   }
@@ -503,12 +502,12 @@ test "he thanks a comb, a bounce and a style in turn, each with a bow and ten po
   run(edit world, 5)
   expect world.wishes.standing == :style(:head, :up)
 
-  // A tap turns no strand, so it's a stroke that leaves just as many lying up.
-  tap = Stroke { from: xy(0.0, -720.0), to: xy(0.0, -720.0) }
+  // A tap turns no strand, so it leaves just as many lying up.
+  tap = Movement.tap(xy(0.0, -720.0))
   groomer = each(Groomer.hand, Groomer.comb)
   for (count, bows) in [(73, 4), (74, 5)] {
     lay(edit world.monster.coat, :head, count, -pi / 2.0)
-    world.groom(groomer, tap)
+    world.groom(groomer, tap, one_stroke)
     expect world.bows.boxed().size == bows
   }
 }
@@ -530,8 +529,8 @@ test "a comb or a hand can give any part any style" {
   wait_for(edit world, :style(part, way))
   for lane in -7..=7 {
     middle = part.center + way.direction.perpendicular() * (F64(lane) * 45.0)
-    stroke = Stroke { from: middle - way.direction * 320.0, to: middle + way.direction * 320.0 }
-    world.groom(groomer, stroke)
+    movement = Movement { from: middle - way.direction * 320.0, to: middle + way.direction * 320.0 }
+    world.groom(groomer, movement, one_stroke)
   }
 
   expect world.bows.all.size == 3
@@ -611,8 +610,8 @@ test "if one combing grants a wish and spares a shake, he says both in full" {
   expect (thankful, relieved) == (150, 150)
 }
 
-fn across(part: Part, gesture: Gesture) -> Stroke {
-  Stroke { from: part.center - xy(40.0, 0.0), to: part.center + xy(40.0, 0.0), gesture }
+fn across(part: Part) -> Movement {
+  Movement { from: part.center - xy(40.0, 0.0), to: part.center + xy(40.0, 0.0) }
 }
 
 type Move =
@@ -631,18 +630,18 @@ test "Oops agrees with a model that keeps a copy of his hairstyle" (moves: List<
   set_time_limit(120s)
   var world = World(3), number = 0, kept: List<Lie>? = none, has_turned = false
   for move in moves {
-    (before, gesture) = (world.monster.coat.hairstyle(), Gesture.fingers(number))
+    (before, stroke) = (world.monster.coat.hairstyle(), Stroke.fingers(number))
     match move {
       :stroke(part, groomer) | :tap(part, groomer) => {
-        var stroke = across(part, gesture)
-        if move is :tap(_, _) { stroke.to = stroke.from }
-        world.groom(groomer, stroke)
+        var movement = across(part)
+        if move is :tap(_, _) { movement.to = movement.from }
+        world.groom(groomer, movement, stroke)
         if not has_turned and world.monster.coat.hairstyle() != before {
           (kept, has_turned) = (some(before), true)
         }
       }
       :stroke_the_sky =>
-        world.groom(:hand, Stroke { from: xy(700.0, -600.0), to: xy(700.0, 0.0), gesture })
+        world.groom(:hand, Movement { from: xy(700.0, -600.0), to: xy(700.0, 0.0) }, stroke)
       :begin_another => (number, has_turned) = (number + 1, false)
       :oops => {
         world.take_back()
@@ -669,12 +668,11 @@ test "a slip across his combed head is taken back once, whatever has happened si
   var world = World(3)
   lay(edit world.monster.coat, :head, 98, -pi / 2.0)
   combed = world.monster.coat.hairstyle()
-  world.groom(:hand, Stroke { ..over_his_head, gesture: :fingers(1) })
+  world.groom(:hand, over_his_head, :fingers(1))
   expect strands_lying(world.monster.coat, :head, :up) < 74
 
-  tap = Stroke { from: Part.tummy.center, to: Part.tummy.center, gesture: :fingers(2) }
-  world.groom(:hand, tap)
-  world.groom(:comb, tap)
+  tap = Movement.tap(Part.tummy.center)
+  for groomer in Groomer.all { world.groom(groomer, tap, :fingers(2)) }
   world.tap_bow(Part.left_leg.center)
   wind_up(edit world, snowballs: 8)
   world.bounce()
@@ -704,7 +702,7 @@ test "Oops isn't play, and gives back no lock, snow, spring or bow" {
 test "Oops at the top of a leap puts back his leg, and leaves a bow on its strand" {
   var world = World(3)
   first = world.monster.coat.hairstyle()
-  world.groom(:hand, across(:left_leg, :fingers(1)))
+  world.groom(:hand, across(:left_leg), :fingers(1))
   world.tap_bow(Part.right_arm.center)
   worn = copy world.bows
   expect world.monster.coat.hairstyle() != first and worn.boxed().size == 1
@@ -720,7 +718,7 @@ test "Oops puts a wish's bar back where it was" {
   wait_for(edit world, :style(:tummy, :left))
   var shown: List<Int> = [0]
   for number, y in [-420.0, -300.0] {
-    world.groom(:comb, Stroke { from: xy(40.0, y), to: xy(-40.0, y), gesture: :fingers(number) })
+    world.groom(:comb, Movement { from: xy(40.0, y), to: xy(-40.0, y) }, :fingers(number))
     shown.push(world.wishes.percent())
   }
 
@@ -732,14 +730,14 @@ test "a wish that Oops makes true earns nothing, even with a finger still in his
   var world = World(3)
   lay(edit world.monster.coat, :head, 98, -pi / 2.0)
   for y in [-730.0, -650.0, -570.0] {
-    world.groom(:comb, Stroke { from: xy(-300.0, y), to: xy(300.0, y) })
+    world.groom(:comb, Movement { from: xy(-300.0, y), to: xy(300.0, y) }, one_stroke)
   }
 
   wait_for(edit world, :style(:head, :up))
   before = world.thaw.percent()
   world.take_back()
   expect world.wishes.standing is none and world.thaw.percent() == before
-  world.groom(:hand, across(:left_leg, :fingers(0)))
+  world.groom(:hand, across(:left_leg), one_stroke)
   expect world.bows == Bows() and world.remark() == :all_better
 }
 
