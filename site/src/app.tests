@@ -6,6 +6,7 @@ import ./page_tests/helpers/visitor { drag, open_page, pixel, stage }
 import ./rules/body { Part }
 import ./rules/geometry { xy }
 import ./rules/grooming { Movement }
+import ./rules/strokes { Stroke }
 
 with test_tabs
 
@@ -31,7 +32,7 @@ test "no button or key but Oops loses a stroke, and none takes spring back" {
   tab.click("Comb")
   for number, y in [-400.0, -320.0, -240.0] {
     drag(tab, [pixel(-500.0, y), pixel(500.0, y)])
-    twin.groom(:comb, Movement { from: xy(-500.0, y), to: xy(500.0, y) }, :fingers(number))
+    twin.groom(:comb, Movement { from: xy(-500.0, y), to: xy(500.0, y) }, Stroke { number })
   }
 
   // Each is pressed twice, which turns it on and off. The last tool is the bow, so the arrows

@@ -1,9 +1,9 @@
 // The page's state, and what the child can do to it.
 import ./rules/body { Part }
-import ./rules/fingers { Fingers, Spot, Stroke }
 import ./rules/geometry { Vector, xy }
 import ./rules/grooming { Movement }
 import ./rules/keepsake { Keepsake }
+import ./rules/strokes { Mover, Spot, Strokes }
 import ./rules/tabs { Save, to_take_up }
 import ./rules/tally { Tally }
 import ./rules/world { World, ticks_per_second }
@@ -14,9 +14,6 @@ import ./tools { Tool }
 
 // A hidden tab gets no frames, so a long gap counts as this many seconds.
 const longest_frame = 0.25
-
-// Arrow presses that are fewer than this many milliseconds apart are one stroke.
-const arrow_gap = 1000.0
 
 // Every child meets the same monster.
 pub const seed = 3
@@ -44,12 +41,8 @@ pub var is_peeking = false
 var hand: Vector? = none
 pub live hand_on_stage = @hand.map(at => @world.under(at))
 
-var fingers = Fingers()
-pub live is_pressing = @fingers.are_any_down()
-
-// How many runs of arrow presses have begun, and when an arrow was last pressed.
-var arrow_strokes = 0
-var last_arrow_time = 0.0
+var strokes = Strokes()
+pub live is_pressing = @strokes.is_any_finger_down()
 
 // The part of a tick that the last frame left over.
 var ticks_owed = 0.0
@@ -95,7 +88,7 @@ fn catch_up() {
   @last_seen = text
   @world.take_up(to_take_up(now, was, @world.bows, seed) else return)
   @last_kept = @keepsake
-  @fingers.end_stroke()
+  @strokes.end()
 }
 
 pub fn pass_time(seconds: F64, headroom: F64) {
@@ -124,7 +117,7 @@ pub fn take_back() {
 
   catch_up()
   @world.take_back()
-  @fingers.end_stroke()
+  @strokes.end()
 }
 
 pub fn bring_back_winter() {
@@ -140,7 +133,7 @@ pub fn start_over() {
   @last_kept = @keepsake
   saving.erase()
   @last_seen = saving.load()
-  (@tool, @is_peeking, @hand, @fingers) = (Tool.ruffle, false, none, Fingers())
+  (@tool, @is_peeking, @hand, @strokes) = (Tool.ruffle, false, none, Strokes())
   sounds.turn_on()
 }
 
@@ -151,10 +144,10 @@ pub fn press(pointer: Int, spot: Spot) {
   catch_up()
   at = spot.in_view
   @hand = at
-  @fingers.press(pointer, spot)
+  @strokes.press(pointer, spot)
   if @tool == :snowball { @world.throw_snowball(@world.under(at)) }
   if @tool == :bow { @world.tap_bow(@world.under(at)) }
-  _ = groom(at, at, @fingers.stroke())
+  groom(at, at, :finger(pointer))
 }
 
 // A tap that slips doesn't even move the tool.
@@ -162,29 +155,24 @@ pub fn move(pointer: Int, to: Spot) {
   claim before groom(_, _, _) { saving.load called }
 
   catch_up()
-  if @fingers.is_down(pointer) {
-    from = @fingers.move(pointer, to) else return
-    if groom(from, to.in_view, @fingers.stroke()) { @fingers.join(pointer) }
+  if @strokes.is_down(pointer) {
+    from = @strokes.move(pointer, to) else return
+    groom(from, to.in_view, :finger(pointer))
   }
 
   @hand = to.in_view
 }
 
 // The keys move the tool through his fur, starting from his tummy, and can't lose it off the stage.
-// `time` is the key's time stamp, which runs on while the tab is hidden.
 pub fn nudge(by: Vector, time: F64) {
   claim before groom(_, _, _) { saving.load called }
 
   catch_up()
-  if time - @last_arrow_time >= arrow_gap { @arrow_strokes += 1 }
-  @last_arrow_time = time
+  @strokes.press_arrow(time)
   from = @hand else Part.tummy.center
   to = (from + by).max(xy(-420.0, -840.0)).min(xy(420.0, 0.0))
   @hand = to
-
-  // An arrow is part of any stroke that fingers are making.
-  stroke = if @fingers.are_stroking() { @fingers.stroke() } else { :arrows(@arrow_strokes) }
-  _ = groom(from, to, stroke)
+  groom(from, to, :arrow)
 }
 
 pub fn throw_from_hand() {
@@ -208,7 +196,7 @@ fn hold(picked: Tool) -> Vector {
   @world.under(at)
 }
 
-pub fn release(pointer: Int) { @fingers.lift(pointer) }
+pub fn release(pointer: Int) { @strokes.lift(pointer) }
 
 pub fn leave(pointer: Int) {
   release(pointer)
@@ -219,16 +207,12 @@ pub fn leave(pointer: Int) {
 task release_all {
   loop {
     await Window.wait_for(["blur"])
-    @fingers.lift_all()
+    @strokes.lift_all()
   }
 }
 
-// Returns whether it turned a strand.
-fn groom(from: Vector, to: Vector, stroke: Stroke) -> Bool {
+fn groom(from: Vector, to: Vector, mover: Mover) {
+  groomer = @tool.groomer else return
   movement = Movement { from: @world.under(from), to: @world.under(to) }
-  match @tool {
-    :ruffle => @world.groom(:hand, movement, stroke)
-    :comb => @world.groom(:comb, movement, stroke)
-    :snowball | :bow => false
-  }
+  if @world.groom(groomer, movement, @strokes.stroke_for(mover)) { @strokes.join(mover) }
 }

@@ -4,8 +4,8 @@ import ./picture/camera { Camera }
 import ./picture/pace { Pace }
 import ./picture/scene { Painter }
 import ./play
-import ./rules/fingers { Spot }
 import ./rules/geometry { xy }
+import ./rules/strokes { Spot }
 import ./zoom
 
 pub view Stage() {

@@ -1,12 +1,13 @@
 // The things that a child can hold, and their pictures, which the buttons and the canvas share.
 import ./rules/bows { Ribbon }
 import ./rules/wish { Wish }
+import ./rules/world { Groomer }
 
-pub table Tool | label: Str {
-  ruffle       | "Ruffle"
-  comb         | "Comb"
-  snowball     | "Snowball"
-  bow          | "Bow"
+pub table Tool | label: Str | groomer: Groomer? {
+  ruffle       | "Ruffle"   | :hand
+  comb         | "Comb"     | :comb
+  snowball     | "Snowball" | none
+  bow          | "Bow"      | none
 }
 
 // The tool that he asks for. His ice takes none, but a bounce.

@@ -5,6 +5,7 @@ import ../picture/camera { Camera }
 import ../rules/body { Part }
 import ../rules/geometry { Vector, xy }
 import ../rules/grooming { Movement }
+import ../rules/strokes { Stroke }
 import ../rules/world { Groomer, World }
 import ./helpers/readings { kept, locks, spring }
 import ./helpers/twins { opened_world }
@@ -105,7 +106,7 @@ test "in any window, a press is a still tap until it's over 10 pixels away, and 
     drag(tab, path, using: pointer)
     for i in 1..meant.size {
       (from, to) = (camera.on_stage(meant[i - 1]), camera.on_stage(meant[i]))
-      twin.groom(groomer, Movement { from, to }, :fingers(number))
+      twin.groom(groomer, Movement { from, to }, Stroke { number })
     }
 
     if rng.below(4) == 0 {

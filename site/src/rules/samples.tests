@@ -2,9 +2,9 @@
 import math { pi }
 import ./body { Part }
 import ./coat { Coat }
-import ./fingers { Stroke }
 import ./geometry { xy }
 import ./strand { Lie, Root, Strand }
+import ./strokes { Stroke }
 import ./world { World }
 
 // A strand that's 60 long, and hangs straight down from a height of 300.
@@ -65,4 +65,4 @@ pub fn lay(edit coat: Coat, part: Part, count: Int, angle: F64) {
 }
 
 // For the tests in which it makes no difference where one stroke ends and the next begins.
-pub const one_stroke = Stroke.fingers(0)
+pub const one_stroke = Stroke { number: 0 }

@@ -1,7 +1,7 @@
 // What it takes to put back the child's last stroke.
 import ./coat { Coat }
-import ./fingers { Stroke }
 import ./strand { Lie }
+import ./strokes { Stroke }
 
 pub type Undo {
   // The last stroke that turned a strand, unless it has been taken back.

@@ -9,7 +9,6 @@ import ./coat {
   specks_on,
 }
 import ./expression { Expression, Mood }
-import ./fingers { Stroke }
 import ./geometry { Vector, xy }
 import ./grooming { Movement }
 import ./icicles { has_same_ice, icicles_on, splitting_adds_no_icicle }
@@ -26,6 +25,7 @@ import ./snowball { Snowball, snowball_snow }
 import ./snowfall { Snowfall, new_snow, snow_in }
 import ./spray { Spray }
 import ./strand { Lie, Strand, is_rooted }
+import ./strokes { Stroke }
 import ./thaw { Thaw, progress }
 import ./undo { Undo }
 import ./weather { Weather, ticks_per_round }

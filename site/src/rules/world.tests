@@ -630,7 +630,7 @@ test "Oops agrees with a model that keeps a copy of his hairstyle" (moves: List<
   set_time_limit(120s)
   var world = World(3), number = 0, kept: List<Lie>? = none, has_turned = false
   for move in moves {
-    (before, stroke) = (world.monster.coat.hairstyle(), Stroke.fingers(number))
+    (before, stroke) = (world.monster.coat.hairstyle(), Stroke { number })
     match move {
       :stroke(part, groomer) | :tap(part, groomer) => {
         var movement = across(part)
@@ -668,11 +668,11 @@ test "a slip across his combed head is taken back once, whatever has happened si
   var world = World(3)
   lay(edit world.monster.coat, :head, 98, -pi / 2.0)
   combed = world.monster.coat.hairstyle()
-  world.groom(:hand, over_his_head, :fingers(1))
+  world.groom(:hand, over_his_head, Stroke { number: 1 })
   expect strands_lying(world.monster.coat, :head, :up) < 74
 
   tap = Movement.tap(Part.tummy.center)
-  for groomer in Groomer.all { world.groom(groomer, tap, :fingers(2)) }
+  for groomer in Groomer.all { world.groom(groomer, tap, Stroke { number: 2 }) }
   world.tap_bow(Part.left_leg.center)
   wind_up(edit world, snowballs: 8)
   world.bounce()
@@ -702,7 +702,7 @@ test "Oops isn't play, and gives back no lock, snow, spring or bow" {
 test "Oops at the top of a leap puts back his leg, and leaves a bow on its strand" {
   var world = World(3)
   first = world.monster.coat.hairstyle()
-  world.groom(:hand, across(:left_leg), :fingers(1))
+  world.groom(:hand, across(:left_leg), Stroke { number: 1 })
   world.tap_bow(Part.right_arm.center)
   worn = copy world.bows
   expect world.monster.coat.hairstyle() != first and worn.boxed().size == 1
@@ -718,7 +718,7 @@ test "Oops puts a wish's bar back where it was" {
   wait_for(edit world, :style(:tummy, :left))
   var shown: List<Int> = [0]
   for number, y in [-420.0, -300.0] {
-    world.groom(:comb, Movement { from: xy(40.0, y), to: xy(-40.0, y) }, :fingers(number))
+    world.groom(:comb, Movement { from: xy(40.0, y), to: xy(-40.0, y) }, Stroke { number })
     shown.push(world.wishes.percent())
   }
 
