@@ -1,7 +1,8 @@
 // What he says. It tells a child what's happening, and what to try next.
+import ./rules/feelings { Remark }
 import ./rules/tally { Tally }
 import ./rules/wish { Wish }
-import ./rules/world { Remark, World }
+import ./rules/world { World }
 
 // He keeps to one hint for this long, so that there's time to read it.
 const hint_seconds = 7.0

@@ -30,6 +30,21 @@ pub fn Snowfall.new(edit rng: Rng) -> Snowfall {
   Snowfall { flakes: List.filled_by(40, i => new_flake(edit rng, cloud_height + F64(i) * 9.0)) }
 }
 
+// What fell before the child came. It's heaped on his head and shoulders, and dusts some patches
+// lower down.
+pub fn sprinkle(edit coat: Coat, edit rng: Rng) {
+  for i in 0..coat.strands.size {
+    root = coat.strands[i].root
+    is_on_top = root.part.slope(root.at).y < -0.55 and root.at.y < -400.0
+    is_in_patch = (root.at.x * 0.03 + 1.0).sin() * (root.at.y * 0.03).sin() > 0.6
+    if is_on_top {
+      coat.moisture[i].snow = rng.between(100, 800)
+    } else if is_in_patch {
+      coat.moisture[i].snow = rng.between(100, 180)
+    }
+  }
+}
+
 fn new_flake(edit rng: Rng, y: F64) -> Flake {
   x = between(edit rng, -400.0, 400.0)
   snow = rng.between(90, biggest_flake)

@@ -1,8 +1,9 @@
 // What the weather does to his coat. Snow melts, the water seeps and binds strands into locks, and
-// the locks drip and freeze.
+// the locks drip and freeze. A breeze stirs it too.
 import random { Rng }
 import ./body { is_warm_spot }
 import ./coat { Coat, are_neighbors, keeps_ice, nothing_joined, specks_on }
+import ./geometry { Vector, xy }
 import ./joining { join_keeps_the_rule, joined_by_the_rule }
 import ./locks { leaders_in }
 import ./shedding { Shed, shed, specks_in }
@@ -150,4 +151,9 @@ fn expose(edit coat: Coat, strand: Int, season: Season, is_loose: Bool) {
   } else if moisture.snow == 0 {
     _ = moisture.remove(:water, 1)
   }
+}
+
+// Gusts ripple across the stage from the left.
+pub fn breeze(at: Vector, seconds: F64) -> Vector {
+  xy(0.05 + 0.17 * (seconds * 1.9 - at.x * 0.009 + at.y * 0.004).sin_full_range(), 0.0)
 }

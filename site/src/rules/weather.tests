@@ -1,5 +1,4 @@
 import random
-import ./geometry { xy }
 import ./moisture { Moisture }
 import ./samples { row }
 import ./strand { Lie, Root, Strand }

@@ -1,14 +1,13 @@
 // Everything that's simulated, moved on in fixed ticks.
 import random { Rng }
 import ./bounce { is_in_air }
-import ./bows {
-  Bows, Refusal, Ribbon, are_on_him, clips_only_to_groomed_fur, keeps_every_bow, moves_one_at_most,
-}
+import ./bows { Bows, are_on_him, clips_only_to_groomed_fur, keeps_every_bow, moves_one_at_most }
 import ./coat {
   Coat, are_same_strands, is_loose, is_same_hairstyle, is_snowed_on, keeps_ice, nothing_joined,
   specks_on,
 }
 import ./expression { Expression, Mood }
+import ./feelings { Feelings, Remark }
 import ./geometry { Vector, xy }
 import ./grooming { Movement }
 import ./icicles { has_same_ice, icicles_on, splitting_adds_no_icicle }
@@ -22,20 +21,18 @@ import ./shake {
 }
 import ./shedding { Shed }
 import ./snowball { Snowball, snowball_snow }
-import ./snowfall { Snowfall, new_snow, snow_in }
+import ./snowfall { Snowfall, new_snow, snow_in, sprinkle }
 import ./spray { Spray }
 import ./strand { Lie, Strand, is_rooted }
 import ./strokes { Stroke }
 import ./thaw { Thaw, progress }
 import ./undo { Undo }
-import ./weather { Weather, ticks_per_round }
+import ./weather { Weather, breeze, ticks_per_round }
 import ./wish { Favor, can_grant, has_come_true }
 import ./wishes { Wishes, come_and_go }
 
 pub const ticks_per_second = 60.0
 
-const relief_ticks = 150
-const remark_ticks = 150
 const sky_above_horns = 10.0
 
 // What comes off him counts toward spring for this long after a stroke, a snowball or a bounce.
@@ -44,19 +41,10 @@ const play_ticks = 900
 // Something that has happened and can be heard.
 pub type Cue = ruffle | comb | leap | landing | crack | splat | wind_up | shake | spring | cheer
 
-// What he says in answer to the child, whatever else is going on.
-pub type Remark = refusal(Refusal) | thanks(gift: Ribbon?) | all_better
-
 pub type World {
   rng: Rng,
   weather: Weather,
-  // How the last thing that was done to him made him feel, and the tick when that wears off.
-  feeling: Mood = :patient,
-  feeling_ends: Int = 0,
-  // Relief is kept apart from that, since the comb that spared him a shake is often still at work.
-  relief_ends: Int = 0,
-  last_remark: Remark? = none,
-  remark_ends: Int = 0,
+  feelings: Feelings = Feelings(),
   play_ticks_left: Size = 0,
   cues: Set<Cue> = Set(),
   undo: Undo = Undo(),
@@ -269,20 +257,6 @@ pub fn World.take_up(edit self, keepsake: Keepsake) {
   @wishes.start_over(@ticks)
 }
 
-// Heaps snow on his head and shoulders, and dusts some patches lower down.
-fn sprinkle(edit coat: Coat, edit rng: Rng) {
-  for i in 0..coat.strands.size {
-    root = coat.strands[i].root
-    is_on_top = root.part.slope(root.at).y < -0.55 and root.at.y < -400.0
-    is_in_patch = (root.at.x * 0.03 + 1.0).sin() * (root.at.y * 0.03).sin() > 0.6
-    if is_on_top {
-      coat.moisture[i].snow = rng.between(100, 800)
-    } else if is_in_patch {
-      coat.moisture[i].snow = rng.between(100, 180)
-    }
-  }
-}
-
 pub fn World.seconds(self) -> F64 { F64(@ticks) / ticks_per_second }
 
 // Moves on by one tick. His eyes follow `watched`. `headroom` is how far above the ground the child
@@ -352,9 +326,7 @@ pub fn World.advance(edit self, watched: Vector? = none, headroom: F64 = F64.inf
   @spray.advance()
   @thaw.advance()
   @wishes.advance(@ticks, @monster.coat)
-
-  // His relief waits for a remark to end, since one stroke can both grant a wish and spare a shake.
-  if @remark() is not none and @ticks <= @relief_ends { @relief_ends += 1 }
+  @feelings.advance(@ticks)
   @expression.advance(@mood(), watched)
 }
 
@@ -382,7 +354,7 @@ fn World.move_monster(edit self) {
   outcome = @monster.advance(at => breeze(at, seconds))
   @cast_off(outcome.shed, burst: 13.0)
   if outcome.landing is not none { @receive(:landing) }
-  if was_winding_up and @monster.shake.stage == :calm { @relief_ends = @ticks + relief_ticks }
+  if was_winding_up and @monster.shake.stage == :calm { @feelings.relieve(@ticks) }
 
   if was_grounded and @monster.bounce.height > 0.0 { @cues.add(:leap) }
   if outcome.landing is not none { @cues.add(:landing) }
@@ -410,7 +382,7 @@ fn World.fly_snowballs(edit self) {
   for done, snowball in @snowballs.filter(snowball => snowball.has_landed()) {
     invariant is_snowed_on(old @monster.coat, @monster.coat, done * snowball_snow)
 
-    if snowball.splat(edit @monster.coat, @monster.pose) { @feel(:surprised) }
+    if snowball.splat(edit @monster.coat, @monster.pose) { @feelings.react(:surprised, @ticks) }
     @cues.add(:splat)
     crumb = Shed { form: :snow, amount: 70, at: snowball.target, velocity: xy(0.0, 2.0) }
     @spray.add(List.filled(18, crumb), burst: 11.0, edit @rng)
@@ -460,7 +432,7 @@ pub fn World.groom(
 
   if movement.strands_in(@monster.coat).is_empty() { return false }
   @play_ticks_left = play_ticks
-  @feel(groomer.mood)
+  @feelings.react(groomer.mood, @ticks)
   @cues.add(groomer.cue)
   hairstyle = @monster.coat.hairstyle()
   fallen = match groomer {
@@ -500,7 +472,7 @@ pub fn World.take_back(edit self) {
 
   if not @can_take_back() { return }
   @undo.apply(edit @monster.coat)
-  @say(:all_better)
+  @feelings.say(:all_better, @ticks)
 
   // A wish that this makes true ends now, or a finger that's still down would be thanked for it.
   _ = @wishes.receive(:oops, @ticks, @monster.coat)
@@ -518,8 +490,8 @@ pub fn World.tap_bow(edit self, at: Vector) {
 
   match @bows.tap(at, @monster.coat) {
     :missed => {}
-    :moved => if @last_remark is some(:refusal(_) | :all_better) { @last_remark = none }
-    :refused(refusal) => @say(:refusal(refusal))
+    :moved => @feelings.hush()
+    :refused(refusal) => @feelings.say(:refusal(refusal), @ticks)
   }
 }
 
@@ -544,7 +516,7 @@ fn World.receive(edit self, favor: Favor) {
 
   if not @wishes.receive(favor, @ticks, @monster.coat) { return }
   gift = @bows.add()
-  @say(:thanks(gift))
+  @feelings.say(:thanks(gift), @ticks)
   @cues.add(:cheer)
 
   // A leap that was left in a hidden tab can land long after the child last played.
@@ -554,28 +526,15 @@ fn World.receive(edit self, favor: Favor) {
   }
 }
 
-fn World.feel(edit self, mood: Mood) { (@feeling, @feeling_ends) = (mood, @ticks + 55) }
-
-fn World.say(edit self, remark: Remark) {
-  (@last_remark, @remark_ends) = (some(remark), @ticks + remark_ticks)
-}
-
-pub fn World.remark(self) -> Remark? {
-  if @ticks < @remark_ends { @last_remark } else { none }
-}
+pub fn World.remark(self) -> Remark? { @feelings.remark_at(@ticks) }
 
 pub fn World.mood(self) -> Mood {
   if @monster.shake.stage is :winding_up(_) { return :straining }
   if @monster.shake.stage is :shaking(_, _) { return :tickled }
   if @remark() is some(:thanks(_)) { return :excited }
-  if @ticks < @relief_ends { return :relieved }
+  if @feelings.relief_at(@ticks) is some(relief) { return relief }
   if @monster.bounce.is_moving() { return :excited }
-  if @ticks < @feeling_ends { return @feeling }
+  if @feelings.reaction_at(@ticks) is some(reaction) { return reaction }
   if @monster.coat.snow() > too_heavy * 4 / 5 { return :burdened }
   if @thaw.season() == :spring { :happy } else { :patient }
-}
-
-// Gusts ripple across the stage from the left.
-fn breeze(at: Vector, seconds: F64) -> Vector {
-  xy(0.05 + 0.17 * (seconds * 1.9 - at.x * 0.009 + at.y * 0.004).sin_full_range(), 0.0)
 }

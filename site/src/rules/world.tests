@@ -147,10 +147,10 @@ test "the fur of a raised arm goes the way that it's combed" {
 
 // Whether he feels a snowball that lands at this moment.
 fn feels_snowball(take world: World, target: Vector) -> Bool {
-  world.feeling = :patient
+  world.feelings = Feelings()
   world.snowballs = [Snowball { target, ticks_flown: 15 }]
   world.fly_snowballs()
-  world.feeling == :surprised
+  world.feelings.reaction_at(world.ticks) == :surprised
 }
 
 test "he feels a snowball between the eyes as he leaps" {
