@@ -2,9 +2,8 @@
 import ./rules/body { Part }
 import ./rules/geometry { Vector, xy }
 import ./rules/grooming { Movement }
-import ./rules/keepsake { Keepsake }
+import ./rules/save { Save, to_take_up }
 import ./rules/strokes { Mover, Spot, Strokes }
-import ./rules/tabs { Save, to_take_up }
 import ./rules/tally { Tally }
 import ./rules/world { World, ticks_per_second }
 import ./saving
@@ -21,7 +20,7 @@ pub const seed = 3
 // The save as this tab last read or wrote it.
 var last_seen = saving.load()
 
-pub var world = World(seed, kept: Keepsake.read(@last_seen else ""))
+pub var world = World(seed, saved: @last_seen)
 pub live tally = Tally(@world.monster.coat)
 pub live spring_percent = @world.thaw.percent()
 pub live boxed = @world.bows.boxed()
@@ -86,7 +85,7 @@ fn catch_up() {
   count = @world.monster.coat.strands.size
   (was, now) = (Save.read(@last_seen, count), Save.read(text, count))
   @last_seen = text
-  @world.take_up(to_take_up(now, was, @world.bows, seed) else return)
+  @world.take_up(to_take_up(now, was, @world.bows, @world.first_hairstyle) else return)
   @last_kept = @keepsake
   @strokes.end()
 }

@@ -14,7 +14,7 @@ import ./helpers/visitor {
 with test_tabs
 
 fn lying_up_on_head(tab: BrowserTab) -> Int {
-  strands_lying(World(play.seed, kept: kept(tab)).monster.coat, :head, :up)
+  strands_lying(World(play.seed, saved: stored(tab)).monster.coat, :head, :up)
 }
 
 test "Oops is dimmed until the first stroke, and again once it has taken that back" {

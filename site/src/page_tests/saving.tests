@@ -57,7 +57,7 @@ test "with 12 bows kept he just says thanks, and wears the same five after it sn
   set_time_limit(240s)
   var keepsake = World(play.seed).keepsake()
   for _ in 0..10 { _ = keepsake.bows.add() }
-  var twin = World(play.seed, kept: keepsake)
+  var twin = World(play.seed, saved: keepsake.write())
   for x in [-150.0, -90.0, 90.0, 150.0] { twin.tap_bow(xy(x, -60.0)) }
   twin.tap_bow(xy(0.0, -170.0))
   tab = open_blank_tab()

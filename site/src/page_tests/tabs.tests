@@ -71,7 +71,7 @@ test "a second tab takes up the first's hairstyle and bows, and a ruffle there l
     second.show()
     expect boxed(second) == 2 and second.is_disabled("Oops")
     wait(1s)
-    var twin = World(play.seed, kept: dressed)
+    var twin = World(play.seed, saved: dressed.write())
     run_frames(edit twin, 4)
     expect ribbon_at(second, knot(twin, 0)) == :blue and stored(second) == saved
   }

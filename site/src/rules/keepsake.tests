@@ -6,7 +6,7 @@ import ./grooming { Movement }
 import ./samples { one_stroke }
 import ./world { World }
 
-fn reloaded(text: Str) -> World { World(3, kept: Keepsake.read(text)) }
+fn reloaded(text: Str) -> World { World(3, saved: text) }
 
 test "after any play, a reload gives back his hairstyle and bows, in a fresh winter" {
   set_time_limit(120s)

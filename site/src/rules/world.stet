@@ -15,6 +15,7 @@ import ./joining { joined_by_the_rule }
 import ./keepsake { Keepsake }
 import ./monster { Monster }
 import ./planting { plant_strands }
+import ./save { Save }
 import ./shake {
   is_set_off_by_load, is_shaking, runs_its_course, spares_bare_parts, takes_snowiest_next,
   too_heavy,
@@ -52,6 +53,8 @@ pub type World {
   // How far the child's view has risen to follow a leap.
   pub readonly view_lift: F64 = 0.0,
   pub readonly monster: Monster,
+  // How his strands lay as they were planted, whatever was saved.
+  pub readonly first_hairstyle: List<Lie>,
   pub readonly bows: Bows,
   pub readonly wishes: Wishes = Wishes(),
   pub readonly snowfall: Snowfall,
@@ -200,11 +203,13 @@ spec fn wears(world: World, keepsake: Keepsake) -> Bool {
 }
 
 // He has been standing in the snow for a while before the child comes, with the hairstyle and bows
-// that were kept, if they fit him.
-pub fn World.new(seed: Int, kept: Keepsake? = none) -> World {
+// that were saved, if the save is sound.
+pub fn World.new(seed: Int, saved: Str? = none) -> World {
   spec first = first_strands(seed)
   claim are_same_strands(first, result.monster.coat.strands)
-  claim if kept is some(keepsake) and keepsake.fits(first.size) {
+  claim if saved is some(text)
+      and Keepsake.read(text) is some(keepsake)
+      and keepsake.fits(first.size) {
     wears(result, keepsake)
   } else {
     is_same_hairstyle(first, result.monster.coat.strands, stroked: [])
@@ -218,7 +223,8 @@ pub fn World.new(seed: Int, kept: Keepsake? = none) -> World {
 
   var rng = random.new(seed)
   var strands = plant_strands(edit rng), bows = Bows()
-  if kept is some(keepsake) and keepsake.fits(strands.size) {
+  first_hairstyle = strands.map(strand => strand.lie)
+  if Save.read(saved, strands.size) is :sound(keepsake) {
     (strands, bows) = (keepsake.restyle(strands), keepsake.bows)
   }
 
@@ -234,7 +240,7 @@ pub fn World.new(seed: Int, kept: Keepsake? = none) -> World {
   }
 
   snowfall = Snowfall(edit rng)
-  World { rng, weather, monster, bows, snowfall }
+  World { rng, weather, monster, first_hairstyle, bows, snowfall }
 }
 
 pub fn World.keepsake(self) -> Keepsake {

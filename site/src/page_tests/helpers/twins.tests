@@ -6,7 +6,7 @@ import ../../rules/body { Part }
 import ../../rules/bows { knot_on }
 import ../../rules/geometry { Vector, xy }
 import ../../rules/world { World }
-import ./readings { color, kept }
+import ./readings { color, stored }
 import ./visitor { set_up }
 
 // The world that `open_page` leaves on the screen.
@@ -18,7 +18,7 @@ pub fn opened_world() -> World {
 
 // Reloads the tab, and returns the world that's then on the screen.
 pub fn reload(tab: BrowserTab) -> World {
-  var twin = World(play.seed, kept: kept(tab))
+  var twin = World(play.seed, saved: stored(tab))
   tab.reload()
   _ = set_up(tab)
   run_frames(edit twin, 2)

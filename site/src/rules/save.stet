@@ -1,12 +1,12 @@
-// What a tab takes up when it finds that the save has been changed under it.
-import random
+// What the save turns out to hold, and what a tab takes up when another has changed it.
 import ./bows { Bows, keeps_every_bow }
 import ./keepsake { Keepsake }
-import ./planting { plant_strands }
+import ./strand { Lie }
 
 // Only "New monster" erases the save.
 pub type Save = erased | damaged | sound(Keepsake)
 
+// This alone decides whether a save is fit to use, both as he opens and as a tab catches up.
 pub fn Save.read(text: Str?, strand_count: Int) -> Save {
   keepsake = Keepsake.read(text else return :erased) else return :damaged
   if keepsake.fits(strand_count) { :sound(keepsake) } else { :damaged }
@@ -17,7 +17,7 @@ fn Save.bow_count(self) -> Int {
 }
 
 // The tab has `own` bows, and last knew the save as `was`. With none, it keeps all that it has.
-pub fn to_take_up(now: Save, was: Save, own: Bows, seed: Int) -> Keepsake? {
+pub fn to_take_up(now: Save, was: Save, own: Bows, first_hairstyle: [Lie]) -> Keepsake? {
   claim (result is none) == (now is :damaged)
   claim if now is :sound(saved) and result is some(taken) {
     identical(taken.hairstyle, saved.hairstyle)
@@ -31,7 +31,7 @@ pub fn to_take_up(now: Save, was: Save, own: Bows, seed: Int) -> Keepsake? {
   }
 
   match now {
-    :erased => first_keepsake(seed)
+    :erased => Keepsake { hairstyle: first_hairstyle, bows: Bows() }
     :damaged => none
     :sound(saved) => {
       // If the save was damaged, or saving failed, this tab may have bows that the other never
@@ -44,9 +44,4 @@ pub fn to_take_up(now: Save, was: Save, own: Bows, seed: Int) -> Keepsake? {
       taken
     }
   }
-}
-
-fn first_keepsake(seed: Int) -> Keepsake {
-  var rng = random.new(seed)
-  Keepsake { hairstyle: plant_strands(edit rng).map(strand => strand.lie), bows: Bows() }
 }
