@@ -2,12 +2,14 @@ import icons { Icon }
 import widgets/tooltips { Tooltips }
 import ./bubble { Bubble }
 import ./button { Button }
+import ./frames
 import ./gauges { Gauges, Meter }
 import ./help { Help }
+import ./keeper
 import ./keys
 import ./play
 import ./rules/world { World }
-import ./saving
+import ./shown
 import ./sounds { Sound }
 import ./speaker { Synthesizer }
 import ./stage { Stage }
@@ -38,21 +40,24 @@ claim never uses Sound.play except [sounds.make]
 claim never uses speaker.Speaker.envelope except [sounds.make]
 
 // Nothing is saved but his hairstyle and bows.
-claim never uses Storage except [saving.load, saving.save, saving.erase]
+claim never uses Storage except [keeper.load, keeper.store, keeper.erase]
 
 // That reads the save first, in case another tab has changed it.
-claim never uses saving.save except [play.save_changes]
+claim never uses keeper.store except [keeper.save_changes]
+
+// Whatever else the child does to him goes by way of `keeper.act`, which catches up first.
+claim never uses keeper.act_without_catching_up except [frames.pass_time, play.bring_back_winter]
 
 // Nothing but another tab's save is taken up.
-claim never uses World.take_up except [play.catch_up]
+claim never uses World.take_up except [keeper.catch_up]
 
 // Only a yes to the help's question replaces him, or erases what's saved.
 claim never uses play.start_over except [help.Question]
-claim never uses saving.erase except [play.start_over]
+claim never uses keeper.erase except [play.start_over]
 
 view Page() {
   // No other button, key or finger makes a new monster, who wouldn't have his hairstyle or bows.
-  claim never uses World.new except [play.world, play.start_over]
+  claim never uses World.new except [keeper.world, play.start_over]
 
   <main
     class="light"
@@ -67,7 +72,7 @@ view Page() {
       <Season/>
     </header>
     <Bubble/>
-    <Gauges tally={play.tally}/>
+    <Gauges tally={shown.tally}/>
     <Toolbar/>
     <Extras/>
     <Tooltips/>
@@ -75,9 +80,9 @@ view Page() {
 }
 
 view Season() {
-  if play.spring_percent < 100 {
+  if shown.spring_percent < 100 {
     <div class="panel spring">
-      <Meter label="Spring" icon={icons.flower_2} percent={play.spring_percent}/>
+      <Meter label="Spring" icon={icons.flower_2} percent={shown.spring_percent}/>
     </div>
   } else {
     <Button class="wide-button" on.press={play.bring_back_winter()}>
@@ -113,7 +118,7 @@ view Extras() {
     <Button
       aria-label="Oops"
       data-tip="Oops! Take back the last stroke"
-      aria-disabled={not play.can_take_back}
+      aria-disabled={not shown.can_take_back}
       on.press={play.take_back()}
     >
       <Icon name={icons.undo_2}/>

@@ -1,11 +1,14 @@
 // The canvas, and the loop that keeps it painted.
 import browser
+import ./frames
+import ./keeper
 import ./picture/camera { Camera }
 import ./picture/pace { Pace }
 import ./picture/scene { Painter }
 import ./play
 import ./rules/geometry { xy }
 import ./rules/strokes { Spot }
+import ./shown
 import ./zoom
 
 pub view Stage() {
@@ -35,7 +38,7 @@ fn spot(event: PointerEvent) -> Spot {
 
 fn animate(canvas: HTMLCanvasElement) {
   pen = canvas.get_context("2d") else return
-  var painter = Painter(pen, play.world)
+  var painter = Painter(pen, keeper.world)
   var pace = Pace()
   var last_frame = await Window.next_frame()
   loop {
@@ -43,13 +46,13 @@ fn animate(canvas: HTMLCanvasElement) {
     seconds = (now - last_frame) / 1000.0
     last_frame = now
     camera = Camera(F64(canvas.client_width), F64(canvas.client_height))
-    play.pass_time(seconds, camera.headroom)
+    frames.pass_time(seconds, camera.headroom)
     pace.record(seconds)
 
     sharpness = min(window.device_pixel_ratio, pace.most_sharpness)
-    painter.draw(play.world, camera, sharpness, play.is_peeking)
-    if play.hand_on_stage is some(hand) {
-      painter.draw_tool(play.tool.picture(next_bow: play.boxed.first()), hand, play.is_pressing)
+    painter.draw(keeper.world, camera, sharpness, play.is_peeking)
+    if play.hand_on_stage(keeper.world) is some(hand) {
+      painter.draw_tool(play.tool.picture(next_bow: shown.boxed.first()), hand, play.is_pressing)
     }
   }
 }

@@ -1,6 +1,6 @@
 // The panel that shows what he carries.
 import test_tabs { css, open_tab, wait }
-import ../play
+import ../keeper
 import ../rules/body { Part }
 import ../rules/world { World }
 import ./helpers/readings { icicles, load, locks, numbers, part_loads }
@@ -10,7 +10,7 @@ with test_tabs
 
 test "the gauges show what's on his coat" {
   set_time_limit(120s)
-  coat = World(play.seed).monster.coat
+  coat = World(keeper.seed).monster.coat
   tab = open_tab("/")
   expect load(tab) == coat.snow() / 400
   expect tab.texts(css(".parts li")).sorted()

@@ -1,6 +1,6 @@
 // Taking back the last stroke.
 import test_tabs { BrowserTab, becomes_true, css, wait }
-import ../play
+import ../keeper
 import ../rules/body { Part }
 import ../rules/wish { strands_lying }
 import ../rules/world { World }
@@ -14,7 +14,7 @@ import ./helpers/visitor {
 with test_tabs
 
 fn lying_up_on_head(tab: BrowserTab) -> Int {
-  strands_lying(World(play.seed, saved: stored(tab)).monster.coat, :head, :up)
+  strands_lying(World(keeper.seed, saved: stored(tab)).monster.coat, :head, :up)
 }
 
 test "Oops is dimmed until the first stroke, and again once it has taken that back" {

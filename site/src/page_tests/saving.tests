@@ -1,9 +1,8 @@
 // What a reload brings back, and getting a new monster.
 import test_tabs { becomes_true, css, open_blank_tab, wait }
-import ../play
+import ../keeper { storage_key }
 import ../rules/geometry { xy }
 import ../rules/world { World }
-import ../saving { storage_key }
 import ./helpers/readings { boxed, kept, pressed, ribbon_at, speech, spring, stored }
 import ./helpers/twins { check_strands_shown, knot, opened_world, reload, run_frames }
 import ./helpers/visitor {
@@ -55,9 +54,9 @@ test "a bow that's won by a landing is saved" {
 
 test "with 12 bows kept he just says thanks, and wears the same five after it snows again" {
   set_time_limit(240s)
-  var keepsake = World(play.seed).keepsake()
+  var keepsake = World(keeper.seed).keepsake()
   for _ in 0..10 { _ = keepsake.bows.add() }
-  var twin = World(play.seed, saved: keepsake.write())
+  var twin = World(keeper.seed, saved: keepsake.write())
   for x in [-150.0, -90.0, 90.0, 150.0] { twin.tap_bow(xy(x, -60.0)) }
   twin.tap_bow(xy(0.0, -170.0))
   tab = open_blank_tab()

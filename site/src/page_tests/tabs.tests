@@ -1,14 +1,13 @@
 // Several tabs that share one save.
 import random
 import test_tabs { BrowserTab, becomes_true, css, wait }
-import ../play
+import ../keeper { storage_key }
 import ../rules/body { Part }
 import ../rules/geometry { xy }
 import ../rules/keepsake { Keepsake }
 import ../rules/planting { plant_strands }
 import ../rules/strand { Lie }
 import ../rules/world { World }
-import ../saving { storage_key }
 import ./helpers/readings { boxed, kept, ribbon_at, speech, spring, stored }
 import ./helpers/twins { knot, reload, run_frames }
 import ./helpers/visitor {
@@ -20,7 +19,7 @@ with test_tabs
 const across_leg = [pixel(-150.0, -60.0), pixel(-80.0, -60.0)]
 
 fn lies_on(keepsake: Keepsake, part: Part) -> List<Lie> {
-  var rng = random.new(play.seed)
+  var rng = random.new(keeper.seed)
   strands = keepsake.restyle(plant_strands(edit rng))
   strands.filter(strand => strand.root.part == part).map(strand => strand.lie)
 }
@@ -71,7 +70,7 @@ test "a second tab takes up the first's hairstyle and bows, and a ruffle there l
     second.show()
     expect boxed(second) == 2 and second.is_disabled("Oops")
     wait(1s)
-    var twin = World(play.seed, saved: dressed.write())
+    var twin = World(keeper.seed, saved: dressed.write())
     run_frames(edit twin, 4)
     expect ribbon_at(second, knot(twin, 0)) == :blue and stored(second) == saved
   }
@@ -103,7 +102,7 @@ fn Touch.make(self, tab: BrowserTab) {
 test "whatever a child does first in a tab, it's done to the monster that was saved last" {
   set_time_limit(480s)
   tabs = [open_page(), open_page()]
-  var rng = random.new(each(0..2)), latest = World(play.seed).keepsake()
+  var rng = random.new(each(0..2)), latest = World(keeper.seed).keepsake()
   for round in 0..24 {
     (tab, touch) = (tabs[rng.below(2)], Touch.all[round % Touch.all.size])
     tab.click(if touch == :bow_by_hand { "Bow" } else { ["Ruffle", "Comb"][rng.below(2)] })
@@ -158,7 +157,7 @@ test "a landing in one window doesn't save over the bows that another has just w
 test "two windows that are stroked at the same time keep both strokes" {
   set_time_limit(120s)
   (first, second) = (open_page(), open_page())
-  var last = World(play.seed).keepsake()
+  var last = World(keeper.seed).keepsake()
   for (tab, y) in [(first, -60.0), (second, -700.0)] { Pointer.mouse.press(tab, pixel(-150.0, y)) }
 
   for x in [-110.0, -70.0] {
@@ -205,7 +204,7 @@ test "a second tab takes up a new monster, and keeps its tool, Peek and sound" {
 
   drag(second, across_leg)
   expect stored(second) is not none
-  new = World(play.seed).keepsake()
+  new = World(keeper.seed).keepsake()
   expect kept(second).bows == new.bows and lies_on(kept(second), :head) == lies_on(new, :head)
 }
 

@@ -1,8 +1,8 @@
 import test_tabs { BrowserTab, TestColor }
+import ../keeper
 import ../page_tests/helpers/readings { color }
 import ../page_tests/helpers/twins { opened_world }
 import ../page_tests/helpers/visitor { open_page }
-import ../play
 import ../rules/body { Part }
 import ../rules/coat { Coat, tuft_width }
 import ../rules/geometry { Frame, distance_to_segment }
@@ -18,7 +18,7 @@ const bent = Curve {
 fn hairs_of(tuft: Tuft) -> List<Hair> { tuft.wisps.flat_map(wisp => wisp.hairs) }
 
 fn all_hairs() -> List<Hair> {
-  grow_tufts(World(play.seed).monster.coat.strands).flat_map(hairs_of)
+  grow_tufts(World(keeper.seed).monster.coat.strands).flat_map(hairs_of)
 }
 
 // The point that's `share` of the way along a hair, as a canvas draws it.

@@ -1,12 +1,11 @@
 // What a test reads from the page: its panels, its canvas and its save.
 import test_tabs { BrowserTab, TestColor, css }
-import ../../play
+import ../../keeper { storage_key }
 import ../../rules/body { Part }
 import ../../rules/bows { Ribbon }
 import ../../rules/geometry { Vector }
 import ../../rules/keepsake { Keepsake }
 import ../../rules/world { World }
-import ../../saving { storage_key }
 import ./visitor { pixel, stage }
 
 pub fn speech(tab: BrowserTab) -> Text { tab.texts(css(".speech p"))[0] }
@@ -65,6 +64,6 @@ pub fn stored(tab: BrowserTab) -> Text? { tab.stored(:local, storage_key) }
 
 // The hairstyle and bows that a reload would bring back.
 pub fn kept(tab: BrowserTab) -> Keepsake {
-  text = stored(tab) else return World(play.seed).keepsake()
+  text = stored(tab) else return World(keeper.seed).keepsake()
   Keepsake.read(text) else panic("the save is damaged")
 }

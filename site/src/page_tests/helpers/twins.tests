@@ -1,7 +1,7 @@
 // A twin is a `World` that a test plays with as it does the page, to know what that should show.
 import test_tabs { BrowserTab }
+import ../../keeper
 import ../../picture/camera { Camera }
-import ../../play
 import ../../rules/body { Part }
 import ../../rules/bows { knot_on }
 import ../../rules/geometry { Vector, xy }
@@ -11,14 +11,14 @@ import ./visitor { set_up }
 
 // The world that `open_page` leaves on the screen.
 pub fn opened_world() -> World {
-  var world = World(play.seed)
+  var world = World(keeper.seed)
   for _ in 0..30 { world.advance() }
   world
 }
 
 // Reloads the tab, and returns the world that's then on the screen.
 pub fn reload(tab: BrowserTab) -> World {
-  var twin = World(play.seed, saved: stored(tab))
+  var twin = World(keeper.seed, saved: stored(tab))
   tab.reload()
   _ = set_up(tab)
   run_frames(edit twin, 2)
