@@ -8,8 +8,14 @@
   --night: #26344f;
   --cream: #fffaf0;
   --wish: #fff35c;
+
+  /* The sizes that the layouts at the end of this file are worked out from. */
   --edge: 24px;
-  --beside-tools: 180px;
+  --gap: 8px;
+  --small-button: 44px;
+  --three-small-buttons: calc(3 * var(--small-button) + 2 * var(--gap));
+  --tool-height: 84px;
+  --under-tools: 16px;
 }
 
 body { margin: 0; overflow: hidden; background: #3d4f8f }
@@ -45,9 +51,6 @@ h1 span { display: block; color: #ffdf94; font-size: 0.8em }
 
 .speech {
   position: fixed;
-  top: max(28vh, 190px);
-  right: calc(50% + 31vh);
-  max-width: min(270px, 50% - 31vh - var(--edge));
   margin: 0;
   font-size: clamp(13px, 2.4vh, 22px);
   line-height: 1.3;
@@ -58,8 +61,6 @@ h1 span { display: block; color: #ffdf94; font-size: 0.8em }
 .speech::after {
   content: "";
   position: absolute;
-  top: 16px;
-  right: -6px;
   width: 18px;
   height: 18px;
   border-radius: 3px;
@@ -98,15 +99,14 @@ h1 span { display: block; color: #ffdf94; font-size: 0.8em }
 .counts { display: flex; justify-content: space-between; padding-top: 8px; border-top: 2px dotted #26344f30 }
 .counts span { display: flex; align-items: center; gap: 4px; white-space: nowrap }
 
+/* Any narrower than this, the counts and their icons don't fit on one line. */
+@media (width <= 370px) { .counts svg { display: none } }
+
 .tools {
   position: fixed;
-  bottom: 16px;
-  left: 50%;
-  translate: -50%;
+  bottom: var(--under-tools);
   display: grid;
-  grid-template-columns: repeat(5, minmax(0, 1fr));
   gap: min(12px, 1.2vw);
-  width: min(568px, 100vw - 2 * var(--beside-tools));
 }
 
 button {
@@ -124,8 +124,8 @@ button {
 button[aria-pressed="true"] { background: #a5e6dc }
 button:is([aria-pressed="true"], :active) { translate: 0 4px; box-shadow: 0 1px 0 var(--night) }
 
-.extras { position: fixed; bottom: 20px; left: var(--edge); display: flex; gap: 8px }
-.extras button { width: 44px; height: 44px; padding: 0 }
+.extras { position: fixed; left: var(--edge); display: flex; gap: var(--gap) }
+.extras button { width: var(--small-button); height: var(--small-button); padding: 0 }
 .extras svg { width: 22px; height: 22px }
 .extras [aria-disabled="true"] { opacity: 0.45; translate: none; box-shadow: 0 5px 0 var(--night) }
 
@@ -149,7 +149,7 @@ button:is([aria-pressed="true"], :active) { translate: 0 4px; box-shadow: 0 1px 
   place-content: center;
   justify-items: center;
   gap: 0;
-  height: 84px;
+  height: var(--tool-height);
   padding: 0;
   font-size: min(16px, 2.9vw);
 }
@@ -187,9 +187,28 @@ button:is([aria-pressed="true"], :active) { translate: 0 4px; box-shadow: 0 1px 
   line-height: 1.6;
 }
 
-/* A tall window has its gauges above him. picture/camera.stet leaves the room for them. */
-@media (max-aspect-ratio: 6/5), (max-height: 500px), (max-width: 900px) {
-  :root { --edge: 10px }
+/* Layouts
+
+   Each window gets just one of four layouts, which is the first here that fits it. A layout places
+   his speech, the big buttons (.tools) and the small ones (.extras). picture/camera.stet leaves the
+   room for them, and goes by the same 6/5 and 500px.
+
+   Layout     Window                   Speech       Big buttons    Small buttons
+   Tall       aspect ratio up to 6/5   above him    under him      down his right side
+   Sideways   height up to 500px       beside him   in a corner    in a row, in the other corner
+   Narrow     width up to 900px        beside him   under him      in the bottom corners
+   Wide       any other                beside him   under him      in a row, beside the big ones
+
+   What several of them share comes first. */
+
+/* Every layout but Wide has small panels. */
+@media (aspect-ratio <= 6/5), (height <= 500px), (width <= 900px) {
+  :root {
+    --edge: 10px;
+    /* This is just below the title and the gauges. */
+    --under-panels: 118px;
+  }
+
   header, .gauges { width: min(50% - 14px, 190px) }
   h1 { margin-bottom: 6px; font-size: 24px }
   .panel { padding: 8px 10px; border-radius: 16px }
@@ -201,52 +220,108 @@ button:is([aria-pressed="true"], :active) { translate: 0 4px; box-shadow: 0 1px 
   .counts { padding-top: 3px }
 }
 
-@media (max-aspect-ratio: 6/5) {
-  /* The small buttons begin below two lines of his speech, and a wish's bar. One that would reach
-     the big buttons goes on his other side. */
-  .extras { inset: 216px var(--edge) 108px; flex-flow: column wrap-reverse; align-content: space-between }
-  .speech { top: 118px; right: 50%; translate: 50%; width: max-content; max-width: 94%; font-size: clamp(13px, 3.4vw, 20px) }
-  .speech::after { top: auto; bottom: -5px; right: calc(50% - 9px) }
-}
-
-@media (max-width: 900px) and (height > 500px) {
-  :root { --beside-tools: 60px }
-  .extras { flex-direction: column }
-}
-
-/* Here only three small buttons fit beside the big ones, so the fourth goes above them. */
-@media (900px < width < 1032px) and (height > 500px) and (aspect-ratio > 6/5) {
-  .extras { width: 148px; flex-wrap: wrap-reverse }
-}
-
-@media (max-aspect-ratio: 6/5) { :root { --beside-tools: 5px } }
-
-/* Beside him in a narrow window, a wish runs to several lines, and has to clear the small buttons.
-   Only three fit under it, so the fourth goes in the other corner. */
-@media (max-width: 900px) and (height > 500px) and (aspect-ratio > 6/5) {
-  .speech { top: 28vh }
-  .extras { right: var(--edge); height: 148px; flex-wrap: wrap; place-content: space-between end }
-}
-
-@media (max-width: 370px) { .counts svg { display: none } }
-
-@media (max-height: 500px) {
+/* A short window, whether Tall or Sideways, has smaller speech and lower buttons. */
+@media (height <= 500px) {
+  :root { --tool-height: 64px; --under-tools: 10px }
   .speech { font-size: 13px }
-  .tools { bottom: 10px }
-  .tools button { height: 64px; border-radius: 16px; font-size: min(12px, 2.9vw) }
+  .tools button { border-radius: 16px; font-size: min(12px, 2.9vw) }
   .tools svg { width: 34px; height: 34px }
 }
 
-@media (max-height: 500px) and (max-aspect-ratio: 6/5) { .extras { top: 188px; bottom: 82px } }
+/* Every layout but Sideways has the big buttons in a row, and says how much to leave beside that.
+   At its full width, the row is five buttons of 104px and four gaps of 12px. */
+@media (aspect-ratio <= 6/5), (height > 500px) {
+  .tools {
+    left: 50%;
+    translate: -50%;
+    grid-template-columns: repeat(5, minmax(0, 1fr));
+    width: min(568px, 100vw - 2 * var(--beside-tools));
+  }
+}
 
-/* A phone on its side has no room under him, so the buttons go in a corner. */
-@media (max-height: 500px) and (aspect-ratio > 6/5) {
-  .speech { --room: max(50% - 44vh, 170px); top: 118px; right: calc(100% - var(--room)); max-width: calc(var(--room) - var(--edge)) }
-  .speech::after { top: 8px }
-  .wishing { --room: max(50% - 44vh, 200px); padding: 6px 8px; font-size: 12px }
-  .gift { --from-him: -25vw -35vh }
-  .extras { bottom: 10px }
-  .tools { left: auto; right: var(--edge); translate: none; grid-template-columns: repeat(3, minmax(0, 1fr)); width: min(244px, 35vw) }
+/* Narrow and Wide have his speech on his left, level with his face. He's scaled to the window's
+   height, so the way from his middle to clear of his mane is in vh. */
+@media (aspect-ratio > 6/5) and (height > 500px) {
+  .speech {
+    --face-level: 28vh;
+    --clear-of-him: 31vh;
+    right: calc(50% + var(--clear-of-him));
+    max-width: min(270px, 50% - var(--clear-of-him) - var(--edge));
+  }
+
+  .speech::after { top: 16px; right: -6px }
+}
+
+/* Tall */
+@media (aspect-ratio <= 6/5) {
+  .speech { top: var(--under-panels); right: 50%; translate: 50%; width: max-content; max-width: 94% }
+  .speech::after { bottom: -5px; right: calc(50% - 9px) }
+  .tools { --beside-tools: 5px }
+
+  /* These go between his speech and the big buttons. One that doesn't fit goes on his other side.
+     The room for his speech holds two lines and a wish's bar, at the largest that it gets. */
+  .extras {
+    --speech-room: 70px;
+    top: calc(var(--under-panels) + var(--speech-room));
+    right: var(--edge);
+    bottom: calc(var(--under-tools) + var(--tool-height) + var(--gap));
+    flex-flow: column wrap-reverse;
+    align-content: space-between;
+  }
+
+  @media (height > 500px) {
+    .speech { font-size: clamp(13px, 3.4vw, 20px) }
+    .extras { --speech-room: 98px }
+  }
+}
+
+/* Sideways. A phone on its side has no room under him, so he fills its height, and his arms reach
+   about 44vh from his middle. His speech covers some of him if it has too little room. */
+@media (aspect-ratio > 6/5) and (height <= 500px) {
+  .speech {
+    --least-room: 170px;
+    --room: max(50% - 44vh, var(--least-room));
+    top: var(--under-panels);
+    right: calc(100% - var(--room));
+    max-width: calc(var(--room) - var(--edge));
+  }
+
+  .speech::after { top: 8px; right: -6px }
+  .wishing { --least-room: 200px; padding: 6px 8px; font-size: 12px }
+
+  .tools { right: var(--edge); grid-template-columns: repeat(3, minmax(0, 1fr)); width: min(244px, 35vw) }
   .tools button { font-size: min(12px, 1.7vw) }
   .tools .bounce { grid-column: span 2 }
+  .gift { --from-him: -25vw -35vh }
+
+  .extras { bottom: var(--edge) }
+}
+
+/* Narrow. Beside him a wish runs to several lines, and only three small buttons fit under it, so
+   the fourth goes in the other corner. */
+@media (aspect-ratio > 6/5) and (height > 500px) and (width <= 900px) {
+  .speech { top: var(--face-level) }
+  .tools { --beside-tools: calc(var(--edge) + var(--small-button) + 6px) }
+
+  .extras {
+    right: var(--edge);
+    bottom: 20px;
+    height: var(--three-small-buttons);
+    flex-flow: column wrap;
+    place-content: space-between end;
+  }
+}
+
+/* Wide */
+@media (aspect-ratio > 6/5) and (height > 500px) and (width > 900px) {
+  /* 190px is just below the title and Spring. */
+  .speech { top: max(var(--face-level), 190px) }
+  .tools { --beside-tools: calc(var(--edge) + var(--three-small-buttons) + var(--gap)) }
+  .extras { bottom: 20px }
+
+  /* Four small buttons, each with a gap, take 232px from the window's side. With that on both sides
+     of the 568px row, they need 1032px. In less, the fourth goes above the others. */
+  @media (width < 1032px) {
+    .extras { width: var(--three-small-buttons); flex-wrap: wrap-reverse }
+  }
 }
