@@ -120,8 +120,18 @@ class Page:
         for step in range(9):
             reach = (start + (end - start) * step / 8) / 2
             self.touch("touchMove" if step else "touchStart", [(x - reach, y), (x + reach, y)])
+            self.let_scale_settle()
         self.touch("touchEnd", [])
         self.pass_frames()
+
+    def let_scale_settle(self):
+        """Chromium zooms a frame or two after the fingers move. If it did so while `touch` was
+        working out where they go next, they would land in the wrong place."""
+        still_frames = 0
+        while still_frames < 3:
+            before = self.scale()
+            self.pass_frames(1)
+            still_frames = still_frames + 1 if self.scale() == before else 0
 
     def middle_of(self, name):
         """Scrolls to a button if the page is enlarged, and returns where to touch it."""
